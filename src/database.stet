@@ -1,0 +1,24 @@
+// The tables, and the rules that the database checks before each commit.
+import server/db
+import server/idempotency_sql
+
+pub type Migrations {}
+
+// At startup the server runs any of these that it hasn't run before. To change a table, add a step
+// at the end, and never edit one that has run.
+pub Migrations is db.Schema {
+  steps = [
+    // Another app has another id, so neither starts on the other's database.
+    db.app_id("284e83ebdc636064"),
+    idempotency_sql.create_table,
+    db.step(
+      "create_subsidiary",
+      """
+        create table subsidiary (
+          id bigserial primary key,
+          name text not null,
+          name_key text not null unique)
+        """,
+    ),
+  ]
+}

@@ -1,0 +1,18 @@
+// What several routes' requests and replies have in common.
+import json { Json }
+import sql { Row }
+import unicode
+
+// Anything that people name. Two names are the same if their keys are.
+pub type Name = Text where is_name(it), "must be 1 to 200 printable characters, and not blank"
+
+fn is_name(text: Str) -> Bool {
+  text.char_count() <= 200
+    and not unicode.trim(text).is_empty()
+    and not text.char_list().any(char => char.is_unsafe_to_print())
+}
+
+// Ignores case, outer spaces, and whether Hangul was sent as syllables or as separate letters.
+pub fn key_of(name: Str) -> Text { unicode.name_key(name) }
+
+pub data Added is Json, Row { id: Int }
