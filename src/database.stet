@@ -20,5 +20,18 @@ pub Migrations is db.Schema {
           name_key text not null unique)
         """,
     ),
+    db.step(
+      "create_account",
+      """
+        create table account (
+          id bigserial primary key,
+          name text not null,
+          role text not null,
+          subsidiary_id bigint references subsidiary,
+          token_hash bytea unique,
+          check ((role = 'owner') = (subsidiary_id is not null)));
+        insert into account (name, role) values ('admin', 'admin')
+        """,
+    ),
   ]
 }

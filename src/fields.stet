@@ -2,6 +2,7 @@
 import json { Json }
 import sql { Row }
 import unicode
+import server/owned
 
 // Anything that people name. Two names are the same if their keys are.
 pub type Name = Text where is_name(it), "must be 1 to 200 printable characters, and not blank"
@@ -16,3 +17,6 @@ fn is_name(text: Str) -> Bool {
 pub fn key_of(name: Str) -> Text { unicode.name_key(name) }
 
 pub data Added is Json, Row { id: Int }
+
+// Reads a list's `after` and `limit` from the query string.
+pub type Paging = owned.Wanted<200>

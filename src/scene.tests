@@ -26,3 +26,11 @@ pub fn named(name: Str) -> Text { json.object().put("name", name).finish() }
 
 // A refusal's status and code, as in "409 name_taken".
 pub fn refusal(reply: Reply) -> Text { "{reply.status()} {reply.text_at("code")}" }
+
+pub fn new_subsidiary(name: Str) -> Int { admin().post("/subsidiaries", named(name)).int_at("id") }
+
+pub fn new_account(name: Str, role: Str, subsidiary_id: Int? = none) -> TestClient {
+  body = json.object().put("name", name).put("role", role).put("subsidiary_id", subsidiary_id)
+  id = admin().post("/accounts", body.finish()).int_at("id")
+  with_token(name, admin().post("/accounts/{id}/token", "").text_at("token"))
+}

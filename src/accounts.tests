@@ -1,0 +1,36 @@
+import keys
+import server/scenarios { anonymous }
+import ./scene { new_account, new_subsidiary, admin, refusal, test_keys, with_server, with_token }
+
+with scenarios, Keys, keys.KeyChecks = test_keys()
+
+test "only an admin hands out tokens, and a token that's replaced or revoked stops working" {
+  with_server(() => {
+    ann = new_account("ann", "auditor")
+    expect ann.get("/subsidiaries").status() == 200
+    expect anonymous().get("/subsidiaries").status() == 401
+    expect ann.post("/accounts/2/token", "").status() == 403
+
+    renewed = with_token("ann", admin().post("/accounts/2/token", "").text_at("token"))
+    expect ann.get("/subsidiaries").status() == 401
+    expect renewed.get("/subsidiaries").status() == 200
+
+    expect admin().delete("/accounts/2/token").status() == 204
+    expect renewed.get("/subsidiaries").status() == 401
+  })
+}
+
+test "a system owner has a subsidiary, and nobody else does" {
+  with_server(() => {
+    owner = `{"name":"bo","role":"owner","subsidiary_id":1}`
+    expect refusal(admin().post("/accounts", owner)) == "400 unknown_subsidiary"
+
+    _ = new_subsidiary("Mobile")
+    for bad in [`{"name":"bo","role":"owner"}`, owner.replace("owner", "auditor")] {
+      expect refusal(admin().post("/accounts", bad)) == "400 subsidiary_and_role"
+    }
+
+    expect admin().post("/accounts", owner).status() == 201
+    expect admin().get("/accounts").int_at("items.1.subsidiary_id") == 1
+  })
+}
