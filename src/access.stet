@@ -60,3 +60,15 @@ Subsidiaries is tables.Shared { name = "subsidiary" }
 
 pub fn subsidiaries() -> Rows<Subsidiaries> { Subsidiaries.rows().read_only() }
 pub fn subsidiaries_to_edit(_: Admin) -> Writable<Subsidiaries, Everyone> { Subsidiaries.rows() }
+
+pub type Products {}
+Products is tables.Shared { name = "product" }
+
+pub fn products() -> Rows<Products> { Products.rows().read_only() }
+pub fn products_to_edit(_: Office) -> Writable<Products, Everyone> { Products.rows() }
+
+pub type Editions {}
+Editions is tables.Shared { name = "edition" }
+
+pub fn editions() -> Rows<Editions> { Editions.rows().read_only() }
+pub fn editions_to_edit(_: Office) -> Writable<Editions, Everyone> { Editions.rows() }

@@ -6,12 +6,16 @@ import sql { Row }
 import server/db { Page, Tx }
 import server/http { Created, SignedIn }
 import server/verbs { Verbs }
-import ./access { Admin }
+import ./access { Admin, Office }
 import ./fields { Added, Name, Paging, key_of }
 
 pub fn add_routes(edit router: http.Router<Text>) {
   router.read("GET /subsidiaries", list_subsidiaries)
   router.change("POST /subsidiaries", add_subsidiary)
+  router.read("GET /products", list_products)
+  router.change("POST /products", add_product)
+  router.query("GET /products/:id/editions", list_editions)
+  router.change("POST /products/:id/editions", add_edition)
 }
 
 data Named is Json { name: Name }
@@ -33,4 +37,39 @@ fn add_subsidiary(admin: Admin, edit tx: Tx, new: Named) -> Created<Added> {
 pub fn check_subsidiaries(edit tx: Tx, ids: [Int]) {
   known = Set.of(tx.all<Int>("select id from {access.subsidiaries()} where id = any({ids})"))
   error.check(ids.all(id => known.has(id)), "No such subsidiary.", code: "unknown_subsidiary")
+}
+
+fn list_products(_: SignedIn<Text>, paging: Paging) -> Page<Entry> {
+  db.page<Entry>(access.products(), "id", paging.page())
+}
+
+fn add_product(caller: Office, edit tx: Tx, new: Named) -> Created<Added> {
+  added = tx.execute_one<Added>("""
+    insert into {access.products_to_edit(caller)} (name, name_key)
+    values ({new.name}, {key_of(new.name)})
+    on conflict (name_key) do nothing returning id
+    """)
+  Created(added else fail error.conflict("A product has that name.", code: "name_taken"))
+}
+
+// `rank` orders a product's editions, from older to newer. It grants no rights by itself.
+pub data Edition is Json, Row { id: Int, product_id: Int, name: Text, rank: Int }
+
+fn list_editions(_: SignedIn<Text>, edit tx: Tx, id: Int, paging: Paging) -> Page<Edition> {
+  product = error.found(tx.find<Entry>(access.products(), id))
+  tx.page<Edition>(access.editions().where("product_id = {product.id}"), "rank, id", paging.page())
+}
+
+data NewEdition is Json { name: Name, rank: Int }
+
+fn add_edition(caller: Office, edit tx: Tx, id: Int, new: NewEdition) -> Created<Added> {
+  product = error.found(tx.find<Entry>(access.products(), id))
+  added = tx.execute_one<Added>("""
+    insert into {access.editions_to_edit(caller)} (product_id, name, name_key, rank)
+    values ({product.id}, {new.name}, {key_of(new.name)}, {new.rank})
+    on conflict do nothing returning id
+    """)
+  Created(
+    added else fail error.conflict("An edition has that name or rank.", code: "edition_taken")
+  )
 }

@@ -1,6 +1,6 @@
 import keys
 import server/scenarios { anonymous }
-import ./scene { admin, named, refusal, test_keys, with_server }
+import ./scene { admin, named, new_product, refusal, test_keys, with_server }
 
 with scenarios, Keys, keys.KeyChecks = test_keys()
 
@@ -15,5 +15,22 @@ test "a subsidiary's name is taken once, however it's typed" {
     for bad in ["", " ", "a\nb", "a\u{0}"] {
       expect admin().post("/subsidiaries", named(bad)).status() == 400
     }
+  })
+}
+
+test "a product's editions are listed by rank, and each has its own name and rank" {
+  with_server(() => {
+    _ = new_product("Database", ["2019", "2022"])
+    expect refusal(admin().post("/products", named("database"))) == "409 name_taken"
+
+    editions = "/products/1/editions"
+    for taken in [`{"name":"2019","rank":7}`, `{"name":"2025","rank":1}`] {
+      expect refusal(admin().post(editions, taken)) == "409 edition_taken"
+    }
+
+    expect admin().post("/products/2/editions", `{"name":"2016","rank":-1}`).status() == 404
+    expect admin().post(editions, `{"name":"2016","rank":-1}`).status() == 201
+    expect admin().get(editions).text_at("items.0.name") == "2016"
+    expect admin().get("/products").text_at("items.0.name") == "Database"
   })
 }

@@ -33,5 +33,22 @@ pub Migrations is db.Schema {
         insert into account (name, role) values ('admin', 'admin')
         """,
     ),
+    db.step(
+      "create_product",
+      """
+        create table product (
+          id bigserial primary key,
+          name text not null,
+          name_key text not null unique);
+        create table edition (
+          id bigserial primary key,
+          product_id bigint not null references product,
+          name text not null,
+          name_key text not null,
+          rank bigint not null,
+          unique (product_id, name_key),
+          unique (product_id, rank))
+        """,
+    ),
   ]
 }

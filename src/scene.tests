@@ -34,3 +34,12 @@ pub fn new_account(name: Str, role: Str, subsidiary_id: Int? = none) -> TestClie
   id = admin().post("/accounts", body.finish()).int_at("id")
   with_token(name, admin().post("/accounts/{id}/token", "").text_at("token"))
 }
+
+// Returns the ids of its editions, which are given from the oldest to the newest.
+pub fn new_product(name: Str, editions: [Str]) -> List<Int> {
+  id = admin().post("/products", named(name)).int_at("id")
+  List.filled_by(editions.size, rank => {
+    body = json.object().put("name", editions[rank]).put("rank", rank).finish()
+    admin().post("/products/{id}/editions", body).int_at("id")
+  })
+}
