@@ -1,0 +1,258 @@
+// What it means for licenses to cover installations, and a check that an assignment covers as many
+// as any could. Installations that are alike are counted together, and so are a line's units.
+
+pub type Count = Int where 0 <= it <= 1_000_000_000
+
+// The installations of one edition at one subsidiary.
+pub data Demand { edition_id: Int, subsidiary_id: Int, count: Count }
+
+// What each unit of a purchase line may cover.
+pub data Rights {
+  edition_id: Int,
+  downgrade_ids: List<Int>,
+  subsidiary_ids: List<Int>?,  // None permits every subsidiary, including those added later.
+}
+
+// A purchase line. Upgrades have consumed some of its units.
+pub data Supply { line_id: Int, rights: Rights, quantity: Count, consumed: Count }
+  where consumed <= quantity
+
+// `count` of a demand's installations each have a unit of a supply. Both are named by position.
+pub data Share { demand: Size, supply: Size, count: Count }
+
+// Why no more can be covered: the `short` demands may only use the `exhausted` supplies.
+pub data Bottleneck { short: List<Bool>, exhausted: List<Bool> }
+
+// ## The rules
+
+pub spec fn is_entitled(rights: Rights, demand: Demand) -> Bool {
+  has_edition = demand.edition_id == rights.edition_id
+    or any id in rights.downgrade_ids { id == demand.edition_id }
+  has_subsidiary = if rights.subsidiary_ids is some(ids) {
+    any id in ids { id == demand.subsidiary_id }
+  } else {
+    true
+  }
+
+  has_edition and has_subsidiary
+}
+
+pub spec fn covered(shares: [Share]) -> Int { shares.sum(share => share.count) }
+
+pub spec fn covered_of(shares: [Share], demand: Int) -> Int {
+  shares.sum(share => if share.demand == demand { Int(share.count) } else { 0 })
+}
+
+pub spec fn used_of(shares: [Share], supply: Int) -> Int {
+  shares.sum(share => if share.supply == supply { Int(share.count) } else { 0 })
+}
+
+// Every unit that's used is entitled to what it covers, no installation is counted twice, and no
+// line gives out more units than its upgrades have left it.
+pub spec fn is_lawful(demands: [Demand], supplies: [Supply], shares: [Share]) -> Bool {
+  every share in shares {
+    share.demand < demands.size
+      and share.supply < supplies.size
+      and is_entitled(supplies[share.supply].rights, demands[share.demand])
+  }
+    and every at, demand in demands { covered_of(shares, at) <= demand.count }
+    and every at, supply in supplies { used_of(shares, at) + supply.consumed <= supply.quantity }
+}
+
+pub spec fn is_best(demands: [Demand], supplies: [Supply], shares: [Share]) -> Bool {
+  every other: List<Share> {
+    if is_lawful(demands, supplies, other) { covered(other) <= covered(shares) }
+  }
+}
+
+// ## The check
+
+pub fn Rights.allow(self, demand: Demand) -> Bool {
+  claim result == is_entitled(self, demand)
+
+  if demand.edition_id != @edition_id and not @downgrade_ids.has(demand.edition_id) { return false }
+  if @subsidiary_ids is some(ids) { ids.has(demand.subsidiary_id) } else { true }
+}
+
+pub fn Supply.usable(self) -> Count { @quantity - @consumed }
+
+// How many installations of each demand are covered.
+pub fn tally_demands(shares: [Share], size: Size) -> List<Int> {
+  require shares.all(share => share.demand < size)
+  claim result.size == size
+  claim every at in 0..size { result[at] == covered_of(shares, at) }
+
+  var totals = List.filled(size, 0)
+  for done, share in shares {
+    invariant totals.size == size
+    invariant every at in 0..size { totals[at] == covered_of(shares[..done], at) }
+
+    totals[share.demand] += share.count
+  }
+
+  totals
+}
+
+// How many units of each supply are in use.
+pub fn tally_supplies(shares: [Share], size: Size) -> List<Int> {
+  require shares.all(share => share.supply < size)
+  claim result.size == size
+  claim every at in 0..size { result[at] == used_of(shares, at) }
+
+  var totals = List.filled(size, 0)
+  for done, share in shares {
+    invariant totals.size == size
+    invariant every at in 0..size { totals[at] == used_of(shares[..done], at) }
+
+    totals[share.supply] += share.count
+  }
+
+  totals
+}
+
+pub fn check_lawful(demands: [Demand], supplies: [Supply], shares: [Share]) -> Bool {
+  claim result == is_lawful(demands, supplies, shares)
+
+  is_each_entitled = shares.all(share => {
+    share.demand < demands.size
+      and share.supply < supplies.size
+      and supplies[share.supply].rights.allow(demands[share.demand])
+  })
+
+  if not is_each_entitled { return false }
+
+  (covered_by, used_by) =
+    (tally_demands(shares, demands.size), tally_supplies(shares, supplies.size))
+  for at, demand in demands {
+    if covered_by[at] > demand.count { return false }
+  }
+
+  for at, supply in supplies {
+    if used_by[at] > supply.usable() { return false }
+  }
+
+  true
+}
+
+// No assignment covers more than the demands that aren't short, plus the exhausted supplies' units.
+// So one that reaches that number is the best.
+pub fn check_best(demands: [Demand], supplies: [Supply], shares: [Share], why: Bottleneck) -> Bool {
+  claim if result { is_best(demands, supplies, shares) }
+
+  if why.short.size != demands.size or why.exhausted.size != supplies.size { return false }
+  for at, demand in demands {
+    invariant every earlier in 0..at { is_confined(demands, supplies, why, earlier) }
+
+    if not why.short[at] { continue }
+    for line, supply in supplies {
+      if not why.exhausted[line] and supply.rights.allow(demand) { return false }
+    }
+  }
+
+  var limit = 0
+  for at, demand in demands {
+    invariant limit == demand_limit(demands, why, at)
+
+    if not why.short[at] { limit += demand.count }
+  }
+
+  for at, supply in supplies {
+    invariant limit == demand_limit(demands, why, demands.size) + supply_limit(supplies, why, at)
+
+    if why.exhausted[at] { limit += supply.usable() }
+  }
+
+  prove every other: List<Share> {
+    if is_lawful(demands, supplies, other) { covered(other) <= limit }
+  } by {
+    if is_lawful(demands, supplies, other) { bottleneck_limits(demands, supplies, why, other) }
+  }
+
+  shares.sum(share => Int(share.count)) == limit
+}
+
+// ## Why the check is enough
+
+spec fn is_marked(marks: [Bool], at: Int) -> Bool { 0 <= at < marks.size and marks[at] }
+
+spec fn is_confined(demands: [Demand], supplies: [Supply], why: Bottleneck, at: Int) -> Bool {
+  every line, supply in supplies {
+    if 0 <= at < demands.size
+        and is_marked(why.short, at)
+        and is_entitled(supply.rights, demands[at]) {
+      is_marked(why.exhausted, line)
+    }
+  }
+}
+
+// The installations of the demands before `end` that aren't short.
+spec fn demand_limit(demands: [Demand], why: Bottleneck, end: Int) -> Int {
+  if not (0 < end <= demands.size) { return 0 }
+  last = if is_marked(why.short, end - 1) { 0 } else { Int(demands[end - 1].count) }
+  demand_limit(demands, why, end - 1) + last
+}
+
+// The usable units of the exhausted supplies before `end`.
+spec fn supply_limit(supplies: [Supply], why: Bottleneck, end: Int) -> Int {
+  if not (0 < end <= supplies.size) { return 0 }
+  supply = supplies[end - 1]
+  last = if is_marked(why.exhausted, end - 1) { supply.quantity - supply.consumed } else { 0 }
+  supply_limit(supplies, why, end - 1) + last
+}
+
+spec fn to_unshort(shares: [Share], why: Bottleneck, end: Int) -> Int {
+  shares.sum(share => {
+    if share.demand < end and not is_marked(why.short, share.demand) { Int(share.count) } else { 0 }
+  })
+}
+
+spec fn from_exhausted(shares: [Share], why: Bottleneck, end: Int) -> Int {
+  shares.sum(share => {
+    if share.supply < end and is_marked(why.exhausted, share.supply) { Int(share.count) } else { 0 }
+  })
+}
+
+proof fn bottleneck_limits(
+  demands: [Demand],
+  supplies: [Supply],
+  why: Bottleneck,
+  shares: [Share],
+) {
+  require is_lawful(demands, supplies, shares)
+  require every at in 0..demands.size { is_confined(demands, supplies, why, at) }
+  claim covered(shares)
+    <= demand_limit(demands, why, demands.size) + supply_limit(supplies, why, supplies.size)
+
+  // Each share goes to a demand that isn't short, or else comes from an exhausted supply.
+  prove covered(shares)
+    <= to_unshort(shares, why, demands.size) + from_exhausted(shares, why, supplies.size)
+
+  demands_limit_shares(demands, why, shares, demands.size)
+  supplies_limit_shares(supplies, why, shares, supplies.size)
+}
+
+proof fn demands_limit_shares(demands: [Demand], why: Bottleneck, shares: [Share], end: Int) {
+  require 0 <= end <= demands.size
+  require every at, demand in demands { covered_of(shares, at) <= demand.count }
+  claim to_unshort(shares, why, end) <= demand_limit(demands, why, end)
+
+  if end > 0 {
+    demands_limit_shares(demands, why, shares, end - 1)
+    prove to_unshort(shares, why, end)
+      == to_unshort(shares, why, end - 1)
+        + if is_marked(why.short, end - 1) { 0 } else { covered_of(shares, end - 1) }
+  }
+}
+
+proof fn supplies_limit_shares(supplies: [Supply], why: Bottleneck, shares: [Share], end: Int) {
+  require 0 <= end <= supplies.size
+  require every at, supply in supplies { used_of(shares, at) + supply.consumed <= supply.quantity }
+  claim from_exhausted(shares, why, end) <= supply_limit(supplies, why, end)
+
+  if end > 0 {
+    supplies_limit_shares(supplies, why, shares, end - 1)
+    prove from_exhausted(shares, why, end)
+      == from_exhausted(shares, why, end - 1)
+        + if is_marked(why.exhausted, end - 1) { used_of(shares, end - 1) } else { 0 }
+  }
+}
