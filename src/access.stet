@@ -1,11 +1,14 @@
 // Who is calling, and which rows they may reach. A statement takes each table from one of these
 // functions, so a handler can't forget the rule.
 
+import error
 import json { Json }
 import keys
 import sql { Everyone, Row, Rows, Writable }
 import server/auth
-import server/http { Staff }
+import server/db { Tx }
+import server/http { SignedIn, Staff }
+import server/row
 import server/tables
 import server/verbs
 
@@ -42,6 +45,36 @@ pub fn sign_in(request: http.SignInRequest, admin_token: keys.Key) -> auth.SignI
   })
 }
 
+// Changes to orders, installations and audits take turns, across all copies of the server. So what
+// one has read is still true when it commits. Admitting a caller who makes them waits for the turn.
+pub check Turn {}
+
+type Ledger {}
+Ledger is tables.Shared { name = "ledger" }
+
+data Account is Row { id: Int, role: Role, subsidiary_id: Int? }
+
+fn account_of(by: SignedIn<Text>, edit tx: Tx) -> Account {
+  row.required(tx.one<Account>("select * from {Accounts.readable(by.owner())}"))
+}
+
+fn wait_for_turn(by: SignedIn<Text>, edit tx: Tx, role: Role) -> (Account, Turn) {
+  account = account_of(by, edit tx)
+  if account.role != role { fail error.forbidden() }
+  _ = row.required(tx.one<Int>("select id from {Ledger.rows()} for update"))
+  (account, Turn {})
+}
+
+pub check Purchaser { pub id: Int, pub turn: Turn }
+
+pub Purchaser is verbs.Caller<Text> {
+  checks = ["purchaser"]
+  fn admit(take by: SignedIn<Text>, _: (), edit tx: Tx) -> Purchaser {
+    (account, turn) = wait_for_turn(by, edit tx, :purchaser)
+    Purchaser { id: account.id, turn }
+  }
+}
+
 // ## Accounts
 
 pub type Accounts {}
@@ -72,3 +105,17 @@ Editions is tables.Shared { name = "edition" }
 
 pub fn editions() -> Rows<Editions> { Editions.rows().read_only() }
 pub fn editions_to_edit(_: Office) -> Writable<Editions, Everyone> { Editions.rows() }
+
+// ## Purchases
+
+pub type Orders {}
+Orders is tables.Shared { name = "purchase_order" }
+
+pub fn orders() -> Rows<Orders> { Orders.rows().read_only() }
+pub fn orders_to_edit(_: Purchaser) -> Writable<Orders, Everyone> { Orders.rows() }
+
+pub type Lines {}
+Lines is tables.Shared { name = "purchase_line" }
+
+pub fn lines() -> Rows<Lines> { Lines.rows().read_only() }
+pub fn lines_to_edit(_: Purchaser) -> Writable<Lines, Everyone> { Lines.rows() }

@@ -55,6 +55,19 @@ fn add_product(caller: Office, edit tx: Tx, new: Named) -> Created<Added> {
 // `rank` orders a product's editions, from older to newer. It grants no rights by itself.
 pub data Edition is Json, Row { id: Int, product_id: Int, name: Text, rank: Int }
 
+pub fn Edition.is_older_than(self, other: Edition) -> Bool {
+  @product_id == other.product_id and @rank < other.rank
+}
+
+// Each of the editions that a request names, once.
+pub fn editions(edit tx: Tx, ids: [Int]) -> List<Edition> {
+  found = tx.all<Edition>("select * from {access.editions()} where id = any({ids}) order by id")
+  error.check(found.size == Set.of(ids).size, "No such edition.", code: "unknown_edition")
+  found
+}
+
+pub fn edition(edit tx: Tx, id: Int) -> Edition { editions(edit tx, [id])[0] }
+
 fn list_editions(_: SignedIn<Text>, edit tx: Tx, id: Int, paging: Paging) -> Page<Edition> {
   product = error.found(tx.find<Entry>(access.products(), id))
   tx.page<Edition>(access.editions().where("product_id = {product.id}"), "rank, id", paging.page())

@@ -50,5 +50,29 @@ pub Migrations is db.Schema {
           unique (product_id, rank))
         """,
     ),
+    db.step(
+      "create_purchase_order",
+      """
+        create table ledger (id bigint primary key);
+        insert into ledger values (1);
+        create table purchase_order (
+          id bigserial primary key,
+          reference text not null,
+          reference_key text not null constraint reference_once unique,
+          supplier text not null,
+          purchased_on date not null,
+          entered_by bigint not null references account,
+          entered_at timestamptz not null default now());
+        create table purchase_line (
+          id bigserial primary key,
+          order_id bigint not null references purchase_order,
+          edition_id bigint not null references edition,
+          quantity bigint not null check (quantity > 0),
+          downgrade_ids bigint[] not null,
+          subsidiary_ids bigint[]);
+        create index on purchase_line (order_id);
+        create index on purchase_line (edition_id)
+        """,
+    ),
   ]
 }

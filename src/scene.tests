@@ -1,5 +1,5 @@
 // Steps for the tests that run the real server beside an empty database.
-import json
+import json { Json }
 import keys { FakeKeys }
 import server/db { Schema }
 import server/scenarios { Reply, TestClient, as_user }
@@ -42,4 +42,57 @@ pub fn new_product(name: Str, editions: [Str]) -> List<Int> {
     body = json.object().put("name", editions[rank]).put("rank", rank).finish()
     admin().post("/products/{id}/editions", body).int_at("id")
   })
+}
+
+// Two subsidiaries with an owner each, and one product with three editions.
+pub data Company {
+  mobile: Int,
+  cloud: Int,
+  v1: Int,
+  v2: Int,
+  v3: Int,
+  purchaser: TestClient,
+  auditor: TestClient,
+  mobile_owner: TestClient,
+  cloud_owner: TestClient,
+}
+
+pub fn new_company() -> Company {
+  (mobile, cloud) = (new_subsidiary("Mobile"), new_subsidiary("Cloud"))
+  editions = new_product("Database", ["v1", "v2", "v3"])
+  Company {
+    mobile,
+    cloud,
+    v1: editions[0],
+    v2: editions[1],
+    v3: editions[2],
+    purchaser: new_account("park", "purchaser"),
+    auditor: new_account("ahn", "auditor"),
+    mobile_owner: new_account("min", "owner", mobile),
+    cloud_owner: new_account("choi", "owner", cloud),
+  }
+}
+
+pub type Permitted = all | only(List<Int>)
+pub Permitted is Json
+
+// A line of an order.
+pub data Wanted is Json {
+  edition_id: Int,
+  quantity: Int = 1,
+  subsidiaries: Permitted = :all,
+  downgrade_ids: List<Int> = [],
+}
+
+pub fn order_body(reference: Str, lines: [Wanted]) -> Text {
+  json.object()
+    .put("reference", reference)
+    .put("supplier", "한빛소프트")
+    .put("purchased_on", "2027-02-26")
+    .put("lines", lines)
+    .finish()
+}
+
+pub fn Company.order(self, reference: Str, lines: [Wanted]) -> Reply {
+  @purchaser.post("/orders", order_body(reference, lines))
 }

@@ -1,0 +1,59 @@
+import keys
+import server/scenarios
+import ./scene { Wanted, new_company, refusal, test_keys, with_server }
+
+with scenarios, Keys, keys.KeyChecks = test_keys()
+
+test "an order reads back with its lines' rights" {
+  with_server(() => {
+    it = new_company()
+    lines = [
+      Wanted { edition_id: it.v2, quantity: 5, downgrade_ids: [it.v1, it.v1] },
+      Wanted { edition_id: it.v1, subsidiaries: :only([it.cloud]) },
+    ]
+    expect it.order("PO-1", lines).json_at("line_ids") == "[1,2]"
+
+    order = it.auditor.get("/orders/1")
+    expect order.text_at("reference") == "PO-1" and order.text_at("purchased_on") == "2027-02-26"
+    expect order.int_at("lines.0.quantity") == 5 and order.json_at("lines.0.downgrade_ids") == "[1]"
+    expect order.text_at("lines.0.subsidiaries") == "all"
+    expect order.json_at("lines.1.subsidiaries") == `{"only":[2]}`
+  })
+}
+
+test "an order with a bad line is refused whole" {
+  with_server(() => {
+    it = new_company()
+    other = scene.new_product("Editor", ["1"])[0]
+    good = Wanted { edition_id: it.v2 }
+    for (bad, expected) in [
+      (Wanted { edition_id: 99 }, "400 unknown_edition"),
+      (Wanted { ..good, downgrade_ids: [99] }, "400 unknown_edition"),
+      (Wanted { ..good, downgrade_ids: [it.v3] }, "400 not_a_downgrade"),
+      (Wanted { ..good, downgrade_ids: [other] }, "400 not_a_downgrade"),
+      (Wanted { ..good, subsidiaries: :only([]) }, "400 no_subsidiary"),
+      (Wanted { ..good, subsidiaries: :only([99]) }, "400 unknown_subsidiary"),
+    ] {
+      reply = it.order("PO-1", [good, bad])
+      expect refusal(reply) == expected and reply.text_at("field") == "lines[1]"
+    }
+
+    expect it.order("PO-1", []).status() == 400
+    expect it.order("PO-1", [Wanted { ..good, quantity: 0 }]).status() == 400
+    expect it.auditor.get("/orders").int_at("items.size") == 0
+  })
+}
+
+test "an order is entered once, even if a reply is lost or it's typed again" {
+  with_server(() => {
+    var it = new_company()
+    lines = [Wanted { edition_id: it.v1 }]
+    plain = copy it
+    it.purchaser = it.purchaser.with_header("idempotency-key", "k")
+    _ = simulate(only: [:lost_reply], () => it.order("PO-1", lines))
+
+    expect it.order("PO-1", lines).status() == 201
+    expect refusal(plain.order("po-1 ", lines)) == "409 reference_taken"
+    expect it.auditor.get("/orders").int_at("items.size") == 1
+  })
+}
