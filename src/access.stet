@@ -75,6 +75,27 @@ pub Purchaser is verbs.Caller<Text> {
   }
 }
 
+pub check Owner { pub id: Int, pub subsidiary_id: Int, pub turn: Turn }
+
+pub Owner is verbs.Caller<Text> {
+  checks = ["owner"]
+  fn admit(take by: SignedIn<Text>, _: (), edit tx: Tx) -> Owner {
+    (account, turn) = wait_for_turn(by, edit tx, :owner)
+    subsidiary_id = account.subsidiary_id else panic("a constraint gives each owner a subsidiary")
+    Owner { id: account.id, subsidiary_id, turn }
+  }
+}
+
+// Anyone who is signed in. A system owner is limited to one subsidiary.
+pub check Viewer { limited_to: Int? }
+
+pub Viewer is verbs.Caller<Text> {
+  checks = []
+  fn admit(take by: SignedIn<Text>, _: (), edit tx: Tx) -> Viewer {
+    Viewer { limited_to: account_of(by, edit tx).subsidiary_id }
+  }
+}
+
 // ## Accounts
 
 pub type Accounts {}
@@ -119,3 +140,21 @@ Lines is tables.Shared { name = "purchase_line" }
 
 pub fn lines() -> Rows<Lines> { Lines.rows().read_only() }
 pub fn lines_to_edit(_: Purchaser) -> Writable<Lines, Everyone> { Lines.rows() }
+
+// ## Installations
+
+pub type Installations {}
+
+Installations is tables.Shared {
+  name = "installation"
+  fixed = ["subsidiary_id", "edition_id"]
+}
+
+pub fn own_installations(owner: Owner) -> Writable<Installations, Everyone> {
+  Installations.rows().restrict_to("subsidiary_id = {owner.subsidiary_id}")
+}
+
+pub fn visible_installations(viewer: Viewer) -> Rows<Installations> {
+  rows = Installations.rows().read_only()
+  if viewer.limited_to is some(id) { rows.where("subsidiary_id = {id}") } else { rows }
+}

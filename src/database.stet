@@ -74,5 +74,22 @@ pub Migrations is db.Schema {
         create index on purchase_line (edition_id)
         """,
     ),
+    db.step(
+      "create_installation",
+      """
+        create table installation (
+          id bigserial primary key,
+          subsidiary_id bigint not null references subsidiary,
+          edition_id bigint not null references edition,
+          system text not null,
+          system_key text not null,
+          declared_by bigint not null references account,
+          declared_at timestamptz not null default now(),
+          retired_by bigint references account,
+          retired_at timestamptz);
+        create unique index declared_once on installation (subsidiary_id, system_key, edition_id)
+          where retired_at is null
+        """,
+    ),
   ]
 }

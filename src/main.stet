@@ -13,12 +13,14 @@ import ./access { Role }
 import ./accounts
 import ./catalog
 import ./database
+import ./installations
 import ./orders
 
 fn add_routes(edit router: http.Router<Text>) {
   accounts.add_routes(edit router)
   catalog.add_routes(edit router)
   orders.add_routes(edit router)
+  installations.add_routes(edit router)
   router.health("/healthz", () => true)
 }
 

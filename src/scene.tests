@@ -96,3 +96,14 @@ pub fn order_body(reference: Str, lines: [Wanted]) -> Text {
 pub fn Company.order(self, reference: Str, lines: [Wanted]) -> Reply {
   @purchaser.post("/orders", order_body(reference, lines))
 }
+
+data Installed is Json { system: Text, edition_id: Int }
+
+pub fn declaration(installed: [(Str, Int)]) -> Text {
+  items = installed.map(((system, edition_id)) => Installed { system, edition_id })
+  json.object().put("installations", items).finish()
+}
+
+pub fn install(owner: TestClient, system: Str, edition_id: Int) -> Int {
+  owner.post("/installations", declaration([(system, edition_id)])).int_at("ids.0")
+}

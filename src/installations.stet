@@ -1,0 +1,84 @@
+// System owners declare what's installed at their subsidiary, and retire what has been removed.
+import error
+import json { Json }
+import sql { Row }
+import server/db { Page, Tx }
+import server/http { Created }
+import server/verbs { Verbs }
+import ./access { Owner, Viewer }
+import ./catalog
+import ./fields { Name, Paging, key_of }
+
+pub fn add_routes(edit router: http.Router<Text>) {
+  router.query("GET /installations", list_installations)
+  router.change("POST /installations", declare)
+  router.change("DELETE /installations/:id", retire)
+}
+
+data NewInstallation is Json { system: Name, edition_id: Int }
+
+type NewInstallations = List<NewInstallation>
+  where 1 <= it.size <= 1_000, "must have 1 to 1,000 installations"
+
+data Declaration is Json { installations: NewInstallations }
+data Declared is Json { ids: List<Int> }
+
+data NewRow is Row {
+  subsidiary_id: Int,
+  edition_id: Int,
+  system: Text,
+  system_key: Text,
+  declared_by: Int,
+}
+
+data Placed is Row { id: Int, edition_id: Int, system_key: Text }
+
+fn declare(owner: Owner, edit tx: Tx, new: Declaration) -> Created<Declared> {
+  _ = catalog.editions(edit tx, new.installations.map(each => each.edition_id))
+  rows = new.installations.map(each => NewRow {
+    subsidiary_id: owner.subsidiary_id,
+    edition_id: each.edition_id,
+    system: each.system,
+    system_key: key_of(each.system),
+    declared_by: owner.id,
+  })
+
+  // One that was declared twice would need two licenses.
+  var taken = Set.of(ids_by_place(owner, edit tx, rows).keys())
+  for at, row in rows {
+    if not taken.add((row.edition_id, row.system_key)) {
+      twice = error.conflict("That system already has that edition.", code: "already_declared")
+      fail error.with_field(twice, "installations[{at}]")
+    }
+  }
+
+  _ = tx.insert_all(access.own_installations(owner), rows)
+  ids = ids_by_place(owner, edit tx, rows)
+  Created(Declared {
+    ids: rows.map(row => ids.get((row.edition_id, row.system_key)) else panic("it was just added")),
+  })
+}
+
+// The ids of what's installed on the systems of `rows`, by edition and system.
+fn ids_by_place(owner: Owner, edit tx: Tx, rows: [NewRow]) -> Map<(Int, Text), Int> {
+  found = tx.all<Placed>("""
+    select id, edition_id, system_key from {access.own_installations(owner)}
+    where system_key = any({rows.map(row => copy row.system_key)}) and retired_at is null
+    """)
+  Map.of(found, each => ((each.edition_id, copy each.system_key), each.id))
+}
+
+// The row stays, since an audit may refer to it.
+fn retire(owner: Owner, edit tx: Tx, id: Int) {
+  tx.must_change("""
+    update {access.own_installations(owner)} set retired_at = now(), retired_by = {owner.id}
+    where id = {id} and retired_at is null
+    """)
+}
+
+data Installation is Json, Row { id: Int, system: Text, subsidiary_id: Int, edition_id: Int }
+
+fn list_installations(viewer: Viewer, edit tx: Tx, paging: Paging) -> Page<Installation> {
+  rows = access.visible_installations(viewer).where("retired_at is null")
+  tx.page<Installation>(rows, "id", paging.page())
+}
