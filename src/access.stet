@@ -158,3 +158,8 @@ pub fn visible_installations(viewer: Viewer) -> Rows<Installations> {
   rows = Installations.rows().read_only()
   if viewer.limited_to is some(id) { rows.where("subsidiary_id = {id}") } else { rows }
 }
+
+// A change at one subsidiary may move licenses at all of them.
+pub fn assignable(_: Turn) -> Writable<Installations, Everyone> {
+  Installations.rows().where("retired_at is null")
+}

@@ -1,5 +1,6 @@
 // What it means for licenses to cover installations, and a check that an assignment covers as many
 // as any could. Installations that are alike are counted together, and so are a line's units.
+import sql { Row }
 
 pub type Count = Int where 0 <= it <= 1_000_000_000
 
@@ -7,7 +8,7 @@ pub type Count = Int where 0 <= it <= 1_000_000_000
 pub data Demand { edition_id: Int, subsidiary_id: Int, count: Count }
 
 // What each unit of a purchase line may cover.
-pub data Rights {
+pub data Rights is Row {
   edition_id: Int,
   downgrade_ids: List<Int>,
   subsidiary_ids: List<Int>?,  // None permits every subsidiary, including those added later.

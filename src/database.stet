@@ -91,5 +91,16 @@ pub Migrations is db.Schema {
           where retired_at is null
         """,
     ),
+    db.step(
+      "add_assignment",
+      """
+        alter table installation
+          add line_id bigint references purchase_line,
+          add constraint retired_has_no_license check (retired_at is null or line_id is null);
+        create index on installation (line_id);
+        create index on installation (edition_id, subsidiary_id, line_id, id)
+          where retired_at is null
+        """,
+    ),
   ]
 }

@@ -6,6 +6,7 @@ import server/db { Page, Tx }
 import server/http { Created }
 import server/verbs { Verbs }
 import ./access { Owner, Viewer }
+import ./assignments
 import ./catalog
 import ./fields { Name, Paging, key_of }
 
@@ -34,7 +35,7 @@ data NewRow is Row {
 data Placed is Row { id: Int, edition_id: Int, system_key: Text }
 
 fn declare(owner: Owner, edit tx: Tx, new: Declaration) -> Created<Declared> {
-  _ = catalog.editions(edit tx, new.installations.map(each => each.edition_id))
+  editions = catalog.editions(edit tx, new.installations.map(each => each.edition_id))
   rows = new.installations.map(each => NewRow {
     subsidiary_id: owner.subsidiary_id,
     edition_id: each.edition_id,
@@ -53,6 +54,8 @@ fn declare(owner: Owner, edit tx: Tx, new: Declaration) -> Created<Declared> {
   }
 
   _ = tx.insert_all(access.own_installations(owner), rows)
+  assignments.rematch(owner.turn, edit tx, editions.map(edition => edition.product_id))
+
   ids = ids_by_place(owner, edit tx, rows)
   Created(Declared {
     ids: rows.map(row => ids.get((row.edition_id, row.system_key)) else panic("it was just added")),
@@ -70,13 +73,21 @@ fn ids_by_place(owner: Owner, edit tx: Tx, rows: [NewRow]) -> Map<(Int, Text), I
 
 // The row stays, since an audit may refer to it.
 fn retire(owner: Owner, edit tx: Tx, id: Int) {
-  tx.must_change("""
-    update {access.own_installations(owner)} set retired_at = now(), retired_by = {owner.id}
-    where id = {id} and retired_at is null
-    """)
+  edition_id = error.found(tx.execute_one<Int>("""
+    update {access.own_installations(owner)}
+    set retired_at = now(), retired_by = {owner.id}, line_id = null
+    where id = {id} and retired_at is null returning edition_id
+    """))
+  assignments.rematch(owner.turn, edit tx, [catalog.edition(edit tx, edition_id).product_id])
 }
 
-data Installation is Json, Row { id: Int, system: Text, subsidiary_id: Int, edition_id: Int }
+data Installation is Json, Row {
+  id: Int,
+  system: Text,
+  subsidiary_id: Int,
+  edition_id: Int,
+  line_id: Int?,
+}
 
 fn list_installations(viewer: Viewer, edit tx: Tx, paging: Paging) -> Page<Installation> {
   rows = access.visible_installations(viewer).where("retired_at is null")

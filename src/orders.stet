@@ -9,6 +9,7 @@ import server/http { Created }
 import server/row
 import server/verbs { Verbs }
 import ./access { Office, Purchaser }
+import ./assignments
 import ./catalog { Edition }
 import ./fields { Name, Paging, key_of }
 
@@ -63,6 +64,7 @@ fn enter_order(purchaser: Purchaser, edit tx: Tx, new: NewOrder) -> Created<Ente
     line_ids.push(line_id)
   }
 
+  assignments.rematch(purchaser.turn, edit tx, products_in(edit tx, id))
   Created(Entered { id, line_ids })
 }
 
@@ -89,6 +91,15 @@ fn add_line(purchaser: Purchaser, edit tx: Tx, order_id: Int, line: NewLine) -> 
       case when {line.subsidiaries is :all} then null else {permitted}::bigint[] end)
     returning id
     """))
+}
+
+fn products_in(edit tx: Tx, order_id: Int) -> List<Int> {
+  tx.all<Int>("""
+    select distinct edition.product_id from {access.lines()}
+    join {access.editions()} on edition.id = purchase_line.edition_id
+    where purchase_line.order_id = {order_id}
+    order by edition.product_id
+    """)
 }
 
 fn as_set(ids: [Int]) -> List<Int> { Set.of(ids).keys().sorted() }

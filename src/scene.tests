@@ -107,3 +107,11 @@ pub fn declaration(installed: [(Str, Int)]) -> Text {
 pub fn install(owner: TestClient, system: Str, edition_id: Int) -> Int {
   owner.post("/installations", declaration([(system, edition_id)])).int_at("ids.0")
 }
+
+data Assigned is Json { line_id: Int? }
+
+// The line that covers each installation, in the order that they were declared.
+pub fn lines_in_use(viewer: TestClient) -> List<Int?> {
+  items = viewer.get("/installations").json_at("items")
+  json.decode<List<Assigned>>(items).map(item => item.line_id)
+}

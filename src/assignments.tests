@@ -1,0 +1,62 @@
+import keys
+import tasks
+import server/scenarios
+import ./scene { Wanted, install, lines_in_use, new_company, test_keys, with_server }
+
+with scenarios, Keys, keys.KeyChecks = test_keys()
+
+test "a license goes to an edition and a subsidiary that it's for, whichever was entered first" {
+  with_server(() => {
+    it = new_company()
+    _ = install(it.cloud_owner, "a", it.v2)
+    _ = install(it.mobile_owner, "a", it.v3)
+    _ = install(it.mobile_owner, "a", it.v1)
+    _ = install(it.mobile_owner, "a", it.v2)
+    line = Wanted { edition_id: it.v2, quantity: 9, subsidiaries: :only([it.mobile]) }
+    _ = it.order("PO-1", [line])
+    _ = install(it.mobile_owner, "b", it.v2)
+    expect lines_in_use(it.auditor) == [none, none, none, 1, 1]
+
+    _ = it.order("PO-2", [Wanted { ..line, downgrade_ids: [it.v1] }])
+    expect lines_in_use(it.auditor) == [none, none, 2, 1, 1]
+  })
+}
+
+test "an earlier assignment moves when that covers one more" {
+  with_server(() => {
+    it = new_company()
+    _ = install(it.mobile_owner, "a", it.v1)
+    _ = it.order("PO-1", [Wanted { edition_id: it.v2, downgrade_ids: [it.v1] }])
+    _ = it.order("PO-2", [Wanted { edition_id: it.v1, subsidiaries: :only([it.mobile]) }])
+    expect lines_in_use(it.auditor) == [1]
+
+    _ = install(it.cloud_owner, "b", it.v2)
+    expect lines_in_use(it.auditor) == [2, 1]
+  })
+}
+
+test "a retired installation's unit goes to the one that has waited longest" {
+  with_server(() => {
+    it = new_company()
+    _ = it.order("PO-1", [Wanted { edition_id: it.v1 }])
+    for system in ["a", "b", "c"] { _ = install(it.mobile_owner, system, it.v1) }
+    expect lines_in_use(it.auditor) == [1, none, none]
+
+    _ = it.mobile_owner.delete("/installations/1")
+    expect lines_in_use(it.auditor) == [1, none]
+  })
+}
+
+test "when owners declare while an order is entered, each unit is used once" {
+  with_server(() => {
+    it = new_company()
+    _ = it.order("PO-1", [Wanted { edition_id: it.v1 }])
+    _ = tasks.map_index(6, n => match n {
+      2 => it.order("PO-2", [Wanted { edition_id: it.v1, quantity: 2 }]).int_at("id")
+      0 | 4 => install(it.cloud_owner, "s{n}", it.v1)
+      else => install(it.mobile_owner, "s{n}", it.v1)
+    })
+
+    expect lines_in_use(it.auditor).map(id => id else 0).sorted() == [0, 0, 1, 2, 2]
+  })
+}
