@@ -159,6 +159,9 @@ pub fn visible_installations(viewer: Viewer) -> Rows<Installations> {
   if viewer.limited_to is some(id) { rows.where("subsidiary_id = {id}") } else { rows }
 }
 
+// Everyone's. package.stet says which modules may call this.
+pub fn installations_to_count() -> Rows<Installations> { Installations.rows().read_only() }
+
 // A change at one subsidiary may move licenses at all of them.
 pub fn assignable(_: Turn) -> Writable<Installations, Everyone> {
   Installations.rows().where("retired_at is null")

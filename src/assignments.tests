@@ -60,3 +60,23 @@ test "when owners declare while an order is entered, each unit is used once" {
     expect lines_in_use(it.auditor).map(id => id else 0).sorted() == [0, 0, 1, 2, 2]
   })
 }
+
+test "an upgrade consumes spare units first, and then those in use" {
+  with_server(() => {
+    it = new_company()
+    _ = it.order("PO-1", [Wanted { edition_id: it.v1, quantity: 3 }])
+    for system in ["a", "b"] { _ = install(it.mobile_owner, system, it.v1) }
+    _ = it.order("PO-2", [Wanted { edition_id: it.v2, upgrades_line_id: 1 }])
+    expect lines_in_use(it.auditor) == [1, 1]
+
+    _ = it.order("PO-3", [Wanted { edition_id: it.v2, upgrades_line_id: 1 }])
+    expect lines_in_use(it.auditor) == [1, none]
+
+    _ = it.order("PO-4", [
+      Wanted { edition_id: it.v3, upgrades_line_id: 1, downgrade_ids: [it.v1] },
+    ])
+    expect lines_in_use(it.auditor) == [4, none]
+    expect it.auditor.get("/orders/1").int_at("lines.0.assigned") == 0
+    expect it.auditor.get("/orders/4").int_at("lines.0.assigned") == 1
+  })
+}

@@ -102,5 +102,12 @@ pub Migrations is db.Schema {
           where retired_at is null
         """,
     ),
+    db.step(
+      "add_upgrade",
+      """
+        alter table purchase_line add upgrades_line_id bigint references purchase_line;
+        create index on purchase_line (upgrades_line_id)
+        """,
+    ),
   ]
 }

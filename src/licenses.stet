@@ -4,7 +4,8 @@ import server/db { Tx }
 import ./access
 import ./coverage { Count, Rights, Supply }
 
-pub data Line is Row { id: Int, quantity: Count, rights: Rights }
+// Each unit of an upgrade consumes one unit of the line that it upgrades.
+pub data Line is Row { id: Int, quantity: Count, rights: Rights, upgrades_line_id: Int? }
 
 // The oldest come first.
 pub fn of_product(edit tx: Tx, product_id: Int) -> List<Line> {
@@ -16,8 +17,31 @@ pub fn of_product(edit tx: Tx, product_id: Int) -> List<Line> {
     """)
 }
 
+spec fn consumed_of(lines: [Line], id: Int) -> Int {
+  lines.sum(line => if line.upgrades_line_id == some(id) { Int(line.quantity) } else { 0 })
+}
+
+// Each line, with the units that the upgrades among `lines` have consumed.
 pub fn supplies(lines: [Line]) -> List<Supply> {
-  lines.map(line => {
-    Supply { line_id: line.id, rights: line.rights, quantity: line.quantity, consumed: 0 }
+  claim result.size == lines.size
+  claim every at, line in lines {
+    result[at].line_id == line.id
+      and result[at].rights == line.rights
+      and result[at].quantity == line.quantity
+      and result[at].consumed == consumed_of(lines, line.id)
+  }
+
+  var consumed = Map<Int, Int>()
+  for done, line in lines {
+    invariant every id: Int { (consumed.get(id) else 0) == consumed_of(lines[..done], id) }
+
+    if line.upgrades_line_id is some(id) { consumed.get_or_insert(id, 0) += line.quantity }
+  }
+
+  lines.map(line => Supply {
+    line_id: line.id,
+    rights: line.rights,
+    quantity: line.quantity,
+    consumed: consumed.get(line.id) else 0,
   })
 }

@@ -37,6 +37,7 @@ data NewLine is Json {
   quantity: Quantity,
   subsidiaries: Scope,
   downgrade_ids: EditionIds = [],
+  upgrades_line_id: Int? = none,
 }
 
 type NewLines = List<NewLine> where 1 <= it.size <= 200, "must have 1 to 200 lines"
@@ -76,6 +77,8 @@ fn add_line(purchaser: Purchaser, edit tx: Tx, order_id: Int, line: NewLine) -> 
     code: "not_a_downgrade",
   )
 
+  if line.upgrades_line_id is some(id) { check_upgrade(edit tx, id, edition, line.quantity) }
+
   var permitted = List<Int>()
   if line.subsidiaries is :only(ids) {
     error.check(not ids.is_empty(), "No subsidiary could use it.", code: "no_subsidiary")
@@ -85,12 +88,28 @@ fn add_line(purchaser: Purchaser, edit tx: Tx, order_id: Int, line: NewLine) -> 
 
   row.required(tx.execute_one<Int>("""
     insert into {access.lines_to_edit(purchaser)}
-      (order_id, edition_id, quantity, downgrade_ids, subsidiary_ids)
+      (order_id, edition_id, quantity, downgrade_ids, subsidiary_ids, upgrades_line_id)
     values (
       {order_id}, {edition.id}, {line.quantity}, {as_set(line.downgrade_ids)}::bigint[],
-      case when {line.subsidiaries is :all} then null else {permitted}::bigint[] end)
+      case when {line.subsidiaries is :all} then null else {permitted}::bigint[] end,
+      {line.upgrades_line_id})
     returning id
     """))
+}
+
+// The units may be in use. Their installations are then matched again, and may end up uncovered.
+fn check_upgrade(edit tx: Tx, base_id: Int, edition: Edition, quantity: Quantity) {
+  base = tx.find<LineRow>(lines_with_usage(), base_id)
+    else fail error.bad_request("No such line to upgrade.", code: "unknown_line")
+  error.check(
+    catalog.edition(edit tx, base.edition_id).is_older_than(edition),
+    "An upgrade has to be from an older edition of the same product.",
+    code: "not_an_upgrade",
+  )
+
+  if quantity > base.quantity - base.consumed {
+    fail error.conflict("That line has too few units left to upgrade.", code: "too_few_units")
+  }
 }
 
 fn products_in(edit tx: Tx, order_id: Int) -> List<Int> {
@@ -121,10 +140,24 @@ fn list_orders(_: Office, paging: Paging) -> Page<Order> {
 
 data LineRow is Row {
   id: Int,
+  order_id: Int,
   edition_id: Int,
   quantity: Int,
   subsidiary_ids: List<Int>?,
   downgrade_ids: List<Int>,
+  upgrades_line_id: Int?,
+  consumed: Int,
+  assigned: Int,
+}
+
+fn lines_with_usage() -> sql.Rows<LineRow> {
+  """
+    select purchase_line.*,
+      (select coalesce(sum(upgrade.quantity), 0)::bigint from {access.lines()} upgrade
+        where upgrade.upgrades_line_id = purchase_line.id) as consumed,
+      (select count(*) from {access.installations_to_count()} where line_id = purchase_line.id) as assigned
+    from {access.lines()}
+    """
 }
 
 data Line is Json {
@@ -133,19 +166,25 @@ data Line is Json {
   quantity: Int,
   subsidiaries: Scope,
   downgrade_ids: List<Int>,
+  upgrades_line_id: Int?,
+  consumed: Int,
+  assigned: Int,
 }
 
 data OrderWithLines is Json { order: format.Flat<Order>, lines: List<Line> }
 
 fn show_order(_: Office, edit tx: Tx, id: Int) -> OrderWithLines {
   order = error.found(tx.find<Order>(access.orders(), id))
-  rows = tx.all<LineRow>("select * from {access.lines()} where order_id = {id} order by id")
+  rows = tx.all<LineRow>("select * from {lines_with_usage()} where order_id = {id} order by id")
   lines = rows.map(line => Line {
     id: line.id,
     edition_id: line.edition_id,
     quantity: line.quantity,
     subsidiaries: Scope.of(line.subsidiary_ids),
     downgrade_ids: line.downgrade_ids,
+    upgrades_line_id: line.upgrades_line_id,
+    consumed: line.consumed,
+    assigned: line.assigned,
   })
 
   OrderWithLines { order: format.Flat(order), lines }

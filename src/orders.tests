@@ -1,4 +1,5 @@
 import keys
+import tasks
 import server/scenarios
 import ./scene { Wanted, new_company, refusal, test_keys, with_server }
 
@@ -55,5 +56,35 @@ test "an order is entered once, even if a reply is lost or it's typed again" {
     expect it.order("PO-1", lines).status() == 201
     expect refusal(plain.order("po-1 ", lines)) == "409 reference_taken"
     expect it.auditor.get("/orders").int_at("items.size") == 1
+  })
+}
+
+test "an upgrade needs unconsumed units of an older edition of its product" {
+  with_server(() => {
+    it = new_company()
+    other = scene.new_product("Editor", ["1", "2"])[1]
+    _ = it.order("PO-1", [Wanted { edition_id: it.v2, quantity: 3 }])
+    good = Wanted { edition_id: it.v3, quantity: 2, upgrades_line_id: 1 }
+    for (lines, expected) in [
+      ([Wanted { ..good, upgrades_line_id: 99 }, good], "400 unknown_line"),
+      ([Wanted { ..good, edition_id: it.v2 }, good], "400 not_an_upgrade"),
+      ([Wanted { ..good, edition_id: it.v1 }, good], "400 not_an_upgrade"),
+      ([Wanted { ..good, edition_id: other }, good], "400 not_an_upgrade"),
+      ([good, good], "409 too_few_units"),
+    ] {
+      expect refusal(it.order("PO-2", lines)) == expected
+    }
+
+    expect it.order("PO-2", [good, Wanted { ..good, quantity: 1 }]).status() == 201
+    expect it.auditor.get("/orders/1").int_at("lines.0.consumed") == 3
+  })
+}
+
+test "when two upgrades want the same unit at once, only one gets it" {
+  with_server(() => {
+    it = new_company()
+    _ = it.order("PO-1", [Wanted { edition_id: it.v1 }])
+    upgrade = Wanted { edition_id: it.v2, upgrades_line_id: 1 }
+    expect tasks.map_index(2, n => it.order("UP-{n}", [upgrade]).status()).sorted() == [201, 409]
   })
 }

@@ -82,6 +82,7 @@ pub data Wanted is Json {
   quantity: Int = 1,
   subsidiaries: Permitted = :all,
   downgrade_ids: List<Int> = [],
+  upgrades_line_id: Int? = none,
 }
 
 pub fn order_body(reference: Str, lines: [Wanted]) -> Text {
