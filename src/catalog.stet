@@ -86,3 +86,24 @@ fn add_edition(caller: Office, edit tx: Tx, id: Int, new: NewEdition) -> Created
     added else fail error.conflict("An edition has that name or rank.", code: "edition_taken")
   )
 }
+
+// An edition at a subsidiary, with their names.
+pub data Subject is Json, Row {
+  subsidiary_id: Int,
+  subsidiary: Text,
+  product_id: Int,
+  product: Text,
+  edition_id: Int,
+  edition: Text,
+}
+
+// To be joined by `edition_id` and `subsidiary_id`.
+pub fn subjects() -> sql.Rows<Subject> {
+  """
+    select subsidiary.id as subsidiary_id, subsidiary.name as subsidiary, product_id,
+      product.name as product, edition.id as edition_id, edition.name as edition
+    from {access.editions()}
+    join {access.products()} on product.id = edition.product_id
+    cross join {access.subsidiaries()}
+    """
+}

@@ -8,10 +8,12 @@ import server/verbs { Verbs }
 import ./access { Owner, Viewer }
 import ./assignments
 import ./catalog
+import ./evidence { Assignment, Evidence, Filter }
 import ./fields { Name, Paging, key_of }
 
 pub fn add_routes(edit router: http.Router<Text>) {
   router.query("GET /installations", list_installations)
+  router.query("GET /installations/:id", show_installation)
   router.change("POST /installations", declare)
   router.change("DELETE /installations/:id", retire)
 }
@@ -81,15 +83,20 @@ fn retire(owner: Owner, edit tx: Tx, id: Int) {
   assignments.rematch(owner.turn, edit tx, [catalog.edition(edit tx, edition_id).product_id])
 }
 
-data Installation is Json, Row {
-  id: Int,
-  system: Text,
-  subsidiary_id: Int,
-  edition_id: Int,
-  line_id: Int?,
+fn current(viewer: Viewer) -> sql.Rows<Assignment> {
+  "select * from {access.visible_installations(viewer)} where retired_at is null"
 }
 
-fn list_installations(viewer: Viewer, edit tx: Tx, paging: Paging) -> Page<Installation> {
-  rows = access.visible_installations(viewer).where("retired_at is null")
-  tx.page<Installation>(rows, "id", paging.page())
+fn list_installations(
+  viewer: Viewer,
+  edit tx: Tx,
+  filter: Filter,
+  paging: Paging,
+) -> Page<Evidence> {
+  evidence.page(edit tx, current(viewer), filter, paging.page())
+}
+
+fn show_installation(viewer: Viewer, edit tx: Tx, id: Int) -> Evidence {
+  found = evidence.page(edit tx, current(viewer), Filter { id }, db.PageRequest { limit: 1 })
+  error.found(found.items.first())
 }

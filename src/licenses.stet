@@ -1,8 +1,17 @@
 // A product's purchase lines, as supplies for the matching.
+import json { Json }
 import sql { Row }
 import server/db { Tx }
 import ./access
 import ./coverage { Count, Rights, Supply }
+
+// The subsidiaries that may use a line, as the API spells them.
+pub type Scope = all | only(List<Int>)
+pub Scope is Json
+
+pub fn Scope.of(ids: List<Int>?) -> Scope {
+  if ids is some(listed) { :only(listed) } else { :all }
+}
 
 // Each unit of an upgrade consumes one unit of the line that it upgrades.
 pub data Line is Row { id: Int, quantity: Count, rights: Rights, upgrades_line_id: Int? }

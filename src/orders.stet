@@ -12,19 +12,12 @@ import ./access { Office, Purchaser }
 import ./assignments
 import ./catalog { Edition }
 import ./fields { Name, Paging, key_of }
+import ./licenses { Scope }
 
 pub fn add_routes(edit router: http.Router<Text>) {
   router.read("GET /orders", list_orders)
   router.query("GET /orders/:id", show_order)
   router.change("POST /orders", enter_order)
-}
-
-// The subsidiaries that may use a line. It has no default, since it grants rights.
-type Scope = all | only(List<Int>)
-Scope is Json
-
-fn Scope.of(ids: List<Int>?) -> Scope {
-  if ids is some(some_ids) { :only(some_ids) } else { :all }
 }
 
 // ## Entering an order
@@ -35,7 +28,7 @@ type EditionIds = List<Int> where it.size <= 200
 data NewLine is Json {
   edition_id: Int,
   quantity: Quantity,
-  subsidiaries: Scope,
+  subsidiaries: Scope,  // It has no default, since it grants rights.
   downgrade_ids: EditionIds = [],
   upgrades_line_id: Int? = none,
 }

@@ -109,10 +109,11 @@ pub fn install(owner: TestClient, system: Str, edition_id: Int) -> Int {
   owner.post("/installations", declaration([(system, edition_id)])).int_at("ids.0")
 }
 
-data Assigned is Json { line_id: Int? }
+data Held { line_id: Int }
+data Assigned is Json { license: Held? }
 
 // The line that covers each installation, in the order that they were declared.
-pub fn lines_in_use(viewer: TestClient) -> List<Int?> {
-  items = viewer.get("/installations").json_at("items")
-  json.decode<List<Assigned>>(items).map(item => item.line_id)
+pub fn lines_in_use(viewer: TestClient, path: Str = "/installations") -> List<Int?> {
+  items = viewer.get(path).json_at("items")
+  json.decode<List<Assigned>>(items).map(item => item.license?.line_id)
 }
