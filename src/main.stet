@@ -15,12 +15,14 @@ import ./catalog
 import ./database
 import ./installations
 import ./orders
+import ./shortfall
 
 fn add_routes(edit router: http.Router<Text>) {
   accounts.add_routes(edit router)
   catalog.add_routes(edit router)
   orders.add_routes(edit router)
   installations.add_routes(edit router)
+  shortfall.add_routes(edit router)
   router.health("/healthz", () => true)
 }
 
