@@ -141,6 +141,14 @@ Lines is tables.Shared { name = "purchase_line" }
 pub fn lines() -> Rows<Lines> { Lines.rows().read_only() }
 pub fn lines_to_edit(_: Purchaser) -> Writable<Lines, Everyone> { Lines.rows() }
 
+// The lines that grant rights, and consume units if they're upgrades.
+pub fn lines_in_force() -> Rows<Lines> {
+  lines().where("""
+    exists (select 1 from {orders()} bought
+      where bought.id = purchase_line.order_id and bought.voided_at is null)
+    """)
+}
+
 // ## Installations
 
 pub type Installations {}

@@ -20,6 +20,11 @@ pub fn rematch(turn: Turn, edit tx: Tx, product_ids: [Int]) {
   }
 }
 
+// Uncovers the installations of lines that no longer grant any rights.
+pub fn release(turn: Turn, edit tx: Tx, line_ids: [Int]) {
+  tx.execute("update {access.assignable(turn)} set line_id = null where line_id = any({line_ids})")
+}
+
 data Holding is Row { edition_id: Int, subsidiary_id: Int, line_id: Int?, count: Count }
 
 // A product's demands, and which lines cover each of them now.

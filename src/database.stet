@@ -109,5 +109,15 @@ pub Migrations is db.Schema {
         create index on purchase_line (upgrades_line_id)
         """,
     ),
+    db.step(
+      "add_void",
+      """
+        alter table purchase_order
+          add voided_by bigint references account,
+          add voided_at timestamptz,
+          drop constraint reference_once;
+        create unique index reference_once on purchase_order (reference_key) where voided_at is null
+        """,
+    ),
   ]
 }

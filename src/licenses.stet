@@ -19,7 +19,7 @@ pub data Line is Row { id: Int, quantity: Count, rights: Rights, upgrades_line_i
 // The oldest come first.
 pub fn of_product(edit tx: Tx, product_id: Int) -> List<Line> {
   tx.all<Line>("""
-    select purchase_line.* from {access.lines()}
+    select purchase_line.* from {access.lines_in_force()}
     join {access.editions()} on edition.id = purchase_line.edition_id
     where edition.product_id = {product_id}
     order by purchase_line.id

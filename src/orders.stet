@@ -18,6 +18,7 @@ pub fn add_routes(edit router: http.Router<Text>) {
   router.read("GET /orders", list_orders)
   router.query("GET /orders/:id", show_order)
   router.change("POST /orders", enter_order)
+  router.change("POST /orders/:id/void", void_order)
 }
 
 // ## Entering an order
@@ -92,7 +93,7 @@ fn add_line(purchaser: Purchaser, edit tx: Tx, order_id: Int, line: NewLine) -> 
 
 // The units may be in use. Their installations are then matched again, and may end up uncovered.
 fn check_upgrade(edit tx: Tx, base_id: Int, edition: Edition, quantity: Quantity) {
-  base = tx.find<LineRow>(lines_with_usage(), base_id)
+  base = tx.find<LineRow>(with_usage(access.lines_in_force()), base_id)
     else fail error.bad_request("No such line to upgrade.", code: "unknown_line")
   error.check(
     catalog.edition(edit tx, base.edition_id).is_older_than(edition),
@@ -116,6 +117,30 @@ fn products_in(edit tx: Tx, order_id: Int) -> List<Int> {
 
 fn as_set(ids: [Int]) -> List<Int> { Set.of(ids).keys().sorted() }
 
+// ## Voiding an order
+
+// For an order that was entered wrongly. It stays on file, since an audit may refer to it.
+fn void_order(purchaser: Purchaser, edit tx: Tx, id: Int) {
+  order = error.found(tx.find<Order>(access.orders(), id))
+  if order.voided_at is not none {
+    fail error.conflict("It's already void.", code: "already_void")
+  }
+
+  tx.must_change("""
+    update {access.orders_to_edit(purchaser)} set voided_at = now(), voided_by = {purchaser.id}
+    where id = {id}
+    """)
+
+  // This comes after the update, so that the order's own upgrades don't count.
+  lines = lines_of(edit tx, id)
+  if lines.any(line => line.consumed > 0) {
+    fail error.conflict("Another order upgrades it. Void that first.", code: "upgraded")
+  }
+
+  assignments.release(purchaser.turn, edit tx, lines.map(line => line.id))
+  assignments.rematch(purchaser.turn, edit tx, products_in(edit tx, id))
+}
+
 // ## Reading orders
 
 data Order is Json, Row {
@@ -125,6 +150,8 @@ data Order is Json, Row {
   purchased_on: Date,
   entered_by: Int,
   entered_at: Moment,
+  voided_by: Int?,
+  voided_at: Moment?,
 }
 
 fn list_orders(_: Office, paging: Paging) -> Page<Order> {
@@ -143,14 +170,20 @@ data LineRow is Row {
   assigned: Int,
 }
 
-fn lines_with_usage() -> sql.Rows<LineRow> {
+fn with_usage(lines: sql.Rows<access.Lines>) -> sql.Rows<LineRow> {
   """
     select purchase_line.*,
-      (select coalesce(sum(upgrade.quantity), 0)::bigint from {access.lines()} upgrade
+      (select coalesce(sum(upgrade.quantity), 0)::bigint from {access.lines_in_force()} upgrade
         where upgrade.upgrades_line_id = purchase_line.id) as consumed,
       (select count(*) from {access.installations_to_count()} where line_id = purchase_line.id) as assigned
-    from {access.lines()}
+    from {lines}
     """
+}
+
+fn lines_of(edit tx: Tx, order_id: Int) -> List<LineRow> {
+  tx.all<LineRow>(
+    "select * from {with_usage(access.lines())} where order_id = {order_id} order by id"
+  )
 }
 
 data Line is Json {
@@ -168,7 +201,7 @@ data OrderWithLines is Json { order: format.Flat<Order>, lines: List<Line> }
 
 fn show_order(_: Office, edit tx: Tx, id: Int) -> OrderWithLines {
   order = error.found(tx.find<Order>(access.orders(), id))
-  rows = tx.all<LineRow>("select * from {lines_with_usage()} where order_id = {id} order by id")
+  rows = lines_of(edit tx, id)
   lines = rows.map(line => Line {
     id: line.id,
     edition_id: line.edition_id,

@@ -88,3 +88,22 @@ test "when two upgrades want the same unit at once, only one gets it" {
     expect tasks.map_index(2, n => it.order("UP-{n}", [upgrade]).status()).sorted() == [201, 409]
   })
 }
+
+test "a void order covers nothing, gives back what it consumed, and frees its reference" {
+  with_server(() => {
+    it = new_company()
+    _ = scene.install(it.mobile_owner, "a", it.v1)
+    upgrade = Wanted { edition_id: it.v2, upgrades_line_id: 1 }
+    _ = it.order("PO-1", [Wanted { edition_id: it.v1 }])
+    _ = it.order("PO-2", [upgrade])
+    expect refusal(it.void(1)) == "409 upgraded"
+
+    expect it.void(2).status() == 204 and scene.lines_in_use(it.auditor) == [1]
+    expect refusal(it.void(2)) == "409 already_void" and it.void(9).status() == 404
+
+    expect it.void(1).status() == 204 and scene.lines_in_use(it.auditor) == [none]
+    expect it.auditor.get("/orders/1").int_at("voided_by") == 2
+    expect refusal(it.order("PO-2", [upgrade])) == "400 unknown_line"
+    expect it.order("PO-1", [Wanted { edition_id: it.v1 }]).status() == 201
+  })
+}

@@ -117,3 +117,5 @@ pub fn lines_in_use(viewer: TestClient, path: Str = "/installations") -> List<In
   items = viewer.get(path).json_at("items")
   json.decode<List<Assigned>>(items).map(item => item.license?.line_id)
 }
+
+pub fn Company.void(self, order_id: Int) -> Reply { @purchaser.post("/orders/{order_id}/void", "") }
