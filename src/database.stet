@@ -1,5 +1,6 @@
 // The tables, and the rules that the database checks before each commit.
 import server/db
+import server/db_rules
 import server/idempotency_sql
 
 pub type Migrations {}
@@ -119,5 +120,31 @@ pub Migrations is db.Schema {
         create unique index reference_once on purchase_order (reference_key) where voided_at is null
         """,
     ),
+    // The code keeps these rules by itself. They stop a bug in it from being saved.
+    db_rules.always(
+      "units_are_used_once",
+      "purchase_line",
+      """
+        (select count(*) from installation where installation.line_id = purchase_line.id)
+        + (select coalesce(sum(upgrade.quantity), 0) from purchase_line upgrade
+            join purchase_order bought on bought.id = upgrade.order_id
+            where upgrade.upgrades_line_id = purchase_line.id and bought.voided_at is null)
+        <= (select case when own.voided_at is null then purchase_line.quantity else 0 end
+            from purchase_order own where own.id = purchase_line.order_id)
+        """,
+    ),
+    db_rules.on_insert("installation_starts_uncovered", "installation", "new.line_id is null"),
+    db_rules.on_update(
+      "license_is_entitled",
+      "installation",
+      """
+        new.line_id is null or exists (
+          select 1 from purchase_line line
+          where line.id = new.line_id
+            and (line.edition_id = new.edition_id or new.edition_id = any(line.downgrade_ids))
+            and (line.subsidiary_ids is null or new.subsidiary_id = any(line.subsidiary_ids)))
+        """,
+    ),
+    db_rules.on_update("line_is_final", "purchase_line", "false"),
   ]
 }

@@ -1,6 +1,7 @@
 // Steps for the tests that run the real server beside an empty database.
 import json { Json }
 import keys { FakeKeys }
+import sql
 import server/db { Schema }
 import server/scenarios { Reply, TestClient, as_user }
 import server/test_db
@@ -119,3 +120,12 @@ pub fn lines_in_use(viewer: TestClient, path: Str = "/installations") -> List<In
 }
 
 pub fn Company.void(self, order_id: Int) -> Reply { @purchaser.post("/orders/{order_id}/void", "") }
+
+// Sends a statement straight to the scene's database, as a bug in the server might.
+pub fn is_saved(statement: sql.Statement) -> Bool {
+  with db.Pool = db.new_pool(), db.Db = test_db.of_scene() {
+    db.transaction(tx => tx.execute(statement)) catch _ { return false }
+  }
+
+  true
+}
