@@ -75,6 +75,16 @@ pub Purchaser is verbs.Caller<Text> {
   }
 }
 
+pub check Auditor { pub id: Int, pub turn: Turn }
+
+pub Auditor is verbs.Caller<Text> {
+  checks = ["auditor"]
+  fn admit(take by: SignedIn<Text>, _: (), edit tx: Tx) -> Auditor {
+    (account, turn) = wait_for_turn(by, edit tx, :auditor)
+    Auditor { id: account.id, turn }
+  }
+}
+
 pub check Owner { pub id: Int, pub subsidiary_id: Int, pub turn: Turn }
 
 pub Owner is verbs.Caller<Text> {
@@ -107,22 +117,37 @@ Accounts is tables.OfMember {
 
 pub fn accounts(admin: Admin) -> Writable<Accounts, Everyone> { Accounts.whole().for_staff(admin) }
 
+// A signed audit's evidence shows the columns that are listed as `fixed` below, so no statement may
+// update them.
+
 // ## The catalog, which anyone who is signed in may read
 
 pub type Subsidiaries {}
-Subsidiaries is tables.Shared { name = "subsidiary" }
+
+Subsidiaries is tables.Shared {
+  name = "subsidiary"
+  fixed = ["name"]
+}
 
 pub fn subsidiaries() -> Rows<Subsidiaries> { Subsidiaries.rows().read_only() }
 pub fn subsidiaries_to_edit(_: Admin) -> Writable<Subsidiaries, Everyone> { Subsidiaries.rows() }
 
 pub type Products {}
-Products is tables.Shared { name = "product" }
+
+Products is tables.Shared {
+  name = "product"
+  fixed = ["name"]
+}
 
 pub fn products() -> Rows<Products> { Products.rows().read_only() }
 pub fn products_to_edit(_: Office) -> Writable<Products, Everyone> { Products.rows() }
 
 pub type Editions {}
-Editions is tables.Shared { name = "edition" }
+
+Editions is tables.Shared {
+  name = "edition"
+  fixed = ["name", "product_id"]
+}
 
 pub fn editions() -> Rows<Editions> { Editions.rows().read_only() }
 pub fn editions_to_edit(_: Office) -> Writable<Editions, Everyone> { Editions.rows() }
@@ -130,7 +155,11 @@ pub fn editions_to_edit(_: Office) -> Writable<Editions, Everyone> { Editions.ro
 // ## Purchases
 
 pub type Orders {}
-Orders is tables.Shared { name = "purchase_order" }
+
+Orders is tables.Shared {
+  name = "purchase_order"
+  fixed = ["reference", "supplier", "purchased_on"]
+}
 
 pub fn orders() -> Rows<Orders> { Orders.rows().read_only() }
 pub fn orders_to_edit(_: Purchaser) -> Writable<Orders, Everyone> { Orders.rows() }
@@ -155,7 +184,7 @@ pub type Installations {}
 
 Installations is tables.Shared {
   name = "installation"
-  fixed = ["subsidiary_id", "edition_id"]
+  fixed = ["subsidiary_id", "edition_id", "system", "declared_by", "declared_at"]
 }
 
 pub fn own_installations(owner: Owner) -> Writable<Installations, Everyone> {
@@ -167,10 +196,29 @@ pub fn visible_installations(viewer: Viewer) -> Rows<Installations> {
   if viewer.limited_to is some(id) { rows.where("subsidiary_id = {id}") } else { rows }
 }
 
+pub fn all_installations(_: Office) -> Rows<Installations> { Installations.rows().read_only() }
+
 // Everyone's. package.stet says which modules may call this.
 pub fn installations_to_count() -> Rows<Installations> { Installations.rows().read_only() }
 
 // A change at one subsidiary may move licenses at all of them.
 pub fn assignable(_: Turn) -> Writable<Installations, Everyone> {
   Installations.rows().where("retired_at is null")
+}
+
+// ## Audits
+
+pub type Audits {}
+Audits is tables.Shared { name = "audit" }
+
+pub fn audits() -> Rows<Audits> { Audits.rows().read_only() }
+pub fn audits_to_edit(_: Turn) -> Writable<Audits, Everyone> { Audits.rows() }
+
+pub type AuditAssignments {}
+AuditAssignments is tables.Shared { name = "audit_assignment" }
+
+pub fn audit_assignments() -> Rows<AuditAssignments> { AuditAssignments.rows().read_only() }
+
+pub fn audit_assignments_to_edit(_: Auditor) -> Writable<AuditAssignments, Everyone> {
+  AuditAssignments.rows()
 }

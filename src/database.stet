@@ -146,5 +146,39 @@ pub Migrations is db.Schema {
         """,
     ),
     db_rules.on_update("line_is_final", "purchase_line", "false"),
+    db.step(
+      "create_audit",
+      """
+        create table audit (
+          id bigserial primary key,
+          name text not null,
+          status text not null default 'draft',
+          installed bigint not null,
+          shortfall bigint not null,
+          taken_by bigint not null references account,
+          taken_at timestamptz not null default now(),
+          signed_by bigint references account,
+          signed_at timestamptz,
+          check ((status = 'signed') = (signed_by is not null and signed_at is not null)));
+        create table audit_assignment (
+          audit_id bigint not null references audit on delete cascade,
+          installation_id bigint not null references installation,
+          line_id bigint references purchase_line,
+          primary key (audit_id, installation_id))
+        """,
+    ),
+    db_rules.on_update("signed_audit_is_final", "audit", "old.status <> 'signed'"),
+    db_rules.on_delete("signed_audit_is_kept", "audit", "old.status <> 'signed'"),
+    db_rules.on_update("evidence_is_final", "audit_assignment", "false"),
+    db_rules.on_insert(
+      "evidence_is_added_to_draft",
+      "audit_assignment",
+      "exists (select 1 from audit where audit.id = new.audit_id and audit.status = 'draft')",
+    ),
+    db_rules.on_delete(
+      "evidence_goes_with_audit",
+      "audit_assignment",
+      "not exists (select 1 from audit where audit.id = old.audit_id)",
+    ),
   ]
 }

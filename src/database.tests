@@ -26,3 +26,22 @@ test "the database refuses a unit that's used twice, consumed, void or not entit
     expect is_saved("update installation set line_id = case id when 2 then 1 end")
   })
 }
+
+test "the database refuses any change to a signed audit" {
+  with_server(() => {
+    it = new_company()
+    _ = it.order("PO-1", [Wanted { edition_id: it.v1 }])
+    _ = install(it.mobile_owner, "a", it.v1)
+    _ = it.signed_audit()
+    _ = install(it.mobile_owner, "b", it.v1)
+
+    expect not is_saved("update audit set shortfall = 1")
+    expect not is_saved("delete from audit")
+    expect not is_saved("update audit_assignment set line_id = null")
+    expect not is_saved("delete from audit_assignment")
+    expect not is_saved("insert into audit_assignment values (1, 2, null)")
+
+    draft = it.draft_audit()
+    expect is_saved("delete from audit where id = {draft}")
+  })
+}

@@ -46,7 +46,7 @@ pub data Evidence is Json {
 }
 
 pub data Filter is http.Query {
-  id: Int? = none,
+  installation_id: Int? = none,
   product_id: Int? = none,
   subsidiary_id: Int? = none,
   covered: Bool? = none,
@@ -71,7 +71,7 @@ pub fn page(
     select * from {assignments} assignment
     join {catalog.subjects()} subject using (edition_id, subsidiary_id)
     """
-  if filter.id is some(id) { rows = rows.where("id = {id}") }
+  if filter.installation_id is some(id) { rows = rows.where("id = {id}") }
   if filter.product_id is some(id) { rows = rows.where("product_id = {id}") }
   if filter.subsidiary_id is some(id) { rows = rows.where("subsidiary_id = {id}") }
   if filter.covered is some(covered) { rows = rows.where("(line_id is not null) = {covered}") }

@@ -97,6 +97,11 @@ fn list_installations(
 }
 
 fn show_installation(viewer: Viewer, edit tx: Tx, id: Int) -> Evidence {
-  found = evidence.page(edit tx, current(viewer), Filter { id }, db.PageRequest { limit: 1 })
+  found = evidence.page(
+    edit tx,
+    current(viewer),
+    Filter { installation_id: id },
+    db.PageRequest { limit: 1 },
+  )
   error.found(found.items.first())
 }

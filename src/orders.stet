@@ -10,6 +10,7 @@ import server/row
 import server/verbs { Verbs }
 import ./access { Office, Purchaser }
 import ./assignments
+import ./audits
 import ./catalog { Edition }
 import ./fields { Name, Paging, key_of }
 import ./licenses { Scope }
@@ -59,7 +60,7 @@ fn enter_order(purchaser: Purchaser, edit tx: Tx, new: NewOrder) -> Created<Ente
     line_ids.push(line_id)
   }
 
-  assignments.rematch(purchaser.turn, edit tx, products_in(edit tx, id))
+  follow_change(purchaser, edit tx, id)
   Created(Entered { id, line_ids })
 }
 
@@ -106,6 +107,12 @@ fn check_upgrade(edit tx: Tx, base_id: Int, edition: Edition, quantity: Quantity
   }
 }
 
+// Updates all that depends on the rights, once an order has been entered or voided.
+fn follow_change(purchaser: Purchaser, edit tx: Tx, order_id: Int) {
+  assignments.rematch(purchaser.turn, edit tx, products_in(edit tx, order_id))
+  audits.mark_drafts_stale(purchaser.turn, edit tx)
+}
+
 fn products_in(edit tx: Tx, order_id: Int) -> List<Int> {
   tx.all<Int>("""
     select distinct edition.product_id from {access.lines()}
@@ -138,7 +145,7 @@ fn void_order(purchaser: Purchaser, edit tx: Tx, id: Int) {
   }
 
   assignments.release(purchaser.turn, edit tx, lines.map(line => line.id))
-  assignments.rematch(purchaser.turn, edit tx, products_in(edit tx, id))
+  follow_change(purchaser, edit tx, id)
 }
 
 // ## Reading orders

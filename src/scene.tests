@@ -129,3 +129,12 @@ pub fn is_saved(statement: sql.Statement) -> Bool {
 
   true
 }
+
+pub fn Company.draft_audit(self) -> Int { @auditor.post("/audits", named("2027 Q1")).int_at("id") }
+pub fn Company.sign(self, audit_id: Int) -> Reply { @auditor.post("/audits/{audit_id}/sign", "") }
+
+pub fn Company.signed_audit(self) -> Int {
+  id = @draft_audit()
+  expect @sign(id).status() == 204
+  id
+}

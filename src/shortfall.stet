@@ -14,11 +14,11 @@ data Tally is Row { subject: Subject, installed: Int, uncovered: Int }
 data Gap { subject: Flat<Subject>, quantity: Int }
 data Shortfall is Json { installed: Int, covered: Int, shortfall: Int, lines: List<Gap> }
 
-fn show_shortfall(_: Office, edit tx: Tx) -> Shortfall {
+fn show_shortfall(caller: Office, edit tx: Tx) -> Shortfall {
   tallies = tx.all<Tally>("""
     select * from (
       select edition_id, subsidiary_id, count(*) as installed, count(*) - count(line_id) as uncovered
-      from {access.installations_to_count()} where retired_at is null
+      from {access.all_installations(caller)} where retired_at is null
       group by edition_id, subsidiary_id) tally
     join {catalog.subjects()} subject using (edition_id, subsidiary_id)
     order by product_id, edition_id, subsidiary_id

@@ -1,0 +1,104 @@
+// An audit is a copy of every installation's assignment at one moment. An auditor takes it, reviews
+// it and signs it. The live assignments go on changing, and the copy doesn't.
+import error
+import json { Json }
+import sql { Row }
+import server/db { Page, Tx }
+import server/http { Created }
+import server/row
+import server/verbs { Verbs }
+import ./access { Auditor, Office, Turn }
+import ./evidence { Assignment, Evidence, Filter }
+import ./fields { Added, Name, Paging }
+
+pub fn add_routes(edit router: http.Router<Text>) {
+  router.read("GET /audits", list_audits)
+  router.query("GET /audits/:id", show_audit)
+  router.query("GET /audits/:id/evidence", list_evidence)
+  router.change("POST /audits", take_audit)
+  router.change("POST /audits/:id/sign", sign)
+  router.change("DELETE /audits/:id", discard)
+}
+
+// A draft goes stale when the rights change, since its shortfall may no longer be the smallest.
+type Status = draft | stale | signed
+Status is Row
+
+data Audit is Json, Row {
+  id: Int,
+  name: Text,
+  status: Status,
+  installed: Int,
+  shortfall: Int,
+  taken_by: Int,
+  taken_at: Moment,
+  signed_by: Int?,
+  signed_at: Moment?,
+}
+
+fn list_audits(_: Office, paging: Paging) -> Page<Audit> {
+  db.page<Audit>(access.audits(), "id", paging.page())
+}
+
+fn find(edit tx: Tx, id: Int) -> Audit { error.found(tx.find<Audit>(access.audits(), id)) }
+
+fn show_audit(_: Office, edit tx: Tx, id: Int) -> Audit { find(edit tx, id) }
+
+fn list_evidence(
+  caller: Office,
+  edit tx: Tx,
+  id: Int,
+  filter: Filter,
+  paging: Paging,
+) -> Page<Evidence> {
+  audit = find(edit tx, id)
+  assignments: sql.Rows<Assignment> = """
+    select kept.installation_id as id, system, edition_id, subsidiary_id, declared_by, declared_at,
+      kept.line_id
+    from {access.audit_assignments()} kept
+    join {access.all_installations(caller)} on installation.id = kept.installation_id
+    where kept.audit_id = {audit.id}
+    """
+  evidence.page(edit tx, assignments, filter, paging.page())
+}
+
+data NewAudit is Json { name: Name }
+
+fn take_audit(auditor: Auditor, edit tx: Tx, new: NewAudit) -> Created<Added> {
+  installations = access.assignable(auditor.turn).read_only()
+  added = row.required(tx.execute_one<Added>("""
+    insert into {access.audits_to_edit(auditor.turn)} (name, taken_by, installed, shortfall)
+    values (
+      {new.name}, {auditor.id}, (select count(*) from {installations}),
+      (select count(*) from {installations} where installation.line_id is null))
+    returning id
+    """))
+  tx.execute("""
+    insert into {access.audit_assignments_to_edit(auditor)} (audit_id, installation_id, line_id)
+    select {added.id}, id, line_id from {installations}
+    """)
+  Created(added)
+}
+
+// Has to follow every change to the orders.
+pub fn mark_drafts_stale(turn: Turn, edit tx: Tx) {
+  tx.execute("update {access.audits_to_edit(turn)} set status = 'stale' where status = 'draft'")
+}
+
+fn sign(auditor: Auditor, edit tx: Tx, id: Int) {
+  match find(edit tx, id).status {
+    :signed => fail already_signed()
+    :stale => fail error.conflict("The orders have changed. Take a new audit.", code: "stale")
+    :draft => tx.must_change("""
+      update {access.audits_to_edit(auditor.turn)}
+      set status = 'signed', signed_by = {auditor.id}, signed_at = now() where id = {id}
+      """)
+  }
+}
+
+fn discard(auditor: Auditor, edit tx: Tx, id: Int) {
+  if find(edit tx, id).status is :signed { fail already_signed() }
+  tx.must_change("delete from {access.audits_to_edit(auditor.turn)} where id = {id}")
+}
+
+fn already_signed() -> error.Error { error.conflict("It's signed.", code: "already_signed") }
