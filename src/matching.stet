@@ -29,6 +29,7 @@ fn entitled_pairs(demands: [Demand], supplies: [Supply], earlier: [Share]) -> Li
 
   var pairs = List<Share>(), spare = supplies.map(supply => Int(supply.usable()))
   for demand, wanted in demands {
+    if wanted.count == 0 { continue }
     for supply, offered in supplies {
       if not offered.rights.allow(wanted) { continue }
       count = min(had.get((demand, supply)) else 0, spare[supply])
