@@ -222,3 +222,15 @@ pub fn audit_assignments() -> Rows<AuditAssignments> { AuditAssignments.rows().r
 pub fn audit_assignments_to_edit(_: Auditor) -> Writable<AuditAssignments, Everyone> {
   AuditAssignments.rows()
 }
+
+pub type Tallies {}
+Tallies is tables.Shared { name = "audit_tally" }
+
+pub fn tallies() -> Rows<Tallies> { Tallies.rows().read_only() }
+pub fn tallies_to_edit(_: Auditor) -> Writable<Tallies, Everyone> { Tallies.rows() }
+
+pub type Closings {}
+Closings is tables.Shared { name = "closing" }
+
+pub fn closings() -> Rows<Closings> { Closings.rows().read_only() }
+pub fn closings_to_edit(_: Purchaser) -> Writable<Closings, Everyone> { Closings.rows() }

@@ -67,15 +67,23 @@ data NewAudit is Json { name: Name }
 fn take_audit(auditor: Auditor, edit tx: Tx, new: NewAudit) -> Created<Added> {
   installations = access.assignable(auditor.turn).read_only()
   added = row.required(tx.execute_one<Added>("""
-    insert into {access.audits_to_edit(auditor.turn)} (name, taken_by, installed, shortfall)
+    insert into {access.audits_to_edit(auditor.turn)}
+      (name, taken_by, installed, shortfall, last_order_id)
     values (
       {new.name}, {auditor.id}, (select count(*) from {installations}),
-      (select count(*) from {installations} where installation.line_id is null))
+      (select count(*) from {installations} where installation.line_id is null),
+      (select coalesce(max(purchase_order.id), 0) from {access.orders()}))
     returning id
     """))
   tx.execute("""
     insert into {access.audit_assignments_to_edit(auditor)} (audit_id, installation_id, line_id)
     select {added.id}, id, line_id from {installations}
+    """)
+  tx.execute("""
+    insert into {access.tallies_to_edit(auditor)}
+      (audit_id, edition_id, subsidiary_id, installed, uncovered)
+    select {added.id}, edition_id, subsidiary_id, count(*), count(*) - count(line_id)
+    from {installations} group by edition_id, subsidiary_id order by edition_id, subsidiary_id
     """)
   Created(added)
 }

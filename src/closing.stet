@@ -1,10 +1,11 @@
 // Works out which lines of a true-up an order closes.
+import sql { Row }
 import ./coverage { Count, Demand, Rights, Share, Supply }
 import ./matching
 
 // An audit's installations of one edition at one subsidiary. The `settled` ones were covered in the
 // audit or by an order since, and the `open` ones are still on the true-up.
-pub data Owed { edition_id: Int, subsidiary_id: Int, settled: Count, open: Count }
+pub data Owed is Row { edition_id: Int, subsidiary_id: Int, settled: Count, open: Count }
 
 // How many of each `owed` the order closes. `supplies` are all the lines up to and including that
 // order's, and `bought` are its own.

@@ -180,5 +180,32 @@ pub Migrations is db.Schema {
       "audit_assignment",
       "not exists (select 1 from audit where audit.id = old.audit_id)",
     ),
+    db.step(
+      "create_true_up",
+      """
+        alter table audit add last_order_id bigint not null;
+        create table audit_tally (
+          id bigserial primary key,
+          audit_id bigint not null references audit on delete cascade,
+          edition_id bigint not null references edition,
+          subsidiary_id bigint not null references subsidiary,
+          installed bigint not null,
+          uncovered bigint not null,
+          unique (audit_id, edition_id, subsidiary_id));
+        create index on audit_tally (edition_id);
+        create table closing (
+          tally_id bigint not null references audit_tally,
+          order_id bigint not null references purchase_order,
+          quantity bigint not null check (quantity > 0),
+          primary key (tally_id, order_id));
+        create index on closing (order_id)
+        """,
+    ),
+    db_rules.on_update("true_up_is_final", "audit_tally", "false"),
+    db_rules.always(
+      "true_up_is_closed_once",
+      "audit_tally",
+      "uncovered >= (select coalesce(sum(quantity), 0) from closing where tally_id = audit_tally.id)",
+    ),
   ]
 }

@@ -40,6 +40,8 @@ test "the database refuses any change to a signed audit" {
     expect not is_saved("update audit_assignment set line_id = null")
     expect not is_saved("delete from audit_assignment")
     expect not is_saved("insert into audit_assignment values (1, 2, null)")
+    expect not is_saved("update audit_tally set uncovered = 1")
+    expect not is_saved("insert into closing values (1, 1, 1)")  // Nothing was short.
 
     draft = it.draft_audit()
     expect is_saved("delete from audit where id = {draft}")

@@ -14,7 +14,13 @@ pub fn Scope.of(ids: List<Int>?) -> Scope {
 }
 
 // Each unit of an upgrade consumes one unit of the line that it upgrades.
-pub data Line is Row { id: Int, quantity: Count, rights: Rights, upgrades_line_id: Int? }
+pub data Line is Row {
+  id: Int,
+  order_id: Int,
+  quantity: Count,
+  rights: Rights,
+  upgrades_line_id: Int?,
+}
 
 // The oldest come first.
 pub fn of_product(edit tx: Tx, product_id: Int) -> List<Line> {

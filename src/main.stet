@@ -17,6 +17,7 @@ import ./database
 import ./installations
 import ./orders
 import ./shortfall
+import ./true_ups
 
 fn add_routes(edit router: http.Router<Text>) {
   accounts.add_routes(edit router)
@@ -25,6 +26,7 @@ fn add_routes(edit router: http.Router<Text>) {
   installations.add_routes(edit router)
   shortfall.add_routes(edit router)
   audits.add_routes(edit router)
+  true_ups.add_routes(edit router)
   router.health("/healthz", () => true)
 }
 

@@ -14,6 +14,7 @@ import ./audits
 import ./catalog { Edition }
 import ./fields { Name, Paging, key_of }
 import ./licenses { Scope }
+import ./true_ups
 
 pub fn add_routes(edit router: http.Router<Text>) {
   router.read("GET /orders", list_orders)
@@ -109,7 +110,12 @@ fn check_upgrade(edit tx: Tx, base_id: Int, edition: Edition, quantity: Quantity
 
 // Updates all that depends on the rights, once an order has been entered or voided.
 fn follow_change(purchaser: Purchaser, edit tx: Tx, order_id: Int) {
-  assignments.rematch(purchaser.turn, edit tx, products_in(edit tx, order_id))
+  product_ids = products_in(edit tx, order_id)
+  assignments.rematch(purchaser.turn, edit tx, product_ids)
+  for product_id in product_ids {
+    true_ups.close_from(purchaser, edit tx, product_id, order_id)
+  }
+
   audits.mark_drafts_stale(purchaser.turn, edit tx)
 }
 
