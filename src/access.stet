@@ -49,6 +49,10 @@ pub fn sign_in(request: http.SignInRequest, admin_token: keys.Key) -> auth.SignI
 // one has read is still true when it commits. Admitting a caller who makes them waits for the turn.
 pub check Turn {}
 
+// A change may wait for others, and then match a large product or copy every assignment.
+pub const turn_limits = http.Options { time_limit: 5m, cpu: longest_match, memory: 1 << 30 }
+pub const longest_match = 10s
+
 type Ledger {}
 Ledger is tables.Shared { name = "ledger" }
 

@@ -15,9 +15,11 @@ pub fn add_routes(edit router: http.Router<Text>) {
   router.read("GET /audits", list_audits)
   router.query("GET /audits/:id", show_audit)
   router.query("GET /audits/:id/evidence", list_evidence)
-  router.change("POST /audits", take_audit)
-  router.change("POST /audits/:id/sign", sign)
-  router.change("DELETE /audits/:id", discard)
+  router.with(access.turn_limits, changes => {
+    changes.change("POST /audits", take_audit)
+    changes.change("POST /audits/:id/sign", sign)
+    changes.change("DELETE /audits/:id", discard)
+  })
 }
 
 // A draft goes stale when the rights change, since its shortfall may no longer be the smallest.

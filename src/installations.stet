@@ -14,8 +14,10 @@ import ./fields { Name, Paging, key_of }
 pub fn add_routes(edit router: http.Router<Text>) {
   router.query("GET /installations", list_installations)
   router.query("GET /installations/:id", show_installation)
-  router.change("POST /installations", declare)
-  router.change("DELETE /installations/:id", retire)
+  router.with(access.turn_limits, changes => {
+    changes.change("POST /installations", declare)
+    changes.change("DELETE /installations/:id", retire)
+  })
 }
 
 data NewInstallation is Json { system: Name, edition_id: Int }

@@ -40,13 +40,14 @@ fn main() {
     fail config.invalid("ADMIN_TOKEN", "it's under 16 bytes, so it could be guessed")
   }
 
-  http_config = http.Config { max_body: 1 << 20, staff_role: Int(Role.admin) }
+  http_config = http.Config { max_body: 2 << 20, staff_role: Int(Role.admin) }
 
   // Check the settings first, since a migration can't be undone.
   http_config.validate(host)
 
   // Changes take turns by a lock (access.Turn), and each has to see what the one before committed.
   var opened = db.open_from_settings(db.all_read_committed())
+  opened.idle_transaction_timeout = access.longest_match + 3s  // It's idle while we're matching.
   opened.migrate<database.Migrations>()
 
   // Up to four cores serve requests. They share what's created above, and the database's

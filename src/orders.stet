@@ -19,8 +19,10 @@ import ./true_ups
 pub fn add_routes(edit router: http.Router<Text>) {
   router.read("GET /orders", list_orders)
   router.query("GET /orders/:id", show_order)
-  router.change("POST /orders", enter_order)
-  router.change("POST /orders/:id/void", void_order)
+  router.with(access.turn_limits, changes => {
+    changes.change("POST /orders", enter_order)
+    changes.change("POST /orders/:id/void", void_order)
+  })
 }
 
 // ## Entering an order

@@ -20,7 +20,7 @@ pub fn add_routes(edit router: http.Router<Text>) {
 
 // An audit's installations of one edition at one subsidiary. It's a line of the true-up if any of
 // them were uncovered.
-data Tally is Row { id: Int, audit_id: Int, last_order_id: Int, owed: Owed }
+data Tally is Row { id: Int, audit_id: Int, owed: Owed }
 
 data Closing is Row { tally_id: Int, order_id: Int, quantity: Int }
 
@@ -36,35 +36,26 @@ pub fn close_from(purchaser: Purchaser, edit tx: Tx, product_id: Int, first_orde
     """)
 
   lines = licenses.of_product(edit tx, product_id)
-  for _, tallies in signed_tallies(edit tx, product_id).group_by(tally => tally.audit_id) {
-    later = lines
-      .map(line => line.order_id)
-      .filter(id => { id >= first_order_id and id > tallies[0].last_order_id })
-    _ = tx.insert_all(closings, closings_by(Set.of(later).keys(), tallies, lines))
-  }
-}
-
-fn closings_by(order_ids: [Int], tallies: [Tally], lines: [licenses.Line]) -> List<Closing> {
-  var owed = tallies.map(tally => tally.owed), closings = List<Closing>()
-  for order_id in order_ids {
-    if owed.all(each => each.open == 0) { break }
-
+  for order_id in Set.of(lines.map(line => line.order_id).filter(id => id >= first_order_id)) {
     supplies = licenses.supplies(lines.filter(line => line.order_id <= order_id))
     bought = lines.filter(line => line.order_id == order_id).map(line => copy line.rights)
-    for at, quantity in closing.closed_by(owed, supplies, bought) {
-      if quantity == 0 { continue }
-      owed[at].open -= quantity
-      owed[at].settled += quantity
-      closings.push(Closing { tally_id: tallies[at].id, order_id, quantity })
+    for _, tallies in tallies_before(edit tx, product_id, order_id).group_by(it => it.audit_id) {
+      if tallies.all(tally => tally.owed.open == 0) { continue }
+
+      quantities = closing.closed_by(tallies.map(tally => tally.owed), supplies, bought)
+      rows = List.filled_by(tallies.size, at => {
+        Closing { tally_id: tallies[at].id, order_id, quantity: quantities[at] }
+      })
+
+      _ = tx.insert_all(closings, rows.filter(row => row.quantity > 0))
     }
   }
-
-  closings
 }
 
-fn signed_tallies(edit tx: Tx, product_id: Int) -> List<Tally> {
+// A product's tallies in the signed audits that were taken before an order.
+fn tallies_before(edit tx: Tx, product_id: Int, order_id: Int) -> List<Tally> {
   tx.all<Tally>("""
-    select tally.id, audit_id, last_order_id, edition_id, subsidiary_id,
+    select tally.id, audit_id, edition_id, subsidiary_id,
       tally.installed - uncovered + closed as settled, uncovered - closed as open
     from {access.tallies()} tally
     join {access.audits()} on audit.id = tally.audit_id
@@ -72,7 +63,8 @@ fn signed_tallies(edit tx: Tx, product_id: Int) -> List<Tally> {
     cross join lateral (
       select coalesce(sum(quantity), 0)::bigint as closed from {access.closings()}
       where closing.tally_id = tally.id) so_far
-    where audit.status = 'signed' and edition.product_id = {product_id}
+    where audit.status = 'signed' and audit.last_order_id < {order_id}
+      and edition.product_id = {product_id}
     order by tally.id
     """)
 }

@@ -1,0 +1,166 @@
+#!/usr/bin/env python3
+"""Runs two copies of the built server on one database, with the largest requests that they take.
+
+INSTALLATIONS and LINES set the size of the one large product.
+"""
+import json, os, random, re, subprocess, time, urllib.error, urllib.request
+from collections import Counter
+from concurrent.futures import ThreadPoolExecutor
+
+INSTALLATIONS = int(os.environ.get("INSTALLATIONS", 20_000))
+LINES = int(os.environ.get("LINES", 1_000))
+PORTS = [int(os.environ["PORT"]), int(os.environ["PORT"]) + 1]
+ADMIN = "a token for this script alone"
+rng = random.Random(1)
+slowest = {}
+
+
+def call(token, method, path, body=None, copy=0):
+    request = urllib.request.Request(
+        f"http://127.0.0.1:{PORTS[copy]}{path}",
+        data=None if body is None else json.dumps(body).encode(),
+        headers={"authorization": f"Bearer {token}", "content-type": "application/json"},
+        method=method,
+    )
+    began = time.monotonic()
+    try:
+        with urllib.request.urlopen(request, timeout=120) as reply:
+            text = reply.read()
+    except urllib.error.HTTPError as refusal:
+        raise AssertionError(f"{method} {path}: {refusal.code} {refusal.read()}") from None
+    route = method + " " + re.sub(r"\d+", ":id", path.split("?")[0])
+    slowest[route] = max(slowest.get(route, 0), time.monotonic() - began)
+    return json.loads(text) if text else None
+
+
+def wait_until_up(copy):
+    for _ in range(600):
+        try:
+            return urllib.request.urlopen(f"http://127.0.0.1:{PORTS[copy]}/healthz").close()
+        except OSError:
+            time.sleep(0.1)
+    raise AssertionError("the server didn't start")
+
+
+def add(path, **body):
+    return call(ADMIN, "POST", path, body)["id"]
+
+
+def account(role, **more):
+    id = add("/accounts", name=role, role=role, **more)
+    return call(ADMIN, "POST", f"/accounts/{id}/token")["token"]
+
+
+def product(name, edition_count):
+    id = add("/products", name=name)
+    return [add(f"/products/{id}/editions", name=f"v{n}", rank=n) for n in range(edition_count)]
+
+
+def all_pages(token, path):
+    page = {"next": ""}
+    while page.get("next") is not None:
+        page = call(token, "GET", f"{path}?after={page['next']}")
+        yield from page["items"]
+
+
+def run():
+    subsidiaries = [add("/subsidiaries", name=f"자회사 {n}") for n in range(40)]
+    owners = [account("owner", subsidiary_id=id) for id in subsidiaries]
+    purchaser, auditor = account("purchaser"), account("auditor")
+    editions = product("Database", 10)
+    small = [product(f"Tool {n}", 1)[0] for n in range(200)]
+    bought, orders = {}, []
+
+    def order(lines):
+        for at in range(0, len(lines), 200):
+            body = dict(reference=f"PO-{len(orders)}", supplier="한빛", purchased_on="2027-01-04")
+            entered = call(purchaser, "POST", "/orders", dict(body, lines=lines[at : at + 200]))
+            bought.update(zip(entered["line_ids"], lines[at:]))
+            orders.append(entered["id"])
+
+    def random_line():
+        rank = rng.randrange(len(editions))
+        return dict(
+            edition_id=editions[rank],
+            quantity=rng.randint(1, 2 * INSTALLATIONS // LINES - 1),
+            downgrade_ids=editions[max(rank - 3, 0) : rank],
+            subsidiaries="all" if rng.random() < 0.2 else {"only": rng.sample(subsidiaries, 2)},
+        )
+
+    def declare(n, edition_ids):
+        systems = [f"{n}-{at}-".ljust(200, "망") for at in range(len(edition_ids))]
+        items = [dict(system=s, edition_id=e) for s, e in zip(systems, edition_ids)]
+        call(owners[n % len(owners)], "POST", "/installations", {"installations": items}, n % 2)
+
+    # Owners declare through both copies while purchasing enters its orders.
+    batches = [rng.choices(editions, k=1_000) for _ in range(INSTALLATIONS // 1_000)] + [small * 5]
+    with ThreadPoolExecutor(4) as pool:
+        entering = pool.submit(order, [random_line() for _ in range(LINES)])
+        list(pool.map(declare, range(len(batches)), batches))
+        entering.result()
+    order([dict(edition_id=id, quantity=3, subsidiaries="all") for id in small])
+    order([
+        dict(line, edition_id=editions[-1], upgrades_line_id=id)
+        for id, line in list(bought.items())[:200]
+        if line["edition_id"] != editions[-1]
+    ])
+
+    audit = call(auditor, "POST", "/audits", {"name": "2027"})["id"]
+    call(auditor, "POST", f"/audits/{audit}/sign")
+    evidence = list(all_pages(auditor, f"/audits/{audit}/evidence"))
+    assert len(evidence) == INSTALLATIONS + 1_000
+
+    used = Counter()
+    for line in bought.values():
+        used[line.get("upgrades_line_id")] += line["quantity"]
+    for item in (item for item in evidence if "license" in item):
+        line = bought[item["license"]["line_id"]]
+        used[item["license"]["line_id"]] += 1
+        assert item["edition_id"] in [line["edition_id"], *line.get("downgrade_ids", [])]
+        scope = line["subsidiaries"]
+        assert scope == "all" or item["subsidiary_id"] in scope["only"]
+    assert all(used[id] <= line["quantity"] for id, line in bought.items())
+
+    true_up = call(purchaser, "GET", f"/audits/{audit}/true-up")
+    uncovered = sum(item["basis"] == "uncovered" for item in evidence)
+    assert 0 < uncovered == true_up["quantity"] == call(auditor, "GET", "/shortfall")["shortfall"]
+
+    # Buying just what the true-up lists closes it, even if a mistaken order had closed it first.
+    mistake = len(orders)
+    order([dict(random_line(), quantity=1_000_000, subsidiaries="all")])
+    listed = [
+        dict(
+            edition_id=line["edition_id"],
+            quantity=line["quantity"],
+            subsidiaries={"only": [line["subsidiary_id"]]},
+        )
+        for line in true_up["lines"]
+    ]
+    for at in range(0, len(listed), 10):
+        order(listed[at : at + 10])
+    call(purchaser, "POST", f"/orders/{orders[mistake]}/void")
+    assert call(purchaser, "GET", f"/audits/{audit}/true-up")["status"] == "closed"
+    assert call(auditor, "GET", "/shortfall", copy=1)["shortfall"] == 0
+    assert call(auditor, "GET", "/installations?covered=false")["items"] == []
+    assert list(all_pages(auditor, f"/audits/{audit}/evidence")) == evidence
+
+    call(auditor, "GET", f"/orders/{orders[0]}")
+    first = call(owners[0], "GET", "/installations")["items"][0]["id"]
+    call(owners[0], "DELETE", f"/installations/{first}")
+    draft = call(auditor, "POST", "/audits", {"name": "draft"})["id"]
+    call(auditor, "DELETE", f"/audits/{draft}")
+
+
+servers = []
+try:
+    for copy, port in enumerate(PORTS):
+        settings = dict(os.environ, PORT=str(port), ADMIN_TOKEN=ADMIN)
+        servers.append(subprocess.Popen([os.environ["PROGRAM"]], env=settings))
+        wait_until_up(copy)
+    run()
+finally:
+    for server in servers:
+        server.terminate()
+        server.wait()
+    for route, seconds in sorted(slowest.items()):
+        print(f"{seconds:7.2f} s  {route}")
