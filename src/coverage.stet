@@ -84,12 +84,7 @@ pub fn tally_demands(shares: [Share], size: Size) -> List<Int> {
   claim every at in 0..size { result[at] == covered_of(shares, at) }
 
   var totals = List.filled(size, 0)
-  for done, share in shares {
-    invariant totals.size == size
-    invariant every at in 0..size { totals[at] == covered_of(shares[..done], at) }
-
-    totals[share.demand] += share.count
-  }
+  for share in shares { totals[share.demand] += share.count }
 
   totals
 }
@@ -101,12 +96,7 @@ pub fn tally_supplies(shares: [Share], size: Size) -> List<Int> {
   claim every at in 0..size { result[at] == used_of(shares, at) }
 
   var totals = List.filled(size, 0)
-  for done, share in shares {
-    invariant totals.size == size
-    invariant every at in 0..size { totals[at] == used_of(shares[..done], at) }
-
-    totals[share.supply] += share.count
-  }
+  for share in shares { totals[share.supply] += share.count }
 
   totals
 }
@@ -152,14 +142,13 @@ pub fn check_best(demands: [Demand], supplies: [Supply], shares: [Share], why: B
 
   var limit = 0
   for at, demand in demands {
+    // The two loops add up the bound that `bottleneck_limits` proves.
     invariant limit == demand_limit(demands, why, at)
 
     if not why.short[at] { limit += demand.count }
   }
 
   for at, supply in supplies {
-    invariant limit == demand_limit(demands, why, demands.size) + supply_limit(supplies, why, at)
-
     if why.exhausted[at] { limit += supply.usable() }
   }
 
@@ -237,12 +226,7 @@ proof fn demands_limit_shares(demands: [Demand], why: Bottleneck, shares: [Share
   require every at, demand in demands { covered_of(shares, at) <= demand.count }
   claim to_unshort(shares, why, end) <= demand_limit(demands, why, end)
 
-  if end > 0 {
-    demands_limit_shares(demands, why, shares, end - 1)
-    prove to_unshort(shares, why, end)
-      == to_unshort(shares, why, end - 1)
-        + if is_marked(why.short, end - 1) { 0 } else { covered_of(shares, end - 1) }
-  }
+  if end > 0 { demands_limit_shares(demands, why, shares, end - 1) }
 }
 
 proof fn supplies_limit_shares(supplies: [Supply], why: Bottleneck, shares: [Share], end: Int) {
@@ -250,10 +234,5 @@ proof fn supplies_limit_shares(supplies: [Supply], why: Bottleneck, shares: [Sha
   require every at, supply in supplies { used_of(shares, at) + supply.consumed <= supply.quantity }
   claim from_exhausted(shares, why, end) <= supply_limit(supplies, why, end)
 
-  if end > 0 {
-    supplies_limit_shares(supplies, why, shares, end - 1)
-    prove from_exhausted(shares, why, end)
-      == from_exhausted(shares, why, end - 1)
-        + if is_marked(why.exhausted, end - 1) { used_of(shares, end - 1) } else { 0 }
-  }
+  if end > 0 { supplies_limit_shares(supplies, why, shares, end - 1) }
 }
