@@ -18,3 +18,35 @@
 6. A true-up line is only closed by purchases that cover it, and never by more than it asked for.
 7. Only purchasing enters orders, only auditors sign, and a system owner sees no other subsidiary's
    installations.
+
+## Other rules
+Rights
+- An edition's rank grants nothing. A line covers an older edition only if it lists it.
+- An upgrade names one older line of the same product, and consumes a unit of it for each of its own.
+  It has just the rights entered on it, and can be upgraded in turn.
+- An upgrade takes spare units first. It may take those in use, which can leave installations
+  uncovered.
+- Licenses don't expire, and count from when they're entered, whatever `purchased_on` says.
+- `"all"` includes subsidiaries that are added later.
+- No two orders in force have the same reference. A void order stays on file, gives back what its
+  upgrades consumed, and frees its reference. One that another order upgrades can't be voided.
+
+Installations
+- A system has each edition once at its subsidiary. Give a second instance a system name of its own.
+- Any owner at a subsidiary may retire its installations.
+- No assignment moves unless rearranging covers more, or its unit is consumed or voided.
+- Among installations of one edition at one subsidiary, the earliest declared is the first to get a
+  license. Where different ones compete for a unit, which stays uncovered isn't specified.
+- Names and references ignore case, outer spaces and how Hangul is composed. They can't be changed.
+
+Audits and true-ups
+- An audit covers the whole company, as it was when the draft was taken. Later declarations and
+  retirements don't stop it from being signed, but entering or voiding any order does.
+- A true-up asks for the installed edition, for the subsidiary that has it.
+- Only orders entered after the audit close its lines. Retiring an installation closes nothing.
+- An order closes what it lets the audit's installations newly cover, even by freeing another unit.
+  Its units go first to installations that were covered and have since lost their license, then to
+  the lines for its own editions, and then to the others.
+- A true-up never grows. What's uncovered later, as by an upgrade, shows in the live shortfall.
+- Each signed audit has its own true-up. If two list the same shortfall, one purchase closes both.
+- Voiding an order reopens what it closed, and what the later orders close is worked out again.
