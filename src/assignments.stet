@@ -37,9 +37,8 @@ fn stored_spreads(turn: Turn, edit tx: Tx, product_id: Int) -> (List<Demand>, Li
     """)
 
   var demands = List<Demand>(), spreads = List<Spread>()
-  for (edition_id, subsidiary_id), group in holdings.group_by(
-    it => (it.edition_id, it.subsidiary_id)
-  ) {
+  groups = holdings.group_by(it => (it.edition_id, it.subsidiary_id))
+  for (edition_id, subsidiary_id), group in groups {
     demands.push(Demand { edition_id, subsidiary_id, count: group.sum(it => Int(it.count)) })
     spreads.push(Map.of(group, it => (it.line_id, Int(it.count))))
   }
@@ -73,7 +72,7 @@ fn as_spreads(demands: [Demand], supplies: [Supply], shares: [Share]) -> List<Sp
   spreads
 }
 
-// Those that were declared first are the first to get a license, and the last to lose one.
+// Those that were declared first are the first to get a license, and the last to leave a line.
 fn apply(turn: Turn, edit tx: Tx, demand: Demand, move: Move) {
   alike = access.assignable(turn)
     .where("edition_id = {demand.edition_id} and subsidiary_id = {demand.subsidiary_id}")

@@ -17,7 +17,8 @@ data Shortfall is Json { installed: Int, covered: Int, shortfall: Int, lines: Li
 fn show_shortfall(caller: Office, edit tx: Tx) -> Shortfall {
   tallies = tx.all<Tally>("""
     select * from (
-      select edition_id, subsidiary_id, count(*) as installed, count(*) - count(line_id) as uncovered
+      select edition_id, subsidiary_id, count(*) as installed,
+        count(*) - count(line_id) as uncovered
       from {access.all_installations(caller)} where retired_at is null
       group by edition_id, subsidiary_id) tally
     join {catalog.subjects()} subject using (edition_id, subsidiary_id)
