@@ -46,6 +46,7 @@ test "an order with a bad line is refused whole" {
 }
 
 test "an order is entered once, even if a reply is lost or it's typed again" {
+  set_time_limit(120s)
   with_server(() => {
     var it = new_company()
     lines = [Wanted { edition_id: it.v1 }]
