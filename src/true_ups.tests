@@ -1,4 +1,5 @@
 import keys
+import random
 import tasks
 import server/scenarios { TestClient }
 import ./scene { Company, Wanted, install, new_company, test_keys, with_server }
@@ -195,5 +196,120 @@ test "later orders go first to what the void of an order from before the audit u
 
     _ = it.order("PO-2", [Wanted { edition_id: it.v1, quantity: 3 }])
     expect status(it, id) == "closed" and credits(it, id) == [(3, 3)]
+  })
+}
+
+// ## Drawn histories
+
+data Entered { id: Int, lines: List<(Int, Wanted)> }
+
+// The orders that are in force, with each line's id.
+data History { company: Company, rng: random.Rng, orders: List<Entered> = [], references: Int = 0 }
+
+fn History.enter(edit self, lines: [Wanted]) -> Int {
+  @references += 1
+  reply = @company.order("PO-{@references}", lines)
+  id = reply.int_at("id")
+  with_ids = List.filled_by(lines.size, at => (reply.int_at("line_ids.{at}"), copy lines[at]))
+  @orders.push(Entered { id, lines: with_ids })
+  id
+}
+
+fn History.void(edit self, order_id: Int) {
+  expect @company.void(order_id).status() == 204
+  @orders.retain(order => order.id != order_id)
+}
+
+fn History.lines(self) -> List<(Int, Wanted)> { @orders.flat_map(order => copy order.lines) }
+
+fn consumed(lines: [Wanted], line_id: Int) -> Int {
+  lines.filter(line => line.upgrades_line_id == line_id).sum(line => line.quantity)
+}
+
+// One or two lines with any rights. Each is likely to be an upgrade, if there's a line to upgrade.
+fn History.draw_order(edit self) -> List<Wanted> {
+  var drawn = List<Wanted>()
+  for _ in 0..=@rng.below(2) {
+    var line = Wanted { edition_id: 1 + @rng.below(3), quantity: 1 + @rng.below(3) }
+    for lower in 1..line.edition_id {
+      if @rng.below(2) == 0 { line.downgrade_ids.push(lower) }
+    }
+
+    if @rng.below(2) == 0 { line.subsidiaries = :only([1 + @rng.below(2)]) }
+
+    all_lines = @lines().map(((_, wanted)) => copy wanted) + drawn
+    bases = @lines().filter(((id, base)) => {
+      base.edition_id < line.edition_id and consumed(all_lines, id) < base.quantity
+    })
+
+    if not bases.is_empty() and @rng.below(4) > 0 {
+      (id, base) = bases[@rng.below(bases.size)]
+      line.upgrades_line_id = id
+      line.quantity = min(line.quantity, base.quantity - consumed(all_lines, id))
+    }
+
+    drawn.push(line)
+  }
+
+  drawn
+}
+
+// Voids one of the orders after `order_id` that no other upgrades, if there is one.
+fn History.void_one_after(edit self, order_id: Int) {
+  all_lines = @lines().map(((_, wanted)) => copy wanted)
+  voidable = @orders.filter(order => {
+    order.id > order_id and order.lines.all(((id, _)) => consumed(all_lines, id) == 0)
+  })
+
+  if not voidable.is_empty() { @void(voidable[@rng.below(voidable.size)].id) }
+}
+
+// Enters a few orders, declares installations and signs audit 1.
+fn audited_history(seed: Int) -> History {
+  company = new_company()
+  var history = History { company, rng: random.new(seed) }
+  _ = history.enter([Wanted { edition_id: company.v1, quantity: 4 }])
+  for _ in 0..2 { _ = history.enter(history.draw_order()) }
+  for owner in [company.mobile_owner, company.cloud_owner] {
+    for edition_id in 1..=3 { install_many(owner, edition_id, history.rng.below(5)) }
+  }
+
+  expect company.signed_audit() == 1
+  history
+}
+
+data Listed is Json { edition_id: Int, subsidiary_id: Int, outstanding: Int }
+
+// An order's lines for just what audit 1's true-up shows as outstanding.
+fn listed(company: Company) -> List<Wanted> {
+  lines = json.decode<List<Listed>>(company.purchaser.get("/audits/1/true-up").json_at("lines"))
+  lines.filter(line => line.outstanding > 0).map(line => Wanted {
+    edition_id: line.edition_id,
+    quantity: line.outstanding,
+    subsidiaries: :only([line.subsidiary_id]),
+  })
+}
+
+test "whatever is entered or voided after an audit, buying what's outstanding closes its true-up" {
+  set_time_limit(3m)
+  seed = each(0..8)
+  with_server(() => {
+    var history = audited_history(seed)
+    company = copy history.company
+    last_audited = history.references
+    for _ in 0..8 {
+      if history.rng.below(4) == 0 {
+        history.void_one_after(last_audited)
+      } else {
+        _ = history.enter(history.draw_order())
+      }
+
+      // It's bought in orders of any size, which are then taken back so that the history can go on.
+      wanted = listed(company)
+      order_ids = wanted.chunks(1 + history.rng.below(6)).map(lines => history.enter(lines))
+      expect status(company, 1) == "closed"
+      for id in order_ids { history.void(id) }
+      expect listed(company) == wanted
+    }
   })
 }
