@@ -7,6 +7,9 @@
 - **Who says which true-up line a purchase closes?** The service does, from the rights that were
   bought, so a line can't be closed by something that doesn't cover it.
 - **Is the smallest shortfall counted in units or in won?** In units. The spec gives no prices.
+- **What did the old units cover, if they're upgraded twice?** What they covered before either
+  upgrade. So going to v2 with no downgrade right, and then to v3 with one, closes no more of a
+  true-up than going straight to v3.
 
 ## Rules that must always hold
 1. A license unit covers at most one installation.
@@ -18,6 +21,8 @@
 6. A true-up line is only closed by purchases that cover it, and never by more than it asked for.
 7. Only purchasing enters orders, only auditors sign, and a system owner sees no other subsidiary's
    installations.
+8. Buying exactly what a true-up shows as outstanding closes it, unless an order that was in force
+   at the audit has since been voided.
 
 ## Other rules
 Rights
@@ -45,8 +50,13 @@ Audits and true-ups
 - A true-up asks for the installed edition, for the subsidiary that has it.
 - Only orders entered after the audit close its lines. Retiring an installation closes nothing.
 - An order closes what it lets the audit's installations newly cover, even by freeing another unit.
-  Its units go first to installations that were covered and have since lost their license, then to
-  the lines for its own editions, and then to the others.
+  Its units go first to installations that the void of an order from before the audit left
+  uncovered, then to the lines for its own editions, and then to the others.
+- An upgrade after the audit never adds to what it takes to close the true-up. Its own units go first
+  to what their old units covered, where their rights allow, and only the rest close lines.
+- An installation that such an upgrade leaves without a unit, once those that were already spare are
+  used, takes none that are bought outright, in that order or a later one. It makes no difference
+  whether it's retired, or whether the audit or an order since had covered it.
 - A true-up never grows. What's uncovered later, as by an upgrade, shows in the live shortfall.
 - Each signed audit has its own true-up. If two list the same shortfall, one purchase closes both.
 - Voiding an order reopens what it closed, and what the later orders close is worked out again.

@@ -1,39 +1,188 @@
-// Works out which lines of a true-up an order closes.
+// Works out which lines of a true-up an order closes. It follows an audit's installations of one
+// product through the orders since, apart from the live assignments, and as if none were retired.
 import sql { Row }
-import ./coverage { Count, Demand, Rights, Share, Supply }
+import ./coverage { Demand, Share, Supply }
+import ./licenses { Line }
 import ./matching
 
-// An audit's installations of one edition at one subsidiary. The `settled` ones were covered in the
-// audit or by an order since, and the `open` ones are still on the true-up.
-pub data Owed is Row { edition_id: Int, subsidiary_id: Int, settled: Count, open: Count }
+// Installations that each have a unit of a line.
+pub data Holding is Row { installed: Demand, line_id: Int }
 
-// How many of each `owed` the order closes. `supplies` are all the lines up to and including that
-// order's, and `bought` are its own.
+// The lines of one order that upgrade the same older line.
+data Upgrade { order_id: Int, base_id: Int }
+
+data Loss { installed: Demand, upgrade: Upgrade }
+
+// Where the installations are that were covered in the audit, or by an order since.
+pub type Standing {
+  held: List<Holding>,
+  waiting: List<Demand>,  // A void uncovered these, so they come before the true-up's lines.
+  lost: List<Loss> = [],  // An upgrade uncovered these, so purchases pass them by.
+}
+
+// `lines` are those from before the audit that are still in force.
+pub fn Standing.at_audit(evidence: [Holding], lines: [Line]) -> Standing {
+  in_force = Set.of(lines.map(line => line.id))
+  var held = evidence.filter(it => in_force.has(it.line_id))
+  voided = evidence.filter(it => not in_force.has(it.line_id)).map(it => it.installed)
+  waiting = assign(edit held, voided, licenses.supplies(lines))
+  Standing { held, waiting }
+}
+
+// Moves on by one order, and returns how many of each `open` line it closes. `lines` are all those
+// in force, up to and including that order's.
 //
-// It matches in three rounds, and a later round never uncovers what an earlier one covered. So a
-// line isn't closed with a unit that a settled installation needs, and what was bought for a line
-// goes to that line before any other.
-pub fn closed_by(owed: [Owed], supplies: [Supply], bought: [Rights]) -> List<Int> {
-  claim result.size == owed.size
-  claim every at, each in owed { 0 <= result[at] <= each.open }
+// It matches in rounds, and a later round never uncovers what an earlier one covered. So a line
+// isn't closed with a unit that a covered installation needs, and what was bought for a line goes
+// to that line before any other.
+pub fn Standing.follow(edit self, order_id: Int, lines: [Line], open: [Demand]) -> List<Int> {
+  claim result.size == open.size
+  claim every at, line in open { 0 <= result[at] <= line.count }
 
-  var shares = List<Share>()
-  shares = matching.cover(demands(owed, _ => false), supplies, shares)
-  shares = matching.cover(demands(owed, each => each.is_named_by(bought)), supplies, shares)
-  shares = matching.cover(demands(owed, _ => true), supplies, shares)
-  coverage.tally_demands(shares, 2 * owed.size).split_off(owed.size)
+  bought = lines.filter(line => line.order_id == order_id)
+  supplies = licenses.supplies(lines)
+  for base_id in Set.of(bought.filter_map(line => line.upgrades_line_id)) {
+    @follow_upgrade(Upgrade { order_id, base_id }, lines, supplies)
+  }
+
+  // Those that are left may use what was spare before this order, but no more of its own units.
+  own_ids = Set.of(bought.map(line => line.id))
+  own = supplies.filter(supply => own_ids.has(supply.line_id))
+  older = supplies.filter(supply => not own_ids.has(supply.line_id))
+  recover(edit @held, edit @lost, it => it.order_id == order_id, older + in_use(own, @held))
+
+  @waiting = assign(edit @held, @waiting, supplies)
+  is_named = open.map(line => bought.any(it => names(it, line)))
+  named =
+    List.filled_by(open.size, at => if is_named[at] { open[at] } else { open[at].with_count(0) })
+  named_left = assign(edit @held, named, supplies)
+  rest = List.filled_by(open.size, at => if is_named[at] { named_left[at] } else { open[at] })
+  left = assign(edit @held, rest, supplies)
+  List.filled_by(open.size, at => open[at].count - left[at].count)
 }
 
-// The settled installations, and then the open ones that are in this round.
-fn demands(owed: [Owed], is_in_round: fn(Owed) -> Bool) -> List<Demand> {
-  owed.map(each => each.demand(each.settled))
-    + owed.map(each => each.demand(if is_in_round(each) { each.open } else { 0 }))
+fn names(bought: Line, line: Demand) -> Bool {
+  bought.rights.edition_id == line.edition_id and bought.rights.allow(line)
 }
 
-fn Owed.demand(self, count: Count) -> Demand {
-  Demand { edition_id: @edition_id, subsidiary_id: @subsidiary_id, count }
+// Gives an upgrade's units to what their old units covered, and then to what those had covered
+// before an earlier upgrade. Any that the old line no longer has room for are lost.
+fn Standing.follow_upgrade(edit self, upgrade: Upgrade, lines: [Line], supplies: [Supply]) {
+  line_ids = lines.filter(line => Upgrade.of(line) == upgrade).map(line => line.id)
+  family = supplies.filter(it => it.line_id == upgrade.base_id or line_ids.has(it.line_id))
+  var holders = @held.filter(it => it.line_id == upgrade.base_id)
+  @held.retain(it => it.line_id != upgrade.base_id)
+
+  displaced = evict(edit holders, family)
+  for installed in assign(edit holders, displaced, family) {
+    @lost.push(Loss { installed, upgrade })
+  }
+
+  earlier = upgrades_behind(upgrade.base_id, lines)
+  recover(edit holders, edit @lost, it => earlier.has(it), family)
+  @held.append(holders)
 }
 
-fn Owed.is_named_by(self, bought: [Rights]) -> Bool {
-  bought.any(rights => rights.edition_id == @edition_id and rights.allow(@demand(@open)))
+fn Upgrade.of(line: Line) -> Upgrade? {
+  Upgrade { order_id: line.order_id, base_id: try line.upgrades_line_id }
+}
+
+// The upgrades that a line's units have come through.
+fn upgrades_behind(line_id: Int, lines: [Line]) -> List<Upgrade> {
+  var found = List<Upgrade>(), id = line_id
+  for line in reverse lines {
+    if line.id != id { continue }
+    upgrade = Upgrade.of(line) else break
+    found.push(upgrade)
+    id = upgrade.base_id
+  }
+
+  found
+}
+
+// Finds units for what the chosen upgrades uncovered.
+fn recover(
+  edit held: List<Holding>,
+  edit lost: List<Loss>,
+  is_chosen: fn(Upgrade) -> Bool,
+  supplies: [Supply],
+) {
+  wanted =
+    lost.map(it => if is_chosen(it.upgrade) { it.installed } else { it.installed.with_count(0) })
+  for at, left in assign(edit held, wanted, supplies) {
+    lost[at].installed.count -= wanted[at].count - left.count
+  }
+
+  lost.retain(it => it.installed.count > 0)
+}
+
+// ## Holdings
+
+// Takes out the installations that their lines no longer have units for.
+fn evict(edit held: List<Holding>, supplies: [Supply]) -> List<Demand> {
+  var room = Map.of(supplies, supply => (supply.line_id, supply.usable())), evicted = List<Demand>()
+  for edit holding in held {
+    edit units = room.get(holding.line_id) else panic("a holding's line is in force")
+    kept = min(holding.installed.count, units)
+    evicted.push(holding.installed.with_count(holding.installed.count - kept))
+    holding.installed.count = kept
+    units -= kept
+  }
+
+  held.retain(it => it.installed.count > 0)
+  evicted
+}
+
+// The supplies, without their spare units.
+fn in_use(supplies: [Supply], held: [Holding]) -> List<Supply> {
+  var used = Map<Int, Int>()
+  for holding in held {
+    used.get_or_insert(holding.line_id, 0) += holding.installed.count
+  }
+
+  supplies.filter_map(it => Supply { ..it, quantity: try used.get(it.line_id), consumed: 0 })
+}
+
+// Finds units for as many as it can of `wanted`, and returns what's left of each. The installations
+// that are `held` may move, but they all stay covered.
+fn assign(edit held: List<Holding>, wanted: [Demand], supplies: [Supply]) -> List<Demand> {
+  claim result.size == wanted.size
+  claim every at, each in wanted { result[at].count <= each.count }
+
+  if wanted.all(it => it.count == 0) { return copy wanted }
+
+  // Installations that are alike make one demand.
+  var demands = List<Demand>(), demand_at = Map<Demand, Size>()
+  for installed in held.map(it => it.installed) + wanted {
+    at = demand_at.get_or_insert(installed.with_count(0), demands.size)
+    if at == demands.size { demands.push(installed) } else { demands[at].count += installed.count }
+  }
+
+  var supply_at = Map<Int, Size>()
+  for at, supply in supplies { supply_at[supply.line_id] = at }
+
+  earlier = held.map(it => Share {
+    demand: demand_at.get(it.installed.with_count(0)) else panic("it was just added"),
+    supply: supply_at.get(it.line_id) else panic("a holding's line is in force"),
+    count: it.installed.count,
+  })
+
+  shares = matching.cover(demands, supplies, earlier)
+  held = shares.map(share => Holding {
+    installed: demands[share.demand].with_count(share.count),
+    line_id: supplies[share.supply].line_id,
+  })
+
+  for share in shares { demands[share.demand].count -= share.count }
+
+  var left = List<Demand>()
+  for each in wanted {
+    edit uncovered =
+      demands[demand_at.get(each.with_count(0)) else panic("it was just added")].count
+    count = min(each.count, uncovered)
+    uncovered -= count
+    left.push(each.with_count(count))
+  }
+
+  left
 }

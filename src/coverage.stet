@@ -5,7 +5,9 @@ import sql { Row }
 pub type Count = Int where 0 <= it <= 1_000_000_000
 
 // The installations of one edition at one subsidiary.
-pub data Demand { edition_id: Int, subsidiary_id: Int, count: Count }
+pub data Demand is Row { edition_id: Int, subsidiary_id: Int, count: Count }
+
+pub fn Demand.with_count(self, count: Count) -> Demand { Demand { ..self, count } }
 
 // What each unit of a purchase line may cover.
 pub data Rights is Row {

@@ -9,7 +9,8 @@ import server/http
 import server/verbs { Verbs }
 import ./access { Office, Purchaser }
 import ./catalog { Subject }
-import ./closing { Owed }
+import ./closing { Holding, Standing }
+import ./coverage { Demand }
 import ./licenses
 
 pub fn add_routes(edit router: http.Router<Text>) {
@@ -18,9 +19,8 @@ pub fn add_routes(edit router: http.Router<Text>) {
 
 // ## Closing lines
 
-// An audit's installations of one edition at one subsidiary. It's a line of the true-up if any of
-// them were uncovered.
-data Tally is Row { id: Int, audit_id: Int, owed: Owed }
+// A line of a true-up, with how much of it is open.
+data Tally is Row { id: Int, audit_id: Int, last_order_id: Int, open: Demand }
 
 data Closing is Row { tally_id: Int, order_id: Int, quantity: Int }
 
@@ -36,37 +36,81 @@ pub fn close_from(purchaser: Purchaser, edit tx: Tx, product_id: Int, first_orde
     """)
 
   lines = licenses.of_product(edit tx, product_id)
-  for order_id in Set.of(lines.map(line => line.order_id).filter(id => id >= first_order_id)) {
-    supplies = licenses.supplies(lines.filter(line => line.order_id <= order_id))
-    bought = lines.filter(line => line.order_id == order_id).map(line => copy line.rights)
-    for _, tallies in tallies_before(edit tx, product_id, order_id).group_by(it => it.audit_id) {
-      if tallies.all(tally => tally.owed.open == 0) { continue }
+  for _, tallies in tallies_of(edit tx, product_id).group_by(it => it.audit_id) {
+    var open = tallies.map(tally => tally.open)
+    order_ids = orders_after(lines, max(tallies[0].last_order_id, first_order_id - 1))
+    if order_ids.is_empty() or open.all(line => line.count == 0) { continue }
 
-      quantities = closing.closed_by(tallies.map(tally => tally.owed), supplies, bought)
-      rows = List.filled_by(tallies.size, at => {
-        Closing { tally_id: tallies[at].id, order_id, quantity: quantities[at] }
-      })
+    var standing = standing_before(edit tx, order_ids[0], product_id, tallies, lines)
+    for order_id in order_ids {
+      var rows = List<Closing>()
+      for at, quantity in standing.follow(order_id, lines_up_to(lines, order_id), open) {
+        open[at].count -= quantity
+        if quantity > 0 {
+          rows.push(Closing { tally_id: tallies[at].id, order_id, quantity })
+        }
+      }
 
-      _ = tx.insert_all(closings, rows.filter(row => row.quantity > 0))
+      _ = tx.insert_all(closings, rows)
+      if open.all(line => line.count == 0) { break }
     }
   }
 }
 
-// A product's tallies in the signed audits that were taken before an order.
-fn tallies_before(edit tx: Tx, product_id: Int, order_id: Int) -> List<Tally> {
+fn orders_after(lines: [licenses.Line], order_id: Int) -> List<Int> {
+  Set.of(lines.map(line => line.order_id).filter(id => id > order_id)).keys()
+}
+
+fn lines_up_to(lines: [licenses.Line], order_id: Int) -> List<licenses.Line> {
+  lines.filter(line => line.order_id <= order_id)
+}
+
+// A product's lines in the true-ups of the signed audits.
+fn tallies_of(edit tx: Tx, product_id: Int) -> List<Tally> {
   tx.all<Tally>("""
-    select tally.id, audit_id, edition_id, subsidiary_id,
-      tally.installed - uncovered + closed as settled, uncovered - closed as open
+    select tally.id, audit_id, last_order_id, edition_id, subsidiary_id, uncovered - closed as count
     from {access.tallies()} tally
     join {access.audits()} on audit.id = tally.audit_id
     join {access.editions()} on edition.id = tally.edition_id
     cross join lateral (
       select coalesce(sum(quantity), 0)::bigint as closed from {access.closings()}
       where closing.tally_id = tally.id) so_far
-    where audit.status = 'signed' and audit.last_order_id < {order_id}
-      and edition.product_id = {product_id}
+    where audit.status = 'signed' and edition.product_id = {product_id} and uncovered > 0
     order by tally.id
     """)
+}
+
+// Follows one audit's evidence through the orders before `order_id`, which keep what they closed.
+fn standing_before(
+  edit tx: Tx,
+  order_id: Int,
+  product_id: Int,
+  tallies: [Tally],
+  lines: [licenses.Line],
+) -> Standing {
+  (audit_id, last_order_id) = (tallies[0].audit_id, tallies[0].last_order_id)
+  evidence = tx.all<Holding>("""
+    select edition_id, subsidiary_id, kept.line_id, count(*) as count
+    from {access.audit_assignments()} kept
+    join {access.installations_to_count()} on installation.id = kept.installation_id
+    where kept.audit_id = {audit_id} and kept.line_id is not null
+      and edition_id in (select id from {access.editions()} where product_id = {product_id})
+    group by edition_id, subsidiary_id, kept.line_id
+    order by edition_id, subsidiary_id, kept.line_id
+    """)
+
+  var standing = Standing.at_audit(evidence, lines_up_to(lines, last_order_id))
+  for earlier in orders_after(lines, last_order_id).filter(id => id < order_id) {
+    closed = tx.all<Demand>("""
+      select edition_id, subsidiary_id, quantity as count from {access.closings()}
+      join {access.tallies()} tally on tally.id = closing.tally_id
+      where order_id = {earlier} and tally.id = any({tallies.map(tally => tally.id)})
+      order by tally.id
+      """)
+    _ = standing.follow(earlier, lines_up_to(lines, earlier), closed)
+  }
+
+  standing
 }
 
 // ## Showing a true-up
