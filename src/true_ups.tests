@@ -199,6 +199,47 @@ test "later orders go first to what the void of an order from before the audit u
   })
 }
 
+// ## Voiding an upgrade from before the audit
+
+// Line 1's 10 units were upgraded by mistake when the audit was taken. Returns the audit's id.
+fn audit_on_void_upgrade(company: Company) -> Int {
+  _ = company.order("PO-1", [Wanted { edition_id: company.v1, quantity: 10 }])
+  _ = company.order("PO-2", [Wanted { edition_id: company.v2, quantity: 10, upgrades_line_id: 1 }])
+  install_many(company.mobile_owner, company.v1, 10)
+  id = company.signed_audit()
+  _ = company.void(2)
+  expect live_shortfall(company) == 0 and outstanding(company, id) == [10]
+  id
+}
+
+test "an order isn't credited with the units that a void gave back" {
+  with_server(() => {
+    it = new_company()
+    id = audit_on_void_upgrade(it)
+    _ = it.order("PO-3", [Wanted { edition_id: it.v3, subsidiaries: :only([it.cloud]) }])
+    expect outstanding(it, id) == [10] and credits(it, id) == []
+
+    _ = it.order("PO-4", [for_mobile(it, it.v1, 4)])
+    expect outstanding(it, id) == [6] and credits(it, id) == [(4, 4)]
+  })
+}
+
+test "an upgrade of the units that a void gave back closes what it covers" {
+  with_server(() => {
+    it = new_company()
+    id = audit_on_void_upgrade(it)
+    upgrade = Wanted {
+      edition_id: it.v2,
+      quantity: 10,
+      downgrade_ids: [it.v1],
+      upgrades_line_id: 1,
+    }
+
+    _ = it.order("PO-2", [upgrade])
+    expect status(it, id) == "closed" and credits(it, id) == [(3, 10)]
+  })
+}
+
 // ## Drawn histories
 
 data Entered { id: Int, lines: List<(Int, Wanted)> }
