@@ -189,3 +189,109 @@ test "an order closes all that it can, and takes nothing from what's settled" (
   expect with_closed == settled + result.sum()
   expect with_closed == most_covered(counts.map(count => count.0 + count.1), books.lines)
 }
+
+// ## Drawn audits, with three editions and two subsidiaries
+
+type Edition = Int where 0 <= it <= 2
+type Subsidiary = Int where 1 <= it <= 2
+type Units = Int where 1 <= it <= 3
+
+data DrawnLine {
+  edition: Edition,
+  downgrades: [Bool; 2],
+  only: Subsidiary?,
+  units: Units,
+  base: Few?,
+}
+
+// True means that it's voided.
+data DrawnAudit { bought: [(DrawnLine, Bool); 4], counts: [Few; 6] }
+type DrawnOrders = [(DrawnLine, DrawnLine?); 3]
+
+// Each line that has a `base` upgrades one of the lines that it may, if there are any.
+fn Books.drawn(self, drawn: [DrawnLine]) -> List<Bought> {
+  var after = copy self, bought = List<Bought>()
+  for each in drawn {
+    older = [0, 1].filter(id => id < each.edition and each.downgrades[id])
+    var next = Bought { ..line(each.edition, older, each.units), only: each.only }
+    bases = licenses.supplies(after.lines)
+      .filter(it => it.rights.edition_id < each.edition and it.usable() > 0)
+    if each.base is some(n) and not bases.is_empty() {
+      next.upgrades = bases[n % bases.size].line_id
+      next.quantity = min(next.quantity, bases[n % bases.size].usable())
+    }
+
+    _ = after.enter([next])
+    bought.push(next)
+  }
+
+  bought
+}
+
+fn DrawnAudit.demands(self) -> List<Demand> {
+  List.filled_by(6, at => installed(at % 3, @counts[at], 1 + at / 3))
+}
+
+// Returns the books after the voids, and the supplies as the audit saw them.
+fn DrawnAudit.books(self, has_voids: Bool) -> (Books, List<Supply>) {
+  var before = Books {}, bought = List<Bought>(), voided = List<Int>()
+  for (each, _) in @bought {
+    bought.append(before.drawn([each]))
+    _ = before.enter(bought.last_items(1))
+  }
+
+  for at, each in reverse before.lines {
+    is_upgraded = before.lines.any(it => it.upgrades_line_id == each.id and not voided.has(it.id))
+    if has_voids and @bought[at].1 and not is_upgraded { voided.push(each.id) }
+  }
+
+  supplies = licenses.supplies(before.lines)
+  var open = @demands(), evidence = List<(Demand, Int)>()
+  for share in matching.cover(@demands(), supplies, []) {
+    evidence.push((open[share.demand].with_count(share.count), supplies[share.supply].line_id))
+    open[share.demand].count -= share.count
+  }
+
+  // A last line, which covers nothing, keeps a void one's id from being used again.
+  (audited(bought + [line(9, [], 1)], evidence, open, voided), supplies)
+}
+
+fn both(order: (DrawnLine, DrawnLine?)) -> List<DrawnLine> {
+  if order.1 is some(second) { [order.0, second] } else { [order.0] }
+}
+
+fn total_covered(demands: [Demand], supplies: [Supply]) -> Int {
+  matching.cover(demands, supplies, []).sum(share => Int(share.count))
+}
+
+test "an order closes no more than its own units could cover of the audit's installations" (
+  audit: DrawnAudit,
+  orders: DrawnOrders,
+) {
+  var books = audit.books(has_voids: true).0
+  for order in orders {
+    bought = books.drawn(both(order))
+    closed_now = books.order(bought).sum()
+    own = licenses.supplies(books.lines).last_items(bought.size).map(it => copy it)
+    expect closed_now <= total_covered(audit.demands(), own)
+  }
+}
+
+test "all that purchases have closed can be covered without the units that came back" (
+  audit: DrawnAudit,
+  orders: DrawnOrders,
+) {
+  (start, at_audit) = audit.books(has_voids: true)
+  var books = copy start
+  for order in orders {
+    _ = books.order(books.drawn(both(order).map(it => DrawnLine { ..it, base: none })))
+  }
+
+  without_returned = licenses.supplies(books.lines).map(supply => {
+    at_audit.first_where(it => it.line_id == supply.line_id).map(it => copy it) else supply
+  })
+
+  all_closed =
+    List.filled_by(6, at => start.open[at].with_count(start.open[at].count - books.open[at].count))
+  expect total_covered(all_closed, without_returned) == all_closed.sum(it => Int(it.count))
+}

@@ -354,3 +354,34 @@ test "whatever is entered or voided after an audit, buying what's outstanding cl
     }
   })
 }
+
+data Audited is Json { edition_id: Int, subsidiary_id: Int }
+
+fn Wanted.fits(self, audited: Audited) -> Bool {
+  (@edition_id == audited.edition_id or @downgrade_ids.has(audited.edition_id))
+    and (@subsidiaries is :all or @subsidiaries == :only([audited.subsidiary_id]))
+}
+
+test "whatever is voided, an order closes no more than its units that fit an audited installation" {
+  set_time_limit(3m)
+  seed = each(0..8)
+  with_server(() => {
+    var history = audited_history(seed)
+    viewer = copy history.company.auditor
+    audited = json.decode<List<Audited>>(viewer.get("/audits/1/evidence").json_at("items"))
+    for step in 0..12 {
+      if step % 3 == 0 {
+        history.void_one_after(0)
+      } else {
+        _ = history.enter(history.draw_order())
+      }
+
+      lines = json.decode<List<Credits>>(viewer.get("/audits/1/true-up").json_at("lines"))
+      for order_id, given in lines.flat_map(it => copy it.closed_by).group_by(it => it.order_id) {
+        order = history.orders.first_where(it => it.id == order_id) else panic("it's void")
+        useful = order.lines.filter(((_, line)) => audited.any(it => line.fits(it)))
+        expect given.sum(it => it.quantity) <= useful.sum(((_, line)) => line.quantity)
+      }
+    }
+  })
+}
