@@ -23,6 +23,8 @@
    installations.
 8. Buying exactly what a true-up shows as outstanding closes it, unless an order that was in force
    at the audit has since been voided.
+9. An order never closes more units of a true-up than it bought, and one that can cover none of the
+   audit's installations closes nothing.
 
 ## Other rules
 Rights
@@ -49,9 +51,11 @@ Audits and true-ups
   retirements don't stop it from being signed, but entering or voiding any order does.
 - A true-up asks for the installed edition, for the subsidiary that has it.
 - Only orders entered after the audit close its lines. Retiring an installation closes nothing.
-- An order closes what it lets the audit's installations newly cover, even by freeing another unit.
-  Its units go first to installations that the void of an order from before the audit left
-  uncovered, then to the lines for its own editions, and then to the others.
+- An order closes what its own units let the audit's installations newly cover, directly or by
+  freeing another unit. They go first to installations that the void of an order from before the
+  audit left uncovered, then to the lines for its own editions, and then to the others.
+- Units that come back when an upgrade from before the audit is voided close no line, then or at any
+  later order. They may stand for installations that the audit showed as covered.
 - An upgrade after the audit never adds to what it takes to close the true-up. Its own units go first
   to what their old units covered, where their rights allow, and only the rest close lines.
 - An installation that such an upgrade leaves without a unit, once those that were already spare are

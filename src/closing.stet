@@ -5,8 +5,15 @@ import ./coverage { Demand, Share, Supply }
 import ./licenses { Line }
 import ./matching
 
-// Installations that each have a unit of a line.
-pub data Holding is Row { installed: Demand, line_id: Int }
+// Names a supply, since a line's stand-ins are kept apart from its other units.
+pub data Source is Row { line_id: Int, is_stand_in: Bool = false }
+
+fn Source.of(supply: Supply) -> Source {
+  Source { line_id: supply.line_id, is_stand_in: supply.is_stand_in }
+}
+
+// Installations that each have a unit of one source.
+pub data Holding is Row { installed: Demand, source: Source }
 
 // The lines of one order that upgrade the same older line.
 data Upgrade { order_id: Int, base_id: Int }
@@ -15,18 +22,41 @@ data Loss { installed: Demand, upgrade: Upgrade }
 
 // Where the installations are that were covered in the audit, or by an order since.
 pub type Standing {
+  shown_in_use: Map<Int, Int>,  // For each line from before the audit, the units in its evidence.
   held: List<Holding>,
-  waiting: List<Demand>,  // A void uncovered these, so they come before the true-up's lines.
-  lost: List<Loss> = [],  // An upgrade uncovered these, so purchases pass them by.
+  waiting: List<Demand> = [],  // A void uncovered these, so they come before the true-up's lines.
+  lost: List<Loss> = [],       // An upgrade uncovered these, so purchases pass them by.
 }
 
 // `lines` are those from before the audit that are still in force.
 pub fn Standing.at_audit(evidence: [Holding], lines: [Line]) -> Standing {
-  in_force = Set.of(lines.map(line => line.id))
-  var held = evidence.filter(it => in_force.has(it.line_id))
-  voided = evidence.filter(it => not in_force.has(it.line_id)).map(it => it.installed)
-  waiting = assign(edit held, voided, licenses.supplies(lines))
-  Standing { held, waiting }
+  var standing = Standing { shown_in_use: Map.of(lines, line => (line.id, 0)), held: [] }
+  var voided = List<Demand>()
+  for holding in evidence {
+    if edit standing.shown_in_use.get(holding.source.line_id) is some(units) {
+      units += holding.installed.count
+      standing.held.push(holding)
+    } else {
+      voided.push(holding.installed)
+    }
+  }
+
+  supplies = standing.supplies(lines)
+  standing.waiting = assign(edit standing.held, voided, supplies)
+  standing
+}
+
+// Units from before the audit that it didn't show in use are stand-ins, and upgrades take those
+// first. Either a void has given them back, or they were spare because they fit nothing it lists.
+fn Standing.supplies(self, lines: [Line]) -> List<Supply> {
+  var supplies = List<Supply>()
+  for whole in licenses.supplies(lines) {
+    ordinary = min(whole.usable(), @shown_in_use.get(whole.line_id) else whole.usable())
+    supplies.push(whole.with_units(ordinary))
+    supplies.push(Supply { ..whole.with_units(whole.usable() - ordinary), is_stand_in: true })
+  }
+
+  supplies.filter(supply => supply.quantity > 0)
 }
 
 // Moves on by one order, and returns how many of each `open` line it closes. `lines` are all those
@@ -40,7 +70,7 @@ pub fn Standing.follow(edit self, order_id: Int, lines: [Line], open: [Demand]) 
   claim every at, line in open { 0 <= result[at] <= line.count }
 
   bought = lines.filter(line => line.order_id == order_id)
-  supplies = licenses.supplies(lines)
+  supplies = @supplies(lines)
   for base_id in Set.of(bought.filter_map(line => line.upgrades_line_id)) {
     @follow_upgrade(Upgrade { order_id, base_id }, lines, supplies)
   }
@@ -51,13 +81,20 @@ pub fn Standing.follow(edit self, order_id: Int, lines: [Line], open: [Demand]) 
   older = supplies.filter(supply => not own_ids.has(supply.line_id))
   recover(edit @held, edit @lost, it => it.order_id == order_id, older + in_use(own, @held))
 
-  @waiting = assign(edit @held, @waiting, supplies)
+  // Older units that the covered installations can't use are left out from here on. So whatever is
+  // newly covered takes one of this order's units, or one that they free.
+  var without_order = @held.filter(it => not own_ids.has(it.source.line_id))
+  on_own = @held.filter(it => own_ids.has(it.source.line_id)).map(it => it.installed)
+  _ = assign(edit without_order, on_own, older)
+  offered = in_use(older, without_order) + own
+
+  @waiting = assign(edit @held, @waiting, offered)
   is_named = open.map(line => bought.any(it => names(it, line)))
   named =
     List.filled_by(open.size, at => if is_named[at] { open[at] } else { open[at].with_count(0) })
-  named_left = assign(edit @held, named, supplies)
+  named_left = assign(edit @held, named, offered)
   rest = List.filled_by(open.size, at => if is_named[at] { named_left[at] } else { open[at] })
-  left = assign(edit @held, rest, supplies)
+  left = assign(edit @held, rest, offered)
   List.filled_by(open.size, at => open[at].count - left[at].count)
 }
 
@@ -70,8 +107,8 @@ fn names(bought: Line, line: Demand) -> Bool {
 fn Standing.follow_upgrade(edit self, upgrade: Upgrade, lines: [Line], supplies: [Supply]) {
   line_ids = lines.filter(line => Upgrade.of(line) == upgrade).map(line => line.id)
   family = supplies.filter(it => it.line_id == upgrade.base_id or line_ids.has(it.line_id))
-  var holders = @held.filter(it => it.line_id == upgrade.base_id)
-  @held.retain(it => it.line_id != upgrade.base_id)
+  var holders = @held.filter(it => it.source.line_id == upgrade.base_id)
+  @held.retain(it => it.source.line_id != upgrade.base_id)
 
   displaced = evict(edit holders, family)
   for installed in assign(edit holders, displaced, family) {
@@ -120,9 +157,9 @@ fn recover(
 
 // Takes out the installations that their lines no longer have units for.
 fn evict(edit held: List<Holding>, supplies: [Supply]) -> List<Demand> {
-  var room = Map.of(supplies, supply => (supply.line_id, supply.usable())), evicted = List<Demand>()
+  var room = Map.of(supplies, it => (Source.of(it), it.usable())), evicted = List<Demand>()
   for edit holding in held {
-    edit units = room.get(holding.line_id) else panic("a holding's line is in force")
+    edit units = room.get_or_insert(holding.source, 0)
     kept = min(holding.installed.count, units)
     evicted.push(holding.installed.with_count(holding.installed.count - kept))
     holding.installed.count = kept
@@ -135,12 +172,12 @@ fn evict(edit held: List<Holding>, supplies: [Supply]) -> List<Demand> {
 
 // The supplies, without their spare units.
 fn in_use(supplies: [Supply], held: [Holding]) -> List<Supply> {
-  var used = Map<Int, Int>()
+  var used = Map<Source, Int>()
   for holding in held {
-    used.get_or_insert(holding.line_id, 0) += holding.installed.count
+    used.get_or_insert(holding.source, 0) += holding.installed.count
   }
 
-  supplies.filter_map(it => Supply { ..it, quantity: try used.get(it.line_id), consumed: 0 })
+  supplies.filter_map(it => it.with_units(try used.get(Source.of(it))))
 }
 
 // Finds units for as many as it can of `wanted`, and returns what's left of each. The installations
@@ -158,19 +195,19 @@ fn assign(edit held: List<Holding>, wanted: [Demand], supplies: [Supply]) -> Lis
     if at == demands.size { demands.push(installed) } else { demands[at].count += installed.count }
   }
 
-  var supply_at = Map<Int, Size>()
-  for at, supply in supplies { supply_at[supply.line_id] = at }
+  var supply_at = Map<Source, Size>()
+  for at, supply in supplies { supply_at[Source.of(supply)] = at }
 
   earlier = held.map(it => Share {
     demand: demand_at.get(it.installed.with_count(0)) else panic("it was just added"),
-    supply: supply_at.get(it.line_id) else panic("a holding's line is in force"),
+    supply: supply_at.get(it.source) else panic("what's held is among the supplies"),
     count: it.installed.count,
   })
 
   shares = matching.cover(demands, supplies, earlier)
   held = shares.map(share => Holding {
     installed: demands[share.demand].with_count(share.count),
-    line_id: supplies[share.supply].line_id,
+    source: Source.of(supplies[share.supply]),
   })
 
   for share in shares { demands[share.demand].count -= share.count }

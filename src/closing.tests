@@ -16,7 +16,7 @@ data Bought {
 // One product's lines in force, and an audit's true-up.
 data Books {
   lines: List<Line> = [],
-  standing: Standing = Standing { held: [], waiting: [] },
+  standing: Standing = Standing.at_audit([], []),
   open: List<Demand> = [],
 }
 
@@ -28,11 +28,12 @@ fn audited(
   open: [Demand],
   voided: [Int] = [],
 ) -> Books {
-  var books = Books { open: copy open }
+  var books = Books { open: open.map(it => Demand { ..it, is_listed: true }) }
   for line in bought { _ = books.enter([line]) }
   books.lines.retain(line => not voided.has(line.id))
 
-  holdings = evidence.map(((covered, line_id)) => Holding { installed: covered, line_id })
+  holdings =
+    evidence.map(((covered, line_id)) => Holding { installed: covered, source: Source { line_id } })
   books.standing = Standing.at_audit(holdings, books.lines)
   books
 }
@@ -166,6 +167,27 @@ test "the evidence says which installation a void uncovered, and which an upgrad
   expect books.order([Bought { ..line(1, [], 1), only: at }]) == [if at == voided { 0 } else { 1 }]
 }
 
+test "a unit that came back stands for what the audit showed as covered" {
+  bought = [line(1, [], 2), line(2, [1], 2, upgrades: 1), line(3, [], 1)]
+  books = audited(bought, [(installed(1, 2), 2)], [installed(1, 3)], voided: [2])
+  expect closed(books, [line(1, [], 1)]) == [1]
+  expect closed(books, [line(2, [1], 2, upgrades: 1)]) == [0]
+}
+
+test "a unit that came back closes no line, even if an order frees it" {
+  bought = [line(2, [1], 1), line(3, [1], 1, upgrades: 1), line(4, [], 1)]
+  books = audited(bought, [(installed(1, 1), 2)], [installed(2, 1)], voided: [2])
+  expect closed(books, [line(1, [], 1)]) == [0]
+  expect closed(books, [line(2, [], 1)]) == [1]
+}
+
+test "a unit that came back closes no line by freeing another" {
+  bought = [line(1, [], 1), line(3, [], 1, upgrades: 1), line(2, [1], 1)]
+  books = audited(bought, [(installed(1, 1), 3)], [installed(2, 1)], voided: [2])
+  expect closed(books, [line(3, [], 1)]) == [0]
+  expect closed(books, [line(1, [], 1)]) == [1]
+}
+
 type Few = Int where 0 <= it <= 3
 
 fn most_covered(counts: [Int], lines: [Line]) -> Int {
@@ -294,4 +316,37 @@ test "all that purchases have closed can be covered without the units that came 
   all_closed =
     List.filled_by(6, at => start.open[at].with_count(start.open[at].count - books.open[at].count))
   expect total_covered(all_closed, without_returned) == all_closed.sum(it => Int(it.count))
+}
+
+test "with nothing voided, each unit that's bought for a line closes one, after any upgrades" (
+  audit: DrawnAudit,
+  orders: DrawnOrders,
+) {
+  var books = audit.books(has_voids: false).0
+  for order in orders { _ = books.order(books.drawn(both(order))) }
+
+  for at, listed in copy books.open {
+    exact = Bought {
+      edition_id: listed.edition_id,
+      quantity: listed.count,
+      only: listed.subsidiary_id,
+    }
+
+    expect books.order([exact])[at] == listed.count
+  }
+}
+
+test "with nothing voided or lost, what's open is the smallest shortfall of the audit's installations" (
+  audit: DrawnAudit,
+  orders: DrawnOrders,
+) {
+  var books = audit.books(has_voids: false).0
+  for order in orders {
+    _ = books.order(books.drawn(both(order)))
+    if not books.standing.lost.is_empty() { return }
+
+    shortfall = audit.counts.sum(count => Int(count))
+      - total_covered(audit.demands(), licenses.supplies(books.lines))
+    expect books.open.sum(it => Int(it.count)) == shortfall
+  }
 }

@@ -68,7 +68,8 @@ fn lines_up_to(lines: [licenses.Line], order_id: Int) -> List<licenses.Line> {
 // A product's lines in the true-ups of the signed audits.
 fn tallies_of(edit tx: Tx, product_id: Int) -> List<Tally> {
   tx.all<Tally>("""
-    select tally.id, audit_id, last_order_id, edition_id, subsidiary_id, uncovered - closed as count
+    select tally.id, audit_id, last_order_id, edition_id, subsidiary_id, uncovered - closed as count,
+      true as is_listed
     from {access.tallies()} tally
     join {access.audits()} on audit.id = tally.audit_id
     join {access.editions()} on edition.id = tally.edition_id
@@ -90,7 +91,8 @@ fn standing_before(
 ) -> Standing {
   (audit_id, last_order_id) = (tallies[0].audit_id, tallies[0].last_order_id)
   evidence = tx.all<Holding>("""
-    select edition_id, subsidiary_id, kept.line_id, count(*) as count
+    select edition_id, subsidiary_id, kept.line_id, count(*) as count,
+      false as is_listed, false as is_stand_in
     from {access.audit_assignments()} kept
     join {access.installations_to_count()} on installation.id = kept.installation_id
     where kept.audit_id = {audit_id} and kept.line_id is not null
@@ -102,7 +104,8 @@ fn standing_before(
   var standing = Standing.at_audit(evidence, lines_up_to(lines, last_order_id))
   for earlier in orders_after(lines, last_order_id).filter(id => id < order_id) {
     closed = tx.all<Demand>("""
-      select edition_id, subsidiary_id, quantity as count from {access.closings()}
+      select edition_id, subsidiary_id, quantity as count, true as is_listed
+      from {access.closings()}
       join {access.tallies()} tally on tally.id = closing.tally_id
       where order_id = {earlier} and tally.id = any({tallies.map(tally => tally.id)})
       order by tally.id
