@@ -75,19 +75,8 @@ pub fn Standing.follow(edit self, order_id: Int, lines: [Line], open: [Demand]) 
     @follow_upgrade(Upgrade { order_id, base_id }, lines, supplies)
   }
 
-  // Those that are left may use what was spare before this order, but no more of its own units.
-  own_ids = Set.of(bought.map(line => line.id))
-  own = supplies.filter(supply => own_ids.has(supply.line_id))
-  older = supplies.filter(supply => not own_ids.has(supply.line_id))
-  recover(edit @held, edit @lost, it => it.order_id == order_id, older + in_use(own, @held))
-
-  // Older units that the covered installations can't use are left out from here on. So whatever is
-  // newly covered takes one of this order's units, or one that they free.
-  var without_order = @held.filter(it => not own_ids.has(it.source.line_id))
-  on_own = @held.filter(it => own_ids.has(it.source.line_id)).map(it => it.installed)
-  _ = assign(edit without_order, on_own, older)
-  offered = in_use(older, without_order) + own
-
+  @recover_with_spare(order_id, supplies, bought)
+  offered = @offered(supplies, bought)
   @waiting = assign(edit @held, @waiting, offered)
   is_named = open.map(line => bought.any(it => names(it, line)))
   named =
@@ -95,7 +84,33 @@ pub fn Standing.follow(edit self, order_id: Int, lines: [Line], open: [Demand]) 
   named_left = assign(edit @held, named, offered)
   rest = List.filled_by(open.size, at => if is_named[at] { named_left[at] } else { open[at] })
   left = assign(edit @held, rest, offered)
+
+  // The upgrades' units that closed nothing may yet keep an installation covered, as they do live.
+  @recover_with_spare(order_id, supplies, bought.filter(line => line.upgrades_line_id is none))
   List.filled_by(open.size, at => open[at].count - left[at].count)
+}
+
+// Finds units for what an order has uncovered. It may use any that are spare, except the `barred`.
+fn Standing.recover_with_spare(edit self, order_id: Int, supplies: [Supply], barred: [Line]) {
+  (capped, others) = split(supplies, barred)
+  recover(edit @held, edit @lost, it => it.order_id == order_id, others + in_use(capped, @held))
+}
+
+// An order's units, and as many older ones as the covered installations could use without them. So
+// whatever these newly cover takes one of the order's units, or one that they free.
+fn Standing.offered(self, supplies: [Supply], bought: [Line]) -> List<Supply> {
+  (own, older) = split(supplies, bought)
+  own_sources = Set.of(own.map(supply => Source.of(supply)))
+  var without_order = @held.filter(it => not own_sources.has(it.source))
+  on_own = @held.filter(it => own_sources.has(it.source)).map(it => it.installed)
+  _ = assign(edit without_order, on_own, older)
+  in_use(older, without_order) + own
+}
+
+// The supplies that are from `lines`, and the others.
+fn split(supplies: [Supply], lines: [Line]) -> (List<Supply>, List<Supply>) {
+  ids = Set.of(lines.map(line => line.id))
+  (supplies.filter(it => ids.has(it.line_id)), supplies.filter(it => not ids.has(it.line_id)))
 }
 
 fn names(bought: Line, line: Demand) -> Bool {

@@ -115,6 +115,13 @@ test "an installation that moves to a spare unit is covered by it at the next up
   expect books.order([line(2, [1], 1, upgrades: 2)]) == [0]
 }
 
+test "an installation that an upgrade keeps covered by freeing a unit hasn't lost its license" {
+  evidence = [(installed(1, 1), 1), (installed(2, 1), 2)]
+  var books = audited([line(2, [1], 1), line(2, [1], 1)], evidence, [installed(4, 1)])
+  expect books.order([line(3, [2], 1, upgrades: 1)]) == [0]
+  expect books.order([line(4, [1, 2], 1, upgrades: 2)]) == [0]
+}
+
 test "what an upgrade uncovers takes no units of another line's upgrade" {
   evidence = [(installed(1, 1), 1), (installed(2, 1), 2)]
   var books = audited([line(1, [], 1), line(2, [], 1)], evidence, [installed(2, 1)])
