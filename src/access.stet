@@ -238,3 +238,8 @@ Closings is tables.Shared { name = "closing" }
 
 pub fn closings() -> Rows<Closings> { Closings.rows().read_only() }
 pub fn closings_to_edit(_: Purchaser) -> Writable<Closings, Everyone> { Closings.rows() }
+
+pub type Checkpoints {}
+Checkpoints is tables.Shared { name = "true_up_checkpoint" }
+
+pub fn checkpoints(_: Purchaser) -> Writable<Checkpoints, Everyone> { Checkpoints.rows() }

@@ -1,5 +1,6 @@
 // Works out which lines of a true-up an order closes. It follows an audit's installations of one
 // product through the orders since, apart from the live assignments, and as if none were retired.
+import json { Json }
 import sql { Row }
 import ./coverage { Demand, Share, Supply }
 import ./licenses { Line }
@@ -27,6 +28,8 @@ pub type Standing {
   waiting: List<Demand> = [],  // A void uncovered these, so they come before the true-up's lines.
   lost: List<Loss> = [],       // An upgrade uncovered these, so purchases pass them by.
 }
+
+pub Standing is Json { is_saved = true }
 
 // `lines` are those from before the audit that are still in force.
 pub fn Standing.at_audit(evidence: [Holding], lines: [Line]) -> Standing {

@@ -207,5 +207,17 @@ pub Migrations is db.Schema {
       "audit_tally",
       "uncovered >= (select coalesce(sum(quantity), 0) from closing where tally_id = audit_tally.id)",
     ),
+    db.step(
+      "create_checkpoint",
+      """
+        create table true_up_checkpoint (
+          product_id bigint not null references product,
+          audit_id bigint not null references audit,
+          order_id bigint not null references purchase_order,
+          line_count bigint not null,
+          standing text not null,
+          primary key (product_id, audit_id, order_id))
+        """,
+    ),
   ]
 }

@@ -20,31 +20,45 @@ pub fn add_routes(edit router: http.Router<Text>) {
 // ## Closing lines
 
 // A line of a true-up, with how much of it is open.
-data Tally is Row { id: Int, audit_id: Int, last_order_id: Int, open: Demand }
+data Tally is Row { id: Int, audit_id: Int, product_id: Int, last_order_id: Int, open: Demand }
 
 data Closing is Row { tally_id: Int, order_id: Int, quantity: Int }
+
+// An audit's standing after an order, so that the next order doesn't have to replay all the others.
+data Checkpoint is Row {
+  product_id: Int,
+  audit_id: Int,
+  order_id: Int,
+  // The lines in force up to that order. If there are fewer now, it's out of date.
+  line_count: Int,
+  standing: json.AsText<Standing>,
+}
 
 // Works out what a product's lines in `first_order_id` and each later order close. For a new order,
 // that's just the one. For a void one, it's as if the later ones had been entered without it.
 pub fn close_from(purchaser: Purchaser, edit tx: Tx, product_id: Int, first_order_id: Int) {
-  closings = access.closings_to_edit(purchaser)
+  (closings, checkpoints) = (access.closings_to_edit(purchaser), access.checkpoints(purchaser))
   tx.execute("""
     delete from {closings} where order_id >= {first_order_id} and tally_id in (
       select tally.id from {access.tallies()} tally
       join {access.editions()} on edition.id = tally.edition_id
       where edition.product_id = {product_id})
     """)
+  tx.execute(
+    "delete from {checkpoints} where product_id = {product_id} and order_id >= {first_order_id}"
+  )
 
   lines = licenses.of_product(edit tx, product_id)
-  for _, tallies in tallies_of(edit tx, product_id).group_by(it => it.audit_id) {
+  for audit_id, tallies in tallies_of(edit tx, product_id).group_by(it => it.audit_id) {
     var open = tallies.map(tally => tally.open)
     order_ids = orders_after(lines, max(tallies[0].last_order_id, first_order_id - 1))
     if order_ids.is_empty() or open.all(line => line.count == 0) { continue }
 
-    var standing = standing_before(edit tx, order_ids[0], product_id, tallies, lines)
+    var standing = standing_before(purchaser, edit tx, order_ids[0], tallies, lines)
     for order_id in order_ids {
+      in_force = lines_up_to(lines, order_id)
       var rows = List<Closing>()
-      for at, quantity in standing.follow(order_id, lines_up_to(lines, order_id), open) {
+      for at, quantity in standing.follow(order_id, in_force, open) {
         open[at].count -= quantity
         if quantity > 0 {
           rows.push(Closing { tally_id: tallies[at].id, order_id, quantity })
@@ -53,6 +67,14 @@ pub fn close_from(purchaser: Purchaser, edit tx: Tx, product_id: Int, first_orde
 
       _ = tx.insert_all(closings, rows)
       if open.all(line => line.count == 0) { break }
+
+      tx.insert(checkpoints, Checkpoint {
+        product_id,
+        audit_id,
+        order_id,
+        line_count: in_force.size,
+        standing: json.AsText(copy standing),
+      })
     }
   }
 }
@@ -68,8 +90,8 @@ fn lines_up_to(lines: [licenses.Line], order_id: Int) -> List<licenses.Line> {
 // A product's lines in the true-ups of the signed audits.
 fn tallies_of(edit tx: Tx, product_id: Int) -> List<Tally> {
   tx.all<Tally>("""
-    select tally.id, audit_id, last_order_id, edition_id, subsidiary_id, uncovered - closed as count,
-      true as is_listed
+    select tally.id, audit_id, product_id, last_order_id, edition_id, subsidiary_id,
+      uncovered - closed as count, true as is_listed
     from {access.tallies()} tally
     join {access.audits()} on audit.id = tally.audit_id
     join {access.editions()} on edition.id = tally.edition_id
@@ -81,28 +103,30 @@ fn tallies_of(edit tx: Tx, product_id: Int) -> List<Tally> {
     """)
 }
 
-// Follows one audit's evidence through the orders before `order_id`, which keep what they closed.
+// Starts from the audit's latest checkpoint, or else its evidence. Any orders between that and
+// `order_id` were entered by a release that kept no checkpoints, and they keep what they closed.
 fn standing_before(
+  purchaser: Purchaser,
   edit tx: Tx,
   order_id: Int,
-  product_id: Int,
   tallies: [Tally],
   lines: [licenses.Line],
 ) -> Standing {
-  (audit_id, last_order_id) = (tallies[0].audit_id, tallies[0].last_order_id)
-  evidence = tx.all<Holding>("""
-    select edition_id, subsidiary_id, kept.line_id, count(*) as count,
-      false as is_listed, false as is_stand_in
-    from {access.audit_assignments()} kept
-    join {access.installations_to_count()} on installation.id = kept.installation_id
-    where kept.audit_id = {audit_id} and kept.line_id is not null
-      and edition_id in (select id from {access.editions()} where product_id = {product_id})
-    group by edition_id, subsidiary_id, kept.line_id
-    order by edition_id, subsidiary_id, kept.line_id
+  Tally { audit_id, product_id, last_order_id, .. } = tallies[0]
+  latest = tx.one<Checkpoint>("""
+    select * from {access.checkpoints(purchaser)}
+    where product_id = {product_id} and audit_id = {audit_id} order by order_id desc limit 1
     """)
 
-  var standing = Standing.at_audit(evidence, lines_up_to(lines, last_order_id))
-  for earlier in orders_after(lines, last_order_id).filter(id => id < order_id) {
+  var (since, standing) = if latest is some(saved)
+      and saved.line_count == lines_up_to(lines, saved.order_id).size {
+    (saved.order_id, copy saved.standing.value)
+  } else {
+    evidence = evidence_of(edit tx, audit_id, product_id)
+    (last_order_id, Standing.at_audit(evidence, lines_up_to(lines, last_order_id)))
+  }
+
+  for earlier in orders_after(lines, since).filter(id => id < order_id) {
     closed = tx.all<Demand>("""
       select edition_id, subsidiary_id, quantity as count, true as is_listed
       from {access.closings()}
@@ -114,6 +138,20 @@ fn standing_before(
   }
 
   standing
+}
+
+// How many of a product's installations each line covered in an audit.
+fn evidence_of(edit tx: Tx, audit_id: Int, product_id: Int) -> List<Holding> {
+  tx.all<Holding>("""
+    select edition_id, subsidiary_id, kept.line_id, count(*) as count,
+      false as is_listed, false as is_stand_in
+    from {access.audit_assignments()} kept
+    join {access.installations_to_count()} on installation.id = kept.installation_id
+    where kept.audit_id = {audit_id} and kept.line_id is not null
+      and edition_id in (select id from {access.editions()} where product_id = {product_id})
+    group by edition_id, subsidiary_id, kept.line_id
+    order by edition_id, subsidiary_id, kept.line_id
+    """)
 }
 
 // ## Showing a true-up

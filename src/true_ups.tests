@@ -2,7 +2,7 @@ import keys
 import random
 import tasks
 import server/scenarios { TestClient }
-import ./scene { Company, Wanted, install, new_company, test_keys, with_server }
+import ./scene { Company, Wanted, install, is_saved, new_company, test_keys, with_server }
 
 with scenarios, Keys, keys.KeyChecks = test_keys()
 
@@ -237,6 +237,43 @@ test "an upgrade of the units that a void gave back closes what it covers" {
 
     _ = it.order("PO-2", [upgrade])
     expect status(it, id) == "closed" and credits(it, id) == [(3, 10)]
+  })
+}
+
+// ## Data from a release that kept no checkpoints
+
+test "earlier orders keep what they closed, and the next is credited with just its own units" {
+  with_server(() => {
+    it = new_company()
+    id = audit_three_short(it)
+    _ = it.order("PO-2", [Wanted { edition_id: it.v1 }])
+    _ = it.order("PO-3", [Wanted { edition_id: it.v2, quantity: 5, upgrades_line_id: 1 }])
+    _ = it.order("PO-4", [Wanted { edition_id: it.v1, quantity: 2 }])
+
+    // That release gave PO-4's units to what the upgrade had uncovered.
+    expect is_saved("delete from closing where order_id = 4")
+    expect is_saved("delete from true_up_checkpoint")
+    _ = it.order("PO-5", [Wanted { edition_id: it.v3 }])
+    expect credits(it, id) == [(2, 1)]
+    _ = it.order("PO-6", [Wanted { edition_id: it.v1 }])
+    expect credits(it, id) == [(2, 1), (6, 1)]
+
+    // Voiding an order has the later ones worked out by today's rules.
+    _ = it.void(3)
+    expect credits(it, id) == [(2, 1), (4, 2)]
+  })
+}
+
+test "a checkpoint isn't used once such a release has voided an order behind it" {
+  with_server(() => {
+    it = new_company()
+    id = audit_three_short(it)
+    _ = it.order("PO-2", [Wanted { edition_id: it.v3 }])
+    expect is_saved("update installation set line_id = null")
+    expect is_saved("update purchase_order set voided_at = now() where id = 1")
+
+    _ = it.order("PO-3", [Wanted { edition_id: it.v1, quantity: 6 }])
+    expect credits(it, id) == [(3, 1)]
   })
 }
 
