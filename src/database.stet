@@ -219,5 +219,9 @@ pub Migrations is db.Schema {
           primary key (product_id, audit_id, order_id))
         """,
     ),
+    db.step(
+      "index_evidence_by_line",
+      "create index concurrently if not exists evidence_by_line on audit_assignment (line_id, audit_id)",
+    ),
   ]
 }

@@ -142,13 +142,18 @@ fn standing_before(
 
 // How many of a product's installations each line covered in an audit.
 fn evidence_of(edit tx: Tx, audit_id: Int, product_id: Int) -> List<Holding> {
+  // These include void lines. They're read first so that the next statement can use an index.
+  line_ids = tx.all<Int>("""
+    select purchase_line.id from {access.lines()}
+    join {access.editions()} on edition.id = purchase_line.edition_id
+    where edition.product_id = {product_id}
+    """)
   tx.all<Holding>("""
     select edition_id, subsidiary_id, kept.line_id, count(*) as count,
       false as is_listed, false as is_stand_in
     from {access.audit_assignments()} kept
     join {access.installations_to_count()} on installation.id = kept.installation_id
-    where kept.audit_id = {audit_id} and kept.line_id is not null
-      and edition_id in (select id from {access.editions()} where product_id = {product_id})
+    where kept.audit_id = {audit_id} and kept.line_id = any({line_ids})
     group by edition_id, subsidiary_id, kept.line_id
     order by edition_id, subsidiary_id, kept.line_id
     """)

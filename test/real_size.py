@@ -125,20 +125,39 @@ def run():
     uncovered = sum(item["basis"] == "uncovered" for item in evidence)
     assert 0 < uncovered == true_up["quantity"] == call(auditor, "GET", "/shortfall")["shortfall"]
 
+    def outstanding():
+        return [
+            dict(
+                edition_id=line["edition_id"],
+                quantity=line["outstanding"],
+                subsidiaries={"only": [line["subsidiary_id"]]},
+            )
+            for line in call(purchaser, "GET", f"/audits/{audit}/true-up")["lines"]
+            if line["outstanding"] > 0
+        ]
+
+    # Upgrades after the audit uncover installations, and add nothing to what it takes to close it.
+    upgrades = len(orders)
+    older = [(id, line) for id, line in bought.items() if line["edition_id"] in editions[:-1]]
+    order([
+        dict(line, edition_id=editions[-1], downgrade_ids=[], upgrades_line_id=id)
+        for id, line in older[-200:]
+    ])
+    order([dict(edition_id=id, quantity=1, subsidiaries="all") for id in small])
+    true_up = call(purchaser, "GET", f"/audits/{audit}/true-up")
+    assert 0 < true_up["outstanding"] < call(auditor, "GET", "/shortfall")["shortfall"]
+
     # Buying just what the true-up lists closes it, even if a mistaken order had closed it first.
-    mistake = len(orders)
+    mistake, listed = len(orders), outstanding()
     order([dict(random_line(), quantity=1_000_000, subsidiaries="all")])
-    listed = [
-        dict(
-            edition_id=line["edition_id"],
-            quantity=line["quantity"],
-            subsidiaries={"only": [line["subsidiary_id"]]},
-        )
-        for line in true_up["lines"]
-    ]
     for at in range(0, len(listed), 10):
         order(listed[at : at + 10])
     call(purchaser, "POST", f"/orders/{orders[mistake]}/void")
+    assert call(purchaser, "GET", f"/audits/{audit}/true-up")["status"] == "closed"
+
+    # Without those upgrades, buying what's then outstanding leaves nothing uncovered.
+    call(purchaser, "POST", f"/orders/{orders[upgrades]}/void")
+    order(outstanding())
     assert call(purchaser, "GET", f"/audits/{audit}/true-up")["status"] == "closed"
     assert call(auditor, "GET", "/shortfall", copy=1)["shortfall"] == 0
     assert call(auditor, "GET", "/installations?covered=false")["items"] == []
