@@ -16,6 +16,7 @@ data Bought {
 // One product's lines in force, and an audit's true-up.
 data Books {
   lines: List<Line> = [],
+  last_line_id: Int = 0,
   standing: Standing = Standing.at_audit([], []),
   open: List<Demand> = [],
 }
@@ -40,7 +41,8 @@ fn audited(
 
 // Returns the order's id, which is also its first line's.
 fn Books.enter(edit self, bought: [Bought]) -> Int {
-  order_id = (@lines.last()?.id else 0) + 1
+  order_id = @last_line_id + 1
+  @last_line_id += bought.size
   for at, line in bought {
     rights = Rights {
       edition_id: line.edition_id,
@@ -164,25 +166,20 @@ test "what an upgrade uncovers takes no purchase, even to free another unit" {
 test "the evidence says which installation a void uncovered, and which an upgrade" {
   evidence = [(installed(1, 1), 1), (installed(1, 1, subsidiary_id: 2), 2)]
   (voided, at) = (each(1, 2), each(1, 2))
-  var books = audited(
-    [line(1, [], 1), line(1, [], 1), line(3, [], 1)],
-    evidence,
-    [installed(1, 1, at)],
-    [voided],
-  )
+  var books = audited([line(1, [], 1), line(1, [], 1)], evidence, [installed(1, 1, at)], [voided])
   expect books.order([line(2, [], 1, upgrades: 3 - voided)]) == [0]
   expect books.order([Bought { ..line(1, [], 1), only: at }]) == [if at == voided { 0 } else { 1 }]
 }
 
 test "a unit that came back stands for what the audit showed as covered" {
-  bought = [line(1, [], 2), line(2, [1], 2, upgrades: 1), line(3, [], 1)]
+  bought = [line(1, [], 2), line(2, [1], 2, upgrades: 1)]
   books = audited(bought, [(installed(1, 2), 2)], [installed(1, 3)], voided: [2])
   expect closed(books, [line(1, [], 1)]) == [1]
   expect closed(books, [line(2, [1], 2, upgrades: 1)]) == [0]
 }
 
 test "a unit that came back closes no line, even if an order frees it" {
-  bought = [line(2, [1], 1), line(3, [1], 1, upgrades: 1), line(4, [], 1)]
+  bought = [line(2, [1], 1), line(3, [1], 1, upgrades: 1)]
   books = audited(bought, [(installed(1, 1), 2)], [installed(2, 1)], voided: [2])
   expect closed(books, [line(1, [], 1)]) == [0]
   expect closed(books, [line(2, [], 1)]) == [1]
@@ -281,8 +278,7 @@ fn DrawnAudit.books(self, has_voids: Bool) -> (Books, List<Supply>) {
     open[share.demand].count -= share.count
   }
 
-  // A last line, which covers nothing, keeps a void one's id from being used again.
-  (audited(bought + [line(9, [], 1)], evidence, open, voided), supplies)
+  (audited(bought, evidence, open, voided), supplies)
 }
 
 fn both(order: (DrawnLine, DrawnLine?)) -> List<DrawnLine> {

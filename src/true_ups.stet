@@ -29,8 +29,7 @@ data Checkpoint is Row {
   product_id: Int,
   audit_id: Int,
   order_id: Int,
-  // The lines in force up to that order. If there are fewer now, it's out of date.
-  line_count: Int,
+  line_count: Int,  // The lines in force up to that order. With fewer, it's out of date.
   standing: json.AsText<Standing>,
 }
 
