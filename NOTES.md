@@ -10,6 +10,9 @@
 - **What did the old units cover, if they're upgraded twice?** What they covered before either
   upgrade. So going to v2 with no downgrade right, and then to v3 with one, closes no more of a
   true-up than going straight to v3.
+- **Are true-ups that were worked out by earlier rules corrected?** No, since auditors have seen
+  them. An order keeps what it closed until it, or an earlier order of the product, is voided. So
+  void it and enter it again, or take a new audit.
 
 ## Rules that must always hold
 1. A license unit covers at most one installation.
