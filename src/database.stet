@@ -223,5 +223,44 @@ pub Migrations is db.Schema {
       "index_evidence_by_line",
       "create index concurrently if not exists evidence_by_line on audit_assignment (line_id, audit_id)",
     ),
+    db_rules.on_insert(
+      "true_up_is_added_to_draft",
+      "audit_tally",
+      "exists (select 1 from audit where audit.id = new.audit_id and audit.status = 'draft')",
+    ),
+    db_rules.on_delete(
+      "true_up_goes_with_audit",
+      "audit_tally",
+      "not exists (select 1 from audit where audit.id = old.audit_id)",
+    ),
+    // An audit's evidence only has ids, so what it shows of the rows that they name is final too.
+    db_rules.on_update(
+      "declaration_is_final",
+      "installation",
+      """
+        old.retired_at is null
+        and (new.id, new.subsidiary_id, new.edition_id, new.system, new.declared_by, new.declared_at)
+          = (old.id, old.subsidiary_id, old.edition_id, old.system, old.declared_by, old.declared_at)
+        """,
+    ),
+    db_rules.on_update(
+      "order_is_final",
+      "purchase_order",
+      """
+        old.voided_at is null
+        and (new.id, new.reference, new.supplier, new.purchased_on, new.entered_by)
+          = (old.id, old.reference, old.supplier, old.purchased_on, old.entered_by)
+        """,
+    ),
+    db_rules.on_update("subsidiary_is_final", "subsidiary", "false"),
+    db_rules.on_update("product_is_final", "product", "false"),
+    db_rules.on_update("edition_is_final", "edition", "false"),
+    // A foreign key doesn't stop one statement from deleting a row and adding another with its id.
+    db_rules.on_delete("installation_is_kept", "installation", "false"),
+    db_rules.on_delete("order_is_kept", "purchase_order", "false"),
+    db_rules.on_delete("line_is_kept", "purchase_line", "false"),
+    db_rules.on_delete("subsidiary_is_kept", "subsidiary", "false"),
+    db_rules.on_delete("product_is_kept", "product", "false"),
+    db_rules.on_delete("edition_is_kept", "edition", "false"),
   ]
 }

@@ -1,6 +1,6 @@
 import keys
 import server/scenarios
-import ./scene { Wanted, install, is_saved, new_company, test_keys, with_server }
+import ./scene { Wanted, broken_by, install, is_saved, new_company, test_keys, with_server }
 
 with scenarios, Keys, keys.KeyChecks = test_keys()
 
@@ -13,16 +13,19 @@ test "the database refuses a unit that's used twice, consumed, void or not entit
     for system in ["a", "b"] { _ = install(it.mobile_owner, system, it.v1) }
     _ = install(it.cloud_owner, "c", it.v1)
 
-    expect not is_saved("update installation set line_id = 1 where id = 2")
-    expect not is_saved("update installation set line_id = 2 where id = 2")
-    expect not is_saved("update installation set line_id = 3 where id = 2")
-    expect not is_saved("update installation set line_id = case id when 3 then 1 end")
-    expect not is_saved("update purchase_order set voided_at = now() where id = 1")
-    expect not is_saved("update purchase_line set quantity = 9")
-    expect not is_saved("""
+    expect broken_by("update installation set line_id = 1 where id = 2") == "units_are_used_once"
+    expect broken_by("update installation set line_id = 2 where id = 2") == "units_are_used_once"
+    expect broken_by("update installation set line_id = 3 where id = 2") == "license_is_entitled"
+    expect broken_by("update installation set line_id = case id when 3 then 1 end")
+      == "license_is_entitled"
+    expect broken_by("update purchase_order set voided_at = now() where id = 1")
+      == "units_are_used_once"
+    expect broken_by("update purchase_line set quantity = 9") == "line_is_final"
+    expect broken_by("""
       insert into purchase_line (order_id, edition_id, quantity, downgrade_ids, upgrades_line_id)
       select order_id, 3, 1, downgrade_ids, 2 from purchase_line where id = 3
       """)
+      == "units_are_used_once"
     expect is_saved("update installation set line_id = case id when 2 then 1 end")
   })
 }
@@ -35,15 +38,76 @@ test "the database refuses any change to a signed audit" {
     _ = it.signed_audit()
     _ = install(it.mobile_owner, "b", it.v1)
 
-    expect not is_saved("update audit set shortfall = 1")
-    expect not is_saved("delete from audit")
-    expect not is_saved("update audit_assignment set line_id = null")
-    expect not is_saved("delete from audit_assignment")
-    expect not is_saved("insert into audit_assignment values (1, 2, null)")
-    expect not is_saved("update audit_tally set uncovered = 1")
-    expect not is_saved("insert into closing values (1, 1, 1)")  // Nothing was short.
+    expect broken_by("update audit set shortfall = 1") == "signed_audit_is_final"
+    expect broken_by("delete from audit") == "signed_audit_is_kept"
+    expect broken_by("update audit_assignment set line_id = null") == "evidence_is_final"
+    expect broken_by("delete from audit_assignment") == "evidence_goes_with_audit"
+    expect broken_by("insert into audit_assignment values (1, 2, null)")
+      == "evidence_is_added_to_draft"
+    expect broken_by("update audit_tally set uncovered = 1") == "true_up_is_final"
+    expect broken_by("delete from audit_tally") == "true_up_goes_with_audit"
+    expect broken_by("""
+      insert into audit_tally (audit_id, edition_id, subsidiary_id, installed, uncovered)
+      values (1, 2, 1, 1, 1)
+      """)
+      == "true_up_is_added_to_draft"
+
+    // Nothing was short.
+    expect broken_by("insert into closing values (1, 1, 1)") == "true_up_is_closed_once"
 
     draft = it.draft_audit()
     expect is_saved("delete from audit where id = {draft}")
+  })
+}
+
+test "the database refuses a change to any row that a signed audit's evidence shows" {
+  with_server(() => {
+    it = new_company()
+    _ = it.order("PO-1", [Wanted { edition_id: it.v1 }])
+    _ = install(it.mobile_owner, "a", it.v2)
+    _ = it.signed_audit()
+
+    expect broken_by("update installation set system = 'b'") == "declaration_is_final"
+    expect broken_by("update installation set edition_id = 3") == "declaration_is_final"
+    expect broken_by("update installation set subsidiary_id = 2") == "declaration_is_final"
+    expect broken_by("update installation set declared_by = 5") == "declaration_is_final"
+    expect broken_by("update installation set declared_at = declared_at - interval '1 day'")
+      == "declaration_is_final"
+    expect broken_by("update purchase_order set reference = 'PO-2'") == "order_is_final"
+    expect broken_by("update purchase_order set supplier = 'another'") == "order_is_final"
+    expect broken_by("update purchase_order set purchased_on = purchased_on - 1")
+      == "order_is_final"
+    expect broken_by("update subsidiary set name = 'another'") == "subsidiary_is_final"
+    expect broken_by("update product set name = 'another'") == "product_is_final"
+    expect broken_by("update edition set name = 'another'") == "edition_is_final"
+
+    // Nor can a row be swapped for another.
+    expect broken_by("""
+      with gone as (delete from installation returning *)
+      insert into installation (id, subsidiary_id, edition_id, system, system_key, declared_by)
+      select id, subsidiary_id, edition_id, 'b', 'b', declared_by from gone
+      """)
+      == "installation_is_kept"
+    expect broken_by("""
+      with gone as (delete from purchase_order returning *)
+      insert into purchase_order (id, reference, reference_key, supplier, purchased_on, entered_by)
+      select id, 'PO-2', 'po-2', supplier, purchased_on, entered_by from gone
+      """)
+      == "order_is_kept"
+    expect broken_by("""
+      with gone as (delete from product returning *)
+      insert into product select id, 'another', 'another' from gone
+      """)
+      == "product_is_kept"
+    expect broken_by("delete from purchase_line") == "line_is_kept"
+    expect broken_by("delete from edition where id = 3") == "edition_is_kept"
+    _ = scene.new_subsidiary("Unused")
+    expect broken_by("delete from subsidiary where id = 3") == "subsidiary_is_kept"
+
+    // Retiring and voiding change nothing that it shows, and can't be undone.
+    expect is_saved("update installation set retired_at = now()")
+    expect is_saved("update purchase_order set voided_at = now()")
+    expect broken_by("update installation set retired_at = null") == "declaration_is_final"
+    expect broken_by("update purchase_order set voided_at = null") == "order_is_final"
   })
 }

@@ -121,14 +121,19 @@ pub fn lines_in_use(viewer: TestClient, path: Str = "/installations") -> List<In
 
 pub fn Company.void(self, order_id: Int) -> Reply { @purchaser.post("/orders/{order_id}/void", "") }
 
-// Sends a statement straight to the scene's database, as a bug in the server might.
-pub fn is_saved(statement: sql.Statement) -> Bool {
+// Sends a statement straight to the scene's database, as a bug in the server might. Returns the
+// name of the rule that refuses it, so that a mistake in the statement can't pass for a refusal.
+pub fn broken_by(statement: sql.Statement) -> Text? {
   with db.Pool = db.new_pool(), db.Db = test_db.of_scene() {
-    db.transaction(tx => tx.execute(statement)) catch _ { return false }
+    db.transaction(tx => tx.execute(statement)) catch e {
+      return "{e}".trim_prefix("it broke the rule ")
+    }
   }
 
-  true
+  none
 }
+
+pub fn is_saved(statement: sql.Statement) -> Bool { broken_by(statement) is none }
 
 pub fn Company.draft_audit(self) -> Int { @auditor.post("/audits", named("2027 Q1")).int_at("id") }
 pub fn Company.sign(self, audit_id: Int) -> Reply { @auditor.post("/audits/{audit_id}/sign", "") }
