@@ -262,5 +262,40 @@ pub Migrations is db.Schema {
     db_rules.on_delete("subsidiary_is_kept", "subsidiary", "false"),
     db_rules.on_delete("product_is_kept", "product", "false"),
     db_rules.on_delete("edition_is_kept", "edition", "false"),
+    db_rules.on_update("closing_is_final", "closing", "false"),
+    db_rules.always(
+      "closing_is_by_later_order",
+      "closing",
+      """
+        exists (select 1 from audit_tally tally join audit on audit.id = tally.audit_id
+          where tally.id = closing.tally_id
+            and audit.status = 'signed' and audit.last_order_id < closing.order_id)
+        and exists (select 1 from purchase_order bought
+          where bought.id = closing.order_id and bought.voided_at is null)
+        """,
+    ),
+    // This is only for new closings, since those that earlier releases worked out aren't corrected.
+    db_rules.on_insert(
+      "closing_is_within_purchase",
+      "closing",
+      """
+        exists (
+          select 1 from audit_tally own join edition listed on listed.id = own.edition_id
+          where own.id = new.tally_id
+            and (select coalesce(sum(closing.quantity), 0) from closing
+                join audit_tally tally on tally.id = closing.tally_id
+                join edition on edition.id = tally.edition_id
+                where closing.order_id = new.order_id
+                  and tally.audit_id = own.audit_id and edition.product_id = listed.product_id)
+              <= (select coalesce(sum(line.quantity), 0) from purchase_line line
+                join edition on edition.id = line.edition_id
+                where line.order_id = new.order_id and edition.product_id = listed.product_id
+                  and exists (select 1 from audit_tally fitted
+                    where fitted.audit_id = own.audit_id
+                      and fitted.edition_id = any(line.downgrade_ids || line.edition_id)
+                      and (line.subsidiary_ids is null
+                        or fitted.subsidiary_id = any(line.subsidiary_ids)))))
+        """,
+    ),
   ]
 }

@@ -52,8 +52,9 @@ test "the database refuses any change to a signed audit" {
       """)
       == "true_up_is_added_to_draft"
 
-    // Nothing was short.
-    expect broken_by("insert into closing values (1, 1, 1)") == "true_up_is_closed_once"
+    _ = it.order("PO-2", [Wanted { edition_id: it.v1 }])
+    expect broken_by("insert into closing values (1, 2, 1)")
+      == "true_up_is_closed_once"  // Nothing was short.
 
     draft = it.draft_audit()
     expect is_saved("delete from audit where id = {draft}")
@@ -109,5 +110,52 @@ test "the database refuses a change to any row that a signed audit's evidence sh
     expect is_saved("update purchase_order set voided_at = now()")
     expect broken_by("update installation set retired_at = null") == "declaration_is_final"
     expect broken_by("update purchase_order set voided_at = null") == "order_is_final"
+  })
+}
+
+// Replaces all the closings. The true-ups' lines are numbered by audit, and then by edition.
+fn broken_by_closings(order_id: Int, tally_ids: [Int]) -> Text? {
+  expect is_saved("delete from closing")
+  broken_by("insert into closing select unnest({tally_ids}::bigint[]), {order_id}, 1")
+}
+
+test "the database only lets a line be closed by an order in force from after its signed audit" {
+  with_server(() => {
+    it = new_company()
+    for system in ["a", "b"] { _ = install(it.mobile_owner, system, it.v1) }
+    _ = it.order("PO-1", [Wanted { edition_id: it.v1 }])
+    _ = (it.signed_audit(), it.draft_audit())
+    for reference in ["PO-2", "PO-3"] { _ = it.order(reference, [Wanted { edition_id: it.v1 }]) }
+    _ = it.void(2)
+
+    expect broken_by_closings(1, [1]) == "closing_is_by_later_order"
+    expect broken_by_closings(2, [1]) == "closing_is_by_later_order"
+    expect broken_by_closings(3, [2]) == "closing_is_by_later_order"
+    expect broken_by_closings(3, [1]) is none
+
+    expect broken_by("update closing set quantity = 1") == "closing_is_final"
+    expect is_saved("update installation set line_id = null")
+    expect broken_by("update purchase_order set voided_at = now() where id = 3")
+      == "closing_is_by_later_order"
+  })
+}
+
+test "the database only credits an order with its units that fit one of the audit's installations" {
+  with_server(() => {
+    it = new_company()
+    editor = scene.new_product("Editor", ["1"])[0]
+    for edition_id in [it.v1, it.v2, editor] { _ = install(it.mobile_owner, "a", edition_id) }
+    _ = (it.signed_audit(), it.signed_audit())
+    _ = it.order("PO-1", [
+      Wanted { edition_id: it.v3, downgrade_ids: [it.v1, it.v2] },
+      Wanted { edition_id: it.v3 },
+      Wanted { edition_id: it.v1, subsidiaries: :only([it.cloud]) },
+      Wanted { edition_id: editor, quantity: 9 },
+    ])
+    _ = it.order("PO-2", [Wanted { edition_id: it.v3 }, Wanted { edition_id: editor }])
+
+    expect broken_by_closings(1, [1, 2]) == "closing_is_within_purchase"
+    expect broken_by_closings(2, [1]) == "closing_is_within_purchase"
+    expect broken_by_closings(1, [1, 3, 5, 6]) is none
   })
 }
