@@ -159,3 +159,75 @@ test "the database only credits an order with its units that fit one of the audi
     expect broken_by_closings(1, [1, 3, 5, 6]) is none
   })
 }
+
+// ## What an auditor signs
+
+fn broken_by_signing(audit_id: Int) -> Text? {
+  broken_by(
+    "update audit set status = 'signed', signed_by = 3, signed_at = now() where id = {audit_id}"
+  )
+}
+
+test "the database refuses to sign a shortfall that rearranging would make smaller" {
+  with_server(() => {
+    it = new_company()
+    _ = it.order("PO-1", [
+      Wanted { edition_id: it.v3, downgrade_ids: [it.v2] },
+      Wanted { edition_id: it.v2, downgrade_ids: [it.v1] },
+      Wanted { edition_id: it.v1, subsidiaries: :only([it.mobile]) },
+    ])
+    for edition_id in [it.v3, it.v2, it.v1] { _ = install(it.mobile_owner, "a", edition_id) }
+    _ = install(it.cloud_owner, "a", it.v1)
+
+    // Each installation's line, or 0 for none. The first leaves line 3 spare, two moves away.
+    for (line_ids, broken) in [
+      ([0, 1, 2, 0], some("signed_shortfall_is_smallest")),
+      ([0, 2, 3, 0], some("signed_shortfall_is_smallest")),
+      ([1, 2, 0, 0], some("signed_shortfall_is_smallest")),
+      ([1, 2, 3, 0], none),
+      ([0, 1, 3, 2], none),
+    ] {
+      expect is_saved("update installation set line_id = nullif(({line_ids[..]}::bigint[])[id], 0)")
+      expect broken_by_signing(it.draft_audit()) == broken
+    }
+  })
+}
+
+test "the database refuses to sign evidence that the orders have left behind" {
+  with_server(() => {
+    it = new_company()
+    _ = it.order("PO-1", [Wanted { edition_id: it.v1 }])
+    _ = install(it.mobile_owner, "a", it.v1)
+    before_order = it.draft_audit()
+    _ = it.order("PO-2", [Wanted { edition_id: it.v3 }])
+    expect broken_by_signing(before_order) == "signed_audit_adds_up"
+
+    before_void = it.draft_audit()
+    _ = it.void(1)
+    expect broken_by_signing(before_void) == "signed_shortfall_is_smallest"
+  })
+}
+
+test "the database refuses an audit that leaves something out, or doesn't add up" {
+  with_server(() => {
+    it = new_company()
+    _ = install(it.mobile_owner, "a", it.v1)
+    (with_extra_line, with_extra_evidence) = (it.draft_audit(), it.draft_audit())
+    expect broken_by("""
+      insert into audit (name, taken_by, installed, shortfall, last_order_id)
+      values ('no evidence', 3, {each(0, 1)}, 0, 0)
+      """)
+      == "audit_is_of_everything"
+    expect broken_by("update audit set shortfall = 0") == "signed_audit_adds_up"
+
+    expect is_saved("""
+      insert into audit_tally (audit_id, edition_id, subsidiary_id, installed, uncovered)
+      values ({with_extra_line}, 2, 1, 0, 1)
+      """)
+    expect broken_by_signing(with_extra_line) == "signed_audit_adds_up"
+
+    later = install(it.mobile_owner, "b", it.v1)
+    expect is_saved("insert into audit_assignment values ({with_extra_evidence}, {later}, null)")
+    expect broken_by_signing(with_extra_evidence) == "signed_audit_adds_up"
+  })
+}
