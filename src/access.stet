@@ -19,10 +19,27 @@ pub type Role = owner | purchaser | auditor | admin
 pub Role is Json
 pub Role is Row
 
+// Only an owner is outside the office, and only an admin is staff.
+claim every role: Role {
+  (Int(role) > Int(Role.owner)) == (role != :owner)
+    and (Int(role) >= Int(Role.admin)) == (role == :admin)
+}
+
 pub type Admin = Staff<Text>
 
 // Anyone but a system owner. They see the whole company.
-pub type Office = verbs.HasRole<Text, 1>
+pub check Office {}
+
+pub Office is verbs.Caller<Text> {
+  checks = ["office"]
+  role = Int(Role.purchaser)
+  fn admit(take by: SignedIn<Text>, _: (), edit _: verbs.NoDatabase) -> Office {
+    claim succeeds == (by.role > Int(Role.owner))
+
+    if by.role <= Int(Role.owner) { fail error.forbidden() }
+    Office {}
+  }
+}
 
 // The first migration adds this account.
 const admin_id: Str = "1"
@@ -58,8 +75,17 @@ Ledger is tables.Shared { name = "ledger" }
 
 data Account is Row { id: Int, role: Role, subsidiary_id: Int? }
 
+fn Account.own_subsidiary(self) -> Int {
+  @subsidiary_id else panic("a constraint gives each owner a subsidiary")
+}
+
 fn account_of(by: SignedIn<Text>, edit tx: Tx) -> Account {
   row.required(tx.one<Account>("select * from {Accounts.readable(by.owner())}"))
+}
+
+// Whether this call found the account to be the caller's, with that role.
+spec fn is_caller(id: Int, role: Role) -> Bool {
+  any account_of(_, _) returned account { account.id == id and account.role == role }
 }
 
 fn wait_for_turn(by: SignedIn<Text>, edit tx: Tx, role: Role) -> (Account, Turn) {
@@ -69,34 +95,42 @@ fn wait_for_turn(by: SignedIn<Text>, edit tx: Tx, role: Role) -> (Account, Turn)
   (account, Turn {})
 }
 
-pub check Purchaser { pub id: Int, pub turn: Turn }
+pub check Purchaser { pub readonly id: Int, pub readonly turn: Turn }
 
 pub Purchaser is verbs.Caller<Text> {
   checks = ["purchaser"]
   fn admit(take by: SignedIn<Text>, _: (), edit tx: Tx) -> Purchaser {
+    claim if succeeds { is_caller(result.id, :purchaser) }
+
     (account, turn) = wait_for_turn(by, edit tx, :purchaser)
     Purchaser { id: account.id, turn }
   }
 }
 
-pub check Auditor { pub id: Int, pub turn: Turn }
+pub check Auditor { pub readonly id: Int, pub readonly turn: Turn }
 
 pub Auditor is verbs.Caller<Text> {
   checks = ["auditor"]
   fn admit(take by: SignedIn<Text>, _: (), edit tx: Tx) -> Auditor {
+    claim if succeeds { is_caller(result.id, :auditor) }
+
     (account, turn) = wait_for_turn(by, edit tx, :auditor)
     Auditor { id: account.id, turn }
   }
 }
 
-pub check Owner { pub id: Int, pub subsidiary_id: Int, pub turn: Turn }
+pub check Owner { pub readonly id: Int, pub readonly subsidiary_id: Int, pub readonly turn: Turn }
 
 pub Owner is verbs.Caller<Text> {
   checks = ["owner"]
   fn admit(take by: SignedIn<Text>, _: (), edit tx: Tx) -> Owner {
+    claim if succeeds { is_caller(result.id, :owner) }
+    claim if succeeds {
+      any account_of(_, _) returned account { account.subsidiary_id == some(result.subsidiary_id) }
+    }
+
     (account, turn) = wait_for_turn(by, edit tx, :owner)
-    subsidiary_id = account.subsidiary_id else panic("a constraint gives each owner a subsidiary")
-    Owner { id: account.id, subsidiary_id, turn }
+    Owner { id: account.id, subsidiary_id: account.own_subsidiary(), turn }
   }
 }
 
@@ -106,7 +140,18 @@ pub check Viewer { limited_to: Int? }
 pub Viewer is verbs.Caller<Text> {
   checks = []
   fn admit(take by: SignedIn<Text>, _: (), edit tx: Tx) -> Viewer {
-    Viewer { limited_to: account_of(by, edit tx).subsidiary_id }
+    claim if succeeds {
+      any account_of(_, _) returned account {
+        if account.role is :owner {
+          result.limited_to is not none and result.limited_to == account.subsidiary_id
+        } else {
+          result.limited_to is none
+        }
+      }
+    }
+
+    account = account_of(by, edit tx)
+    Viewer { limited_to: if account.role is :owner { account.own_subsidiary() } else { none } }
   }
 }
 
@@ -205,7 +250,8 @@ pub fn all_installations(_: Office) -> Rows<Installations> { Installations.rows(
 // Everyone's. package.stet says which modules may call this.
 pub fn installations_to_count() -> Rows<Installations> { Installations.rows().read_only() }
 
-// A change at one subsidiary may move licenses at all of them.
+// A change at one subsidiary may move licenses at all of them. An owner has a turn too, so
+// main.stet claims which functions may call this.
 pub fn assignable(_: Turn) -> Writable<Installations, Everyone> {
   Installations.rows().where("retired_at is null")
 }
@@ -216,7 +262,12 @@ pub type Audits {}
 Audits is tables.Shared { name = "audit" }
 
 pub fn audits() -> Rows<Audits> { Audits.rows().read_only() }
-pub fn audits_to_edit(_: Turn) -> Writable<Audits, Everyone> { Audits.rows() }
+pub fn audits_to_edit(_: Auditor) -> Writable<Audits, Everyone> { Audits.rows() }
+
+// An order makes the drafts stale, and can't sign one.
+pub fn drafts_to_mark(_: Purchaser) -> Writable<Audits, Everyone> {
+  Audits.rows().restrict_to("status <> 'signed'")
+}
 
 pub type AuditAssignments {}
 AuditAssignments is tables.Shared { name = "audit_assignment" }

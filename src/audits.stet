@@ -7,7 +7,7 @@ import server/db { Page, Tx }
 import server/http { Created }
 import server/row
 import server/verbs { Verbs }
-import ./access { Auditor, Office, Turn }
+import ./access { Auditor, Office, Purchaser }
 import ./evidence { Assignment, Evidence, Filter }
 import ./fields { Added, Name, Paging }
 
@@ -69,7 +69,7 @@ data NewAudit is Json { name: Name }
 fn take_audit(auditor: Auditor, edit tx: Tx, new: NewAudit) -> Created<Added> {
   installations = access.assignable(auditor.turn).read_only()
   added = row.required(tx.execute_one<Added>("""
-    insert into {access.audits_to_edit(auditor.turn)}
+    insert into {access.audits_to_edit(auditor)}
       (name, taken_by, installed, shortfall, last_order_id)
     values (
       {new.name}, {auditor.id}, (select count(*) from {installations}),
@@ -91,8 +91,10 @@ fn take_audit(auditor: Auditor, edit tx: Tx, new: NewAudit) -> Created<Added> {
 }
 
 // Has to follow every change to the orders.
-pub fn mark_drafts_stale(turn: Turn, edit tx: Tx) {
-  tx.execute("update {access.audits_to_edit(turn)} set status = 'stale' where status = 'draft'")
+pub fn mark_drafts_stale(purchaser: Purchaser, edit tx: Tx) {
+  tx.execute(
+    "update {access.drafts_to_mark(purchaser)} set status = 'stale' where status = 'draft'"
+  )
 }
 
 fn sign(auditor: Auditor, edit tx: Tx, id: Int) {
@@ -100,7 +102,7 @@ fn sign(auditor: Auditor, edit tx: Tx, id: Int) {
     :signed => fail already_signed()
     :stale => fail error.conflict("The orders have changed. Take a new audit.", code: "stale")
     :draft => tx.must_change("""
-      update {access.audits_to_edit(auditor.turn)}
+      update {access.audits_to_edit(auditor)}
       set status = 'signed', signed_by = {auditor.id}, signed_at = now() where id = {id}
       """)
   }
@@ -108,7 +110,7 @@ fn sign(auditor: Auditor, edit tx: Tx, id: Int) {
 
 fn discard(auditor: Auditor, edit tx: Tx, id: Int) {
   if find(edit tx, id).status is :signed { fail already_signed() }
-  tx.must_change("delete from {access.audits_to_edit(auditor.turn)} where id = {id}")
+  tx.must_change("delete from {access.audits_to_edit(auditor)} where id = {id}")
 }
 
 fn already_signed() -> error.Error { error.conflict("It's signed.", code: "already_signed") }

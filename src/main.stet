@@ -11,6 +11,7 @@ import server/db { Db }
 import server/http
 import ./access { Role }
 import ./accounts
+import ./assignments
 import ./audits
 import ./catalog
 import ./database
@@ -19,7 +20,40 @@ import ./orders
 import ./shortfall
 import ./true_ups
 
+// These hold for every route, including those that are added later. A request has to admit its
+// caller in the right role before it can name these tables in a statement.
+
+// Only purchasing enters or voids an order, and only an auditor takes or signs an audit.
+claim before access.orders_to_edit(_) inside http.run_route { access.Purchaser.admit returned _ }
+claim before access.lines_to_edit(_) inside http.run_route { access.Purchaser.admit returned _ }
+claim before access.audits_to_edit(_) inside http.run_route { access.Auditor.admit returned _ }
+
+// Only the office reads what's installed across the company, or an audit of it.
+claim before access.all_installations(_) inside http.run_route { is_for_office() }
+claim before access.installations_to_count() inside http.run_route { is_for_office() }
+claim before access.audits() inside http.run_route { is_for_office() }
+claim before access.audit_assignments() inside http.run_route { is_for_office() }
+claim before access.tallies() inside http.run_route { is_for_office() }
+claim before access.closings() inside http.run_route { is_for_office() }
+
+// The exception is the matching, which returns nothing.
+claim never uses access.assignable except [
+  assignments.rematch,
+  assignments.release,
+  audits.take_audit,
+]
+
+spec fn is_for_office() -> Bool {
+  access.Office.admit returned _
+    or access.Purchaser.admit returned _
+    or access.Auditor.admit returned _
+}
+
 fn add_routes(edit router: http.Router<Text>) {
+  claim before http.Router.adds(_, route, _) {
+    route.entry is :credential | :staff or route.text == "GET /healthz"
+  }
+
   accounts.add_routes(edit router)
   catalog.add_routes(edit router)
   orders.add_routes(edit router)

@@ -118,7 +118,7 @@ fn follow_change(purchaser: Purchaser, edit tx: Tx, order_id: Int) {
     true_ups.close_from(purchaser, edit tx, product_id, order_id)
   }
 
-  audits.mark_drafts_stale(purchaser.turn, edit tx)
+  audits.mark_drafts_stale(purchaser, edit tx)
 }
 
 fn products_in(edit tx: Tx, order_id: Int) -> List<Int> {
