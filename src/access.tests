@@ -1,7 +1,8 @@
 import keys
 import server/access_test { Customer }
 import server/scenarios { anonymous }
-import ./scene { Wanted, admin, install, new_company, test_keys, with_server }
+import server/two_worlds
+import ./scene { Company, Wanted, admin, declaration, install, new_company, test_keys, with_server }
 
 with scenarios, Keys, keys.KeyChecks = test_keys()
 
@@ -50,9 +51,11 @@ test "each route admits the roles that it's for, and no others" {
   })
 }
 
+// ## Tests that find each route by themselves, including those that are added later
+
 fn with_catalog(scene_steps: fn()) {
   with_server(() => {
-    _ = scene.new_product("Database", ["v1"])
+    _ = scene.new_product("Database", ["v1", "v2"])
     _ = scene.new_account("park", "purchaser")
       .post("/orders", scene.order_body("PO-1", [Wanted { edition_id: 1, quantity: 1_000 }]))
     scene_steps()
@@ -63,19 +66,98 @@ fn set_up_subsidiary(name: Str) -> Customer {
   owner = scene.new_account(name, "owner", scene.new_subsidiary(name))
   for system in ["{name} web", "{name} mail"] { _ = install(owner, system, 1) }
   _ = owner.get("/installations?after={owner.get("/installations?limit=1").text_at("next")}")
-  Customer { people: [owner] }
+
+  (purchaser, auditor) =
+    (scene.new_account("{name} buyer", "purchaser"), scene.new_account("{name} clerk", "auditor"))
+  upgrade = Wanted { edition_id: 2, upgrades_line_id: 1 }
+  _ = purchaser.post("/orders", scene.order_body("{name} order", [upgrade]))
+  audit_id = auditor.post("/audits", scene.named("{name} audit")).int_at("id")
+  _ = auditor.post("/audits/{audit_id}/sign", "")
+  Customer {
+    people: [copy owner],
+    staff: [scene.new_account("{name} admin", "admin"), copy auditor, copy purchaser],
+    staff_only: ["/accounts/*", "/orders/*", "/shortfall", "/audits/*"],
+    refused: [
+      (copy owner, "/* except /installations/* /subsidiaries /products/* /healthz"),
+      (copy owner, "POST PUT PATCH DELETE /* except /installations/*"),
+      (auditor, "POST PUT PATCH DELETE /* except /audits/* /products/*"),
+      (purchaser, "POST PUT PATCH DELETE /* except /orders/* /products/*"),
+      (admin(), "POST PUT PATCH DELETE /* except /accounts/* /subsidiaries /products/*"),
+    ],
+  }
 }
 
-// This finds each route by itself, including those that are added later.
-test "each route keeps the subsidiaries' owners apart" {
+test "each route keeps the subsidiaries' owners apart, and each role to its own job" {
   set_time_limit(5m)
   access_test.run(with_catalog, set_up_subsidiary, [
     :shared("/subsidiaries"),
     :shared("/products/*"),
-    // The test above shows that these refuse every owner.
-    :untested("/accounts/*"),
-    :untested("/orders/*"),
-    :untested("/shortfall"),
-    :untested("/audits/*"),
   ])
+}
+
+// Mobile and Cloud each have a covered installation and an uncovered one, and don't compete for
+// units.
+fn company_with_own_units() -> Company {
+  it = new_company()
+  _ = it.order("PO-1", [
+    Wanted { edition_id: it.v1, subsidiaries: :only([it.mobile]) },
+    Wanted { edition_id: it.v1, quantity: 2, subsidiaries: :only([it.cloud]) },
+  ])
+  for owner in [it.mobile_owner, it.cloud_owner] {
+    for edition_id in [it.v1, it.v2] { _ = install(owner, "web", edition_id) }
+  }
+
+  it
+}
+
+// Both worlds declare one, since the ids tell an owner how many the others have declared
+// (NOTES.md).
+test "an owner can't tell what another subsidiary has declared, or whether it's covered" {
+  set_time_limit(5m)
+  two_worlds.run(with_server, worlds => {
+    it = company_with_own_units()
+    _ = worlds.secretly_either(
+      owner: it.cloud_owner,
+      outsiders: [it.mobile_owner, anonymous()],
+      () => it.cloud_owner.post("/installations", declaration([("payroll", it.v1)])),
+      () => it.cloud_owner.post("/installations", declaration([("billing", it.v3)])),
+    )
+    _ = it.signed_audit()
+    _ = it.mobile_owner.post("/installations", declaration([("payroll", it.v1)]))
+    worlds.also_get(filtered_lists())
+  })
+}
+
+test "an owner can't tell that another subsidiary has retired an installation" {
+  set_time_limit(5m)
+  two_worlds.run(with_server, worlds => {
+    it = company_with_own_units()
+    _ = worlds.secretly(
+      owner: it.cloud_owner,
+      outsiders: [it.mobile_owner, anonymous()],
+      () => it.cloud_owner.delete("/installations/3"),
+    )
+    _ = it.signed_audit()
+    _ = it.mobile_owner.delete("/installations/3")
+    worlds.also_get(filtered_lists())
+  })
+}
+
+fn filtered_lists() -> List<Text> {
+  ["subsidiary_id=2", "installation_id=3", "installation_id=5", "covered=false", "limit=2"].map(
+    filter => "/installations?{filter}"
+  )
+}
+
+test "an owner can tell that a unit which they could share is taken, but not who has it" {
+  with_server(() => {
+    it = new_company()
+    _ = it.order("PO-1", [Wanted { edition_id: it.v1 }])
+    _ = install(it.cloud_owner, "payroll", it.v1)
+    expect install(it.mobile_owner, "web", it.v1) == 2
+
+    shown = it.mobile_owner.get("/installations")
+    expect shown.text_at("items.0.basis") == "uncovered"
+    expect not shown.contains("payroll") and not shown.contains("Cloud")
+  })
 }
