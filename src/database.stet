@@ -1,4 +1,5 @@
 // The tables, and the rules that the database checks before each commit.
+import sql
 import server/db
 import server/db_rules
 import server/idempotency_sql
@@ -297,83 +298,17 @@ pub Migrations is db.Schema {
                         or fitted.subsidiary_id = any(line.subsidiary_ids)))))
         """,
     ),
-    // With the next rule, this says that the evidence is a copy of every installation's assignment.
-    db_rules.on_insert(
-      "audit_is_of_everything",
-      "audit",
-      """
-        new.status = 'draft'
-        and new.installed = (select count(*) from installation where retired_at is null)
-        and new.installed = (select count(*) from audit_assignment kept
-          join installation on installation.id = kept.installation_id
-          where kept.audit_id = new.id and installation.retired_at is null
-            and installation.line_id is not distinct from kept.line_id)
-        """,
-    ),
     db_rules.on_update(
-      "signed_audit_adds_up",
+      "audit_totals_are_final",
       "audit",
       """
-        (new.installed, new.shortfall) = (old.installed, old.shortfall)
-        and (new.status <> 'signed' or (
-          new.last_order_id = (select coalesce(max(id), 0) from purchase_order)
-          and (new.installed, new.shortfall) = (
-            select coalesce(sum(installed), 0), coalesce(sum(uncovered), 0) from audit_tally
-            where audit_id = new.id)
-          and not exists (
-            (select edition_id, subsidiary_id, installed, installed - uncovered from audit_tally
-              where audit_id = new.id)
-            except
-            (select it.edition_id, it.subsidiary_id, count(*), count(kept.line_id)
-              from audit_assignment kept join installation it on it.id = kept.installation_id
-              where kept.audit_id = new.id group by it.edition_id, it.subsidiary_id))
-          and new.installed = (select count(*) from audit_assignment where audit_id = new.id)))
+        (new.installed, new.shortfall, new.last_order_id)
+          = (old.installed, old.shortfall, old.last_order_id)
         """,
     ),
-    // More could be covered only if a spare unit fits an installation that's uncovered, or one that
-    // could hand its unit on to such an installation. This shares no code with the matching, so it
-    // also notices a row that the matching wasn't given, or an answer that wasn't saved.
-    db_rules.on_update(
-      "signed_shortfall_is_smallest",
-      "audit",
-      """
-        new.status <> 'signed' or not exists (
-          with recursive
-            held as (
-              select it.edition_id, it.subsidiary_id, kept.line_id, count(*) as units
-              from audit_assignment kept join installation it on it.id = kept.installation_id
-              where kept.audit_id = new.id group by it.edition_id, it.subsidiary_id, kept.line_id),
-            in_force as (
-              select line.id, line.quantity, line.upgrades_line_id, line.subsidiary_ids,
-                line.downgrade_ids || line.edition_id as edition_ids
-              from purchase_line line join purchase_order bought on bought.id = line.order_id
-              where bought.voided_at is null),
-            spare as (
-              select change.line_id, sum(change.units) as units from (
-                select line.id as line_id, line.quantity as units from in_force line
-                union all select line.upgrades_line_id, -line.quantity from in_force line
-                union all select held.line_id, -held.units from held) change
-              where change.line_id is not null group by change.line_id),
-            granted as (
-              select line.id, unnest(line.edition_ids) as edition_id, line.subsidiary_ids
-              from in_force line),
-            short as (
-              select held.edition_id, held.subsidiary_id from held where held.line_id is null
-              union
-              select held.edition_id, held.subsidiary_id from short
-              join granted on granted.edition_id = short.edition_id
-              join held on held.line_id = granted.id
-              where granted.subsidiary_ids is null
-                or short.subsidiary_id = any(granted.subsidiary_ids))
-          select 1 from spare where spare.units < 0
-          union all
-          select 1 from short
-          join granted on granted.edition_id = short.edition_id
-          join spare on spare.line_id = granted.id
-          where spare.units > 0
-            and (granted.subsidiary_ids is null
-              or short.subsidiary_id = any(granted.subsidiary_ids)))
-        """,
-    ),
+    // As db_rules, these would run a trigger for each installation and each row of evidence.
+    db.step("check_audit", check_audit),
   ]
 }
+
+const check_audit: Sql = embed "check_audit.sql"

@@ -38,7 +38,7 @@ test "the database refuses any change to a signed audit" {
     _ = it.signed_audit()
     _ = install(it.mobile_owner, "b", it.v1)
 
-    expect broken_by("update audit set shortfall = 1") == "signed_audit_is_final"
+    expect broken_by("update audit set name = 'another'") == "signed_audit_is_final"
     expect broken_by("delete from audit") == "signed_audit_is_kept"
     expect broken_by("update audit_assignment set line_id = null") == "evidence_is_final"
     expect broken_by("delete from audit_assignment") == "evidence_goes_with_audit"
@@ -193,6 +193,19 @@ test "the database refuses to sign a shortfall that rearranging would make small
   })
 }
 
+test "an auditor can't sign a shortfall that a bug has left too large" {
+  with_server(() => {
+    it = new_company()
+    _ = it.order("PO-1", [Wanted { edition_id: it.v1 }])
+    _ = install(it.mobile_owner, "a", it.v1)
+    expect is_saved("update installation set line_id = null")
+
+    id = it.draft_audit()
+    expect it.sign(id).status() == 500
+    expect it.auditor.get("/audits/{id}").text_at("status") == "draft"
+  })
+}
+
 test "the database refuses to sign evidence that the orders have left behind" {
   with_server(() => {
     it = new_company()
@@ -218,7 +231,7 @@ test "the database refuses an audit that leaves something out, or doesn't add up
       values ('no evidence', 3, {each(0, 1)}, 0, 0)
       """)
       == "audit_is_of_everything"
-    expect broken_by("update audit set shortfall = 0") == "signed_audit_adds_up"
+    expect broken_by("update audit set shortfall = 0") == "audit_totals_are_final"
 
     expect is_saved("""
       insert into audit_tally (audit_id, edition_id, subsidiary_id, installed, uncovered)

@@ -126,7 +126,13 @@ pub fn Company.void(self, order_id: Int) -> Reply { @purchaser.post("/orders/{or
 pub fn broken_by(statement: sql.Statement) -> Text? {
   with db.Pool = db.new_pool(), db.Db = test_db.of_scene() {
     db.transaction(tx => tx.execute(statement)) catch e {
-      return "{e}".trim_prefix("it broke the rule ")
+      return match e.code[..] {
+        // These are from check_audit.sql.
+        "P0101" => "audit_is_of_everything"
+        "P0102" => "signed_audit_adds_up"
+        "P0103" => "signed_shortfall_is_smallest"
+        else => "{e}".trim_prefix("it broke the rule ")
+      }
     }
   }
 
