@@ -3,18 +3,49 @@
 import sql { Row }
 import server/db { Tx }
 import ./access { Installations, Turn }
-import ./coverage { Count, Demand, Share, Supply }
-import ./licenses
+import ./coverage { Count, Demand, Share }
+import ./licenses { Line }
 import ./matching
 import ./moves { Move, Spread }
+
+// ## The rules, in terms of the purchase lines alone
+// The matching also knows of stand-ins and listed installations. Those are for true-ups, and they
+// mustn't keep a unit from an installation here.
+
+spec fn is_licensed(demands: [Demand], lines: [Line], shares: [Share]) -> Bool {
+  every share in shares {
+    share.demand < demands.size
+      and share.supply < lines.size
+      and coverage.is_entitled(lines[share.supply].rights, demands[share.demand])
+  }
+    and every at, demand in demands { coverage.covered_of(shares, at) <= demand.count }
+    and every at, line in lines {
+      coverage.used_of(shares, at) + licenses.consumed_of(lines, line.id) <= line.quantity
+    }
+}
+
+spec fn leaves_fewest(demands: [Demand], lines: [Line], shares: [Share]) -> Bool {
+  every other: List<Share> {
+    if is_licensed(demands, lines, other) { coverage.covered(other) <= coverage.covered(shares) }
+  }
+}
+
+fn best_shares(demands: [Demand], lines: [Line], earlier: [Share]) -> List<Share> {
+  claim is_licensed(demands, lines, result)
+  claim leaves_fewest(demands, lines, result)
+
+  matching.cover(demands, licenses.supplies(lines), earlier)
+}
+
+// ## Saving it
 
 // No right crosses from one product to another, so each is matched by itself.
 pub fn rematch(turn: Turn, edit tx: Tx, product_ids: [Int]) {
   for product_id in Set.of(product_ids) {
-    supplies = licenses.supplies(licenses.of_product(edit tx, product_id))
+    lines = licenses.of_product(edit tx, product_id)
     (demands, before) = stored_spreads(turn, edit tx, product_id)
-    shares = matching.cover(demands, supplies, as_shares(supplies, before))
-    for at, after in as_spreads(demands, supplies, shares) {
+    shares = best_shares(demands, lines, as_shares(lines, before))
+    for at, after in as_spreads(demands, lines, shares) {
       for move in moves.between(before[at], after) { apply(turn, edit tx, demands[at], move) }
     }
   }
@@ -46,9 +77,9 @@ fn stored_spreads(turn: Turn, edit tx: Tx, product_id: Int) -> (List<Demand>, Li
   (demands, spreads)
 }
 
-fn as_shares(supplies: [Supply], spreads: [Spread]) -> List<Share> {
+fn as_shares(lines: [Line], spreads: [Spread]) -> List<Share> {
   var positions = Map<Int, Size>(), shares = List<Share>()
-  for at, supply in supplies { positions[supply.line_id] = at }
+  for at, line in lines { positions[line.id] = at }
   for demand, spread in spreads {
     for line_id, count in spread {
       supply = positions.get(line_id else continue) else panic("a line covers its own product")
@@ -59,11 +90,9 @@ fn as_shares(supplies: [Supply], spreads: [Spread]) -> List<Share> {
   shares
 }
 
-fn as_spreads(demands: [Demand], supplies: [Supply], shares: [Share]) -> List<Spread> {
+fn as_spreads(demands: [Demand], lines: [Line], shares: [Share]) -> List<Spread> {
   var spreads = List.filled(demands.size, Spread())
-  for share in shares {
-    spreads[share.demand][supplies[share.supply].line_id] = share.count
-  }
+  for share in shares { spreads[share.demand][lines[share.supply].id] = share.count }
 
   for at, covered in coverage.tally_demands(shares, demands.size) {
     spreads[at][none] = demands[at].count - covered

@@ -32,7 +32,7 @@ pub fn of_product(edit tx: Tx, product_id: Int) -> List<Line> {
     """)
 }
 
-spec fn consumed_of(lines: [Line], id: Int) -> Int {
+pub spec fn consumed_of(lines: [Line], id: Int) -> Int {
   lines.sum(line => if line.upgrades_line_id == some(id) { Int(line.quantity) } else { 0 })
 }
 
@@ -44,6 +44,7 @@ pub fn supplies(lines: [Line]) -> List<Supply> {
       and result[at].rights == line.rights
       and result[at].quantity == line.quantity
       and result[at].consumed == consumed_of(lines, line.id)
+      and not result[at].is_stand_in
   }
 
   var consumed = Map<Int, Int>()
