@@ -37,18 +37,47 @@ fn best_shares(demands: [Demand], lines: [Line], earlier: [Share]) -> List<Share
   matching.cover(demands, licenses.supplies(lines), earlier)
 }
 
-// ## Saving it
+// ## Saving the answer
 
 // No right crosses from one product to another, so each is matched by itself.
 pub fn rematch(turn: Turn, edit tx: Tx, product_ids: [Int]) {
-  for product_id in Set.of(product_ids) {
-    lines = licenses.of_product(edit tx, product_id)
-    (demands, before) = stored_spreads(turn, edit tx, product_id)
-    shares = best_shares(demands, lines, as_shares(lines, before))
-    for at, after in as_spreads(demands, lines, shares) {
-      for move in moves.between(before[at], after) { apply(turn, edit tx, demands[at], move) }
+  claim if succeeds {
+    every id in product_ids { rematch_product(product_id: id) returned _ }
+  }
+
+  for product_id in Set.of(product_ids) { rematch_product(turn, edit tx, product_id) }
+}
+
+fn rematch_product(turn: Turn, edit tx: Tx, product_id: Int) {
+  // When it's done, the database has shown a best assignment of the lines that it gave.
+  claim if succeeds {
+    last licenses.of_product(_, read_id) returned lines
+      and last read_stored(_, _, stored_id) returned stored
+      and read_id == product_id
+      and stored_id == product_id
+      and any best_shares(_, _, _) returned shares {
+        is_licensed(stored.demands, lines, shares)
+          and leaves_fewest(stored.demands, lines, shares)
+          and is_stored(stored, lines, shares)
+      }
+  }
+
+  // It writes nothing after that.
+  claim after apply(_, _, _, _) returned _ { fails or read_stored returned _ }
+
+  lines = licenses.of_product(edit tx, product_id)
+  before = read_stored(turn, edit tx, product_id)
+  shares = best_shares(before.demands, lines, as_shares(lines, before.spreads))
+  wanted = as_stored(before.demands, lines, shares)
+  if wanted == before { return }
+
+  for at, demand in before.demands {
+    for move in moves.between(before.spreads[at], wanted.spreads[at]) {
+      apply(turn, edit tx, demand, move)
     }
   }
+
+  if read_stored(turn, edit tx, product_id) != wanted { panic("what's saved isn't the answer") }
 }
 
 // Uncovers the installations of lines that no longer grant any rights.
@@ -58,8 +87,27 @@ pub fn release(turn: Turn, edit tx: Tx, line_ids: [Int]) {
 
 data Holding is Row { edition_id: Int, subsidiary_id: Int, line_id: Int?, count: Count }
 
-// A product's demands, and which lines cover each of them now.
-fn stored_spreads(turn: Turn, edit tx: Tx, product_id: Int) -> (List<Demand>, List<Spread>) {
+// A product's demands, and which lines cover each of them. A spread has no entry for 0.
+data Stored { demands: List<Demand>, spreads: List<Spread> }
+
+// Each line covers as many of each demand as `shares` say, and the rest are uncovered.
+spec fn is_stored(stored: Stored, lines: [Line], shares: [Share]) -> Bool {
+  stored.spreads.size == stored.demands.size and every at, spread in stored.spreads {
+    (spread.get(none) else 0) == stored.demands[at].count - coverage.covered_of(shares, at)
+      and every id: Int {
+        (spread.get(some(id)) else 0) == units_of(shares, lines, at, id)
+      }
+  }
+}
+
+spec fn units_of(shares: [Share], lines: [Line], demand: Int, line_id: Int) -> Int {
+  shares.sum(share => {
+    is_from_line = share.supply < lines.size and lines[share.supply].id == line_id
+    if share.demand == demand and is_from_line { Int(share.count) } else { 0 }
+  })
+}
+
+fn read_stored(turn: Turn, edit tx: Tx, product_id: Int) -> Stored {
   holdings = tx.all<Holding>("""
     select edition_id, subsidiary_id, line_id, count(*) as count from {access.assignable(turn)}
     where edition_id in (select id from {access.editions()} where product_id = {product_id})
@@ -74,7 +122,7 @@ fn stored_spreads(turn: Turn, edit tx: Tx, product_id: Int) -> (List<Demand>, Li
     spreads.push(Map.of(group, it => (it.line_id, Int(it.count))))
   }
 
-  (demands, spreads)
+  Stored { demands, spreads }
 }
 
 fn as_shares(lines: [Line], spreads: [Spread]) -> List<Share> {
@@ -90,15 +138,37 @@ fn as_shares(lines: [Line], spreads: [Spread]) -> List<Share> {
   shares
 }
 
-fn as_spreads(demands: [Demand], lines: [Line], shares: [Share]) -> List<Spread> {
-  var spreads = List.filled(demands.size, Spread())
-  for share in shares { spreads[share.demand][lines[share.supply].id] = share.count }
+fn as_stored(demands: [Demand], lines: [Line], shares: [Share]) -> Stored {
+  claim result.demands == demands and is_stored(result, lines, shares)
 
-  for at, covered in coverage.tally_demands(shares, demands.size) {
-    spreads[at][none] = demands[at].count - covered
+  var spreads = List.filled(demands.size, Spread())
+  for done, share in shares {
+    invariant spreads.size == demands.size
+    invariant every at, spread in spreads {
+      not spread.has(none) and every id: Int {
+        (spread.get(some(id)) else 0) == units_of(shares[..done], lines, at, id)
+      }
+    }
+
+    if share.count > 0 {
+      spreads[share.demand].get_or_insert(some(lines[share.supply].id), 0) += share.count
+    }
   }
 
-  spreads
+  totals = coverage.tally_demands(shares, demands.size)
+  for at, covered in totals {
+    invariant spreads.size == demands.size
+    invariant every each, spread in spreads {
+      (spread.get(none) else 0) == (if each < at { demands[each].count - totals[each] } else { 0 })
+        and every id: Int {
+          (spread.get(some(id)) else 0) == units_of(shares, lines, each, id)
+        }
+    }
+
+    if covered != demands[at].count { spreads[at][none] = demands[at].count - covered }
+  }
+
+  Stored { demands, spreads }
 }
 
 // Those that were declared first are the first to get a license, and the last to leave a line.

@@ -1,4 +1,5 @@
 import keys
+import sim
 import tasks
 import server/scenarios
 import ./scene { Wanted, install, lines_in_use, new_company, test_keys, with_server }
@@ -78,5 +79,24 @@ test "an upgrade consumes spare units first, and then those in use" {
     expect lines_in_use(it.auditor) == [4, none]
     expect it.auditor.get("/orders/1").int_at("lines.0.assigned") == 0
     expect it.auditor.get("/orders/4").int_at("lines.0.assigned") == 1
+  })
+}
+
+test "a change is refused if the database doesn't end up with the matching's answer" {
+  sim.allow_panics(1)
+  with_server(() => {
+    it = new_company()
+    _ = install(it.mobile_owner, "a", it.v1)
+
+    // The update still counts its row, as one with a wrong value would.
+    expect scene.is_saved("""
+      create function keep_old() returns trigger language plpgsql as 'begin return old; end'
+      """)
+    expect scene.is_saved("""
+      create trigger keep_old before update on installation
+      for each row execute function keep_old()
+      """)
+    expect it.order("PO-1", [Wanted { edition_id: it.v1 }]).status() == 500
+    expect it.auditor.get("/orders").int_at("items.size") == 0
   })
 }

@@ -39,6 +39,8 @@ data NewRow is Row {
 data Placed is Row { id: Int, edition_id: Int, system_key: Text }
 
 fn declare(owner: Owner, edit tx: Tx, new: Declaration) -> Created<Declared> {
+  claim after Tx.insert_all returned _ { fails or assignments.rematch returned _ }
+
   editions = catalog.editions(edit tx, new.installations.map(each => each.edition_id))
   rows = new.installations.map(each => NewRow {
     subsidiary_id: owner.subsidiary_id,
@@ -77,6 +79,8 @@ fn ids_by_place(owner: Owner, edit tx: Tx, rows: [NewRow]) -> Map<(Int, Text), I
 
 // The row stays, since an audit may refer to it.
 fn retire(owner: Owner, edit tx: Tx, id: Int) {
+  claim after access.own_installations(_) returned _ { fails or assignments.rematch returned _ }
+
   edition_id = error.found(tx.execute_one<Int>("""
     update {access.own_installations(owner)}
     set retired_at = now(), retired_by = {owner.id}, line_id = null

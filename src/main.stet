@@ -43,6 +43,11 @@ claim never uses access.assignable except [
   audits.take_audit,
 ]
 
+// Each of these claims that it matches again after its change. A new one has to do so too.
+claim never uses access.orders_to_edit except [orders.enter_order, orders.void_order]
+claim never uses access.lines_to_edit except [orders.enter_order]
+claim never uses access.own_installations except [installations.declare, installations.retire]
+
 spec fn is_for_office() -> Bool {
   access.Office.admit returned _
     or access.Purchaser.admit returned _

@@ -44,6 +44,10 @@ data NewOrder is Json { reference: Name, supplier: Name, purchased_on: Date, lin
 data Entered is Json { id: Int, line_ids: List<Int> }
 
 fn enter_order(purchaser: Purchaser, edit tx: Tx, new: NewOrder) -> Created<Entered> {
+  claim after add_line(_, _, order_id, _) returned _ {
+    fails or follow_change(_, _, order_id) returned _
+  }
+
   // An order that was entered twice would double its licenses.
   id = tx.execute_one<Int>("""
     insert into {access.orders_to_edit(purchaser)}
@@ -112,6 +116,15 @@ fn check_upgrade(edit tx: Tx, base_id: Int, edition: Edition, quantity: Quantity
 
 // Updates all that depends on the rights, once an order has been entered or voided.
 fn follow_change(purchaser: Purchaser, edit tx: Tx, order_id: Int) {
+  claim if succeeds {
+    products_in(_, order_id) returned _ and audits.mark_drafts_stale returned _
+  }
+
+  claim after products_in(_, _) returned ids { fails or assignments.rematch(_, _, ids) returned _ }
+  claim after products_in(_, _) returned ids {
+    fails or every id in ids { true_ups.close_from(_, _, id, order_id) returned _ }
+  }
+
   product_ids = products_in(edit tx, order_id)
   assignments.rematch(purchaser.turn, edit tx, product_ids)
   for product_id in product_ids {
@@ -136,6 +149,8 @@ fn as_set(ids: [Int]) -> List<Int> { Set.of(ids).keys().sorted() }
 
 // For an order that was entered wrongly. It stays on file, since an audit may refer to it.
 fn void_order(purchaser: Purchaser, edit tx: Tx, id: Int) {
+  claim after access.orders_to_edit(_) returned _ { fails or follow_change(_, _, id) returned _ }
+
   order = error.found(tx.find<Order>(access.orders(), id))
   if order.voided_at is not none {
     fail error.conflict("It's already void.", code: "already_void")
