@@ -82,6 +82,11 @@ pub spec fn is_best(demands: [Demand], supplies: [Supply], shares: [Share]) -> B
   }
 }
 
+// No demand has fewer covered than it had, though its installations may have moved.
+pub spec fn keeps_covered(demands: [Demand], before: [Share], after: [Share]) -> Bool {
+  every at in 0..demands.size { covered_of(before, at) <= covered_of(after, at) }
+}
+
 // ## The check
 
 pub fn Rights.allow(self, demand: Demand) -> Bool {
@@ -189,9 +194,9 @@ pub fn check_best(demands: [Demand], supplies: [Supply], shares: [Share], why: B
 
 // ## Why the check is enough
 
-spec fn is_marked(marks: [Bool], at: Int) -> Bool { 0 <= at < marks.size and marks[at] }
+pub spec fn is_marked(marks: [Bool], at: Int) -> Bool { 0 <= at < marks.size and marks[at] }
 
-spec fn is_confined(demands: [Demand], supplies: [Supply], why: Bottleneck, at: Int) -> Bool {
+pub spec fn is_confined(demands: [Demand], supplies: [Supply], why: Bottleneck, at: Int) -> Bool {
   every line, supply in supplies {
     if 0 <= at < demands.size and is_marked(why.short, at) and may_cover(supply, demands[at]) {
       is_marked(why.exhausted, line)
@@ -259,4 +264,62 @@ proof fn supplies_limit_shares(supplies: [Supply], why: Bottleneck, shares: [Sha
   claim from_exhausted(shares, why, end) <= supply_limit(supplies, why, end)
 
   if end > 0 { supplies_limit_shares(supplies, why, shares, end - 1) }
+}
+
+// ## When an assignment reaches the limit
+
+// If the supply is marked as exhausted, all its units are in use, and by short demands.
+pub spec fn is_drained(supplies: [Supply], shares: [Share], why: Bottleneck, at: Int) -> Bool {
+  if not (0 <= at < supplies.size and is_marked(why.exhausted, at)) { return true }
+  used_of(shares, at) + supplies[at].consumed >= supplies[at].quantity and every share in shares {
+    share.supply != at or share.count == 0 or is_marked(why.short, share.demand)
+  }
+}
+
+pub proof fn full_bottleneck_is_best(
+  demands: [Demand],
+  supplies: [Supply],
+  why: Bottleneck,
+  shares: [Share],
+) {
+  require is_lawful(demands, supplies, shares)
+  require every at, demand in demands {
+    is_marked(why.short, at) or covered_of(shares, at) == demand.count
+  }
+
+  require every at in 0..demands.size { is_confined(demands, supplies, why, at) }
+  require every at in 0..supplies.size { is_drained(supplies, shares, why, at) }
+  claim is_best(demands, supplies, shares)
+
+  // No share both goes to a demand that isn't short and comes from an exhausted supply.
+  prove every share in shares { is_drained(supplies, shares, why, share.supply) }
+  prove covered(shares)
+    >= to_unshort(shares, why, demands.size) + from_exhausted(shares, why, supplies.size)
+
+  shares_fill_demands(demands, why, shares, demands.size)
+  shares_drain_supplies(supplies, why, shares, supplies.size)
+  prove every other: List<Share> {
+    if is_lawful(demands, supplies, other) { covered(other) <= covered(shares) }
+  } by {
+    if is_lawful(demands, supplies, other) { bottleneck_limits(demands, supplies, why, other) }
+  }
+}
+
+proof fn shares_fill_demands(demands: [Demand], why: Bottleneck, shares: [Share], end: Int) {
+  require 0 <= end <= demands.size
+  require every at, demand in demands {
+    is_marked(why.short, at) or covered_of(shares, at) == demand.count
+  }
+
+  claim to_unshort(shares, why, end) >= demand_limit(demands, why, end)
+
+  if end > 0 { shares_fill_demands(demands, why, shares, end - 1) }
+}
+
+proof fn shares_drain_supplies(supplies: [Supply], why: Bottleneck, shares: [Share], end: Int) {
+  require 0 <= end <= supplies.size
+  require every at in 0..supplies.size { is_drained(supplies, shares, why, at) }
+  claim from_exhausted(shares, why, end) >= supply_limit(supplies, why, end)
+
+  if end > 0 { shares_drain_supplies(supplies, why, shares, end - 1) }
 }

@@ -1,21 +1,38 @@
 // Finds the assignment that covers the most installations, as a maximum flow from demands to
-// supplies. The search isn't proved, so each answer goes through coverage's proved checks.
+// supplies. The flow isn't proved, so each answer goes through coverage's proved checks.
 import graph { Network }
 import ./coverage { Bottleneck, Demand, Share, Supply }
+import ./plain_search
 
 // Starts from the `earlier` assignment, and only rearranges it if that covers more. No demand ends
 // up with fewer covered than it had, unless an upgrade has consumed the units that it was using.
 pub fn cover(demands: [Demand], supplies: [Supply], earlier: [Share]) -> List<Share> {
   claim coverage.is_lawful(demands, supplies, result)
   claim coverage.is_best(demands, supplies, result)
+  claim if coverage.is_lawful(demands, supplies, earlier) {
+    coverage.keeps_covered(demands, earlier, result)
+  }
 
+  // Without the plain search, one wrong answer would refuse every later change to the product.
+  checked_flow(demands, supplies, earlier) else plain_search.cover(demands, supplies, earlier)
+}
+
+// Returns none if the answer fails a check, which would be a bug.
+fn checked_flow(demands: [Demand], supplies: [Supply], earlier: [Share]) -> List<Share>? {
   var pairs = entitled_pairs(demands, supplies, earlier)
   _ = extend(demands, supplies, edit pairs, may_rearrange: false)
   why = extend(demands, supplies, edit pairs, may_rearrange: true)
   shares = pairs.filter(pair => pair.count > 0)
 
-  if not coverage.check_lawful(demands, supplies, shares) { panic("the assignment breaks a rule") }
-  if not coverage.check_best(demands, supplies, shares, why) { panic("more could be covered") }
+  if not coverage.check_lawful(demands, supplies, shares) { return none }
+  if not coverage.check_best(demands, supplies, shares, why) { return none }
+  if coverage.check_lawful(demands, supplies, earlier) {
+    had = coverage.tally_demands(earlier, demands.size)
+    for at, covered in coverage.tally_demands(shares, demands.size) {
+      if covered < had[at] { return none }
+    }
+  }
+
   shares
 }
 

@@ -51,11 +51,16 @@ fn most_covered(installed: [Installed], edit bought: List<Bought>) -> Int {
   best
 }
 
+// These tests leave out the plain search, which would make up for a wrong answer.
+fn by_flow(demands: [Demand], supplies: [Supply], earlier: [Share]) -> List<Share> {
+  checked_flow(demands, supplies, earlier) else panic("the flow failed its checks")
+}
+
 fn total(shares: [Share]) -> Int { shares.sum(share => Int(share.count)) }
 
 test "covers as many as trying everything does" (installed: [Installed; 3], bought: [Bought; 3]) {
   var lines: List<Bought> = copy bought[..]
-  shares = cover(installed.map(it => it.demand()), bought.map(it => it.supply()), [])
+  shares = by_flow(installed.map(it => it.demand()), bought.map(it => it.supply()), [])
   expect total(shares) == most_covered(installed, edit lines)
 }
 
@@ -64,9 +69,9 @@ test "earlier installations stay covered, and only move if that covers more" (
   bought: [Bought; 4],
 ) {
   (demands, supplies) = (installed.map(it => it.demand()), bought.map(it => it.supply()))
-  earlier = cover(demands[..2], supplies[..3], [])
-  later = cover(demands, supplies, earlier)
-  expect cover(demands, supplies, later) == later
+  earlier = by_flow(demands[..2], supplies[..3], [])
+  later = by_flow(demands, supplies, earlier)
+  expect by_flow(demands, supplies, later) == later
 
   // What's left if no earlier assignment moves.
   var uncovered: List<Installed> = copy installed[..], spare: List<Bought> = copy bought[..]
@@ -93,10 +98,10 @@ test "an upgrade may consume units that are in use" (
   bought: [Bought; 3],
 ) {
   demands = installed.map(it => it.demand())
-  earlier = cover(demands, bought.map(it => Supply { ..it.supply(), consumed: 0 }), [])
+  earlier = by_flow(demands, bought.map(it => Supply { ..it.supply(), consumed: 0 }), [])
 
   var lines: List<Bought> = copy bought[..]
-  later = cover(demands, bought.map(it => it.supply()), earlier)
+  later = by_flow(demands, bought.map(it => it.supply()), earlier)
   expect total(later) == most_covered(installed, edit lines)
 }
 
@@ -109,8 +114,9 @@ test "a long chain of moves frees a unit" {
   })
 
   earlier = List.filled_by(300, at => Share { demand: at + 1, supply: at, count: 1 })
-  later = cover(demands, supplies, earlier)
+  later = by_flow(demands, supplies, earlier)
   expect later == List.filled_by(301, at => Share { demand: at, supply: at, count: 1 })
+  expect total(plain_search.cover(demands, supplies, earlier)) == 301
 }
 
 test "finds an answer for a product with 500 demands and 2,000 lines" {
@@ -130,5 +136,24 @@ test "finds an answer for a product with 500 demands and 2,000 lines" {
     Supply { line_id, rights, quantity: rng.below(100), consumed: 0 }
   })
 
-  expect total(cover(demands, supplies, [])) > 90_000
+  expect total(by_flow(demands, supplies, [])) > 90_000
+}
+
+test "the plain search covers as many as the flow, from an assignment that's lost some units" (
+  installed: [Installed; 6],
+  bought: [Bought; 6],
+) {
+  (demands, supplies) = (installed.map(it => it.demand()), bought.map(it => it.supply()))
+  earlier = by_flow(demands[..3], supplies[..4].map(it => Supply { ..it, consumed: 0 }), [])
+  expect total(plain_search.cover(demands, supplies, earlier))
+    == total(by_flow(demands, supplies, earlier))
+}
+
+test "the flow passes its checks when some units are stand-ins" (
+  installed: [(Installed, Bool); 5],
+  bought: [(Bought, Bool); 5],
+) {
+  demands = installed.map(((it, is_listed)) => Demand { ..it.demand(), is_listed })
+  supplies = bought.map(((it, is_stand_in)) => Supply { ..it.supply(), is_stand_in })
+  expect checked_flow(demands, supplies, by_flow(demands[..3], supplies[..3], [])) is not none
 }
