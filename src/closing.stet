@@ -4,7 +4,7 @@ part holdings
 
 import json { Json }
 import sql { Row }
-import ./coverage { Demand, Share, Supply }
+import ./coverage { Count, Demand, Rights, Share, Supply }
 import ./licenses { Line }
 import ./matching
 
@@ -23,8 +23,51 @@ pub type Standing {
 
 pub Standing is Json { is_saved = true }
 
+// Whether all the installations that it follows are among the `audited` ones.
+pub spec fn Standing.is_of(self, audited: [Demand]) -> Bool {
+  hold_among(@held, audited) and are_among(@waiting, audited) and lose_among(@lost, audited)
+}
+
+spec fn lose_among(lost: [Loss], audited: [Demand]) -> Bool {
+  every it in lost { is_among(it.installed, audited) }
+}
+
+// The units that an order bought, apart from those that fit none of the `audited` installations.
+pub spec fn units_bought(lines: [Line], order_id: Int, audited: [Demand]) -> Int {
+  lines.sum(it => if it.order_id == order_id and fits_any(it.rights, audited) {
+    Int(it.quantity)
+  } else {
+    0
+  })
+}
+
+spec fn has_line(lines: [Line], id: Int) -> Bool {
+  any line in lines { line.id == id }
+}
+
+// Like `units_fitting`, for the supplies that are from `lines`.
+spec fn units_from(supplies: [Supply], lines: [Line], audited: [Demand]) -> Int {
+  supplies.sum(it => if has_line(lines, it.line_id) and fits_any(it.rights, audited) {
+    it.quantity - it.consumed
+  } else {
+    0
+  })
+}
+
+spec fn units_of(lines: [Line], chosen: [Line], audited: [Demand]) -> Int {
+  lines.sum(it => if has_line(chosen, it.id) and fits_any(it.rights, audited) {
+    Int(it.quantity)
+  } else {
+    0
+  })
+}
+
 // `lines` are those from before the audit that are still in force.
 pub fn Standing.at_audit(evidence: [Holding], lines: [Line]) -> Standing {
+  claim every audited: List<Demand> {
+    if hold_among(evidence, audited) { result.is_of(audited) }
+  }
+
   var standing = Standing { shown_in_use: Map.of(lines, line => (line.id, 0)), held: [] }
   var voided = List<Demand>()
   for holding in evidence {
@@ -44,8 +87,20 @@ pub fn Standing.at_audit(evidence: [Holding], lines: [Line]) -> Standing {
 // Units from before the audit that it didn't show in use are stand-ins, and upgrades take those
 // first. Either a void has given them back, or they were spare because they fit nothing it lists.
 fn Standing.supplies(self, lines: [Line]) -> List<Supply> {
+  claim every chosen: List<Line> {
+    every audited: List<Demand> {
+      units_from(result, chosen, audited) <= units_of(lines, chosen, audited)
+    }
+  }
+
   var supplies = List<Supply>()
-  for whole in licenses.supplies(lines) {
+  for done, whole in licenses.supplies(lines) {
+    invariant every chosen: List<Line> {
+      every audited: List<Demand> {
+        units_from(supplies, chosen, audited) <= units_of(lines[..done], chosen, audited)
+      }
+    }
+
     ordinary = min(whole.usable(), @shown_in_use.get(whole.line_id) else whole.usable())
     supplies.push(whole.with_units(ordinary))
     supplies.push(Supply { ..whole.with_units(whole.usable() - ordinary), is_stand_in: true })
@@ -61,32 +116,75 @@ fn Standing.supplies(self, lines: [Line]) -> List<Supply> {
 // isn't closed with a unit that a covered installation needs, and what was bought for a line goes
 // to that line before any other.
 pub fn Standing.follow(edit self, order_id: Int, lines: [Line], open: [Demand]) -> List<Int> {
+  require every at in 1..lines.size { lines[at - 1].id < lines[at].id }
   claim result.size == open.size
   claim every at, line in open { 0 <= result[at] <= line.count }
 
+  // An order closes no more than it bought, and its units count only if they fit an installation.
+  claim every audited: List<Demand> {
+    if (old self).is_of(audited) and are_among(open, audited) {
+      @is_of(audited) and result.sum() <= units_bought(lines, order_id, audited)
+    }
+  }
+
   bought = lines.filter(line => line.order_id == order_id)
+  prove every line in lines { has_line(bought, line.id) == (line.order_id == order_id) }
+  prove every audited: List<Demand> {
+    units_of(lines, bought, audited) == units_bought(lines, order_id, audited)
+  }
+
   supplies = @supplies(lines)
   for base_id in Set.of(bought.filter_map(line => line.upgrades_line_id)) {
+    invariant every audited: List<Demand> {
+      if (old self).is_of(audited) { @is_of(audited) }
+    }
+
     @follow_upgrade(Upgrade { order_id, base_id }, lines, supplies)
   }
 
   @recover_with_spare(order_id, supplies, bought)
   offered = @offered(supplies, bought)
   @waiting = assign(edit @held, @waiting, offered)
-  is_named = open.map(line => bought.any(it => names(it, line)))
-  named =
-    List.filled_by(open.size, at => if is_named[at] { open[at] } else { open[at].with_count(0) })
-  named_left = assign(edit @held, named, offered)
-  rest = List.filled_by(open.size, at => if is_named[at] { named_left[at] } else { open[at] })
-  left = assign(edit @held, rest, offered)
+  closed = close(edit @held, open, bought, offered)
+  prove every audited: List<Demand> {
+    if (old self).is_of(audited) and are_among(open, audited) {
+      @is_of(audited) and closed.sum() <= units_bought(lines, order_id, audited)
+    }
+  }
 
   // The upgrades' units that closed nothing may yet keep an installation covered, as they do live.
   @recover_with_spare(order_id, supplies, bought.filter(line => line.upgrades_line_id is none))
+  closed
+}
+
+// Returns how many of each `open` line the `offered` units cover.
+fn close(edit held: List<Holding>, open: [Demand], bought: [Line], offered: [Supply]) -> List<Int> {
+  claim result.size == open.size
+  claim every at, line in open { 0 <= result[at] <= line.count }
+  claim total_held(held) == total_held(old held) + result.sum()
+  claim every audited: List<Demand> {
+    if hold_among(old held, audited) and are_among(open, audited) {
+      hold_among(held, audited)
+        and total_held(held) <= max(total_held(old held), units_fitting(offered, audited))
+    }
+  }
+
+  is_named = open.map(line => bought.any(it => names(it, line)))
+  named =
+    List.filled_by(open.size, at => if is_named[at] { open[at] } else { open[at].with_count(0) })
+  named_left = assign(edit held, named, offered)
+  rest = List.filled_by(open.size, at => if is_named[at] { named_left[at] } else { open[at] })
+  left = assign(edit held, rest, offered)
+  prove total(rest) + total(named) == total(open) + total(named_left)
   List.filled_by(open.size, at => open[at].count - left[at].count)
 }
 
 // Finds units for what an order has uncovered. It may use any that are spare, except the `barred`.
 fn Standing.recover_with_spare(edit self, order_id: Int, supplies: [Supply], barred: [Line]) {
+  claim every audited: List<Demand> {
+    if (old self).is_of(audited) { @is_of(audited) }
+  }
+
   (capped, others) = split(supplies, barred)
   recover(edit @held, edit @lost, it => it.order_id == order_id, others + in_use(capped, @held))
 }
@@ -94,16 +192,34 @@ fn Standing.recover_with_spare(edit self, order_id: Int, supplies: [Supply], bar
 // An order's units, and as many older ones as the covered installations could use without them. So
 // whatever these newly cover takes one of the order's units, or one that they free.
 fn Standing.offered(self, supplies: [Supply], bought: [Line]) -> List<Supply> {
+  claim every audited: List<Demand> {
+    units_fitting(result, audited) <= total_held(@held) + units_from(supplies, bought, audited)
+  }
+
   (own, older) = split(supplies, bought)
   own_sources = Set.of(own.map(supply => Source.of(supply)))
   var without_order = @held.filter(it => not own_sources.has(it.source))
   on_own = @held.filter(it => own_sources.has(it.source)).map(it => it.installed)
+  prove total_held(without_order) + total(on_own) == total_held(@held)
   _ = assign(edit without_order, on_own, older)
-  in_use(older, without_order) + own
+  capped = in_use(older, without_order)
+  prove total_held(without_order) <= total_held(@held)
+  prove every audited: List<Demand> {
+    units_fitting(capped, audited) <= capped.sum(it => it.quantity)
+  }
+
+  prove every audited: List<Demand> {
+    units_fitting(own, audited) == units_from(supplies, bought, audited)
+  }
+
+  capped + own
 }
 
 // The supplies that are from `lines`, and the others.
 fn split(supplies: [Supply], lines: [Line]) -> (List<Supply>, List<Supply>) {
+  claim result.0 == supplies.filter(it => has_line(lines, it.line_id))
+  claim result.1 == supplies.filter(it => not has_line(lines, it.line_id))
+
   ids = Set.of(lines.map(line => line.id))
   (supplies.filter(it => ids.has(it.line_id)), supplies.filter(it => not ids.has(it.line_id)))
 }
@@ -115,6 +231,10 @@ fn names(bought: Line, line: Demand) -> Bool {
 // Gives an upgrade's units to what their old units covered, and then to what those had covered
 // before an earlier upgrade. Any that the old line no longer has room for are lost.
 fn Standing.follow_upgrade(edit self, upgrade: Upgrade, lines: [Line], supplies: [Supply]) {
+  claim every audited: List<Demand> {
+    if (old self).is_of(audited) { @is_of(audited) }
+  }
+
   line_ids = lines.filter(line => Upgrade.of(line) == upgrade).map(line => line.id)
   family = supplies.filter(it => it.line_id == upgrade.base_id or line_ids.has(it.line_id))
   var holders = @held.filter(it => it.source.line_id == upgrade.base_id)
@@ -154,6 +274,12 @@ fn recover(
   is_chosen: fn(Upgrade) -> Bool,
   supplies: [Supply],
 ) {
+  claim every audited: List<Demand> {
+    if hold_among(old held, audited) and lose_among(old lost, audited) {
+      hold_among(held, audited) and lose_among(lost, audited)
+    }
+  }
+
   wanted =
     lost.map(it => if is_chosen(it.upgrade) { it.installed } else { it.installed.with_count(0) })
   for at, left in assign(edit held, wanted, supplies) {

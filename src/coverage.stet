@@ -14,6 +14,9 @@ pub data Demand is Row {
 
 pub fn Demand.with_count(self, count: Count) -> Demand { Demand { ..self, count } }
 
+// Installations are alike if their demands have the same kind.
+pub fn Demand.kind(self) -> Demand { @with_count(0) }
+
 // What each unit of a purchase line may cover.
 pub data Rights is Row {
   edition_id: Int,
