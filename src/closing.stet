@@ -1,6 +1,6 @@
 // Works out which lines of a true-up an order closes. It follows an audit's installations of one
 // product through the orders since, apart from the live assignments, and as if none were retired.
-part holdings
+part holdings, closing_terms, closing_lemmas
 
 import json { Json }
 import sql { Row }
@@ -23,54 +23,24 @@ pub type Standing {
 
 pub Standing is Json { is_saved = true }
 
-// Whether all the installations that it follows are among the `audited` ones.
-pub spec fn Standing.is_of(self, audited: [Demand]) -> Bool {
-  hold_among(@held, audited) and are_among(@waiting, audited) and lose_among(@lost, audited)
-}
-
-spec fn lose_among(lost: [Loss], audited: [Demand]) -> Bool {
-  every it in lost { is_among(it.installed, audited) }
-}
-
-// The units that an order bought, apart from those that fit none of the `audited` installations.
-pub spec fn units_bought(lines: [Line], order_id: Int, audited: [Demand]) -> Int {
-  lines.sum(it => if it.order_id == order_id and fits_any(it.rights, audited) {
-    Int(it.quantity)
-  } else {
-    0
-  })
-}
-
-spec fn has_line(lines: [Line], id: Int) -> Bool {
-  any line in lines { line.id == id }
-}
-
-// Like `units_fitting`, for the supplies that are from `lines`.
-spec fn units_from(supplies: [Supply], lines: [Line], audited: [Demand]) -> Int {
-  supplies.sum(it => if has_line(lines, it.line_id) and fits_any(it.rights, audited) {
-    it.quantity - it.consumed
-  } else {
-    0
-  })
-}
-
-spec fn units_of(lines: [Line], chosen: [Line], audited: [Demand]) -> Int {
-  lines.sum(it => if has_line(chosen, it.id) and fits_any(it.rights, audited) {
-    Int(it.quantity)
-  } else {
-    0
-  })
-}
-
 // `lines` are those from before the audit that are still in force.
 pub fn Standing.at_audit(evidence: [Holding], lines: [Line]) -> Standing {
+  require every at in 1..lines.size { lines[at - 1].id < lines[at].id }
   claim every audited: List<Demand> {
     if hold_among(evidence, audited) { result.is_of(audited) }
   }
 
+  claim if every it in evidence { has_line(lines, it.source.line_id) } { result.is_unvoided() }
+
   var standing = Standing { shown_in_use: Map.of(lines, line => (line.id, 0)), held: [] }
   var voided = List<Demand>()
   for holding in evidence {
+    invariant every audited: List<Demand> {
+      if hold_among(evidence, audited) {
+        hold_among(standing.held, audited) and are_among(voided, audited)
+      }
+    }
+
     if edit standing.shown_in_use.get(holding.source.line_id) is some(units) {
       units += holding.installed.count
       standing.held.push(holding)
@@ -87,14 +57,24 @@ pub fn Standing.at_audit(evidence: [Holding], lines: [Line]) -> Standing {
 // Units from before the audit that it didn't show in use are stand-ins, and upgrades take those
 // first. Either a void has given them back, or they were spare because they fit nothing it lists.
 fn Standing.supplies(self, lines: [Line]) -> List<Supply> {
+  proved require every at in 1..lines.size { lines[at - 1].id < lines[at].id }
   claim every chosen: List<Line> {
     every audited: List<Demand> {
       units_from(result, chosen, audited) <= units_of(lines, chosen, audited)
     }
   }
 
+  claim every line in lines {
+    @shown_in_use.has(line.id) or is_supplied_whole(result, lines, line)
+  }
+
   var supplies = List<Supply>()
   for done, whole in licenses.supplies(lines) {
+    invariant every line in lines[..done] {
+      @shown_in_use.has(line.id) or is_supplied_whole(supplies, lines, line)
+    }
+
+    invariant every supply in supplies { has_line(lines[..done], supply.line_id) }
     invariant every chosen: List<Line> {
       every audited: List<Demand> {
         units_from(supplies, chosen, audited) <= units_of(lines[..done], chosen, audited)
@@ -109,6 +89,14 @@ fn Standing.supplies(self, lines: [Line]) -> List<Supply> {
   supplies.filter(supply => supply.quantity > 0)
 }
 
+// Whether it has yet to follow the order. Following one twice would count its units twice.
+fn Standing.is_before(self, order_id: Int, lines: [Line]) -> Bool {
+  @lost.all(it => it.upgrade.order_id != order_id) and lines.all(line => {
+    line.order_id != order_id
+      or (not @shown_in_use.has(line.id) and @held.all(it => it.source.line_id != line.id))
+  })
+}
+
 // Moves on by one order, and returns how many of each `open` line it closes. `lines` are all those
 // in force, up to and including that order's.
 //
@@ -117,8 +105,19 @@ fn Standing.supplies(self, lines: [Line]) -> List<Supply> {
 // to that line before any other.
 pub fn Standing.follow(edit self, order_id: Int, lines: [Line], open: [Demand]) -> List<Int> {
   require every at in 1..lines.size { lines[at - 1].id < lines[at].id }
+  require @is_before(order_id, lines)
   claim result.size == open.size
   claim every at, line in open { 0 <= result[at] <= line.count }
+
+  // Buying what's outstanding closes it, unless an order that the audit rested on has been voided.
+  claim if (old self).is_unvoided() { @is_unvoided() }
+  claim every plan: List<Holding> {
+    if (old self).is_unvoided() and buys_outright(lines, order_id, open, plan) {
+      every at, line in open {
+        result[at] == line.count or not is_ordered(lines, order_id, line)
+      }
+    }
+  }
 
   // An order closes no more than it bought, and its units count only if they fit an installation.
   claim every audited: List<Demand> {
@@ -133,11 +132,18 @@ pub fn Standing.follow(edit self, order_id: Int, lines: [Line], open: [Demand]) 
     units_of(lines, bought, audited) == units_bought(lines, order_id, audited)
   }
 
+  spec is_outright = every line in lines {
+    line.order_id != order_id or line.upgrades_line_id is none
+  }
+
   supplies = @supplies(lines)
   for base_id in Set.of(bought.filter_map(line => line.upgrades_line_id)) {
     invariant every audited: List<Demand> {
       if (old self).is_of(audited) { @is_of(audited) }
     }
+
+    invariant @waiting == old @waiting
+    invariant if is_outright { @held == old @held and @lost == old @lost }
 
     @follow_upgrade(Upgrade { order_id, base_id }, lines, supplies)
   }
@@ -145,6 +151,18 @@ pub fn Standing.follow(edit self, order_id: Int, lines: [Line], open: [Demand]) 
   @recover_with_spare(order_id, supplies, bought)
   offered = @offered(supplies, bought)
   @waiting = assign(edit @held, @waiting, offered)
+  prove every plan: List<Holding> {
+    if (old self).is_unvoided() and buys_outright(lines, order_id, open, plan) {
+      has_room(@held, named_part(open, bought), offered, plan)
+    }
+  } by {
+    if (old self).is_unvoided() and buys_outright(lines, order_id, open, plan) {
+      prove @held == old @held
+      purchase_has_room(old self, order_id, lines, bought, open, supplies, offered, plan)
+    }
+  }
+
+  prove every line in open { is_ordered(lines, order_id, line) == is_named(line, bought) }
   closed = close(edit @held, open, bought, offered)
   prove every audited: List<Demand> {
     if (old self).is_of(audited) and are_among(open, audited) {
@@ -162,6 +180,12 @@ fn close(edit held: List<Holding>, open: [Demand], bought: [Line], offered: [Sup
   claim result.size == open.size
   claim every at, line in open { 0 <= result[at] <= line.count }
   claim total_held(held) == total_held(old held) + result.sum()
+  claim every plan: List<Holding> {
+    if has_room(old held, named_part(open, bought), offered, plan) {
+      every at, line in open { result[at] == line.count or not is_named(line, bought) }
+    }
+  }
+
   claim every audited: List<Demand> {
     if hold_among(old held, audited) and are_among(open, audited) {
       hold_among(held, audited)
@@ -169,11 +193,12 @@ fn close(edit held: List<Holding>, open: [Demand], bought: [Line], offered: [Sup
     }
   }
 
-  is_named = open.map(line => bought.any(it => names(it, line)))
-  named =
-    List.filled_by(open.size, at => if is_named[at] { open[at] } else { open[at].with_count(0) })
+  named = named_part(open, bought)
   named_left = assign(edit held, named, offered)
-  rest = List.filled_by(open.size, at => if is_named[at] { named_left[at] } else { open[at] })
+  rest = List.filled_by(
+    open.size,
+    at => open[at].with_count(open[at].count - named[at].count + named_left[at].count),
+  )
   left = assign(edit held, rest, offered)
   prove total(rest) + total(named) == total(open) + total(named_left)
   List.filled_by(open.size, at => open[at].count - left[at].count)
@@ -181,6 +206,8 @@ fn close(edit held: List<Holding>, open: [Demand], bought: [Line], offered: [Sup
 
 // Finds units for what an order has uncovered. It may use any that are spare, except the `barred`.
 fn Standing.recover_with_spare(edit self, order_id: Int, supplies: [Supply], barred: [Line]) {
+  claim @waiting == old @waiting
+  claim if every it in old @lost { it.upgrade.order_id != order_id } { @held == old @held }
   claim every audited: List<Demand> {
     if (old self).is_of(audited) { @is_of(audited) }
   }
@@ -192,6 +219,7 @@ fn Standing.recover_with_spare(edit self, order_id: Int, supplies: [Supply], bar
 // An order's units, and as many older ones as the covered installations could use without them. So
 // whatever these newly cover takes one of the order's units, or one that they free.
 fn Standing.offered(self, supplies: [Supply], bought: [Line]) -> List<Supply> {
+  claim has_same_from(result, supplies, bought)
   claim every audited: List<Demand> {
     units_fitting(result, audited) <= total_held(@held) + units_from(supplies, bought, audited)
   }
@@ -224,13 +252,19 @@ fn split(supplies: [Supply], lines: [Line]) -> (List<Supply>, List<Supply>) {
   (supplies.filter(it => ids.has(it.line_id)), supplies.filter(it => not ids.has(it.line_id)))
 }
 
-fn names(bought: Line, line: Demand) -> Bool {
-  bought.rights.edition_id == line.edition_id and bought.rights.allow(line)
+fn is_named(line: Demand, bought: [Line]) -> Bool {
+  bought.any(it => it.rights.edition_id == line.edition_id and it.rights.allow(line))
+}
+
+// The lines whose own edition was bought for them. The others have a count of 0.
+fn named_part(open: [Demand], bought: [Line]) -> List<Demand> {
+  open.map(line => if is_named(line, bought) { line } else { line.with_count(0) })
 }
 
 // Gives an upgrade's units to what their old units covered, and then to what those had covered
 // before an earlier upgrade. Any that the old line no longer has room for are lost.
 fn Standing.follow_upgrade(edit self, upgrade: Upgrade, lines: [Line], supplies: [Supply]) {
+  claim @waiting == old @waiting
   claim every audited: List<Demand> {
     if (old self).is_of(audited) { @is_of(audited) }
   }
@@ -271,9 +305,10 @@ fn upgrades_behind(line_id: Int, lines: [Line]) -> List<Upgrade> {
 fn recover(
   edit held: List<Holding>,
   edit lost: List<Loss>,
-  is_chosen: fn(Upgrade) -> Bool,
+  is_chosen: pure fn(Upgrade) -> Bool,
   supplies: [Supply],
 ) {
+  claim if every it in old lost { not is_chosen(it.upgrade) } { held == old held }
   claim every audited: List<Demand> {
     if hold_among(old held, audited) and lose_among(old lost, audited) {
       hold_among(held, audited) and lose_among(lost, audited)

@@ -11,37 +11,6 @@ fn Source.of(supply: Supply) -> Source {
 // Installations that each have a unit of one source.
 pub data Holding is Row { installed: Demand, source: Source }
 
-// ## Terms for claims
-// `audited` stands for an audit's installations. Only their editions and subsidiaries matter.
-
-pub spec fn total(demands: [Demand]) -> Int { demands.sum(it => it.count) }
-
-spec fn total_held(held: [Holding]) -> Int { held.sum(it => it.installed.count) }
-
-spec fn is_among(demand: Demand, audited: [Demand]) -> Bool {
-  any it in audited {
-    it.edition_id == demand.edition_id and it.subsidiary_id == demand.subsidiary_id
-  }
-}
-
-pub spec fn are_among(demands: [Demand], audited: [Demand]) -> Bool {
-  every it in demands { is_among(it, audited) }
-}
-
-pub spec fn hold_among(held: [Holding], audited: [Demand]) -> Bool {
-  every it in held { is_among(it.installed, audited) }
-}
-
-spec fn fits_any(rights: Rights, audited: [Demand]) -> Bool {
-  any it in audited { coverage.is_entitled(rights, it) }
-}
-
-spec fn units_fitting(supplies: [Supply], audited: [Demand]) -> Int {
-  supplies.sum(it => if fits_any(it.rights, audited) { it.quantity - it.consumed } else { 0 })
-}
-
-// ## Changing the holdings
-
 // Takes out the installations that their lines no longer have units for.
 fn evict(edit held: List<Holding>, supplies: [Supply]) -> List<Demand> {
   claim every audited: List<Demand> {
@@ -64,6 +33,9 @@ fn evict(edit held: List<Holding>, supplies: [Supply]) -> List<Demand> {
 // The supplies, without their spare units.
 fn in_use(supplies: [Supply], held: [Holding]) -> List<Supply> {
   claim result.sum(it => it.quantity) <= total_held(held)
+  claim every it in result {
+    any supply in supplies { supply.line_id == it.line_id }
+  }
 
   var used = Map<Source, Count>()
   for holding in held {
@@ -98,10 +70,20 @@ fn assign(edit held: List<Holding>, wanted: [Demand], supplies: [Supply]) -> Lis
     }
   }
 
+  // If there's room for all of them, none is left.
+  claim every plan: List<Holding> {
+    if has_room(old held, wanted, supplies, plan) {
+      every it in result { it.count == 0 }
+    }
+  }
+
+  claim if total(wanted) == 0 { held == old held }
+
   if wanted.all(it => it.count == 0) { return copy wanted }
 
   (demands, demand_at) = merged(held.map(it => it.installed) + wanted)
-  earlier = as_shares(held, demand_at, positions(supplies))
+  supply_at = positions(supplies)
+  earlier = as_shares(held, demand_at, supply_at)
   if not coverage.check_lawful(demands, supplies, earlier) { panic("what's held has its units") }
 
   shares = matching.cover(demands, supplies, earlier)
@@ -116,6 +98,17 @@ fn assign(edit held: List<Holding>, wanted: [Demand], supplies: [Supply]) -> Lis
   } by {
     if are_among(demands, audited) {
       only_fitting_units_cover(demands, supplies, shares, audited, supplies.size)
+    }
+  }
+
+  prove coverage.covered(earlier) == total_held(held)
+  prove every plan: List<Holding> {
+    if has_room(held, wanted, supplies, plan) { coverage.covered(shares) >= total(demands) }
+  } by {
+    if has_room(held, wanted, supplies, plan) {
+      plan_is_lawful(held, wanted, supplies, plan, demands, demand_at, supply_at, earlier)
+      prove coverage.covered(earlier + planned_shares(plan, demand_at, supply_at))
+        <= coverage.covered(shares)
     }
   }
 
@@ -168,7 +161,14 @@ fn merged(installed: [Demand]) -> (List<Demand>, Map<Demand, Size>) {
   (demands, demand_at)
 }
 
+spec fn is_position(supply_at: Map<Source, Size>, supplies: [Supply]) -> Bool {
+  every supply in supplies { supply_at.has(Source.of(supply)) }
+    and every source, at in supply_at { at < supplies.size and Source.of(supplies[at]) == source }
+}
+
 fn positions(supplies: [Supply]) -> Map<Source, Size> {
+  claim is_position(result, supplies)
+
   var supply_at = Map<Source, Size>()
   for at, supply in supplies { supply_at[Source.of(supply)] = at }
 
@@ -251,46 +251,4 @@ fn share_out(
   }
 
   left
-}
-
-// ## Lemmas
-
-proof fn shares_add_up(
-  held: [Holding],
-  demands: [Demand],
-  demand_at: Map<Demand, Size>,
-  shares: [Share],
-  demand: Int,
-) {
-  require is_index(demand_at, demands) and 0 <= demand < demands.size and shares.size == held.size
-  require every at, it in held {
-    shares[at].count == it.installed.count
-      and demand_at.get(it.installed.kind()) == some(shares[at].demand)
-  }
-
-  claim coverage.covered_of(shares, demand)
-    == total_like(held.map(it => it.installed), demands[demand])
-
-  if held.size > 0 {
-    shares_add_up(held[..held.size - 1], demands, demand_at, shares[..held.size - 1], demand)
-  }
-}
-
-proof fn only_fitting_units_cover(
-  demands: [Demand],
-  supplies: [Supply],
-  shares: [Share],
-  audited: [Demand],
-  end: Int,
-) {
-  require coverage.is_lawful(demands, supplies, shares) and are_among(demands, audited)
-  require 0 <= end <= supplies.size
-  claim shares.sum(it => if it.supply < end { Int(it.count) } else { 0 })
-    <= units_fitting(supplies[..end], audited)
-
-  if end > 0 {
-    only_fitting_units_cover(demands, supplies, shares, audited, end - 1)
-    prove every it in shares { fits_any(supplies[it.supply].rights, audited) }
-    prove fits_any(supplies[end - 1].rights, audited) or coverage.used_of(shares, end - 1) == 0
-  }
 }

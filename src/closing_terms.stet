@@ -1,0 +1,153 @@
+// The terms that closing's claims use. None of this is built into the program.
+part of closing
+
+// ## Rule 9: an order closes no more than it bought
+// `audited` stands for an audit's installations. Only their editions and subsidiaries matter.
+
+pub spec fn total(demands: [Demand]) -> Int { demands.sum(it => it.count) }
+
+spec fn total_held(held: [Holding]) -> Int { held.sum(it => it.installed.count) }
+
+spec fn is_among(demand: Demand, audited: [Demand]) -> Bool {
+  any it in audited {
+    it.edition_id == demand.edition_id and it.subsidiary_id == demand.subsidiary_id
+  }
+}
+
+pub spec fn are_among(demands: [Demand], audited: [Demand]) -> Bool {
+  every it in demands { is_among(it, audited) }
+}
+
+pub spec fn hold_among(held: [Holding], audited: [Demand]) -> Bool {
+  every it in held { is_among(it.installed, audited) }
+}
+
+spec fn fits_any(rights: Rights, audited: [Demand]) -> Bool {
+  any it in audited { coverage.is_entitled(rights, it) }
+}
+
+spec fn units_fitting(supplies: [Supply], audited: [Demand]) -> Int {
+  supplies.sum(it => if fits_any(it.rights, audited) { it.quantity - it.consumed } else { 0 })
+}
+
+// Whether all the installations that it follows are among the `audited` ones.
+pub spec fn Standing.is_of(self, audited: [Demand]) -> Bool {
+  hold_among(@held, audited) and are_among(@waiting, audited) and lose_among(@lost, audited)
+}
+
+spec fn lose_among(lost: [Loss], audited: [Demand]) -> Bool {
+  every it in lost { is_among(it.installed, audited) }
+}
+
+// The units that an order bought, apart from those that fit none of the `audited` installations.
+pub spec fn units_bought(lines: [Line], order_id: Int, audited: [Demand]) -> Int {
+  lines.sum(it => if it.order_id == order_id and fits_any(it.rights, audited) {
+    Int(it.quantity)
+  } else {
+    0
+  })
+}
+
+spec fn has_line(lines: [Line], id: Int) -> Bool {
+  any line in lines { line.id == id }
+}
+
+// Like `units_fitting`, for the supplies that are from `lines`.
+spec fn units_from(supplies: [Supply], lines: [Line], audited: [Demand]) -> Int {
+  supplies.sum(it => if has_line(lines, it.line_id) and fits_any(it.rights, audited) {
+    it.quantity - it.consumed
+  } else {
+    0
+  })
+}
+
+spec fn units_of(lines: [Line], chosen: [Line], audited: [Demand]) -> Int {
+  lines.sum(it => if has_line(chosen, it.id) and fits_any(it.rights, audited) {
+    Int(it.quantity)
+  } else {
+    0
+  })
+}
+
+// ## Rule 8: buying what's outstanding closes it
+
+// Whether no installation is waiting for a unit because of a void.
+pub spec fn Standing.is_unvoided(self) -> Bool { total(@waiting) == 0 }
+
+// Whether the order has a line for this edition, which this subsidiary may use.
+pub spec fn is_ordered(lines: [Line], order_id: Int, listed: Demand) -> Bool {
+  any line in lines {
+    line.order_id == order_id
+      and line.rights.edition_id == listed.edition_id
+      and coverage.is_entitled(line.rights, listed)
+  }
+}
+
+// The order has no upgrades, and buys all that's open of each line that it buys any of. `plan` says
+// which of its lines is for each of those.
+pub spec fn buys_outright(lines: [Line], order_id: Int, open: [Demand], plan: [Holding]) -> Bool {
+  every line in lines { line.order_id != order_id or line.upgrades_line_id is none }
+    and plan.size == open.size
+    and every at, listed in open {
+      plan[at].installed
+        == if is_ordered(lines, order_id, listed) { listed } else { listed.with_count(0) }
+    }
+    and every it in plan {
+      it.installed.count == 0 or is_paid_for(lines, order_id, plan, it)
+    }
+}
+
+spec fn is_paid_for(lines: [Line], order_id: Int, plan: [Holding], planned: Holding) -> Bool {
+  any line in lines {
+    line.order_id == order_id
+      and planned.source == Source { line_id: line.id }
+      and coverage.is_entitled(line.rights, planned.installed)
+      and units_held(plan, planned.source) + licenses.consumed_of(lines, line.id) <= line.quantity
+  }
+}
+
+spec fn units_held(held: [Holding], source: Source) -> Int {
+  held.sum(it => if it.source == source { Int(it.installed.count) } else { 0 })
+}
+
+// `plan` gives each of the `wanted` its units, from supplies that nothing is held on.
+spec fn has_room(held: [Holding], wanted: [Demand], supplies: [Supply], plan: [Holding]) -> Bool {
+  plan.size == wanted.size
+    and every at, it in plan { it.installed == wanted[at] }
+    and every it in plan {
+      it.installed.count == 0 or is_free_for(held, supplies, plan, it)
+    }
+}
+
+spec fn is_free_for(
+  held: [Holding],
+  supplies: [Supply],
+  plan: [Holding],
+  planned: Holding,
+) -> Bool {
+  every it in held { it.source != planned.source }
+    and any supply in supplies { Source.of(supply) == planned.source }
+    and every supply in supplies {
+      if Source.of(supply) == planned.source {
+        coverage.may_cover(supply, planned.installed)
+          and units_held(plan, planned.source) + supply.consumed <= supply.quantity
+      }
+    }
+}
+
+// One supply has all the units that the line has left, and they aren't stand-ins.
+spec fn is_supplied_whole(supplies: [Supply], lines: [Line], line: Line) -> Bool {
+  source = Source { line_id: line.id }
+  left = line.quantity - licenses.consumed_of(lines, line.id)
+  (left <= 0 or any it in supplies { Source.of(it) == source }) and every it in supplies {
+    if Source.of(it) == source {
+      it.rights == line.rights and it.quantity - it.consumed == left
+    }
+  }
+}
+
+// Both lists have the same supplies from `lines`.
+spec fn has_same_from(some_supplies: [Supply], supplies: [Supply], lines: [Line]) -> Bool {
+  every it in some_supplies { supplies.has(it) or not has_line(lines, it.line_id) }
+    and every it in supplies { some_supplies.has(it) or not has_line(lines, it.line_id) }
+}
