@@ -143,7 +143,6 @@ fn as_stored(demands: [Demand], lines: [Line], shares: [Share]) -> Stored {
 
   var spreads = List.filled(demands.size, Spread())
   for done, share in shares {
-    invariant spreads.size == demands.size
     invariant every at, spread in spreads {
       not spread.has(none) and every id: Int {
         (spread.get(some(id)) else 0) == units_of(shares[..done], lines, at, id)
@@ -157,7 +156,6 @@ fn as_stored(demands: [Demand], lines: [Line], shares: [Share]) -> Stored {
 
   totals = coverage.tally_demands(shares, demands.size)
   for at, covered in totals {
-    invariant spreads.size == demands.size
     invariant every each, spread in spreads {
       (spread.get(none) else 0) == (if each < at { demands[each].count - totals[each] } else { 0 })
         and every id: Int {

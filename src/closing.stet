@@ -142,7 +142,6 @@ pub fn Standing.follow(edit self, order_id: Int, lines: [Line], open: [Demand]) 
       if (old self).is_of(audited) { @is_of(audited) }
     }
 
-    invariant @waiting == old @waiting
     invariant if is_outright { @held == old @held and @lost == old @lost }
 
     @follow_upgrade(Upgrade { order_id, base_id }, lines, supplies)
@@ -157,7 +156,6 @@ pub fn Standing.follow(edit self, order_id: Int, lines: [Line], open: [Demand]) 
     }
   } by {
     if (old self).is_unvoided() and buys_outright(lines, order_id, open, plan) {
-      prove @held == old @held
       purchase_has_room(old self, order_id, lines, bought, open, supplies, offered, plan)
     }
   }
@@ -200,7 +198,6 @@ fn close(edit held: List<Holding>, open: [Demand], bought: [Line], offered: [Sup
     at => open[at].with_count(open[at].count - named[at].count + named_left[at].count),
   )
   left = assign(edit held, rest, offered)
-  prove total(rest) + total(named) == total(open) + total(named_left)
   List.filled_by(open.size, at => open[at].count - left[at].count)
 }
 
@@ -231,7 +228,6 @@ fn Standing.offered(self, supplies: [Supply], bought: [Line]) -> List<Supply> {
   prove total_held(without_order) + total(on_own) == total_held(@held)
   _ = assign(edit without_order, on_own, older)
   capped = in_use(older, without_order)
-  prove total_held(without_order) <= total_held(@held)
   prove every audited: List<Demand> {
     units_fitting(capped, audited) <= capped.sum(it => it.quantity)
   }

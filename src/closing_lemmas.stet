@@ -38,8 +38,6 @@ proof fn only_fitting_units_cover(
 
   if end > 0 {
     only_fitting_units_cover(demands, supplies, shares, audited, end - 1)
-    prove every it in shares { fits_any(supplies[it.supply].rights, audited) }
-    prove fits_any(supplies[end - 1].rights, audited) or coverage.used_of(shares, end - 1) == 0
   }
 }
 
@@ -121,7 +119,6 @@ proof fn plan_is_lawful(
   claim coverage.is_lawful(demands, supplies, earlier + added)
   claim coverage.covered(earlier + added) == coverage.covered(earlier) + total(wanted)
 
-  prove plan.map(it => it.installed) == wanted
   planned_shares_add_up(plan, demands, supplies, demand_at, supply_at)
   prove every share in added {
     share.demand < demands.size
@@ -137,8 +134,6 @@ proof fn plan_is_lawful(
       prove is_free_for(held, supplies, plan, planned)
       prove every share in earlier { share.supply != at }
       prove coverage.used_of(earlier, at) == 0
-    } else {
-      prove units_held(plan, Source.of(supply)) == 0
     }
   }
 }
@@ -165,15 +160,6 @@ proof fn purchase_has_room(
   claim has_room(standing.held, named_part(open, bought), offered, plan)
 
   prove every line in open { is_ordered(lines, order_id, line) == is_named(line, bought) }
-  prove every it in plan {
-    it.installed.count == 0 or is_free_for(standing.held, offered, plan, it)
-  } by {
-    if it.installed.count > 0 {
-      prove is_paid_for(lines, order_id, plan, it)
-      prove has_line(bought, it.source.line_id)
-      prove units_held(plan, it.source) >= it.installed.count
-    }
-  }
 }
 
 // Whether a line buys just what's open of `listed`.
@@ -205,13 +191,9 @@ pub proof fn exact_order_buys_outright(lines: [Line], order_id: Int, open: [Dema
   }
 
   claim every listed in open { listed.count == 0 or is_ordered(lines, order_id, listed) }
-  claim any plan: List<Holding> { buys_outright(lines, order_id, open, plan) }
+  claim buys_outright(lines, order_id, open, exact_plan(lines, order_id, open))
 
-  spec plan = open.map(listed => Holding {
-    installed: listed,
-    source: Source { line_id: exact_line_id(lines, order_id, listed) },
-  })
-
+  spec plan = exact_plan(lines, order_id, open)
   prove every at, it in plan {
     it.installed.count == 0 or is_paid_for(lines, order_id, plan, it)
   } by {
@@ -224,8 +206,13 @@ pub proof fn exact_order_buys_outright(lines: [Line], order_id: Int, open: [Dema
       prove units_held(plan, it.source) == it.installed.count
     }
   }
+}
 
-  prove buys_outright(lines, order_id, open, plan)
+pub spec fn exact_plan(lines: [Line], order_id: Int, open: [Demand]) -> [Holding] {
+  open.map(listed => Holding {
+    installed: listed,
+    source: Source { line_id: exact_line_id(lines, order_id, listed) },
+  })
 }
 
 spec fn exact_line_id(lines: [Line], order_id: Int, listed: Demand) -> Int {

@@ -296,8 +296,6 @@ pub proof fn full_bottleneck_is_best(
 
   // No share both goes to a demand that isn't short and comes from an exhausted supply.
   prove every share in shares { is_drained(supplies, shares, why, share.supply) }
-  prove covered(shares)
-    >= to_unshort(shares, why, demands.size) + from_exhausted(shares, why, supplies.size)
 
   shares_fill_demands(demands, why, shares, demands.size)
   shares_drain_supplies(supplies, why, shares, supplies.size)

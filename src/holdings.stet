@@ -84,7 +84,7 @@ fn assign(edit held: List<Holding>, wanted: [Demand], supplies: [Supply]) -> Lis
   (demands, demand_at) = merged(held.map(it => it.installed) + wanted)
   supply_at = positions(supplies)
   earlier = as_shares(held, demand_at, supply_at)
-  if not coverage.check_lawful(demands, supplies, earlier) { panic("what's held has its units") }
+  if not coverage.check_lawful(demands, supplies, earlier) { panic("what's held lacks its units") }
 
   shares = matching.cover(demands, supplies, earlier)
   prove every at, demand in demands {
@@ -152,7 +152,6 @@ fn merged(installed: [Demand]) -> (List<Demand>, Map<Demand, Size>) {
     if demand_at.get(each.kind()) is some(at) {
       demands[at].count += each.count
     } else {
-      prove total_like(installed[..done], each) == 0
       demand_at[each.kind()] = demands.size
       demands.push(each)
     }
@@ -202,16 +201,7 @@ fn uncovered(take demands: List<Demand>, shares: [Share]) -> List<Demand> {
       and result[at].count == demand.count - coverage.covered_of(shares, at)
   }
 
-  for done, share in shares {
-    invariant demands.size == (old demands).size
-    invariant total(demands) == total(old demands) - coverage.covered(shares[..done])
-    invariant every at, demand in old demands {
-      demands[at].kind() == demand.kind()
-        and demands[at].count == demand.count - coverage.covered_of(shares[..done], at)
-    }
-
-    demands[share.demand].count -= share.count
-  }
+  for share in shares { demands[share.demand].count -= share.count }
 
   demands
 }
@@ -234,9 +224,6 @@ fn share_out(
     invariant is_index(demand_at, demands) and left.size == done
     invariant total(left) + total(demands) == total(old demands)
     invariant every demand in demands { demand.count <= total_like(wanted[done..], demand) }
-    invariant every at, it in left {
-      it.count <= wanted[at].count and it.kind() == wanted[at].kind()
-    }
 
     at = demand_at.get(each.kind()) else panic("each kind has a demand")
     prove every demand in demands {
@@ -244,7 +231,6 @@ fn share_out(
         == total_like(wanted[done + 1..], demand) + total_like([each], demand)
     }
 
-    prove total_like(wanted[done + 1..], each) >= 0
     count = min(each.count, demands[at].count)
     demands[at].count -= count
     left.push(each.with_count(count))

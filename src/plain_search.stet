@@ -14,10 +14,9 @@ pub fn cover(demands: [Demand], supplies: [Supply], earlier: [Share]) -> List<Sh
   }
 
   var shares = lawful_part(demands, supplies, earlier)
-  spec start = shares
   loop {
+    // Each round keeps the rules, and leaves fewer uncovered.
     invariant coverage.is_lawful(demands, supplies, shares)
-    invariant coverage.keeps_covered(demands, start, shares)
     decreases uncovered(demands, shares, demands.size)
 
     shares = cover_more(demands, supplies, shares) else return shares
@@ -80,13 +79,13 @@ fn cover_more(demands: [Demand], supplies: [Supply], shares: [Share]) -> List<Sh
   }
 
   for at, demand in demands {
-    invariant seen.short.size == demands.size and seen.exhausted.size == supplies.size
     invariant every each in 0..at { seen.short[each] or covered[each] == demands[each].count }
+
+    // What the failed tries have marked is a bottleneck.
     invariant every each in 0..demands.size { coverage.is_confined(demands, supplies, seen, each) }
     invariant every each in 0..supplies.size { coverage.is_drained(supplies, shares, seen, each) }
 
     if seen.short[at] or covered[at] == demand.count { continue }
-    prove 0 <= covered[at] < demand.count
     if find_units(demands, supplies, shares, at, demand.count - covered[at], edit seen)
         is some((more, _)) {
       proof gain_lowers_uncovered(demands, shares, more, at, demands.size)
