@@ -1,6 +1,11 @@
 # Notes
 
 ## Open questions
+- **May an owner infer anything about other subsidiaries?** Rule 7 is read as hiding their
+  installations: systems, editions and licenses. Two things still show. Ids count up across the
+  company, so a gap says how many the others have declared. And where subsidiaries share a line, an
+  owner's coverage shows that others use its units. Random ids would hide the first. The second
+  follows from rule 4.
 - **Does a signed audit pin the live assignments?** It's read as a record: the audit keeps its own
   copy for good, and the live assignments go on being rearranged. Pinning them would make a later
   shortfall larger than the rights require.
