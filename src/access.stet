@@ -1,5 +1,6 @@
 // Who is calling, and which rows they may reach. A statement takes each table from one of these
-// functions, so a handler can't forget the rule.
+// functions, so a handler can't forget the rule. main.stet claims who may reach them, so name a new
+// one there too.
 
 import error
 import json { Json }
