@@ -34,3 +34,13 @@ test "a system owner has a subsidiary, and nobody else does" {
     expect admin().get("/accounts").int_at("items.1.subsidiary_id") == 1
   })
 }
+
+test "revoking the first admin's token is refused, since ADMIN_TOKEN would go on working" {
+  with_server(() => {
+    for reply in [admin().delete("/accounts/1/token"), admin().post("/accounts/1/token", "")] {
+      expect reply.status() == 409 and reply.text_at("code") == "token_is_a_setting"
+    }
+
+    expect admin().get("/accounts").status() == 200
+  })
+}
