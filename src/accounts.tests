@@ -44,3 +44,18 @@ test "revoking the first admin's token is refused, since ADMIN_TOKEN would go on
     expect admin().get("/accounts").status() == 200
   })
 }
+
+test "once any account's token is said to be revoked or replaced, it no longer works" {
+  (at, method) = (each(0..5), each("DELETE", "POST"))
+  with_server(() => {
+    holders = [
+      admin(),
+      new_account("ann", "admin"),
+      new_account("ahn", "auditor"),
+      new_account("park", "purchaser"),
+      new_account("min", "owner", new_subsidiary("Mobile")),
+    ]
+    is_done = admin().call(method, "/accounts/{at + 1}/token", "").status() < 300
+    expect holders[at].get("/subsidiaries").status() == if is_done { 401 } else { 200 }
+  })
+}
