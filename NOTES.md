@@ -35,6 +35,9 @@
    audit's installations closes nothing.
 
 ## Other rules
+Accounts
+- Account 1's only token is `ADMIN_TOKEN`, so the routes that replace and revoke tokens refuse it.
+
 Rights
 - An edition's rank grants nothing. A line covers an older edition only if it lists it.
 - An upgrade names one older line of the same product, and consumes a unit of it for each of its own.

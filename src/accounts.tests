@@ -1,5 +1,9 @@
 import keys
+import server/db { Schema }
 import server/scenarios { anonymous }
+import server/test_db
+import ./database
+import ./main
 import ./scene { new_account, new_subsidiary, admin, refusal, test_keys, with_server, with_token }
 
 with scenarios, Keys, keys.KeyChecks = test_keys()
@@ -57,5 +61,17 @@ test "once any account's token is said to be revoked or replaced, it no longer w
     ]
     is_done = admin().call(method, "/accounts/{at + 1}/token", "").status() < 300
     expect holders[at].get("/subsidiaries").status() == if is_done { 401 } else { 200 }
+  })
+}
+
+test "a token that an earlier release stored for the first admin stops working" {
+  earlier = database.Migrations.steps[..43]
+  inserts: [Sql] = [
+    "insert into account (name, role, token_hash) values ('ann', 'admin', sha256('ann''s token'))",
+    "update account set token_hash = sha256('a stored token') where id = 1",
+  ]
+  test_db.run(main.main, earlier, inserts: inserts, () => {
+    expect with_token("ann", "ann's token").get("/accounts").status() == 200
+    expect with_token("thief", "a stored token").get("/accounts").status() == 401
   })
 }

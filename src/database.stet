@@ -308,6 +308,15 @@ pub Migrations is db.Schema {
     ),
     // As db_rules, these would run a trigger for each installation and each row of evidence.
     db.step("check_audit", check_audit),
+    // A stored token would outlast a change of ADMIN_TOKEN.
+    db.step(
+      "store_no_token_for_first_admin",
+      """
+        update account set token_hash = null where id = 1;
+        alter table account add constraint first_admin_has_no_stored_token
+          check (id <> 1 or token_hash is null)
+        """,
+    ),
   ]
 }
 
