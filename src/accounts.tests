@@ -1,6 +1,7 @@
 import keys
+import tasks
 import server/db { Schema }
-import server/scenarios { anonymous }
+import server/scenarios { anonymous, set_peer, wait }
 import server/test_db
 import ./database
 import ./main
@@ -73,5 +74,44 @@ test "a token that an earlier release stored for the first admin stops working" 
   test_db.run(main.main, earlier, inserts: inserts, () => {
     expect with_token("ann", "ann's token").get("/accounts").status() == 200
     expect with_token("thief", "a stored token").get("/accounts").status() == 401
+  })
+}
+
+// ## Requests that are under way
+
+test "an admin can't undo their revocation by a request that they had begun" {
+  with_server(() => {
+    ann = new_account("ann", "admin").with_slow_body(500ms)
+    (status, _) = tasks.all(
+      () => ann.post("/accounts/2/token", `{}`).status(),
+      () => {
+        wait(100ms)
+        expect admin().delete("/accounts/2/token").status() == 204
+      },
+    )
+
+    expect status == 401
+  })
+}
+
+test "an installation that's waiting for its turn isn't saved once its owner's token is revoked" {
+  with_server(() => {
+    it = scene.new_company()
+    long_order = List.filled(30, scene.Wanted { edition_id: it.v1 })
+    set_peer("sql", :slow(100ms))
+    (_, status, _) = tasks.all(
+      () => expect it.order("PO-1", long_order).status() == 201,
+      () => {
+        wait(2s)
+        it.mobile_owner.post("/installations", scene.declaration([("db", it.v1)])).status()
+      },
+      () => {
+        wait(4s)
+        expect admin().delete("/accounts/4/token").status() == 204
+        expect it.auditor.get("/orders").int_at("items.size") == 0  // The order still has the turn.
+      },
+    )
+
+    expect status == 401 and it.auditor.get("/installations").int_at("items.size") == 0
   })
 }
