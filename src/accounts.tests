@@ -115,3 +115,60 @@ test "an installation that's waiting for its turn isn't saved once its owner's t
     expect status == 401 and it.auditor.get("/installations").int_at("items.size") == 0
   })
 }
+
+test "no route makes a change for a token that ended while the request was being sent" {
+  set_time_limit(2m)
+  ending = each("DELETE", "POST")
+  with_server(() => {
+    it = scene.new_company()
+    _ = new_account("ann", "admin")
+    _ = it.order("PO-1", [scene.Wanted { edition_id: it.v1 }])
+    _ = scene.install(it.mobile_owner, "a", it.v1)
+    _ = (it.draft_audit(), it.draft_audit())
+
+    (purchaser, auditor, owner, ann) = (2, 3, 4, 6)
+    changes: List<(Int, Text, Text, Text)> = [
+      (ann, "POST", "/accounts", `{"name":"bo","role":"admin"}`),
+      (ann, "POST", "/accounts/5/token", `{}`),
+      (ann, "DELETE", "/accounts/5/token", `{}`),
+      (ann, "POST", "/subsidiaries", scene.named("Media")),
+      (auditor, "POST", "/products", scene.named("Editor")),
+      (purchaser, "POST", "/products/1/editions", `{"name":"v4","rank":4}`),
+      (auditor, "POST", "/audits", scene.named("2027 Q2")),
+      (auditor, "POST", "/audits/1/sign", `{}`),
+      (auditor, "DELETE", "/audits/2", `{}`),
+      (owner, "POST", "/installations", scene.declaration([("b", it.v1)])),
+      (owner, "DELETE", "/installations/1", `{}`),
+      (purchaser, "POST", "/orders", scene.order_body("PO-2", [scene.Wanted { edition_id: 1 }])),
+      (purchaser, "POST", "/orders/1/void", `{}`),
+    ]
+    for (id, method, path, body) in changes {
+      slow = with_new_token(id).with_slow_body(500ms)
+      (status, _) = tasks.all(
+        () => slow.call(method, path, body).status(),
+        () => {
+          wait(100ms)
+          expect admin().call(ending, "/accounts/{id}/token", "").status() < 300
+        },
+      )
+
+      expect (method, path, status) == (method, path, 401)
+      expect with_new_token(id).call(method, path, body).status() < 300
+    }
+  })
+}
+
+fn with_new_token(id: Int) -> scenarios.TestClient {
+  with_token("account {id}", admin().post("/accounts/{id}/token", "").text_at("token"))
+}
+
+test "when two admins revoke each other at once, only one of them does" {
+  with_server(() => {
+    admins = [new_account("ann", "admin"), new_account("bo", "admin")]
+    statuses = tasks.map_index(2, n => {
+      admins[n].with_slow_body(500ms).call("DELETE", "/accounts/{3 - n}/token", `{}`).status()
+    })
+
+    expect statuses.sorted() == [204, 401]
+  })
+}
