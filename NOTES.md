@@ -33,10 +33,12 @@
    at the audit has since been voided.
 9. An order never closes more units of a true-up than it bought, and one that can cover none of the
    audit's installations closes nothing.
+10. Once a token has been revoked or replaced, nothing more is saved with it.
 
 ## Other rules
 Accounts
 - Account 1's only token is `ADMIN_TOKEN`, so the routes that replace and revoke tokens refuse it.
+- Revoking a token waits for a change that it's already making. Those that are queued get 401.
 
 Rights
 - An edition's rank grants nothing. A line covers an older edition only if it lists it.

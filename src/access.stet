@@ -26,15 +26,18 @@ claim every role: Role {
     and (Int(role) >= Int(Role.admin)) == (role == :admin)
 }
 
-pub type Admin = Staff<Text>
+// Who signed in, and with which stored token. That's none for ADMIN_TOKEN.
+pub type Bearer { account_id: Int, token_hash: [u8; 32]? }
+
+fn Bearer.account_name(self) -> Text { "{@account_id}" }
 
 // Anyone but a system owner. They see the whole company.
 pub check Office {}
 
-pub Office is verbs.Caller<Text> {
+pub Office is verbs.Caller<Bearer> {
   checks = ["office"]
   role = Int(Role.purchaser)
-  fn admit(take by: SignedIn<Text>, _: (), edit _: verbs.NoDatabase) -> Office {
+  fn admit(take by: SignedIn<Bearer>, _: (), edit _: verbs.NoDatabase) -> Office {
     claim succeeds == (by.role > Int(Role.owner))
 
     if by.role <= Int(Role.owner) { fail error.forbidden() }
@@ -48,19 +51,65 @@ pub const first_admin_id = 1
 data TokenOwner is Row { id: Int, role: Role }
 
 // The admin's token is a setting. Every other is stored, as its hash.
-pub fn sign_in(request: http.SignInRequest, admin_token: keys.Key) -> auth.SignIn<Text> {
+pub fn sign_in(request: http.SignInRequest, admin_token: keys.Key) -> auth.SignIn<Bearer> {
   proof = auth.verify_key("ADMIN_TOKEN", request.bearer(), admin_token) catch e {
     return auth.key_unavailable(e)
   }
 
   if proof is not none {
-    return auth.by_proof_lookup(proof, _ => :found("{first_admin_id}", Int(Role.admin)))
+    admin = Bearer { account_id: first_admin_id, token_hash: none }
+    return auth.by_proof_lookup_with_id(
+      proof,
+      _ => :found(admin, Int(Role.admin)),
+      Bearer.account_name,
+    )
   }
 
-  auth.by_hash(request.bearer(), hash => {
-    owner = Accounts.whole().find_by_token<TokenOwner>("token_hash", hash) else return :unknown
-    :found("{owner.id}", Int(owner.role))
-  })
+  auth.by_hash_with_id(request.bearer(), find_bearer, Bearer.account_name)
+}
+
+fn find_bearer(take hash: [u8; 32]) -> auth.LookupResult<Bearer> {
+  owner = Accounts.whole().find_by_token<TokenOwner>("token_hash", hash) else return :unknown
+  :found(Bearer { account_id: owner.id, token_hash: hash }, Int(owner.role))
+}
+
+// A token can be revoked after its request has signed in. So each caller who may write looks it up
+// again, and keeps it from being revoked until the commit. The lock isn't a shared one, since
+// overlapping requests could then put a revocation off for good.
+pub fn hold_token(by: SignedIn<Bearer>, edit tx: Tx) {
+  hash = by.id.token_hash else return
+  held = tx.one<Int>(
+    "select id from {Accounts.writable(by.owner())} where token_hash = {hash} for update"
+  )
+  if held is none {
+    fail error.new(401, "That token has been revoked.", code: "token_revoked")
+  }
+}
+
+// An admin who is making a change.
+pub check Admin { staff: Staff<Bearer> }
+
+pub Admin is verbs.Caller<Bearer> {
+  checks = ["admin"]
+  fn admit(take by: Staff<Bearer>, _: (), edit tx: Tx) -> Admin {
+    hold_token(http.caller_of_staff(by), edit tx)
+    Admin { staff: by }
+  }
+}
+
+// Someone in the office who is adding to the catalog.
+pub check Cataloger {}
+
+pub Cataloger is verbs.Caller<Bearer> {
+  checks = ["office"]
+  role = Int(Role.purchaser)
+  fn admit(take by: SignedIn<Bearer>, _: (), edit tx: Tx) -> Cataloger {
+    claim if succeeds { by.role > Int(Role.owner) }
+
+    if by.role <= Int(Role.owner) { fail error.forbidden() }
+    hold_token(by, edit tx)
+    Cataloger {}
+  }
 }
 
 // Changes to orders, installations and audits take turns, across all copies of the server. So what
@@ -80,7 +129,7 @@ fn Account.own_subsidiary(self) -> Int {
   @subsidiary_id else panic("a constraint gives each owner a subsidiary")
 }
 
-fn account_of(by: SignedIn<Text>, edit tx: Tx) -> Account {
+fn account_of(by: SignedIn<Bearer>, edit tx: Tx) -> Account {
   row.required(tx.one<Account>("select * from {Accounts.readable(by.owner())}"))
 }
 
@@ -89,18 +138,19 @@ spec fn is_caller(id: Int, role: Role) -> Bool {
   any account_of(_, _) returned account { account.id == id and account.role == role }
 }
 
-fn wait_for_turn(by: SignedIn<Text>, edit tx: Tx, role: Role) -> (Account, Turn) {
+fn wait_for_turn(by: SignedIn<Bearer>, edit tx: Tx, role: Role) -> (Account, Turn) {
   account = account_of(by, edit tx)
   if account.role != role { fail error.forbidden() }
   _ = row.required(tx.one<Int>("select id from {Ledger.rows()} for update"))
+  hold_token(by, edit tx)  // This comes second, so that a revocation needn't wait for the queue.
   (account, Turn {})
 }
 
 pub check Purchaser { pub readonly id: Int, pub readonly turn: Turn }
 
-pub Purchaser is verbs.Caller<Text> {
+pub Purchaser is verbs.Caller<Bearer> {
   checks = ["purchaser"]
-  fn admit(take by: SignedIn<Text>, _: (), edit tx: Tx) -> Purchaser {
+  fn admit(take by: SignedIn<Bearer>, _: (), edit tx: Tx) -> Purchaser {
     claim if succeeds { is_caller(result.id, :purchaser) }
 
     (account, turn) = wait_for_turn(by, edit tx, :purchaser)
@@ -110,9 +160,9 @@ pub Purchaser is verbs.Caller<Text> {
 
 pub check Auditor { pub readonly id: Int, pub readonly turn: Turn }
 
-pub Auditor is verbs.Caller<Text> {
+pub Auditor is verbs.Caller<Bearer> {
   checks = ["auditor"]
-  fn admit(take by: SignedIn<Text>, _: (), edit tx: Tx) -> Auditor {
+  fn admit(take by: SignedIn<Bearer>, _: (), edit tx: Tx) -> Auditor {
     claim if succeeds { is_caller(result.id, :auditor) }
 
     (account, turn) = wait_for_turn(by, edit tx, :auditor)
@@ -122,9 +172,9 @@ pub Auditor is verbs.Caller<Text> {
 
 pub check Owner { pub readonly id: Int, pub readonly subsidiary_id: Int, pub readonly turn: Turn }
 
-pub Owner is verbs.Caller<Text> {
+pub Owner is verbs.Caller<Bearer> {
   checks = ["owner"]
-  fn admit(take by: SignedIn<Text>, _: (), edit tx: Tx) -> Owner {
+  fn admit(take by: SignedIn<Bearer>, _: (), edit tx: Tx) -> Owner {
     claim if succeeds { is_caller(result.id, :owner) }
     claim if succeeds {
       any account_of(_, _) returned account { account.subsidiary_id == some(result.subsidiary_id) }
@@ -138,9 +188,9 @@ pub Owner is verbs.Caller<Text> {
 // Anyone who is signed in. A system owner is limited to one subsidiary.
 pub check Viewer { limited_to: Int? }
 
-pub Viewer is verbs.Caller<Text> {
+pub Viewer is verbs.Caller<Bearer> {
   checks = []
-  fn admit(take by: SignedIn<Text>, _: (), edit tx: Tx) -> Viewer {
+  fn admit(take by: SignedIn<Bearer>, _: (), edit tx: Tx) -> Viewer {
     claim if succeeds {
       any account_of(_, _) returned account {
         if account.role is :owner {
@@ -165,7 +215,13 @@ Accounts is tables.OfMember {
   member_column = "id"
 }
 
-pub fn accounts(admin: Admin) -> Writable<Accounts, Everyone> { Accounts.whole().for_staff(admin) }
+pub fn accounts(staff: Staff<Bearer>) -> Rows<Accounts> {
+  Accounts.whole().for_staff(staff).read_only()
+}
+
+pub fn accounts_to_edit(admin: Admin) -> Writable<Accounts, Everyone> {
+  Accounts.whole().for_staff(admin.staff)
+}
 
 // A signed audit's evidence shows the columns that are listed as `fixed` below, so no statement may
 // update them.
@@ -190,7 +246,7 @@ Products is tables.Shared {
 }
 
 pub fn products() -> Rows<Products> { Products.rows().read_only() }
-pub fn products_to_edit(_: Office) -> Writable<Products, Everyone> { Products.rows() }
+pub fn products_to_edit(_: Cataloger) -> Writable<Products, Everyone> { Products.rows() }
 
 pub type Editions {}
 
@@ -200,7 +256,7 @@ Editions is tables.Shared {
 }
 
 pub fn editions() -> Rows<Editions> { Editions.rows().read_only() }
-pub fn editions_to_edit(_: Office) -> Writable<Editions, Everyone> { Editions.rows() }
+pub fn editions_to_edit(_: Cataloger) -> Writable<Editions, Everyone> { Editions.rows() }
 
 // ## Purchases
 

@@ -4,14 +4,14 @@ import json { Json }
 import sql { Row }
 import server/auth
 import server/db { Page, Tx }
-import server/http { Created }
+import server/http { Created, Staff }
 import server/row
 import server/verbs { Verbs }
-import ./access { Admin, Role }
+import ./access { Admin, Bearer, Role }
 import ./catalog
 import ./fields { Added, Name, Paging }
 
-pub fn add_routes(edit router: http.Router<Text>) {
+pub fn add_routes(edit router: http.Router<Bearer>) {
   router.read("GET /accounts", list_accounts)
   router.change("POST /accounts", add_account)
   router.change("DELETE /accounts/:id/token", revoke_token)
@@ -22,7 +22,7 @@ pub fn add_routes(edit router: http.Router<Text>) {
 
 data Account is Json, Row { id: Int, name: Text, role: Role, subsidiary_id: Int? }
 
-fn list_accounts(admin: Admin, paging: Paging) -> Page<Account> {
+fn list_accounts(admin: Staff<Bearer>, paging: Paging) -> Page<Account> {
   db.page<Account>(access.accounts(admin), "id", paging.page())
 }
 
@@ -37,7 +37,7 @@ fn add_account(admin: Admin, edit tx: Tx, new: NewAccount) -> Created<Added> {
   if new.subsidiary_id is some(id) { catalog.check_subsidiaries(edit tx, [id]) }
 
   Created(row.required(tx.execute_one<Added>("""
-    insert into {access.accounts(admin)} (name, role, subsidiary_id)
+    insert into {access.accounts_to_edit(admin)} (name, role, subsidiary_id)
     values ({new.name}, {new.role}, {new.subsidiary_id}) returning id
     """)))
 }
@@ -46,13 +46,15 @@ fn add_account(admin: Admin, edit tx: Tx, new: NewAccount) -> Created<Added> {
 fn replace_token(admin: Admin, edit tx: Tx, id: Int) -> http.Response {
   check_token_is_stored(id)
   token = auth.new_token()
-  tx.must_change("update {access.accounts(admin)} set token_hash = {token.hash} where id = {id}")
+  tx.must_change(
+    "update {access.accounts_to_edit(admin)} set token_hash = {token.hash} where id = {id}"
+  )
   http.json_with_token(201, "token", token)
 }
 
 fn revoke_token(admin: Admin, edit tx: Tx, id: Int) {
   check_token_is_stored(id)
-  tx.must_change("update {access.accounts(admin)} set token_hash = null where id = {id}")
+  tx.must_change("update {access.accounts_to_edit(admin)} set token_hash = null where id = {id}")
 }
 
 fn check_token_is_stored(id: Int) {

@@ -7,11 +7,11 @@ import server/db { Page, Tx }
 import server/http { Created }
 import server/row
 import server/verbs { Verbs }
-import ./access { Auditor, Office, Purchaser }
+import ./access { Auditor, Bearer, Office, Purchaser }
 import ./evidence { Assignment, Evidence, Filter }
 import ./fields { Added, Name, Paging }
 
-pub fn add_routes(edit router: http.Router<Text>) {
+pub fn add_routes(edit router: http.Router<Bearer>) {
   router.read("GET /audits", list_audits)
   router.query("GET /audits/:id", show_audit)
   router.query("GET /audits/:id/evidence", list_evidence)

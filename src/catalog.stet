@@ -6,10 +6,10 @@ import sql { Row }
 import server/db { Page, Tx }
 import server/http { Created, SignedIn }
 import server/verbs { Verbs }
-import ./access { Admin, Office }
+import ./access { Admin, Bearer, Cataloger }
 import ./fields { Added, Name, Paging, key_of }
 
-pub fn add_routes(edit router: http.Router<Text>) {
+pub fn add_routes(edit router: http.Router<Bearer>) {
   router.read("GET /subsidiaries", list_subsidiaries)
   router.change("POST /subsidiaries", add_subsidiary)
   router.read("GET /products", list_products)
@@ -21,7 +21,7 @@ pub fn add_routes(edit router: http.Router<Text>) {
 data Named is Json { name: Name }
 data Entry is Json, Row { id: Int, name: Text }
 
-fn list_subsidiaries(_: SignedIn<Text>, paging: Paging) -> Page<Entry> {
+fn list_subsidiaries(_: SignedIn<Bearer>, paging: Paging) -> Page<Entry> {
   db.page<Entry>(access.subsidiaries(), "id", paging.page())
 }
 
@@ -39,11 +39,11 @@ pub fn check_subsidiaries(edit tx: Tx, ids: [Int]) {
   error.check(ids.all(id => known.has(id)), "No such subsidiary.", code: "unknown_subsidiary")
 }
 
-fn list_products(_: SignedIn<Text>, paging: Paging) -> Page<Entry> {
+fn list_products(_: SignedIn<Bearer>, paging: Paging) -> Page<Entry> {
   db.page<Entry>(access.products(), "id", paging.page())
 }
 
-fn add_product(caller: Office, edit tx: Tx, new: Named) -> Created<Added> {
+fn add_product(caller: Cataloger, edit tx: Tx, new: Named) -> Created<Added> {
   added = tx.execute_one<Added>("""
     insert into {access.products_to_edit(caller)} (name, name_key)
     values ({new.name}, {key_of(new.name)})
@@ -68,14 +68,14 @@ pub fn editions(edit tx: Tx, ids: [Int]) -> List<Edition> {
 
 pub fn edition(edit tx: Tx, id: Int) -> Edition { editions(edit tx, [id])[0] }
 
-fn list_editions(_: SignedIn<Text>, edit tx: Tx, id: Int, paging: Paging) -> Page<Edition> {
+fn list_editions(_: SignedIn<Bearer>, edit tx: Tx, id: Int, paging: Paging) -> Page<Edition> {
   product = error.found(tx.find<Entry>(access.products(), id))
   tx.page<Edition>(access.editions().where("product_id = {product.id}"), "rank, id", paging.page())
 }
 
 data NewEdition is Json { name: Name, rank: Int }
 
-fn add_edition(caller: Office, edit tx: Tx, id: Int, new: NewEdition) -> Created<Added> {
+fn add_edition(caller: Cataloger, edit tx: Tx, id: Int, new: NewEdition) -> Created<Added> {
   product = error.found(tx.find<Entry>(access.products(), id))
   added = tx.execute_one<Added>("""
     insert into {access.editions_to_edit(caller)} (product_id, name, name_key, rank)

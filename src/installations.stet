@@ -5,13 +5,13 @@ import sql { Row }
 import server/db { Page, Tx }
 import server/http { Created }
 import server/verbs { Verbs }
-import ./access { Owner, Viewer }
+import ./access { Bearer, Owner, Viewer }
 import ./assignments
 import ./catalog
 import ./evidence { Assignment, Evidence, Filter }
 import ./fields { Name, Paging, key_of }
 
-pub fn add_routes(edit router: http.Router<Text>) {
+pub fn add_routes(edit router: http.Router<Bearer>) {
   router.query("GET /installations", list_installations)
   router.query("GET /installations/:id", show_installation)
   router.with(access.turn_limits, changes => {

@@ -9,7 +9,7 @@ import system
 import server/config
 import server/db { Db }
 import server/http
-import ./access { Role }
+import ./access { Bearer, Role }
 import ./accounts
 import ./assignments
 import ./audits
@@ -22,6 +22,14 @@ import ./true_ups
 
 // These hold for every route, including those that are added later. A request has to admit its
 // caller in the right role before it can name these tables in a statement.
+
+// Nothing is written for a caller whose token hasn't been looked up again and locked.
+claim before db.Tx.execute(_, _) inside http.run_route { access.hold_token returned _ }
+claim before db.Tx.execute_one(_, _) inside http.run_route { access.hold_token returned _ }
+claim before db.Tx.must_change(_, _) inside http.run_route { access.hold_token returned _ }
+claim before db.Tx.execute_and_count(_, _) inside http.run_route { access.hold_token returned _ }
+claim before db.Tx.insert(_, _, _) inside http.run_route { access.hold_token returned _ }
+claim before db.Tx.insert_all(_, _, _, _) inside http.run_route { access.hold_token returned _ }
 
 // Only purchasing enters or voids an order, and only an auditor takes or signs an audit.
 claim before access.orders_to_edit(_) inside http.run_route { access.Purchaser.admit returned _ }
@@ -54,7 +62,7 @@ spec fn is_for_office() -> Bool {
     or access.Auditor.admit returned _
 }
 
-fn add_routes(edit router: http.Router<Text>) {
+fn add_routes(edit router: http.Router<Bearer>) {
   claim before http.Router.adds(_, route, _) {
     route.entry is :credential | :staff or route.text == "GET /healthz"
   }

@@ -8,7 +8,7 @@ import server/db { Page, Tx }
 import server/http { Created }
 import server/row
 import server/verbs { Verbs }
-import ./access { Office, Purchaser }
+import ./access { Bearer, Office, Purchaser }
 import ./assignments
 import ./audits
 import ./catalog { Edition }
@@ -16,7 +16,7 @@ import ./fields { Name, Paging, key_of }
 import ./licenses { Scope }
 import ./true_ups
 
-pub fn add_routes(edit router: http.Router<Text>) {
+pub fn add_routes(edit router: http.Router<Bearer>) {
   router.read("GET /orders", list_orders)
   router.query("GET /orders/:id", show_order)
   router.with(access.turn_limits, changes => {

@@ -5,10 +5,12 @@ import sql { Row }
 import server/db { Tx }
 import server/http
 import server/verbs { Verbs }
-import ./access { Office }
+import ./access { Bearer, Office }
 import ./catalog { Subject }
 
-pub fn add_routes(edit router: http.Router<Text>) { router.query("GET /shortfall", show_shortfall) }
+pub fn add_routes(edit router: http.Router<Bearer>) {
+  router.query("GET /shortfall", show_shortfall)
+}
 
 data Tally is Row { subject: Subject, installed: Int, uncovered: Int }
 data Gap { subject: Flat<Subject>, quantity: Int }

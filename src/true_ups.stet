@@ -7,13 +7,13 @@ import sql { Row }
 import server/db { Tx }
 import server/http
 import server/verbs { Verbs }
-import ./access { Office, Purchaser }
+import ./access { Bearer, Office, Purchaser }
 import ./catalog { Subject }
 import ./closing { Holding, Standing }
 import ./coverage { Demand }
 import ./licenses
 
-pub fn add_routes(edit router: http.Router<Text>) {
+pub fn add_routes(edit router: http.Router<Bearer>) {
   router.query("GET /audits/:id/true-up", show_true_up)
 }
 
