@@ -240,6 +240,25 @@ test "an upgrade of the units that a void gave back closes what it covers" {
   })
 }
 
+test "voiding an upgrade from before the audit and entering it again closes nothing" {
+  with_server(() => {
+    it = new_company()
+    upgrade = Wanted { edition_id: it.v2, upgrades_line_id: 1 }
+    _ = it.order("PO-1", [Wanted { edition_id: it.v1 }])
+    _ = it.order("PO-2", [upgrade])
+    _ = it.order("PO-3", [Wanted { edition_id: it.v2, downgrade_ids: [it.v1] }])
+    install_many(it.mobile_owner, it.v1, 1)
+    install_many(it.mobile_owner, it.v2, 2)
+    id = it.signed_audit()
+
+    expect it.void(2).status() == 204 and it.order("PO-2", [upgrade]).status() == 201
+    expect live_shortfall(it) == 1 and outstanding(it, id) == [1]
+
+    _ = it.order("PO-4", [for_mobile(it, it.v2, 1)])
+    expect live_shortfall(it) == 0 and credits(it, id) == [(5, 1)]
+  })
+}
+
 // ## Data from a release that kept no checkpoints
 
 test "earlier orders keep what they closed, and the next is credited with just its own units" {
