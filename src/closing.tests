@@ -1,3 +1,5 @@
+import arrays
+import random
 import ./coverage { Count, Rights }
 
 fn installed(edition_id: Int, count: Count, subsidiary_id: Int = 1) -> Demand {
@@ -351,5 +353,49 @@ test "with nothing voided or lost, what's open is the smallest shortfall of the 
     shortfall = audit.counts.sum(count => Int(count))
       - total_covered(audit.demands(), licenses.supplies(books.lines))
     expect books.open.sum(it => Int(it.count)) == shortfall
+  }
+}
+
+// An order that has both kinds of line is an open question in NOTES.md.
+test "the same upgrades, or the same purchases, close nothing when they're voided and entered again" {
+  var rng = random.new(1)
+  for _ in 0..2_000 {
+    audit = draw_audit(edit rng)
+    all_lines = audit.books(has_voids: false).0.lines
+    var books = audit.books(has_voids: true).0
+    voided = all_lines.filter(it => not books.lines.has(it))
+    upgrades = voided.count(it => it.upgrades_line_id is not none)
+    if 0 < upgrades < voided.size { continue }
+
+    first_id = books.last_line_id + 1
+    again = voided.map(each => Bought {
+      edition_id: each.rights.edition_id,
+      quantity: each.quantity,
+      downgrade_ids: each.rights.downgrade_ids,
+      only: each.rights.subsidiary_ids.map(ids => ids[0]),
+      upgrades: each.upgrades_line_id.map(base_id => {
+        if voided.find_where(it => it.id == base_id) is some(at) { first_id + at } else { base_id }
+      }),
+    })
+
+    expect books.order(again).sum() == 0
+  }
+}
+
+// Few generated audits have a void that moves other installations, so this draws many quickly.
+fn draw_audit(edit rng: random.Rng) -> DrawnAudit {
+  DrawnAudit {
+    bought: arrays.map([0, 1, 2, 3], _ => (draw_line(edit rng), rng.below(3) == 0)),
+    counts: arrays.map([0, 1, 2, 3, 4, 5], _ => Few(rng.below(4))),
+  }
+}
+
+fn draw_line(edit rng: random.Rng) -> DrawnLine {
+  DrawnLine {
+    edition: rng.below(3),
+    downgrades: [rng.below(2) == 0, rng.below(2) == 0],
+    only: if rng.below(3) == 0 { 1 + rng.below(2) } else { none },
+    units: 1 + rng.below(3),
+    base: if rng.below(2) == 0 { rng.below(4) } else { none },
   }
 }
