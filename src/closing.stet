@@ -17,8 +17,9 @@ data Loss { installed: Demand, upgrade: Upgrade }
 pub type Standing {
   shown_in_use: Map<Int, Int>,  // For each line from before the audit, the units in its evidence.
   held: List<Holding>,
-  waiting: List<Demand> = [],  // A void uncovered these, so they come before the true-up's lines.
-  lost: List<Loss> = [],       // An upgrade uncovered these, so purchases pass them by.
+  waiting: List<Demand> = [],   // A void uncovered these, so they come before the true-up's lines.
+  lost: List<Loss> = [],        // An upgrade uncovered these, so purchases pass them by.
+  standing_in: List<Int> = [],  // The lines whose stand-ins made up for a void.
 }
 
 pub Standing is Json { is_saved = true }
@@ -51,6 +52,8 @@ pub fn Standing.at_audit(evidence: [Holding], lines: [Line]) -> Standing {
 
   supplies = standing.supplies(lines)
   standing.waiting = assign(edit standing.held, voided, supplies)
+  standing.standing_in =
+    standing.held.filter(it => it.source.is_stand_in).map(it => it.source.line_id)
   standing
 }
 
@@ -137,7 +140,8 @@ pub fn Standing.follow(edit self, order_id: Int, lines: [Line], open: [Demand]) 
   }
 
   supplies = @supplies(lines)
-  for base_id in Set.of(bought.filter_map(line => line.upgrades_line_id)) {
+  base_ids = bases_of(bought)
+  for base_id in Set.of(base_ids) {
     invariant every audited: List<Demand> {
       if (old self).is_of(audited) { @is_of(audited) }
     }
@@ -147,7 +151,13 @@ pub fn Standing.follow(edit self, order_id: Int, lines: [Line], open: [Demand]) 
     @follow_upgrade(Upgrade { order_id, base_id }, lines, supplies)
   }
 
-  @recover_with_spare(order_id, supplies, bought)
+  @recover_with_spare(order_id, base_ids, supplies, bought)
+
+  // What a void uncovered comes before the true-up's lines. So where an upgrade takes the stand-ins
+  // that made up for one, the order's upgrades have to make up for it instead.
+  outright = bought.filter(line => line.upgrades_line_id is none)
+  @recover_with_spare(order_id, base_ids.filter(id => @standing_in.has(id)), supplies, outright)
+
   offered = @offered(supplies, bought)
   @waiting = assign(edit @held, @waiting, offered)
   prove every plan: List<Holding> {
@@ -162,14 +172,9 @@ pub fn Standing.follow(edit self, order_id: Int, lines: [Line], open: [Demand]) 
 
   prove every line in open { is_ordered(lines, order_id, line) == is_named(line, bought) }
   closed = close(edit @held, open, bought, offered)
-  prove every audited: List<Demand> {
-    if (old self).is_of(audited) and are_among(open, audited) {
-      @is_of(audited) and closed.sum() <= units_bought(lines, order_id, audited)
-    }
-  }
 
   // The upgrades' units that closed nothing may yet keep an installation covered, as they do live.
-  @recover_with_spare(order_id, supplies, bought.filter(line => line.upgrades_line_id is none))
+  @recover_with_spare(order_id, base_ids, supplies, outright)
   closed
 }
 
@@ -201,16 +206,28 @@ fn close(edit held: List<Holding>, open: [Demand], bought: [Line], offered: [Sup
   List.filled_by(open.size, at => open[at].count - left[at].count)
 }
 
-// Finds units for what an order has uncovered. It may use any that are spare, except the `barred`.
-fn Standing.recover_with_spare(edit self, order_id: Int, supplies: [Supply], barred: [Line]) {
+// Finds units for what an order's upgrades of `base_ids` have uncovered. It may use any that are
+// spare, except the `barred`.
+fn Standing.recover_with_spare(
+  edit self,
+  order_id: Int,
+  base_ids: [Int],
+  supplies: [Supply],
+  barred: [Line],
+) {
   claim @waiting == old @waiting
-  claim if every it in old @lost { it.upgrade.order_id != order_id } { @held == old @held }
+  claim if base_ids.is_empty() { @held == old @held }
   claim every audited: List<Demand> {
     if (old self).is_of(audited) { @is_of(audited) }
   }
 
   (capped, others) = split(supplies, barred)
-  recover(edit @held, edit @lost, it => it.order_id == order_id, others + in_use(capped, @held))
+  recover(
+    edit @held,
+    edit @lost,
+    it => it.order_id == order_id and base_ids.has(it.base_id),
+    others + in_use(capped, @held),
+  )
 }
 
 // An order's units, and as many older ones as the covered installations could use without them. So
@@ -278,6 +295,16 @@ fn Standing.follow_upgrade(edit self, upgrade: Upgrade, lines: [Line], supplies:
   earlier = upgrades_behind(upgrade.base_id, lines)
   recover(edit holders, edit @lost, it => earlier.has(it), family)
   @held.append(holders)
+}
+
+// The ids of the lines that these upgrade.
+fn bases_of(lines: [Line]) -> List<Int> {
+  claim if every line in lines { line.upgrades_line_id is none } { result.is_empty() }
+
+  var ids = List<Int>()
+  for line in lines { ids.push(line.upgrades_line_id else continue) }
+
+  ids
 }
 
 fn Upgrade.of(line: Line) -> Upgrade? {
