@@ -3,57 +3,15 @@
 
 INSTALLATIONS and LINES set the size of the one large product.
 """
-import json, os, random, re, subprocess, time, urllib.error, urllib.request
+import os, random
 from collections import Counter
 from concurrent.futures import ThreadPoolExecutor
 
+from api import account, add, call, product, serving
+
 INSTALLATIONS = int(os.environ.get("INSTALLATIONS", 20_000))
 LINES = int(os.environ.get("LINES", 1_000))
-PORTS = [int(os.environ["PORT"]), int(os.environ["PORT"]) + 1]
-ADMIN = "a token for this script alone"
 rng = random.Random(1)
-slowest = {}
-
-
-def call(token, method, path, body=None, copy=0):
-    request = urllib.request.Request(
-        f"http://127.0.0.1:{PORTS[copy]}{path}",
-        data=None if body is None else json.dumps(body).encode(),
-        headers={"authorization": f"Bearer {token}", "content-type": "application/json"},
-        method=method,
-    )
-    began = time.monotonic()
-    try:
-        with urllib.request.urlopen(request, timeout=120) as reply:
-            text = reply.read()
-    except urllib.error.HTTPError as refusal:
-        raise AssertionError(f"{method} {path}: {refusal.code} {refusal.read()}") from None
-    route = method + " " + re.sub(r"\d+", ":id", path.split("?")[0])
-    slowest[route] = max(slowest.get(route, 0), time.monotonic() - began)
-    return json.loads(text) if text else None
-
-
-def wait_until_up(copy):
-    for _ in range(600):
-        try:
-            return urllib.request.urlopen(f"http://127.0.0.1:{PORTS[copy]}/healthz").close()
-        except OSError:
-            time.sleep(0.1)
-    raise AssertionError("the server didn't start")
-
-
-def add(path, **body):
-    return call(ADMIN, "POST", path, body)["id"]
-
-
-def account(role, **more):
-    id = add("/accounts", name=role, role=role, **more)
-    return call(ADMIN, "POST", f"/accounts/{id}/token")["token"]
-
-
-def product(name, edition_count):
-    id = add("/products", name=name)
-    return [add(f"/products/{id}/editions", name=f"v{n}", rank=n) for n in range(edition_count)]
 
 
 def all_pages(token, path):
@@ -170,16 +128,5 @@ def run():
     call(auditor, "DELETE", f"/audits/{draft}")
 
 
-servers = []
-try:
-    for copy, port in enumerate(PORTS):
-        settings = dict(os.environ, PORT=str(port), ADMIN_TOKEN=ADMIN)
-        servers.append(subprocess.Popen([os.environ["PROGRAM"]], env=settings))
-        wait_until_up(copy)
+with serving(copies=2):
     run()
-finally:
-    for server in servers:
-        server.terminate()
-        server.wait()
-    for route, seconds in sorted(slowest.items()):
-        print(f"{seconds:7.2f} s  {route}")
