@@ -1,0 +1,41 @@
+#!/usr/bin/env python3
+"""Enters one order that closes thousands of lines of several true-ups."""
+import os, subprocess, time
+
+from api import account, add, call, product, serving
+
+AUDITS = 6
+LIMIT = 30  # Seconds. It takes a few, unless the work is quadratic in the lines.
+
+
+def close_in_one_order(owners, purchaser, auditor, products):
+    editions = [id for each in products for id in each]
+    for owner in owners:
+        items = [dict(system="host", edition_id=id) for id in editions]
+        call(owner, "POST", "/installations", {"installations": items})
+    audits = [call(auditor, "POST", "/audits", {"name": "2027"})["id"] for _ in range(AUDITS)]
+    for id in audits:
+        call(auditor, "POST", f"/audits/{id}/sign")
+
+    # By the time that an order arrives, Postgres has seen that no line has been closed.
+    tables = "closing, audit_tally, installation, edition"
+    subprocess.run(["psql", "-qc", f"analyze {tables}", os.environ["DATABASE_URL"]], check=True)
+
+    lines = [
+        dict(edition_id=each[-1], downgrade_ids=each[:-1], quantity=10_000, subsidiaries="all")
+        for each in products
+    ]
+    body = dict(reference=f"PO-{audits[0]}", supplier="한빛", purchased_on="2027-01-04", lines=lines)
+    began = time.monotonic()
+    call(purchaser, "POST", "/orders", body)
+    seconds = time.monotonic() - began
+    assert seconds < LIMIT, f"an order for {len(products)} product(s) took {seconds:.0f} s"
+    for id in audits:
+        assert call(auditor, "GET", f"/audits/{id}/true-up")["status"] == "closed"
+
+
+with serving(copies=1):
+    subsidiaries = [add("/subsidiaries", name=f"자회사 {n}") for n in range(40)]
+    owners = [account("owner", subsidiary_id=id) for id in subsidiaries]
+    purchaser, auditor = account("purchaser"), account("auditor")
+    close_in_one_order(owners, purchaser, auditor, [product("Database", 40)])
