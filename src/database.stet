@@ -317,7 +317,11 @@ pub Migrations is db.Schema {
           check (id <> 1 or token_hash is null)
         """,
     ),
+    // This takes over from a rule that added up all of an order's closings again for each of them.
+    db.step("check_closings", check_closings),
+    db_rules.drop("closing_is_within_purchase"),
   ]
 }
 
 const check_audit: Sql = embed "check_audit.sql"
+const check_closings: Sql = embed "check_closings.sql"

@@ -157,6 +157,9 @@ test "the database only credits an order with its units that fit one of the audi
     expect broken_by_closings(1, [1, 2]) == "closing_is_within_purchase"
     expect broken_by_closings(2, [1]) == "closing_is_within_purchase"
     expect broken_by_closings(1, [1, 3, 5, 6]) is none
+
+    // What earlier statements have saved counts too.
+    expect broken_by("insert into closing values (2, 1, 1)") == "closing_is_within_purchase"
   })
 }
 
