@@ -108,3 +108,19 @@ test "a void order covers nothing, gives back what it consumed, and frees its re
     expect it.order("PO-1", [Wanted { edition_id: it.v1 }]).status() == 201
   })
 }
+
+test "a character that can't be seen doesn't let an order be entered twice, or with a blank name" {
+  with_server(() => {
+    it = new_company()
+    lines = [Wanted { edition_id: it.v1 }]
+    expect it.order("PO-1", lines).status() == 201
+
+    // A spreadsheet's byte order mark, a zero-width space, a soft hyphen and the Hangul filler.
+    for reference in ["\u{FEFF}PO-1", "PO-\u{200B}1", "PO\u{AD}-1", "\u{3164}"] {
+      expect it.order(reference, lines).status() == 400
+    }
+
+    expect it.mobile_owner.post("/installations", scene.declaration([("\u{3164}", it.v1)])).status()
+      == 400
+  })
+}
