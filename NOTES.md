@@ -65,6 +65,7 @@ Installations
 - Among installations of one edition at one subsidiary, the earliest declared is the first to get a
   license. Where different ones compete for a unit, which stays uncovered isn't specified.
 - Names and references ignore case, outer spaces and how Hangul is composed. They can't be changed.
+- A name with a character that can't be seen, such as a zero-width space, is refused.
 
 Audits and true-ups
 - An audit covers the whole company, as it was when the draft was taken. Later declarations and

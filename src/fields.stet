@@ -10,7 +10,8 @@ pub type Name = Text where is_name(it), "must be 1 to 200 printable characters, 
 fn is_name(text: Str) -> Bool {
   text.char_count() <= 200
     and not unicode.trim(text).is_empty()
-    and not text.char_list().any(char => char.is_unsafe_to_print())
+    and not text.char_list()
+      .any(char => char.is_unsafe_to_print() or unicode.is_default_ignorable(char))
 }
 
 // Ignores case, outer spaces, and whether Hangul was sent as syllables or as separate letters.
