@@ -51,9 +51,13 @@ claim never uses access.assignable except [
   audits.take_audit,
 ]
 
+// A purchaser's hold on the drafts is only for making them stale.
+claim never uses access.drafts_to_mark except [audits.mark_drafts_stale]
+
 // Each of these claims that it matches again after its change. A new one has to do so too.
 claim never uses access.orders_to_edit except [orders.enter_order, orders.void_order]
 claim never uses access.lines_to_edit except [orders.enter_order]
+claim never uses assignments.release except [orders.void_order]
 claim never uses access.own_installations except [installations.declare, installations.retire]
 
 spec fn is_for_office() -> Bool {
