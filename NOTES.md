@@ -13,6 +13,12 @@
   company, so a gap says how many the others have declared. And where subsidiaries share a line, an
   owner's coverage shows that others use its units. Random ids would hide the first. The second
   follows from rule 4.
+- **Should the unit that closes a line go to that line's installation?** Today it needn't. If another
+  subsidiary has declared one since the audit, a unit for all subsidiaries may go there, so the line
+  is closed while its installation is uncovered. The live shortfall is the same either way, and shows
+  it. Preferring the audited installation would only change which one is named.
+- **Are full-width letters the same name?** Not today, so `ＰＯ－１` can be entered beside `PO-1`, and
+  its licenses count twice. Treating them as one would mean working out the stored keys again.
 - **Does a signed audit pin the live assignments?** It's read as a record: the audit keeps its own
   copy for good, and the live assignments go on being rearranged. Pinning them would make a later
   shortfall larger than the rights require.
