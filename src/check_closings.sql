@@ -1,8 +1,8 @@
 -- This is a migration, so never edit it once it has run.
 --
 -- An order isn't credited with more of a product than its units that fit one of the audit's
--- installations. That's a rule about a sum, so it's checked once for each statement and not for each
--- closing. It relies on the turn (access.Turn) to keep other changes out until the commit.
+-- installations. That's a rule about a sum, so it's checked once for each statement and not for
+-- each closing. It relies on the turn (access.Turn) to keep other changes out until the commit.
 --
 -- One order can add most of the table's rows, so the planner's statistics are no guide here. Each
 -- row is found through an index, by way of the true-up's lines for the product.
@@ -19,7 +19,8 @@ begin
     if (
       with tally as materialized (
         select * from audit_tally where audit_id = credited.audit_id
-          and edition_id = any(array(select id from edition where product_id = credited.product_id)))
+          and edition_id = any(array(
+            select id from edition where product_id = credited.product_id)))
       select
         (select sum((
             select sum(quantity) filter (where order_id = credited.order_id) from closing

@@ -33,7 +33,8 @@ def close_in_one_order(owners, purchaser, auditor, products):
         dict(edition_id=each[-1], downgrade_ids=each[:-1], quantity=10_000, subsidiaries="all")
         for each in products
     ]
-    body = dict(reference=f"PO-{audits[0]}", supplier="한빛", purchased_on="2027-01-04", lines=lines)
+    reference = f"PO-{audits[0]}"
+    body = dict(reference=reference, supplier="한빛", purchased_on="2027-01-04", lines=lines)
 
     def expect_true_ups(status):
         for id in audits:
