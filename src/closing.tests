@@ -1,4 +1,3 @@
-import arrays
 import random
 import ./coverage { Count, Rights }
 
@@ -384,10 +383,11 @@ test "the same upgrades, or the same purchases, close nothing when they're voide
 
 // Few generated audits have a void that moves other installations, so this draws many quickly.
 fn draw_audit(edit rng: random.Rng) -> DrawnAudit {
-  DrawnAudit {
-    bought: arrays.map([0, 1, 2, 3], _ => (draw_line(edit rng), rng.below(3) == 0)),
-    counts: arrays.map([0, 1, 2, 3, 4, 5], _ => Few(rng.below(4))),
-  }
+  var audit = DrawnAudit { bought: [(draw_line(edit rng), false); 4], counts: [0; 6] }
+  for edit each in audit.bought { each = (draw_line(edit rng), rng.below(3) == 0) }
+  for edit count in audit.counts { count = rng.below(4) }
+
+  audit
 }
 
 fn draw_line(edit rng: random.Rng) -> DrawnLine {
