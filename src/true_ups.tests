@@ -259,6 +259,70 @@ test "voiding an upgrade from before the audit and entering it again closes noth
   })
 }
 
+// ## Outdated lines
+
+data Mark is Json { outdated: Bool }
+
+fn outdated(company: Company, audit_id: Int) -> List<Bool> {
+  lines = company.purchaser.get("/audits/{audit_id}/true-up").json_at("lines")
+  json.decode<List<Mark>>(lines).map(line => line.outdated)
+}
+
+// Orders 5 of v1, and upgrades them to v2 in a second order.
+fn buy_and_upgrade_five(company: Company) {
+  base_id =
+    company.order("PO-1", [Wanted { edition_id: company.v1, quantity: 5 }]).int_at("line_ids.0")
+  upgrade = Wanted { edition_id: company.v2, quantity: 5, upgrades_line_id: base_id }
+  expect company.order("PO-2", [upgrade]).status() == 201
+}
+
+test "correcting an upgrade from before the audit closes nothing, and calls for a new audit" {
+  with_server(() => {
+    it = new_company()
+    buy_and_upgrade_five(it)
+    install_many(it.mobile_owner, it.v1, 5)
+    first = it.signed_audit()
+    evidence = it.auditor.get("/audits/{first}/evidence").body
+    expect status(it, first) == "open"
+
+    expect it.void(2).status() == 204 and it.void(1).status() == 204
+    buy_and_upgrade_five(it)
+    expect outstanding(it, first) == [5] and credits(it, first) == []
+    expect status(it, first) == "outdated" and outdated(it, first) == [true]
+    shown = it.purchaser.get("/audits/{first}/true-up").body
+
+    second = it.signed_audit()
+    expect status(it, second) == "open" and outdated(it, second) == [false]
+    expect outstanding(it, second) == [5]
+    _ = it.order("PO-3", [Wanted { edition_id: it.v1, quantity: 5 }])
+    expect status(it, second) == "closed"
+    expect it.purchaser.get("/audits/{first}/true-up").body == shown
+    expect it.auditor.get("/audits/{first}/evidence").body == evidence
+  })
+}
+
+test "correcting an order with an upgrade and a purchase closes nothing, and other products go on" {
+  with_server(() => {
+    it = new_company()
+    editor = scene.new_product("Editor", ["1"])[0]
+    _ = it.order("PO-1", [Wanted { edition_id: it.v1, quantity: 10 }])
+    lines = [
+      Wanted { edition_id: it.v2, quantity: 10, upgrades_line_id: 1 },
+      Wanted { edition_id: it.v1, quantity: 5 },
+    ]
+    _ = it.order("PO-2", lines)
+    install_many(it.mobile_owner, it.v1, 8)
+    install_many(it.mobile_owner, editor, 2)
+    id = it.signed_audit()
+    expect outstanding(it, id) == [3, 2]
+
+    expect it.void(2).status() == 204 and it.order("PO-2", lines).status() == 201
+    _ = it.order("PO-3", [Wanted { edition_id: editor, quantity: 2 }])
+    expect outstanding(it, id) == [3, 0]
+    expect outdated(it, id) == [true, false] and status(it, id) == "outdated"
+  })
+}
+
 // ## Data from a release that kept no checkpoints
 
 test "earlier orders keep what they closed, and the next is credited with just its own units" {
