@@ -505,3 +505,98 @@ test "whatever is voided, an order closes no more than its units that fit an aud
     }
   })
 }
+
+// ## Drawn corrections
+
+// Enters a void order's lines again, if the lines that it upgrades are in force. The other `voided`
+// orders then upgrade its new lines.
+fn History.enter_again(edit self, edit voided: List<Entered>, at: Size) {
+  in_force = @lines().map(((id, _)) => id)
+  lines = voided[at].lines.map(((_, line)) => copy line)
+  if lines.any(line => line.upgrades_line_id is some(id) and not in_force.has(id)) { return }
+
+  old_ids = voided.remove(at).lines.map(((id, _)) => id)
+  _ = @enter(lines)
+  new_ids = @lines().last_items(lines.size).map(((id, _)) => id)
+  for edit order in voided {
+    for edit entry in order.lines {
+      base_id = entry.1.upgrades_line_id else continue
+      entry.1.upgrades_line_id = new_ids[old_ids.find(base_id) else continue]
+    }
+  }
+}
+
+test "voiding an audit's orders and entering them again, in any sequence, closes nothing" {
+  set_time_limit(3m)
+  seed = each(0..12)
+  with_server(() => {
+    var history = audited_history(seed), voided = List<Entered>()
+    asked = listed(history.company)
+    for _ in 0..16 {
+      if history.rng.below(3) < voided.size {
+        history.enter_again(edit voided, history.rng.below(voided.size))
+      } else {
+        before = copy history.orders
+        history.void_one_after(0)
+        voided.append(before.filter(order => not history.orders.has(order)))
+      }
+
+      expect listed(history.company) == asked
+    }
+  })
+}
+
+data Shown is Json { outstanding: Int, outdated: Bool = false, closed_by: List<Credit> }
+
+// What the test knows of a signed audit, and the lines that its true-up last showed.
+data Watched { id: Int, upgrade_ids: List<Int>, lines: List<Shown> }
+
+fn shown_lines(company: Company, audit_id: Int) -> List<Shown> {
+  json.decode<List<Shown>>(company.purchaser.get("/audits/{audit_id}/true-up").json_at("lines"))
+}
+
+fn History.watch(self, audit_id: Int) -> Watched {
+  upgrades = @orders.filter(it => it.lines.any(((_, line)) => line.upgrades_line_id is not none))
+  lines = shown_lines(@company, audit_id)
+  Watched { id: audit_id, upgrade_ids: upgrades.map(it => it.id), lines }
+}
+
+// Compares the true-up with what it showed before the latest change.
+fn Watched.check(edit self, history: History) {
+  in_force = history.orders.map(order => order.id)
+  is_outdated = @upgrade_ids.any(id => not in_force.has(id))
+  lines = shown_lines(history.company, @id)
+  for at, line in lines {
+    if is_outdated {
+      expect line.outstanding >= @lines[at].outstanding
+      expect line.closed_by == @lines[at].closed_by.filter(it => in_force.has(it.order_id))
+    }
+
+    expect line.outdated == is_outdated
+  }
+
+  unless_closed = if is_outdated { "outdated" } else { "open" }
+  expect status(history.company, @id)
+    == if lines.all(line => line.outstanding == 0) { "closed" } else { unless_closed }
+  @lines = lines
+}
+
+test "once an audit's upgrade is void, its lines only change by losing a void order's closings" {
+  set_time_limit(3m)
+  seed = each(0..8)
+  with_server(() => {
+    var history = audited_history(seed)
+    var watched: List<Watched> = [history.watch(1)]
+    for step in 0..16 {
+      if step == 4 {
+        watched.push(history.watch(history.company.signed_audit()))
+      } else if step > 1 and history.rng.below(2) == 0 {
+        history.void_one_after(0)
+      } else {
+        _ = history.enter(history.draw_order())
+      }
+
+      for edit audit in watched { audit.check(history) }
+    }
+  })
+}
