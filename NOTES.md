@@ -1,13 +1,6 @@
 # Notes
 
 ## Open questions
-- **May correcting an order from before an audit close its true-up?** It can today. Take 1 old unit
-  of v1, 2 installations of v1, and an order that upgrades that unit to v2 and buys 1 of v1. The
-  audit is 1 short. Void that order and enter it again, and the true-up is closed, though we're still
-  1 short. That follows from two rules: a unit that came back may stand for a covered installation,
-  and what an upgrade uncovers takes nothing that's bought outright. Entering several voided orders
-  again one by one can do the same. If units that came back stood for nothing, it couldn't happen,
-  but such a true-up would ask for more. Until that's decided, take a new audit after such a void.
 - **May an owner infer anything about other subsidiaries?** Rule 7 is read as hiding their
   installations: systems, editions and licenses. Two things still show. Ids count up across the
   company, so a gap says how many the others have declared. And where subsidiaries share a line, an
@@ -47,6 +40,9 @@
 9. An order never closes more units of a true-up than it bought, and one that can cover none of the
    audit's installations closes nothing.
 10. Once a token has been revoked or replaced, nothing more is saved with it.
+11. If nothing else has been entered since an audit, voiding any of its orders and entering the same
+    lines again, in any sequence, closes none of its true-up.
+12. An outdated line's `outstanding` never falls.
 
 ## Other rules
 Accounts
@@ -81,10 +77,10 @@ Audits and true-ups
 - An order closes what its own units let the audit's installations newly cover, directly or by
   freeing another unit. They go first to installations that the void of an order from before the
   audit left uncovered, then to the lines for its own editions, and then to the others.
-- Units that come back when an upgrade from before the audit is voided close no line, then or at any
-  later order. They may stand for installations that the audit showed as covered.
-- If an order upgrades units that were standing for a void order's, its upgrades first make up for
-  them, directly or by freeing another unit. So entering a voided upgrade again closes nothing.
+- Once an upgrade that was in force at an audit is voided, that true-up's lines for the upgrade's
+  product are outdated, for good. An unsigned audit's lines show that too.
+- Spare units may stand in for a void order's. If an order upgrades those, its upgrades first make up
+  for them, directly or by freeing another unit.
 - An upgrade after the audit never adds to what it takes to close the true-up. Its own units go first
   to what their old units covered, where their rights allow, and only the rest close lines.
 - An installation that such an upgrade leaves without a unit, once those that were already spare are
@@ -92,4 +88,5 @@ Audits and true-ups
   whether it's retired, or whether the audit or an order since had covered it.
 - A true-up never grows. What's uncovered later, as by an upgrade, shows in the live shortfall.
 - Each signed audit has its own true-up. If two list the same shortfall, one purchase closes both.
-- Voiding an order reopens what it closed, and what the later orders close is worked out again.
+- Voiding an order reopens what it closed, and what the later orders close is worked out again. An
+  outdated line only loses the void order's own closings.

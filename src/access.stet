@@ -347,6 +347,12 @@ Closings is tables.Shared { name = "closing" }
 pub fn closings() -> Rows<Closings> { Closings.rows().read_only() }
 pub fn closings_to_edit(_: Purchaser) -> Writable<Closings, Everyone> { Closings.rows() }
 
+pub type Outdated {}
+Outdated is tables.Shared { name = "outdated_product" }
+
+pub fn outdated() -> Rows<Outdated> { Outdated.rows().read_only() }
+pub fn outdated_to_edit(_: Purchaser) -> Writable<Outdated, Everyone> { Outdated.rows() }
+
 pub type Checkpoints {}
 Checkpoints is tables.Shared { name = "true_up_checkpoint" }
 

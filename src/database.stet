@@ -320,6 +320,33 @@ pub Migrations is db.Schema {
     // This takes over from a rule that added up all of an order's closings again for each of them.
     db.step("check_closings", check_closings),
     db_rules.drop("closing_is_within_purchase"),
+    // An older build would go on closing outdated lines, so it must not start.
+    db.step(
+      "create_outdated_product",
+      """
+        create table outdated_product (
+          product_id bigint not null references product,
+          audit_id bigint not null references audit on delete cascade,
+          primary key (audit_id, product_id))
+        """,
+    ).block_rollback(),
+    db_rules.on_update("outdated_is_final", "outdated_product", "false"),
+    db_rules.on_delete(
+      "outdated_goes_with_audit",
+      "outdated_product",
+      "not exists (select 1 from audit where audit.id = old.audit_id)",
+    ),
+    db_rules.on_insert(
+      "outdated_line_is_not_closed",
+      "closing",
+      """
+        not exists (
+          select 1 from outdated_product outdated
+          where outdated.audit_id = (select audit_id from audit_tally where id = new.tally_id)
+            and outdated.product_id = (select product_id from edition
+              where id = (select edition_id from audit_tally where id = new.tally_id)))
+        """,
+    ),
   ]
 }
 

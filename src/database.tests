@@ -163,6 +163,23 @@ test "the database only credits an order with its units that fit one of the audi
   })
 }
 
+test "the database keeps a line outdated, and lets nothing more close it" {
+  with_server(() => {
+    it = new_company()
+    editor = scene.new_product("Editor", ["1"])[0]
+    _ = it.order("PO-1", [Wanted { edition_id: it.v1 }])
+    _ = it.order("PO-2", [Wanted { edition_id: it.v2, upgrades_line_id: 1 }])
+    for edition_id in [it.v3, editor] { _ = install(it.mobile_owner, "a", edition_id) }
+    _ = (it.signed_audit(), it.void(2), it.signed_audit())
+    _ = it.order("PO-3", [Wanted { edition_id: it.v3 }, Wanted { edition_id: editor }])
+
+    expect broken_by_closings(3, [1]) == "outdated_line_is_not_closed"
+    expect broken_by_closings(3, [2, 3, 4]) is none
+    expect broken_by("update outdated_product set audit_id = 2") == "outdated_is_final"
+    expect broken_by("delete from outdated_product") == "outdated_goes_with_audit"
+  })
+}
+
 // ## What an auditor signs
 
 fn broken_by_signing(audit_id: Int) -> Text? {

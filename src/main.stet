@@ -43,6 +43,7 @@ claim before access.audits() inside http.run_route { is_for_office() }
 claim before access.audit_assignments() inside http.run_route { is_for_office() }
 claim before access.tallies() inside http.run_route { is_for_office() }
 claim before access.closings() inside http.run_route { is_for_office() }
+claim before access.outdated() inside http.run_route { is_for_office() }
 
 // The exception is the matching, which returns nothing.
 claim never uses access.assignable except [

@@ -150,6 +150,7 @@ fn as_set(ids: [Int]) -> List<Int> { Set.of(ids).keys().sorted() }
 // For an order that was entered wrongly. It stays on file, since an audit may refer to it.
 fn void_order(purchaser: Purchaser, edit tx: Tx, id: Int) {
   claim after access.orders_to_edit(_) returned _ { fails or follow_change(_, _, id) returned _ }
+  claim before follow_change(_, _, voided_id) { true_ups.mark_outdated(_, _, voided_id) returned _ }
 
   order = error.found(tx.find<Order>(access.orders(), id))
   if order.voided_at is not none {
@@ -168,6 +169,7 @@ fn void_order(purchaser: Purchaser, edit tx: Tx, id: Int) {
   }
 
   assignments.release(purchaser.turn, edit tx, lines.map(line => line.id))
+  true_ups.mark_outdated(purchaser, edit tx, id)
   follow_change(purchaser, edit tx, id)
 }
 

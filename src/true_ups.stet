@@ -17,6 +17,22 @@ pub fn add_routes(edit router: http.Router<Bearer>) {
   router.query("GET /audits/:id/true-up", show_true_up)
 }
 
+// ## Outdated lines
+
+// Once an upgrade that was in force at an audit is void, a correction can't be told from a
+// purchase. So no later order closes that audit's lines for the product. The order that's being
+// voided was in force at every audit since it was entered.
+pub fn mark_outdated(purchaser: Purchaser, edit tx: Tx, voided_id: Int) {
+  tx.execute("""
+    insert into {access.outdated_to_edit(purchaser)} (audit_id, product_id)
+    select distinct audit.id, edition.product_id from {access.lines()}
+    join {access.editions()} on edition.id = purchase_line.edition_id
+    join {access.audits()} on audit.last_order_id >= purchase_line.order_id
+    where purchase_line.order_id = {voided_id} and purchase_line.upgrades_line_id is not null
+    on conflict do nothing
+    """)
+}
+
 // ## Closing lines
 
 // A line of a true-up, with how much of it is open.
@@ -34,14 +50,23 @@ data Checkpoint is Row {
 }
 
 // Works out what a product's lines in `first_order_id` and each later order close. For a new order,
-// that's just the one. For a void one, it's as if the later ones had been entered without it.
+// that's just the one. For a void one, it's as if the later ones had been entered without it. An
+// outdated line isn't worked out again, and only loses what the void order itself had closed.
 pub fn close_from(purchaser: Purchaser, edit tx: Tx, product_id: Int, first_order_id: Int) {
   (closings, checkpoints) = (access.closings_to_edit(purchaser), access.checkpoints(purchaser))
+  outdated_ids =
+    tx.all<Int>("select audit_id from {access.outdated()} where product_id = {product_id}")
   tx.execute("""
-    delete from {closings} where order_id >= {first_order_id} and tally_id in (
+    delete from {closings} where order_id = {first_order_id} and tally_id in (
       select tally.id from {access.tallies()} tally
       join {access.editions()} on edition.id = tally.edition_id
       where edition.product_id = {product_id})
+    """)
+  tx.execute("""
+    delete from {closings} where order_id > {first_order_id} and tally_id in (
+      select tally.id from {access.tallies()} tally
+      join {access.editions()} on edition.id = tally.edition_id
+      where edition.product_id = {product_id} and tally.audit_id <> all({outdated_ids}))
     """)
   tx.execute(
     "delete from {checkpoints} where product_id = {product_id} and order_id >= {first_order_id}"
@@ -49,6 +74,8 @@ pub fn close_from(purchaser: Purchaser, edit tx: Tx, product_id: Int, first_orde
 
   lines = licenses.of_product(edit tx, product_id)
   for audit_id, tallies in tallies_of(edit tx, product_id).group_by(it => it.audit_id) {
+    if outdated_ids.has(audit_id) { continue }
+
     var open = tallies.map(tally => tally.open)
     order_ids = orders_after(lines, max(tallies[0].last_order_id, first_order_id - 1))
     if order_ids.is_empty() or open.all(line => line.count == 0) { continue }
@@ -160,20 +187,30 @@ fn evidence_of(edit tx: Tx, audit_id: Int, product_id: Int) -> List<Holding> {
 
 // ## Showing a true-up
 
-type Status = unsigned | open | closed
+type Status = unsigned | open | outdated | closed
 
 data ClosedBy is Row { order_id: Int, reference: Text, quantity: Int }
 data ClosedRow is Row { tally_id: Int, by: ClosedBy }
-data LineRow is Row { id: Int, subject: Subject, uncovered: Int }
+data LineRow is Row { id: Int, subject: Subject, uncovered: Int, is_outdated: Bool }
 
-data Line { subject: Flat<Subject>, quantity: Int, outstanding: Int, closed_by: List<ClosedBy> }
+data Line {
+  subject: Flat<Subject>,
+  quantity: Int,
+  outstanding: Int,
+  outdated: Bool,
+  closed_by: List<ClosedBy>,
+}
+
 data TrueUp is Json { status: Status, quantity: Int, outstanding: Int, lines: List<Line> }
 
 fn show_true_up(_: Office, edit tx: Tx, id: Int) -> TrueUp {
   is_signed =
     error.found(tx.one<Bool>("select status = 'signed' from {access.audits()} where id = {id}"))
   rows = tx.all<LineRow>("""
-    select * from {access.tallies()} tally
+    select *,
+      product_id = any(array(select product_id from {access.outdated()} where audit_id = {id}))
+        as is_outdated
+    from {access.tallies()} tally
     join {catalog.subjects()} subject using (edition_id, subsidiary_id)
     where audit_id = {id} and uncovered > 0
     order by product_id, edition_id, subsidiary_id
@@ -189,15 +226,24 @@ fn show_true_up(_: Office, edit tx: Tx, id: Int) -> TrueUp {
 
   lines = rows.map(row => {
     closed_by = closed.get(row.id).map(found => found.map(each => copy each.by)) else []
-    outstanding = row.uncovered - closed_by.sum(each => each.quantity)
-    Line { subject: Flat(row.subject), quantity: row.uncovered, outstanding, closed_by }
+    Line {
+      subject: Flat(row.subject),
+      quantity: row.uncovered,
+      outstanding: row.uncovered - closed_by.sum(each => each.quantity),
+      outdated: row.is_outdated,
+      closed_by,
+    }
   })
 
-  outstanding = lines.sum(line => line.outstanding)
   TrueUp {
-    status: if not is_signed { :unsigned } else if outstanding > 0 { :open } else { :closed },
+    status: if is_signed { signed_status(lines) } else { :unsigned },
     quantity: lines.sum(line => line.quantity),
-    outstanding,
+    outstanding: lines.sum(line => line.outstanding),
     lines,
   }
+}
+
+fn signed_status(lines: [Line]) -> Status {
+  if lines.all(line => line.outstanding == 0) { return :closed }
+  if lines.any(line => line.outdated and line.outstanding > 0) { :outdated } else { :open }
 }

@@ -199,66 +199,6 @@ test "later orders go first to what the void of an order from before the audit u
   })
 }
 
-// ## Voiding an upgrade from before the audit
-
-// Line 1's 10 units were upgraded by mistake when the audit was taken. Returns the audit's id.
-fn audit_on_void_upgrade(company: Company) -> Int {
-  _ = company.order("PO-1", [Wanted { edition_id: company.v1, quantity: 10 }])
-  _ = company.order("PO-2", [Wanted { edition_id: company.v2, quantity: 10, upgrades_line_id: 1 }])
-  install_many(company.mobile_owner, company.v1, 10)
-  id = company.signed_audit()
-  _ = company.void(2)
-  expect live_shortfall(company) == 0 and outstanding(company, id) == [10]
-  id
-}
-
-test "an order isn't credited with the units that a void gave back" {
-  with_server(() => {
-    it = new_company()
-    id = audit_on_void_upgrade(it)
-    _ = it.order("PO-3", [Wanted { edition_id: it.v3, subsidiaries: :only([it.cloud]) }])
-    expect outstanding(it, id) == [10] and credits(it, id) == []
-
-    _ = it.order("PO-4", [for_mobile(it, it.v1, 4)])
-    expect outstanding(it, id) == [6] and credits(it, id) == [(4, 4)]
-  })
-}
-
-test "an upgrade of the units that a void gave back closes what it covers" {
-  with_server(() => {
-    it = new_company()
-    id = audit_on_void_upgrade(it)
-    upgrade = Wanted {
-      edition_id: it.v2,
-      quantity: 10,
-      downgrade_ids: [it.v1],
-      upgrades_line_id: 1,
-    }
-
-    _ = it.order("PO-2", [upgrade])
-    expect status(it, id) == "closed" and credits(it, id) == [(3, 10)]
-  })
-}
-
-test "voiding an upgrade from before the audit and entering it again closes nothing" {
-  with_server(() => {
-    it = new_company()
-    upgrade = Wanted { edition_id: it.v2, upgrades_line_id: 1 }
-    _ = it.order("PO-1", [Wanted { edition_id: it.v1 }])
-    _ = it.order("PO-2", [upgrade])
-    _ = it.order("PO-3", [Wanted { edition_id: it.v2, downgrade_ids: [it.v1] }])
-    install_many(it.mobile_owner, it.v1, 1)
-    install_many(it.mobile_owner, it.v2, 2)
-    id = it.signed_audit()
-
-    expect it.void(2).status() == 204 and it.order("PO-2", [upgrade]).status() == 201
-    expect live_shortfall(it) == 1 and outstanding(it, id) == [1]
-
-    _ = it.order("PO-4", [for_mobile(it, it.v2, 1)])
-    expect live_shortfall(it) == 0 and credits(it, id) == [(5, 1)]
-  })
-}
-
 // ## Outdated lines
 
 data Mark is Json { outdated: Bool }
@@ -320,6 +260,87 @@ test "correcting an order with an upgrade and a purchase closes nothing, and oth
     _ = it.order("PO-3", [Wanted { edition_id: editor, quantity: 2 }])
     expect outstanding(it, id) == [3, 0]
     expect outdated(it, id) == [true, false] and status(it, id) == "outdated"
+  })
+}
+
+test "an outdated line keeps what had closed it, until that order is voided" {
+  with_server(() => {
+    it = new_company()
+    buy_and_upgrade_five(it)
+    install_many(it.mobile_owner, it.v1, 5)
+    id = it.signed_audit()
+    _ = it.order("C", [Wanted { edition_id: it.v1, quantity: 2 }])
+    _ = it.order("D", [Wanted { edition_id: it.v1, quantity: 3 }])
+    _ = it.order("E", [Wanted { edition_id: it.v1, quantity: 9 }])
+    expect status(it, id) == "closed" and outdated(it, id) == [false]
+
+    _ = it.void(2)
+    expect status(it, id) == "closed" and outdated(it, id) == [true]
+    expect credits(it, id) == [(3, 2), (4, 3)]
+
+    _ = it.void(3)
+    expect status(it, id) == "outdated" and outstanding(it, id) == [2]
+    expect credits(it, id) == [(4, 3)]
+  })
+}
+
+test "voiding anything but an upgrade that was in force at the audit outdates nothing" {
+  with_server(() => {
+    it = new_company()
+    buy_and_upgrade_five(it)
+    _ = it.void(2)
+    install_many(it.mobile_owner, it.v1, 8)
+    id = it.signed_audit()
+    _ = it.order("PO-2", [Wanted { edition_id: it.v2, quantity: 5, upgrades_line_id: 1 }])
+    expect it.void(3).status() == 204 and it.void(1).status() == 204
+    _ = it.order("PO-1", [Wanted { edition_id: it.v1, quantity: 5 }])
+    expect status(it, id) == "open" and outstanding(it, id) == [3] and outdated(it, id) == [false]
+
+    _ = it.order("PO-3", [Wanted { edition_id: it.v1, quantity: 3 }])
+    expect status(it, id) == "closed" and credits(it, id) == [(5, 3)]
+  })
+}
+
+test "a void order's other products aren't outdated, and can keep the true-up open" {
+  with_server(() => {
+    it = new_company()
+    editor = scene.new_product("Editor", ["1"])[0]
+    _ = it.order("PO-1", [Wanted { edition_id: it.v1 }])
+    upgrade = Wanted { edition_id: it.v2, upgrades_line_id: 1 }
+    _ = it.order("PO-2", [upgrade, Wanted { edition_id: editor }])
+    install_many(it.mobile_owner, it.v1, 1)
+    install_many(it.mobile_owner, editor, 2)
+    id = it.signed_audit()
+    _ = it.order("PO-3", [Wanted { edition_id: it.v1 }])
+
+    _ = it.void(2)
+    expect outdated(it, id) == [true, false] and outstanding(it, id) == [0, 1]
+    expect status(it, id) == "open"
+    _ = it.order("PO-4", [Wanted { edition_id: editor, quantity: 2 }])
+    expect status(it, id) == "closed"
+  })
+}
+
+test "an unsigned audit's lines are outdated too, and it can still be discarded" {
+  with_server(() => {
+    it = new_company()
+    buy_and_upgrade_five(it)
+    install_many(it.mobile_owner, it.v1, 1)
+    id = it.draft_audit()
+    _ = it.void(2)
+    expect status(it, id) == "unsigned" and outdated(it, id) == [true]
+    expect it.auditor.delete("/audits/{id}").status() == 204
+  })
+}
+
+test "an upgrade's void that races an audit outdates it just if the audit saw the upgrade" {
+  with_server(() => {
+    it = new_company()
+    buy_and_upgrade_five(it)
+    install_many(it.mobile_owner, it.v1, 6)
+    voider = each(0, 1)
+    _ = tasks.map_index(2, n => if n == voider { it.void(2).status() } else { it.draft_audit() })
+    expect (outstanding(it, 1)[0], outdated(it, 1)[0]) is (6, true) | (1, false)
   })
 }
 
@@ -546,7 +567,7 @@ test "voiding an audit's orders and entering them again, in any sequence, closes
   })
 }
 
-data Shown is Json { outstanding: Int, outdated: Bool = false, closed_by: List<Credit> }
+data Shown is Json { outstanding: Int, outdated: Bool, closed_by: List<Credit> }
 
 // What the test knows of a signed audit, and the lines that its true-up last showed.
 data Watched { id: Int, upgrade_ids: List<Int>, lines: List<Shown> }
