@@ -79,6 +79,8 @@ Audits and true-ups
   audit left uncovered, then to the lines for its own editions, and then to the others.
 - Once an upgrade that was in force at an audit is voided, that true-up's lines for the upgrade's
   product are outdated, for good. An unsigned audit's lines show that too.
+- For a void from before there were outdated lines, the times when the void and the audit were
+  requested say which came first. Such a line keeps all that had closed it, even after the void.
 - Spare units may stand in for a void order's. If an order upgrades those, its upgrades first make up
   for them, directly or by freeing another unit.
 - An upgrade after the audit never adds to what it takes to close the true-up. Its own units go first

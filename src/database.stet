@@ -347,6 +347,19 @@ pub Migrations is db.Schema {
               where id = (select edition_id from audit_tally where id = new.tally_id)))
         """,
     ),
+    // For the voids that are already on file, only the times say whether the audit came first.
+    db.step(
+      "fill_outdated_product",
+      """
+        insert into outdated_product (audit_id, product_id)
+        select distinct audit.id, edition.product_id from purchase_line line
+        join edition on edition.id = line.edition_id
+        join purchase_order bought on bought.id = line.order_id
+        join audit on audit.last_order_id >= bought.id and audit.taken_at <= bought.voided_at
+        where line.upgrades_line_id is not null
+        on conflict do nothing
+        """,
+    ),
   ]
 }
 

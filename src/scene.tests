@@ -17,6 +17,11 @@ pub fn test_keys() -> FakeKeys {
 
 pub fn with_server(scene: fn()) { test_db.run(main.main, database.Migrations.steps, scene) }
 
+// Starts on a database in which the release before outdated lines and folded names saved `inserts`.
+pub fn with_earlier_data(inserts: [Sql], scene: fn()) {
+  test_db.run(main.main, database.Migrations.steps[..46], inserts: inserts, scene)
+}
+
 pub fn with_token(name: Str, token: Str) -> TestClient {
   as_user(name).with_header("authorization", "Bearer {token}")
 }

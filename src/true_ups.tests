@@ -344,6 +344,44 @@ test "an upgrade's void that races an audit outdates it just if the audit saw th
   })
 }
 
+// Order 2 is an upgrade. It was entered after audit 1, and voided between audits 2 and 3. Its base
+// was voided after all three. Each audit asks for 5, and its evidence is left out.
+const voids_on_file: Sql = """
+  insert into subsidiary (name, name_key) values ('A', 'a');
+  insert into product (name, name_key) values ('P', 'p');
+  insert into edition (product_id, name, name_key, rank) values (1, '1', '1', 1), (1, '2', '2', 2);
+  insert into purchase_order (reference, reference_key, supplier, purchased_on, entered_by, voided_at)
+    values ('1', '1', 'S', '2026-01-01', 1, '2026-06-01'),
+      ('2', '2', 'S', '2026-01-01', 1, '2026-04-01'), ('3', '3', 'S', '2026-01-01', 1, null);
+  insert into purchase_line (order_id, edition_id, quantity, downgrade_ids, upgrades_line_id)
+    values (1, 1, 5, array[]::bigint[], null), (2, 2, 5, array[]::bigint[], 1),
+      (3, 1, 2, array[]::bigint[], null);
+  alter table audit disable trigger check_new_audit, disable trigger check_signed_audit;
+  insert into audit (name, installed, shortfall, taken_by, taken_at, last_order_id)
+    values ('1', 5, 5, 1, '2026-02-01', 0), ('2', 5, 5, 1, '2026-03-01', 2),
+      ('3', 5, 5, 1, '2026-05-01', 2);
+  insert into audit_tally (audit_id, edition_id, subsidiary_id, installed, uncovered)
+    select id, 1, 1, 5, 5 from audit order by id
+  """
+
+test "a void that was already on file outdates the audits that had its upgrade in force" {
+  inserts: [Sql] = [
+    voids_on_file,
+    "update audit set status = 'signed', signed_by = 1, signed_at = taken_at",
+    "insert into closing select id, 3, 2 from audit_tally",
+  ]
+  scene.with_earlier_data(inserts, () => {
+    purchaser = scene.new_account("park", "purchaser")
+    order = scene.order_body("4", [Wanted { edition_id: 1, quantity: 3 }])
+    expect purchaser.post("/orders", order).status() == 201
+
+    shown = [1, 2, 3].map(id => purchaser.get("/audits/{id}/true-up"))
+    expect shown.map(it => it.text_at("status")) == ["closed", "outdated", "closed"]
+    expect shown.map(it => it.json_at("lines.0.outdated")) == ["false", "true", "false"]
+    expect shown[1].int_at("outstanding") == 3
+  })
+}
+
 // ## Data from a release that kept no checkpoints
 
 test "earlier orders keep what they closed, and the next is credited with just its own units" {
