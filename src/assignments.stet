@@ -9,8 +9,6 @@ import ./matching
 import ./moves { Move, Spread }
 
 // ## The rules, in terms of the purchase lines alone
-// The matching also knows of stand-ins and listed installations. Those are for true-ups, and they
-// mustn't keep a unit from an installation here.
 
 spec fn is_licensed(demands: [Demand], lines: [Line], shares: [Share]) -> Bool {
   every share in shares {

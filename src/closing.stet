@@ -15,89 +15,40 @@ data Loss { installed: Demand, upgrade: Upgrade }
 
 // Where the installations are that were covered in the audit, or by an order since.
 pub type Standing {
-  shown_in_use: Map<Int, Int>,  // For each line from before the audit, the units in its evidence.
   held: List<Holding>,
   waiting: List<Demand> = [],   // A void uncovered these, so they come before the true-up's lines.
   lost: List<Loss> = [],        // An upgrade uncovered these, so purchases pass them by.
-  standing_in: List<Int> = [],  // The lines whose stand-ins made up for a void.
+  standing_in: List<Int> = [],  // The lines whose spare units made up for a void.
 }
 
-pub Standing is Json { is_saved = true }
+pub Standing is Json {
+  is_saved = true
+  removed = ["shown_in_use"]
+}
 
 // `lines` are those from before the audit that are still in force.
 pub fn Standing.at_audit(evidence: [Holding], lines: [Line]) -> Standing {
-  require every at in 1..lines.size { lines[at - 1].id < lines[at].id }
   claim every audited: List<Demand> {
     if hold_among(evidence, audited) { result.is_of(audited) }
   }
 
-  claim if every it in evidence { has_line(lines, it.source.line_id) } { result.is_unvoided() }
+  claim if every it in evidence { has_line(lines, it.line_id) } { result.is_unvoided() }
 
-  var standing = Standing { shown_in_use: Map.of(lines, line => (line.id, 0)), held: [] }
-  var voided = List<Demand>()
-  for holding in evidence {
-    invariant every audited: List<Demand> {
-      if hold_among(evidence, audited) {
-        hold_among(standing.held, audited) and are_among(voided, audited)
-      }
-    }
+  in_force = Set.of(lines.map(line => line.id))
+  shown = evidence.filter(it => in_force.has(it.line_id))
+  voided = evidence.filter(it => not in_force.has(it.line_id)).map(it => it.installed)
 
-    if edit standing.shown_in_use.get(holding.source.line_id) is some(units) {
-      units += holding.installed.count
-      standing.held.push(holding)
-    } else {
-      voided.push(holding.installed)
-    }
-  }
-
-  supplies = standing.supplies(lines)
-  standing.waiting = assign(edit standing.held, voided, supplies)
-  standing.standing_in =
-    standing.held.filter(it => it.source.is_stand_in).map(it => it.source.line_id)
-  standing
-}
-
-// Units from before the audit that it didn't show in use are stand-ins, and upgrades take those
-// first. Either a void has given them back, or they were spare because they fit nothing it lists.
-fn Standing.supplies(self, lines: [Line]) -> List<Supply> {
-  proved require every at in 1..lines.size { lines[at - 1].id < lines[at].id }
-  claim every chosen: List<Line> {
-    every audited: List<Demand> {
-      units_from(result, chosen, audited) <= units_of(lines, chosen, audited)
-    }
-  }
-
-  claim every line in lines {
-    @shown_in_use.has(line.id) or is_supplied_whole(result, lines, line)
-  }
-
-  var supplies = List<Supply>()
-  for done, whole in licenses.supplies(lines) {
-    invariant every line in lines[..done] {
-      @shown_in_use.has(line.id) or is_supplied_whole(supplies, lines, line)
-    }
-
-    invariant every supply in supplies { has_line(lines[..done], supply.line_id) }
-    invariant every chosen: List<Line> {
-      every audited: List<Demand> {
-        units_from(supplies, chosen, audited) <= units_of(lines[..done], chosen, audited)
-      }
-    }
-
-    ordinary = min(whole.usable(), @shown_in_use.get(whole.line_id) else whole.usable())
-    supplies.push(whole.with_units(ordinary))
-    supplies.push(Supply { ..whole.with_units(whole.usable() - ordinary), is_stand_in: true })
-  }
-
-  supplies.filter(supply => supply.quantity > 0)
+  var held = copy shown
+  waiting = assign(edit held, voided, licenses.supplies(lines))
+  (before, after) = (units_by_line(shown), units_by_line(held))
+  standing_in = after.keys().filter(id => after.get(id) != before.get(id))
+  Standing { held, waiting, standing_in }
 }
 
 // Whether it has yet to follow the order. Following one twice would count its units twice.
 fn Standing.is_before(self, order_id: Int, lines: [Line]) -> Bool {
-  @lost.all(it => it.upgrade.order_id != order_id) and lines.all(line => {
-    line.order_id != order_id
-      or (not @shown_in_use.has(line.id) and @held.all(it => it.source.line_id != line.id))
-  })
+  @lost.all(it => it.upgrade.order_id != order_id)
+    and lines.all(line => line.order_id != order_id or @held.all(it => it.line_id != line.id))
 }
 
 // Moves on by one order, and returns how many of each `open` line it closes. `lines` are all those
@@ -131,15 +82,16 @@ pub fn Standing.follow(edit self, order_id: Int, lines: [Line], open: [Demand]) 
 
   bought = lines.filter(line => line.order_id == order_id)
   prove every line in lines { has_line(bought, line.id) == (line.order_id == order_id) }
-  prove every audited: List<Demand> {
-    units_of(lines, bought, audited) == units_bought(lines, order_id, audited)
-  }
 
   spec is_outright = every line in lines {
     line.order_id != order_id or line.upgrades_line_id is none
   }
 
-  supplies = @supplies(lines)
+  supplies = licenses.supplies(lines)
+  prove every audited: List<Demand> {
+    units_from(supplies, bought, audited) <= units_bought(lines, order_id, audited)
+  }
+
   base_ids = bases_of(bought)
   for base_id in Set.of(base_ids) {
     invariant every audited: List<Demand> {
@@ -153,7 +105,7 @@ pub fn Standing.follow(edit self, order_id: Int, lines: [Line], open: [Demand]) 
 
   @recover_with_spare(order_id, base_ids, supplies, bought)
 
-  // What a void uncovered comes before the true-up's lines. So where an upgrade takes the stand-ins
+  // What a void uncovered comes before the true-up's lines. So where an upgrade takes spare units
   // that made up for one, the order's upgrades have to make up for it instead.
   outright = bought.filter(line => line.upgrades_line_id is none)
   @recover_with_spare(order_id, base_ids.filter(id => @standing_in.has(id)), supplies, outright)
@@ -239,9 +191,9 @@ fn Standing.offered(self, supplies: [Supply], bought: [Line]) -> List<Supply> {
   }
 
   (own, older) = split(supplies, bought)
-  own_sources = Set.of(own.map(supply => Source.of(supply)))
-  var without_order = @held.filter(it => not own_sources.has(it.source))
-  on_own = @held.filter(it => own_sources.has(it.source)).map(it => it.installed)
+  own_ids = Set.of(own.map(supply => supply.line_id))
+  var without_order = @held.filter(it => not own_ids.has(it.line_id))
+  on_own = @held.filter(it => own_ids.has(it.line_id)).map(it => it.installed)
   prove total_held(without_order) + total(on_own) == total_held(@held)
   _ = assign(edit without_order, on_own, older)
   capped = in_use(older, without_order)
@@ -284,8 +236,8 @@ fn Standing.follow_upgrade(edit self, upgrade: Upgrade, lines: [Line], supplies:
 
   line_ids = lines.filter(line => Upgrade.of(line) == upgrade).map(line => line.id)
   family = supplies.filter(it => it.line_id == upgrade.base_id or line_ids.has(it.line_id))
-  var holders = @held.filter(it => it.source.line_id == upgrade.base_id)
-  @held.retain(it => it.source.line_id != upgrade.base_id)
+  var holders = @held.filter(it => it.line_id == upgrade.base_id)
+  @held.retain(it => it.line_id != upgrade.base_id)
 
   displaced = evict(edit holders, family)
   for installed in assign(edit holders, displaced, family) {

@@ -34,8 +34,7 @@ fn audited(
   for line in bought { _ = books.enter([line]) }
   books.lines.retain(line => not voided.has(line.id))
 
-  holdings =
-    evidence.map(((covered, line_id)) => Holding { installed: covered, source: Source { line_id } })
+  holdings = evidence.map(((covered, line_id)) => Holding { installed: covered, line_id })
   books.standing = Standing.at_audit(holdings, books.lines)
   books
 }
@@ -172,25 +171,29 @@ test "the evidence says which installation a void uncovered, and which an upgrad
   expect books.order([Bought { ..line(1, [], 1), only: at }]) == [if at == voided { 0 } else { 1 }]
 }
 
-test "a unit that came back stands for what the audit showed as covered" {
-  bought = [line(1, [], 2), line(2, [1], 2, upgrades: 1)]
-  books = audited(bought, [(installed(1, 2), 2)], [installed(1, 3)], voided: [2])
-  expect closed(books, [line(1, [], 1)]) == [1]
-  expect closed(books, [line(2, [1], 2, upgrades: 1)]) == [0]
+test "an upgrade of the spare units that made up for a void makes up for it, before it closes lines" {
+  bought = [line(1, [], 1), line(1, [], 1), line(2, [1], 1)]
+  evidence = [(installed(1, 1), 1), (installed(2, 1), 3)]
+  books = audited(bought, evidence, [installed(3, 1)], voided: [1])
+  expect closed(books, [line(3, [2], 1, upgrades: 2)]) == [0]
+  expect closed(books, [line(3, [], 1, upgrades: 2)]) == [1]
 }
 
-test "a unit that came back closes no line, even if an order frees it" {
-  bought = [line(2, [1], 1), line(3, [1], 1, upgrades: 1)]
-  books = audited(bought, [(installed(1, 1), 2)], [installed(2, 1)], voided: [2])
-  expect closed(books, [line(1, [], 1)]) == [0]
-  expect closed(books, [line(2, [], 1)]) == [1]
-}
-
-test "a unit that came back closes no line by freeing another" {
-  bought = [line(1, [], 1), line(3, [], 1, upgrades: 1), line(2, [1], 1)]
-  books = audited(bought, [(installed(1, 1), 3)], [installed(2, 1)], voided: [2])
-  expect closed(books, [line(3, [], 1)]) == [0]
-  expect closed(books, [line(1, [], 1)]) == [1]
+test "a checkpoint that an earlier release saved is read, with its stand-ins as ordinary units" {
+  covered = `{"edition_id":1,"subsidiary_id":1,"count":1,"is_listed":false}`
+  saved = `{"shown_in_use":[[1,1]],"held":[`
+    + `{"installed":`
+    + covered
+    + `,"source":{"line_id":1,"is_stand_in":false}},`
+    + `{"installed":`
+    + covered
+    + `,"source":{"line_id":1,"is_stand_in":true}}`
+    + `],"waiting":[],"lost":[],"standing_in":[1]}`
+  var books = audited([line(1, [], 2)], [], [installed(2, 2)])
+  books.standing = json.decode_saved<Standing>(saved)
+  expect books.standing.standing_in == [1]
+  expect books.order([line(2, [1], 2, upgrades: 1)]) == [0]
+  expect books.order([line(1, [], 1)]) == [1]
 }
 
 type Few = Int where 0 <= it <= 3
@@ -259,17 +262,18 @@ fn DrawnAudit.demands(self) -> List<Demand> {
   List.filled_by(6, at => installed(at % 3, @counts[at], 1 + at / 3))
 }
 
-// Returns the books after the voids, and the supplies as the audit saw them.
-fn DrawnAudit.books(self, has_voids: Bool) -> (Books, List<Supply>) {
+// Returns the books after the voids. No upgrade is voided, since its true-up is then left alone.
+fn DrawnAudit.books(self, has_voids: Bool) -> Books {
   var before = Books {}, bought = List<Bought>(), voided = List<Int>()
   for (each, _) in @bought {
     bought.append(before.drawn([each]))
     _ = before.enter(bought.last_items(1))
   }
 
-  for at, each in reverse before.lines {
-    is_upgraded = before.lines.any(it => it.upgrades_line_id == each.id and not voided.has(it.id))
-    if has_voids and @bought[at].1 and not is_upgraded { voided.push(each.id) }
+  for at, each in before.lines {
+    is_upgraded = before.lines.any(it => it.upgrades_line_id == each.id)
+    is_voidable = each.upgrades_line_id is none and not is_upgraded
+    if has_voids and @bought[at].1 and is_voidable { voided.push(each.id) }
   }
 
   supplies = licenses.supplies(before.lines)
@@ -279,7 +283,7 @@ fn DrawnAudit.books(self, has_voids: Bool) -> (Books, List<Supply>) {
     open[share.demand].count -= share.count
   }
 
-  (audited(bought, evidence, open, voided), supplies)
+  audited(bought, evidence, open, voided)
 }
 
 fn both(order: (DrawnLine, DrawnLine?)) -> List<DrawnLine> {
@@ -294,7 +298,7 @@ test "an order closes no more than its own units could cover of the audit's inst
   audit: DrawnAudit,
   orders: DrawnOrders,
 ) {
-  var books = audit.books(has_voids: true).0
+  var books = audit.books(has_voids: true)
   for order in orders {
     bought = books.drawn(both(order))
     closed_now = books.order(bought).sum()
@@ -303,30 +307,11 @@ test "an order closes no more than its own units could cover of the audit's inst
   }
 }
 
-test "all that purchases have closed can be covered without the units that came back" (
-  audit: DrawnAudit,
-  orders: DrawnOrders,
-) {
-  (start, at_audit) = audit.books(has_voids: true)
-  var books = copy start
-  for order in orders {
-    _ = books.order(books.drawn(both(order).map(it => DrawnLine { ..it, base: none })))
-  }
-
-  without_returned = licenses.supplies(books.lines).map(supply => {
-    at_audit.first_where(it => it.line_id == supply.line_id).map(it => copy it) else supply
-  })
-
-  all_closed =
-    List.filled_by(6, at => start.open[at].with_count(start.open[at].count - books.open[at].count))
-  expect total_covered(all_closed, without_returned) == all_closed.sum(it => Int(it.count))
-}
-
 test "with nothing voided, each unit that's bought for a line closes one, after any upgrades" (
   audit: DrawnAudit,
   orders: DrawnOrders,
 ) {
-  var books = audit.books(has_voids: false).0
+  var books = audit.books(has_voids: false)
   for order in orders { _ = books.order(books.drawn(both(order))) }
 
   for at, listed in copy books.open {
@@ -344,7 +329,7 @@ test "with nothing voided or lost, what's open is the smallest shortfall of the 
   audit: DrawnAudit,
   orders: DrawnOrders,
 ) {
-  var books = audit.books(has_voids: false).0
+  var books = audit.books(has_voids: false)
   for order in orders {
     _ = books.order(books.drawn(both(order)))
     if not books.standing.lost.is_empty() { return }
@@ -355,29 +340,22 @@ test "with nothing voided or lost, what's open is the smallest shortfall of the 
   }
 }
 
-// An order that has both kinds of line is an open question in NOTES.md.
-test "the same upgrades, or the same purchases, close nothing when they're voided and entered again" {
+test "the same purchases close nothing when they're voided and entered again, in any orders" {
   var rng = random.new(1)
   for _ in 0..2_000 {
     audit = draw_audit(edit rng)
-    all_lines = audit.books(has_voids: false).0.lines
-    var books = audit.books(has_voids: true).0
-    voided = all_lines.filter(it => not books.lines.has(it))
-    upgrades = voided.count(it => it.upgrades_line_id is not none)
-    if 0 < upgrades < voided.size { continue }
+    var books = audit.books(has_voids: true)
+    var again = audit.books(has_voids: false).lines
+      .filter(it => not books.lines.has(it))
+      .map(each => Bought {
+        edition_id: each.rights.edition_id,
+        quantity: each.quantity,
+        downgrade_ids: each.rights.downgrade_ids,
+        only: each.rights.subsidiary_ids.map(ids => ids[0]),
+      })
 
-    first_id = books.last_line_id + 1
-    again = voided.map(each => Bought {
-      edition_id: each.rights.edition_id,
-      quantity: each.quantity,
-      downgrade_ids: each.rights.downgrade_ids,
-      only: each.rights.subsidiary_ids.map(ids => ids[0]),
-      upgrades: each.upgrades_line_id.map(base_id => {
-        if voided.find_where(it => it.id == base_id) is some(at) { first_id + at } else { base_id }
-      }),
-    })
-
-    expect books.order(again).sum() == 0
+    rng.shuffle(edit again)
+    for bought in again.chunks(1 + rng.below(4)) { expect books.order(bought).sum() == 0 }
   }
 }
 

@@ -44,7 +44,7 @@ proof fn only_fitting_units_cover(
 spec fn planned_shares(
   plan: [Holding],
   demand_at: Map<Demand, Size>,
-  supply_at: Map<Source, Size>,
+  supply_at: Map<Int, Size>,
 ) -> [Share] {
   claim result.size <= plan.size
 
@@ -54,7 +54,7 @@ spec fn planned_shares(
   before + [
     Share {
       demand: demand_at.get(last.installed.kind()) else 0,
-      supply: supply_at.get(last.source) else 0,
+      supply: supply_at.get(last.line_id) else 0,
       count: last.installed.count,
     },
   ]
@@ -65,11 +65,11 @@ proof fn planned_shares_add_up(
   demands: [Demand],
   supplies: [Supply],
   demand_at: Map<Demand, Size>,
-  supply_at: Map<Source, Size>,
+  supply_at: Map<Int, Size>,
 ) {
   require is_index(demand_at, demands) and is_position(supply_at, supplies)
   require every it in plan {
-    it.installed.count == 0 or (demand_at.has(it.installed.kind()) and supply_at.has(it.source))
+    it.installed.count == 0 or (demand_at.has(it.installed.kind()) and supply_at.has(it.line_id))
   }
 
   spec shares = planned_shares(plan, demand_at, supply_at)
@@ -79,14 +79,14 @@ proof fn planned_shares_add_up(
   }
 
   claim every at, supply in supplies {
-    coverage.used_of(shares, at) <= units_held(plan, Source.of(supply))
+    coverage.used_of(shares, at) <= units_held(plan, supply.line_id)
   }
 
   claim every share in shares {
     any it in plan {
       it.installed.count > 0
         and demand_at.get(it.installed.kind()) == some(share.demand)
-        and supply_at.get(it.source) == some(share.supply)
+        and supply_at.get(it.line_id) == some(share.supply)
     }
   }
 
@@ -103,14 +103,14 @@ proof fn plan_is_lawful(
   plan: [Holding],
   demands: [Demand],
   demand_at: Map<Demand, Size>,
-  supply_at: Map<Source, Size>,
+  supply_at: Map<Int, Size>,
   earlier: [Share],
 ) {
   require has_room(held, wanted, supplies, plan)
   require is_index(demand_at, demands) and is_position(supply_at, supplies)
   require every it in wanted { demand_at.has(it.kind()) }
   require coverage.is_lawful(demands, supplies, earlier) and earlier.size == held.size
-  require every at, it in held { supply_at.get(it.source) == some(earlier[at].supply) }
+  require every at, it in held { supply_at.get(it.line_id) == some(earlier[at].supply) }
   require every at, demand in demands {
     coverage.covered_of(earlier, at) + total_like(wanted, demand) == demand.count
   }
@@ -123,13 +123,13 @@ proof fn plan_is_lawful(
   prove every share in added {
     share.demand < demands.size
       and share.supply < supplies.size
-      and coverage.may_cover(supplies[share.supply], demands[share.demand])
+      and coverage.is_entitled(supplies[share.supply].rights, demands[share.demand])
   }
 
   prove every at, supply in supplies {
     coverage.used_of(earlier + added, at) + supply.consumed <= supply.quantity
   } by {
-    if plan.first_where(it => it.installed.count > 0 and it.source == Source.of(supply))
+    if plan.first_where(it => it.installed.count > 0 and it.line_id == supply.line_id)
         is some(planned) {
       prove is_free_for(held, supplies, plan, planned)
       prove every share in earlier { share.supply != at }
@@ -152,10 +152,8 @@ proof fn purchase_has_room(
 ) {
   require standing.is_before(order_id, lines) and buys_outright(lines, order_id, open, plan)
   require bought == lines.filter(line => line.order_id == order_id)
-  require every line in lines {
-    standing.shown_in_use.has(line.id) or is_supplied_whole(supplies, lines, line)
-  }
-
+  require every at in 1..lines.size { lines[at - 1].id < lines[at].id }
+  require licenses.are_supplies(supplies, lines)
   require has_same_from(offered, supplies, bought)
   claim has_room(standing.held, named_part(open, bought), offered, plan)
 
@@ -199,20 +197,17 @@ pub proof fn exact_order_buys_outright(lines: [Line], order_id: Int, open: [Dema
   } by {
     if it.installed.count > 0 {
       prove every other_at, other in plan {
-        other_at == at or other.installed.count == 0 or other.source != it.source
+        other_at == at or other.installed.count == 0 or other.line_id != it.line_id
       }
 
-      prove units_held(plan.without(at), it.source) == 0
-      prove units_held(plan, it.source) == it.installed.count
+      prove units_held(plan.without(at), it.line_id) == 0
+      prove units_held(plan, it.line_id) == it.installed.count
     }
   }
 }
 
 pub spec fn exact_plan(lines: [Line], order_id: Int, open: [Demand]) -> [Holding] {
-  open.map(listed => Holding {
-    installed: listed,
-    source: Source { line_id: exact_line_id(lines, order_id, listed) },
-  })
+  open.map(listed => Holding { installed: listed, line_id: exact_line_id(lines, order_id, listed) })
 }
 
 spec fn exact_line_id(lines: [Line], order_id: Int, listed: Demand) -> Int {

@@ -61,14 +61,6 @@ spec fn units_from(supplies: [Supply], lines: [Line], audited: [Demand]) -> Int 
   })
 }
 
-spec fn units_of(lines: [Line], chosen: [Line], audited: [Demand]) -> Int {
-  lines.sum(it => if has_line(chosen, it.id) and fits_any(it.rights, audited) {
-    Int(it.quantity)
-  } else {
-    0
-  })
-}
-
 // ## Rule 8: buying what's outstanding closes it
 
 // Whether no installation is waiting for a unit because of a void.
@@ -100,14 +92,14 @@ pub spec fn buys_outright(lines: [Line], order_id: Int, open: [Demand], plan: [H
 spec fn is_paid_for(lines: [Line], order_id: Int, plan: [Holding], planned: Holding) -> Bool {
   any line in lines {
     line.order_id == order_id
-      and planned.source == Source { line_id: line.id }
+      and planned.line_id == line.id
       and coverage.is_entitled(line.rights, planned.installed)
-      and units_held(plan, planned.source) + licenses.consumed_of(lines, line.id) <= line.quantity
+      and units_held(plan, planned.line_id) + licenses.consumed_of(lines, line.id) <= line.quantity
   }
 }
 
-spec fn units_held(held: [Holding], source: Source) -> Int {
-  held.sum(it => if it.source == source { Int(it.installed.count) } else { 0 })
+spec fn units_held(held: [Holding], line_id: Int) -> Int {
+  held.sum(it => if it.line_id == line_id { Int(it.installed.count) } else { 0 })
 }
 
 // `plan` gives each of the `wanted` its units, from supplies that nothing is held on.
@@ -125,25 +117,14 @@ spec fn is_free_for(
   plan: [Holding],
   planned: Holding,
 ) -> Bool {
-  every it in held { it.source != planned.source }
-    and any supply in supplies { Source.of(supply) == planned.source }
+  every it in held { it.line_id != planned.line_id }
+    and any supply in supplies { supply.line_id == planned.line_id }
     and every supply in supplies {
-      if Source.of(supply) == planned.source {
-        coverage.may_cover(supply, planned.installed)
-          and units_held(plan, planned.source) + supply.consumed <= supply.quantity
+      if supply.line_id == planned.line_id {
+        coverage.is_entitled(supply.rights, planned.installed)
+          and units_held(plan, planned.line_id) + supply.consumed <= supply.quantity
       }
     }
-}
-
-// One supply has all the units that the line has left, and they aren't stand-ins.
-spec fn is_supplied_whole(supplies: [Supply], lines: [Line], line: Line) -> Bool {
-  source = Source { line_id: line.id }
-  left = line.quantity - licenses.consumed_of(lines, line.id)
-  (left <= 0 or any it in supplies { Source.of(it) == source }) and every it in supplies {
-    if Source.of(it) == source {
-      it.rights == line.rights and it.quantity - it.consumed == left
-    }
-  }
 }
 
 // Both lists have the same supplies from `lines`.

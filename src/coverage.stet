@@ -9,7 +9,7 @@ pub data Demand is Row {
   edition_id: Int,
   subsidiary_id: Int,
   count: Count,
-  is_listed: Bool = false,  // Whether a true-up lists them. It's false in the live matching.
+  is_listed: Bool = false,  // A true-up's are counted apart from those that its audit covered.
 }
 
 pub fn Demand.with_count(self, count: Count) -> Demand { Demand { ..self, count } }
@@ -25,13 +25,8 @@ pub data Rights is Row {
 }
 
 // A purchase line. Upgrades have consumed some of its units.
-pub data Supply {
-  line_id: Int,
-  rights: Rights,
-  quantity: Count,
-  consumed: Count,
-  is_stand_in: Bool = false,  // Its units can't cover what a true-up lists.
-} where consumed <= quantity
+pub data Supply { line_id: Int, rights: Rights, quantity: Count, consumed: Count }
+  where consumed <= quantity
 
 // `count` of a demand's installations each have a unit of a supply. Both are named by position.
 pub data Share { demand: Size, supply: Size, count: Count }
@@ -53,10 +48,6 @@ pub spec fn is_entitled(rights: Rights, demand: Demand) -> Bool {
   has_edition and has_subsidiary
 }
 
-pub spec fn may_cover(supply: Supply, demand: Demand) -> Bool {
-  is_entitled(supply.rights, demand) and not (supply.is_stand_in and demand.is_listed)
-}
-
 pub spec fn covered(shares: [Share]) -> Int { shares.sum(share => share.count) }
 
 pub spec fn covered_of(shares: [Share], demand: Int) -> Int {
@@ -73,7 +64,7 @@ pub spec fn is_lawful(demands: [Demand], supplies: [Supply], shares: [Share]) ->
   every share in shares {
     share.demand < demands.size
       and share.supply < supplies.size
-      and may_cover(supplies[share.supply], demands[share.demand])
+      and is_entitled(supplies[share.supply].rights, demands[share.demand])
   }
     and every at, demand in demands { covered_of(shares, at) <= demand.count }
     and every at, supply in supplies { used_of(shares, at) + supply.consumed <= supply.quantity }
@@ -97,12 +88,6 @@ pub fn Rights.allow(self, demand: Demand) -> Bool {
 
   if demand.edition_id != @edition_id and not @downgrade_ids.has(demand.edition_id) { return false }
   if @subsidiary_ids is some(ids) { ids.has(demand.subsidiary_id) } else { true }
-}
-
-pub fn Supply.allows(self, demand: Demand) -> Bool {
-  claim result == may_cover(self, demand)
-
-  if @is_stand_in and demand.is_listed { false } else { @rights.allow(demand) }
 }
 
 pub fn Supply.usable(self) -> Count { @quantity - @consumed }
@@ -141,7 +126,7 @@ pub fn check_lawful(demands: [Demand], supplies: [Supply], shares: [Share]) -> B
   is_each_entitled = shares.all(share => {
     share.demand < demands.size
       and share.supply < supplies.size
-      and supplies[share.supply].allows(demands[share.demand])
+      and supplies[share.supply].rights.allow(demands[share.demand])
   })
 
   if not is_each_entitled { return false }
@@ -170,7 +155,7 @@ pub fn check_best(demands: [Demand], supplies: [Supply], shares: [Share], why: B
 
     if not why.short[at] { continue }
     for line, supply in supplies {
-      if not why.exhausted[line] and supply.allows(demand) { return false }
+      if not why.exhausted[line] and supply.rights.allow(demand) { return false }
     }
   }
 
@@ -201,7 +186,9 @@ pub spec fn is_marked(marks: [Bool], at: Int) -> Bool { 0 <= at < marks.size and
 
 pub spec fn is_confined(demands: [Demand], supplies: [Supply], why: Bottleneck, at: Int) -> Bool {
   every line, supply in supplies {
-    if 0 <= at < demands.size and is_marked(why.short, at) and may_cover(supply, demands[at]) {
+    if 0 <= at < demands.size
+        and is_marked(why.short, at)
+        and is_entitled(supply.rights, demands[at]) {
       is_marked(why.exhausted, line)
     }
   }

@@ -29,12 +29,6 @@ test "a unit covers its own edition or a listed downgrade, at a permitted subsid
   expect not passes([share(2, 1, 1)])  // another subsidiary
 }
 
-test "a stand-in can't cover what a true-up lists" {
-  (is_stand_in, is_listed) = (each(false, true), each(false, true))
-  (demand, supply) = (Demand { ..demands()[0], is_listed }, Supply { ..supplies()[0], is_stand_in })
-  expect check_lawful([demand], [supply], [share(0, 0, 1)]) == not (is_stand_in and is_listed)
-}
-
 test "a unit isn't used twice or once it's consumed, and an installation isn't counted twice" {
   expect not passes([share(1, 0, 3)])
   expect not passes([share(1, 0, 2), share(2, 0, 1)])

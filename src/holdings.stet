@@ -1,15 +1,20 @@
 // Keeps track of which units an audit's installations have, and finds units for more of them.
 part of closing
 
-// Names a supply, since a line's stand-ins are kept apart from its other units.
-pub data Source is Row { line_id: Int, is_stand_in: Bool = false }
+// Installations that each have a unit of one line.
+pub data Holding is Row { installed: Demand, line_id: Int }
 
-fn Source.of(supply: Supply) -> Source {
-  Source { line_id: supply.line_id, is_stand_in: supply.is_stand_in }
+pub Holding is Json {
+  version = 2
+  fn upgrade(take old: HoldingV1) -> Holding {
+    Holding { installed: old.installed, line_id: old.source.line_id }
+  }
 }
 
-// Installations that each have a unit of one source.
-pub data Holding is Row { installed: Demand, source: Source }
+// As the checkpoints of earlier releases have it.
+data HoldingV1 { installed: Demand, source: Source }
+data Source { line_id: Int, is_stand_in: Bool = false }
+pub HoldingV1 is Json
 
 // Takes out the installations that their lines no longer have units for.
 fn evict(edit held: List<Holding>, supplies: [Supply]) -> List<Demand> {
@@ -17,9 +22,9 @@ fn evict(edit held: List<Holding>, supplies: [Supply]) -> List<Demand> {
     if hold_among(old held, audited) { hold_among(held, audited) and are_among(result, audited) }
   }
 
-  var room = Map.of(supplies, it => (Source.of(it), it.usable())), evicted = List<Demand>()
+  var room = Map.of(supplies, it => (it.line_id, it.usable())), evicted = List<Demand>()
   for edit holding in held {
-    edit units = room.get_or_insert(holding.source, 0)
+    edit units = room.get_or_insert(holding.line_id, 0)
     kept = min(holding.installed.count, units)
     evicted.push(holding.installed.with_count(holding.installed.count - kept))
     holding.installed.count = kept
@@ -30,6 +35,17 @@ fn evict(edit held: List<Holding>, supplies: [Supply]) -> List<Demand> {
   evicted
 }
 
+fn units_by_line(held: [Holding]) -> Map<Int, Count> {
+  claim result.values().sum() == total_held(held)
+
+  var units = Map<Int, Count>()
+  for holding in held {
+    units.get_or_insert(holding.line_id, 0) += holding.installed.count
+  }
+
+  units
+}
+
 // The supplies, without their spare units.
 fn in_use(supplies: [Supply], held: [Holding]) -> List<Supply> {
   claim result.sum(it => it.quantity) <= total_held(held)
@@ -37,16 +53,11 @@ fn in_use(supplies: [Supply], held: [Holding]) -> List<Supply> {
     any supply in supplies { supply.line_id == it.line_id }
   }
 
-  var used = Map<Source, Count>()
-  for holding in held {
-    used.get_or_insert(holding.source, 0) += holding.installed.count
-  }
-
-  var capped = List<Supply>()
+  var used = units_by_line(held), capped = List<Supply>()
   for supply in supplies {
     invariant capped.sum(it => it.quantity) + used.values().sum() == total_held(held)
 
-    capped.push(supply.with_units(used.swap_remove(Source.of(supply)) else continue))
+    capped.push(supply.with_units(used.swap_remove(supply.line_id) else continue))
   }
 
   capped
@@ -114,7 +125,7 @@ fn assign(edit held: List<Holding>, wanted: [Demand], supplies: [Supply]) -> Lis
 
   held = shares.map(share => Holding {
     installed: demands[share.demand].with_count(share.count),
-    source: Source.of(supplies[share.supply]),
+    line_id: supplies[share.supply].line_id,
   })
 
   share_out(uncovered(demands, shares), demand_at, wanted)
@@ -160,16 +171,16 @@ fn merged(installed: [Demand]) -> (List<Demand>, Map<Demand, Size>) {
   (demands, demand_at)
 }
 
-spec fn is_position(supply_at: Map<Source, Size>, supplies: [Supply]) -> Bool {
-  every supply in supplies { supply_at.has(Source.of(supply)) }
-    and every source, at in supply_at { at < supplies.size and Source.of(supplies[at]) == source }
+spec fn is_position(supply_at: Map<Int, Size>, supplies: [Supply]) -> Bool {
+  every supply in supplies { supply_at.has(supply.line_id) }
+    and every line_id, at in supply_at { at < supplies.size and supplies[at].line_id == line_id }
 }
 
-fn positions(supplies: [Supply]) -> Map<Source, Size> {
+fn positions(supplies: [Supply]) -> Map<Int, Size> {
   claim is_position(result, supplies)
 
-  var supply_at = Map<Source, Size>()
-  for at, supply in supplies { supply_at[Source.of(supply)] = at }
+  var supply_at = Map<Int, Size>()
+  for at, supply in supplies { supply_at[supply.line_id] = at }
 
   supply_at
 }
@@ -177,18 +188,18 @@ fn positions(supplies: [Supply]) -> Map<Source, Size> {
 fn as_shares(
   held: [Holding],
   demand_at: Map<Demand, Size>,
-  supply_at: Map<Source, Size>,
+  supply_at: Map<Int, Size>,
 ) -> List<Share> {
   claim result.size == held.size
   claim every at, it in held {
     result[at].count == it.installed.count
       and demand_at.get(it.installed.kind()) == some(result[at].demand)
-      and supply_at.get(it.source) == some(result[at].supply)
+      and supply_at.get(it.line_id) == some(result[at].supply)
   }
 
   held.map(it => Share {
     demand: demand_at.get(it.installed.kind()) else panic("each kind has a demand"),
-    supply: supply_at.get(it.source) else panic("what's held is among the supplies"),
+    supply: supply_at.get(it.line_id) else panic("what's held is among the supplies"),
     count: it.installed.count,
   })
 }

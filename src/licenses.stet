@@ -37,15 +37,17 @@ pub spec fn consumed_of(lines: [Line], id: Int) -> Int {
 }
 
 // Each line, with the units that the upgrades among `lines` have consumed.
-pub fn supplies(lines: [Line]) -> List<Supply> {
-  claim result.size == lines.size
-  claim every at, line in lines {
-    result[at].line_id == line.id
-      and result[at].rights == line.rights
-      and result[at].quantity == line.quantity
-      and result[at].consumed == consumed_of(lines, line.id)
-      and not result[at].is_stand_in
+pub spec fn are_supplies(offered: [Supply], lines: [Line]) -> Bool {
+  offered.size == lines.size and every at, line in lines {
+    offered[at].line_id == line.id
+      and offered[at].rights == line.rights
+      and offered[at].quantity == line.quantity
+      and offered[at].consumed == consumed_of(lines, line.id)
   }
+}
+
+pub fn supplies(lines: [Line]) -> List<Supply> {
+  claim are_supplies(result, lines)
 
   var consumed = Map<Int, Int>()
   for done, line in lines {

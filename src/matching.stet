@@ -48,7 +48,7 @@ fn entitled_pairs(demands: [Demand], supplies: [Supply], earlier: [Share]) -> Li
   for demand, wanted in demands {
     if wanted.count == 0 { continue }
     for supply, offered in supplies {
-      if not offered.allows(wanted) { continue }
+      if not offered.rights.allow(wanted) { continue }
       count = min(had.get((demand, supply)) else 0, spare[supply])
       spare[supply] -= count
       pairs.push(Share { demand, supply, count })

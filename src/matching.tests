@@ -148,12 +148,3 @@ test "the plain search covers as many as the flow, from an assignment that's los
   expect total(plain_search.cover(demands, supplies, earlier))
     == total(by_flow(demands, supplies, earlier))
 }
-
-test "the flow passes its checks when some units are stand-ins" (
-  installed: [(Installed, Bool); 5],
-  bought: [(Bought, Bool); 5],
-) {
-  demands = installed.map(((it, is_listed)) => Demand { ..it.demand(), is_listed })
-  supplies = bought.map(((it, is_stand_in)) => Supply { ..it.supply(), is_stand_in })
-  expect checked_flow(demands, supplies, by_flow(demands[..3], supplies[..3], [])) is not none
-}

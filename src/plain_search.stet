@@ -51,7 +51,7 @@ fn lawful_part(demands: [Demand], supplies: [Supply], shares: [Share]) -> List<S
 
     Share { demand, supply, count: had } = share
     if demand >= demands.size or supply >= supplies.size { continue }
-    if not supplies[supply].allows(demands[demand]) { continue }
+    if not supplies[supply].rights.allow(demands[demand]) { continue }
     count = min(had, min(wanting[demand], spare[supply]))
     wanting[demand] -= count
     spare[supply] -= count
@@ -147,10 +147,10 @@ fn find_units(
     invariant has_grown(entered, seen)
     invariant is_dead_end(demands, supplies, shares, old seen, seen, demand, supply: -1)
     invariant every each in 0..supply {
-      seen.exhausted[each] or not coverage.may_cover(supplies[each], demands[demand])
+      seen.exhausted[each] or not coverage.is_entitled(supplies[each].rights, demands[demand])
     }
 
-    if seen.exhausted[supply] or not offered.allows(demands[demand]) { continue }
+    if seen.exhausted[supply] or not offered.rights.allow(demands[demand]) { continue }
     seen.exhausted[supply] = true
     spec tried = seen
 
@@ -207,7 +207,7 @@ spec fn is_gain(
   every share in after {
     share.demand < demands.size
       and share.supply < supplies.size
-      and coverage.may_cover(supplies[share.supply], demands[share.demand])
+      and coverage.is_entitled(supplies[share.supply].rights, demands[share.demand])
   }
     and every at, supply in supplies {
       coverage.used_of(after, at) + supply.consumed <= supply.quantity
