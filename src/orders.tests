@@ -124,3 +124,23 @@ test "a character that can't be seen doesn't let an order be entered twice, or w
       == 400
   })
 }
+
+test "full-width letters and other spaces don't let an order or a system be entered twice" {
+  with_server(() => {
+    it = new_company()
+    lines = [Wanted { edition_id: it.v1 }]
+    for reference in ["PO-1", "PO 7"] { expect it.order(reference, lines).status() == 201 }
+    for same in ["ＰＯ－１", "ｐｏ－１", "PO  7", "PO\u{3000}7"] {
+      expect refusal(it.order(same, lines)) == "409 reference_taken"
+    }
+
+    expect it.order("PO7", lines).status() == 201
+    id = it.order("ＰＯ－２", lines).int_at("id")
+    expect it.auditor.get("/orders/{id}").text_at("reference") == "ＰＯ－２"
+    expect refusal(it.order("PO-2", lines)) == "409 reference_taken"
+
+    _ = scene.install(it.mobile_owner, "db-01", it.v1)
+    again = scene.declaration([("ｄｂ－０１", it.v1)])
+    expect refusal(it.mobile_owner.post("/installations", again)) == "409 already_declared"
+  })
+}
