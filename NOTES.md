@@ -10,8 +10,6 @@
   subsidiary has declared one since the audit, a unit for all subsidiaries may go there, so the line
   is closed while its installation is uncovered. The live shortfall is the same either way, and shows
   it. Preferring the audited installation would only change which one is named.
-- **Are full-width letters the same name?** Not today, so `ＰＯ－１` can be entered beside `PO-1`, and
-  its licenses count twice. Treating them as one would mean working out the stored keys again.
 - **Does a signed audit pin the live assignments?** It's read as a record: the audit keeps its own
   copy for good, and the live assignments go on being rearranged. Pinning them would make a later
   shortfall larger than the rights require.
@@ -66,7 +64,7 @@ Installations
 - No assignment moves unless rearranging covers more, or its unit is consumed or voided.
 - Among installations of one edition at one subsidiary, the earliest declared is the first to get a
   license. Where different ones compete for a unit, which stays uncovered isn't specified.
-- Names and references ignore case, outer spaces and how Hangul is composed. They can't be changed.
+- Names and references can't be changed. README.md says when two are the same.
 - A name with a character that can't be seen, such as a zero-width space, is refused.
 
 Audits and true-ups

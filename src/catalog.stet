@@ -26,9 +26,11 @@ fn list_subsidiaries(_: SignedIn<Bearer>, paging: Paging) -> Page<Entry> {
 }
 
 fn add_subsidiary(admin: Admin, edit tx: Tx, new: Named) -> Created<Added> {
+  key = key_of(new.name)
   added = tx.execute_one<Added>("""
     insert into {access.subsidiaries_to_edit(admin)} (name, name_key)
-    values ({new.name}, {key_of(new.name)})
+    select {new.name}, {key}
+    where not exists (select 1 from {access.subsidiaries()} where refolded_key = {key})
     on conflict (name_key) do nothing returning id
     """)
   Created(added else fail error.conflict("A subsidiary has that name.", code: "name_taken"))
@@ -44,9 +46,11 @@ fn list_products(_: SignedIn<Bearer>, paging: Paging) -> Page<Entry> {
 }
 
 fn add_product(caller: Cataloger, edit tx: Tx, new: Named) -> Created<Added> {
+  key = key_of(new.name)
   added = tx.execute_one<Added>("""
     insert into {access.products_to_edit(caller)} (name, name_key)
-    values ({new.name}, {key_of(new.name)})
+    select {new.name}, {key}
+    where not exists (select 1 from {access.products()} where refolded_key = {key})
     on conflict (name_key) do nothing returning id
     """)
   Created(added else fail error.conflict("A product has that name.", code: "name_taken"))
@@ -77,9 +81,12 @@ data NewEdition is Json { name: Name, rank: Int }
 
 fn add_edition(caller: Cataloger, edit tx: Tx, id: Int, new: NewEdition) -> Created<Added> {
   product = error.found(tx.find<Entry>(access.products(), id))
+  key = key_of(new.name)
   added = tx.execute_one<Added>("""
     insert into {access.editions_to_edit(caller)} (product_id, name, name_key, rank)
-    values ({product.id}, {new.name}, {key_of(new.name)}, {new.rank})
+    select {product.id}, {new.name}, {key}, {new.rank}
+    where not exists (
+      select 1 from {access.editions()} where product_id = {product.id} and refolded_key = {key})
     on conflict do nothing returning id
     """)
   Created(

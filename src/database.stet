@@ -360,8 +360,54 @@ pub Migrations is db.Schema {
         on conflict do nothing
         """,
     ),
+    // Two stored names may now have one key, so it goes beside the key that has to be unique. The
+    // catalog's rules refuse every update, and are off while that column is filled.
+    db.step("create_refolded", refolded),
+    db.step(
+      "refold_subsidiary",
+      """
+        alter table subsidiary add refolded_key text, disable trigger user;
+        update subsidiary set refolded_key = refolded(name_key);
+        alter table subsidiary enable trigger user
+        """,
+    ),
+    db.step(
+      "refold_product",
+      """
+        alter table product add refolded_key text, disable trigger user;
+        update product set refolded_key = refolded(name_key);
+        alter table product enable trigger user
+        """,
+    ),
+    db.step(
+      "refold_edition",
+      """
+        alter table edition add refolded_key text, disable trigger user;
+        update edition set refolded_key = refolded(name_key);
+        alter table edition enable trigger user
+        """,
+    ),
+    db.step(
+      "refold_order",
+      """
+        alter table purchase_order add refolded_key text;
+        create index on purchase_order (refolded_key) where refolded_key is not null;
+        update purchase_order set refolded_key = refolded(reference_key)
+        where voided_at is null and refolded(reference_key) is not null
+        """,
+    ),
+    db.step(
+      "refold_installation",
+      """
+        alter table installation add refolded_key text;
+        create index on installation (subsidiary_id, refolded_key) where refolded_key is not null;
+        update installation set refolded_key = refolded(system_key)
+        where retired_at is null and refolded(system_key) is not null
+        """,
+    ),
   ]
 }
 
 const check_audit: Sql = embed "check_audit.sql"
 const check_closings: Sql = embed "check_closings.sql"
+const refolded: Sql = embed "refolded.sql"

@@ -14,8 +14,19 @@ fn is_name(text: Str) -> Bool {
       .any(char => char.is_unsafe_to_print() or unicode.is_default_ignorable(char))
 }
 
-// Ignores case, outer spaces, and whether Hangul was sent as syllables or as separate letters.
-pub fn key_of(name: Str) -> Text { unicode.name_key(name) }
+// Ignores case, outer spaces, the kind and number of inner ones, whether a letter, digit or mark is
+// full-width, and whether Hangul was sent as syllables or as separate letters. A row whose stored
+// key is from before those rules has today's in `refolded_key`, so compare a new name with both.
+pub fn key_of(name: Str) -> Text {
+  var plain = ""
+  for char in unicode.words(name).join(" ").chars { plain.push_char(ordinary_form(char)) }
+
+  unicode.name_key(plain)
+}
+
+fn ordinary_form(char: Char) -> Char {
+  if char is '！'..='～' { Char(u8(Int(char) - Int('！') + '!')) } else { char }
+}
 
 pub data Added is Json, Row { id: Int }
 

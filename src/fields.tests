@@ -1,7 +1,12 @@
 import keys
 import random
+import tasks
+import server/db
 import server/scenarios
-import ./scene { Company, Wanted, admin, declaration, named, new_company, test_keys, with_server }
+import server/test_db
+import ./scene {
+  Company, Wanted, admin, declaration, named, new_company, refusal, test_keys, with_server,
+}
 
 with scenarios, Keys, keys.KeyChecks = test_keys()
 
@@ -68,5 +73,83 @@ test "each route takes a name once, however it's typed" {
       expect send_everywhere(company, first, 100 + at) == [201; 5]
       expect send_everywhere(company, second, 200 + at) == [409; 5]
     }
+  })
+}
+
+test "a name that's sent in two forms at once is taken once" {
+  with_server(() => {
+    company = new_company()
+    sent = tasks.map_index(2, n => send_everywhere(company, if n == 0 { "x" } else { "ｘ" }, 7 + n))
+    for route in 0..5 { expect sent.map(it => it[route]).sorted() == [201, 409] }
+  })
+}
+
+// ## Names that an earlier release stored
+
+test "the database turns each key that an earlier release stored into today's" {
+  typed = names().flat_map(ways => copy ways)
+  stored = typed.map(it => unicode.name_key(it))
+  with_server(() => {
+    with db.Pool = db.new_pool(), db.Db = test_db.of_scene() {
+      expect db.all<Text>("select coalesce(refolded(key), key) from unnest({stored}::text[]) key")
+        == typed.map(it => key_of(it))
+    }
+  })
+}
+
+const stored_names: Sql = """
+  insert into subsidiary (name, name_key) values ('ａ', 'ａ'), ('ｂ  c', 'ｂ  c'), ('b  ｃ', 'b  ｃ');
+  insert into product (name, name_key) select name, name_key from subsidiary order by id;
+  insert into edition (product_id, name, name_key, rank)
+    select 1, name, name_key, id from subsidiary order by id;
+  insert into installation (subsidiary_id, edition_id, system, system_key, declared_by)
+    select 1, 1, name, name_key, 1 from subsidiary order by id;
+  insert into purchase_order (reference, reference_key, supplier, purchased_on, entered_by)
+    values ('PO-1', 'po-1', 'S', '2026-01-01', 1), ('ＰＯ－１', 'ｐｏ－１', 'S', '2026-01-01', 1),
+      ('ＰＯ－２', 'ｐｏ－２', 'S', '2026-01-01', 1)
+  """
+
+test "stored references all stay, and each keeps its other forms out until it's void" {
+  scene.with_earlier_data([stored_names], () => {
+    purchaser = scene.new_account("park", "purchaser")
+    references = [0, 1, 2].map(at => purchaser.get("/orders").text_at("items.{at}.reference"))
+    expect references == ["PO-1", "ＰＯ－１", "ＰＯ－２"]
+
+    lines = [Wanted { edition_id: 1 }]
+    (first, second) = (scene.order_body("PO-1", lines), scene.order_body("PO-2", lines))
+    expect refusal(purchaser.post("/orders", second)) == "409 reference_taken"
+    for id in [1, 2] {
+      expect refusal(purchaser.post("/orders", first)) == "409 reference_taken"
+      expect purchaser.post("/orders/{id}/void", "").status() == 204
+    }
+
+    expect purchaser.post("/orders", first).status() == 201
+  })
+}
+
+test "other stored names all stay too, and keep their other forms out" {
+  scene.with_earlier_data([stored_names], () => {
+    owner = scene.new_account("min", "owner", 1)
+    for path in ["/subsidiaries", "/products", "/products/1/editions", "/installations"] {
+      expect admin().get(path).int_at("items.size") == 3
+    }
+
+    for name in ["A", "ａ", "b c"] {
+      edition = json.object().put("name", name).put("rank", 9).finish()
+      expect refusal(admin().post("/subsidiaries", named(name))) == "409 name_taken"
+      expect refusal(admin().post("/products", named(name))) == "409 name_taken"
+      expect refusal(admin().post("/products/1/editions", edition)) == "409 edition_taken"
+      expect refusal(owner.post("/installations", declaration([(name, 1)])))
+        == "409 already_declared"
+    }
+
+    expect admin().post("/products/2/editions", `{"name":"A","rank":9}`).status() == 201
+    expect scene.install(owner, "A", 2) == 4
+    for id in [2, 3] {
+      expect owner.post("/installations", declaration([("b c", 1)])).status() == 409
+      expect owner.delete("/installations/{id}").status() == 204
+    }
+
+    expect scene.install(owner, "b c", 1) == 5
   })
 }

@@ -70,9 +70,13 @@ fn declare(owner: Owner, edit tx: Tx, new: Declaration) -> Created<Declared> {
 
 // The ids of what's installed on the systems of `rows`, by edition and system.
 fn ids_by_place(owner: Owner, edit tx: Tx, rows: [NewRow]) -> Map<(Int, Text), Int> {
+  keys = rows.map(row => copy row.system_key)
   found = tx.all<Placed>("""
     select id, edition_id, system_key from {access.own_installations(owner)}
-    where system_key = any({rows.map(row => copy row.system_key)}) and retired_at is null
+    where system_key = any({keys}) and retired_at is null
+    union all
+    select id, edition_id, coalesce(refolded_key, system_key) from {access.own_installations(owner)}
+    where refolded_key = any({keys}) and retired_at is null
     """)
   Map.of(found, each => ((each.edition_id, copy each.system_key), each.id))
 }

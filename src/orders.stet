@@ -49,11 +49,13 @@ fn enter_order(purchaser: Purchaser, edit tx: Tx, new: NewOrder) -> Created<Ente
   }
 
   // An order that was entered twice would double its licenses.
+  key = key_of(new.reference)
   id = tx.execute_one<Int>("""
     insert into {access.orders_to_edit(purchaser)}
       (reference, reference_key, supplier, purchased_on, entered_by)
-    values
-      ({new.reference}, {key_of(new.reference)}, {new.supplier}, {new.purchased_on}, {purchaser.id})
+    select {new.reference}, {key}, {new.supplier}, {new.purchased_on}::date, {purchaser.id}
+    where not exists (
+      select 1 from {access.orders()} where refolded_key = {key} and voided_at is null)
     on conflict do nothing returning id
     """)
     else fail error.conflict("An order has that reference.", code: "reference_taken")
