@@ -1,4 +1,5 @@
 import random
+import tasks
 import ./coverage { Rights }
 
 // A small world, with three editions and two subsidiaries.
@@ -147,4 +148,29 @@ test "the plain search covers as many as the flow, from an assignment that's los
   earlier = by_flow(demands[..3], supplies[..4].map(it => Supply { ..it, consumed: 0 }), [])
   expect total(plain_search.cover(demands, supplies, earlier))
     == total(by_flow(demands, supplies, earlier))
+}
+
+test "800 demands and 10,000 lines take little memory, even if few lines have the same rights" {
+  set_time_limit(120s)
+  (count, had_units) = (each(1, 13), each(false, true))
+  demands = List.filled_by(800, n => Demand { edition_id: n % 20, subsidiary_id: n / 20, count })
+
+  // Each line leaves out one edition and two subsidiaries.
+  supplies = List.filled_by(10_000, line_id => {
+    (skipped, near, far) = (line_id % 19, line_id % 23, 23 + line_id % 17)
+    rights = Rights {
+      edition_id: 19,
+      downgrade_ids: List.filled_by(19, id => id).filter(id => id != skipped),
+      subsidiary_ids: List.filled_by(40, id => id).filter(id => id != near and id != far),
+    }
+
+    Supply { line_id, rights, quantity: 1, consumed: 0 }
+  })
+
+  covered = tasks.isolated(limits: tasks.Limits { memory: 100 << 20 }, () => {
+    earlier = if had_units { by_flow(demands, supplies[..9_800], []) } else { [] }
+    total(by_flow(demands, supplies, earlier))
+  })
+
+  expect covered == min(800 * count, 10_000)
 }

@@ -29,8 +29,36 @@ def lines_that_fit_everything():
     assert shortfall() == 0
 
 
+def lines_that_differ():
+    """Each line leaves out an edition and two subsidiaries. A true-up is open, and an order is void."""
+    editions = product("Different", 20)
+    for n in range(13):
+        install(editions, f"host {n}")
+
+    def line(n):
+        left_out = [subsidiaries[n % 23], subsidiaries[23 + n % 17]]
+        return dict(
+            edition_id=editions[-1],
+            downgrade_ids=[id for id in editions[:-1] if id != editions[n % 19]],
+            quantity=1,
+            subsidiaries={"only": [id for id in subsidiaries if id not in left_out]},
+        )
+
+    ids = []
+    for at in range(0, LINES, 200):
+        if at == LINES - 600:
+            audit = call(auditor, "POST", "/audits", {"name": "2027"})["id"]
+            call(auditor, "POST", f"/audits/{audit}/sign")
+        ids.append(order(f"Different {at}", [line(n) for n in range(at, at + 200)]))
+    assert shortfall() == call(auditor, "GET", f"/audits/{audit}/true-up")["outstanding"] == 400
+
+    call(purchaser, "POST", f"/orders/{ids[0]}/void")
+    assert shortfall() == call(auditor, "GET", f"/audits/{audit}/true-up")["outstanding"] == 600
+
+
 with serving(copies=1):
     subsidiaries = [add("/subsidiaries", name=f"자회사 {n}") for n in range(40)]
     owners = [account("owner", subsidiary_id=id) for id in subsidiaries]
-    purchaser = account("purchaser")
+    purchaser, auditor = account("purchaser"), account("auditor")
     lines_that_fit_everything()
+    lines_that_differ()
