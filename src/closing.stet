@@ -173,6 +173,8 @@ fn Standing.recover_with_spare(
     if (old self).is_of(audited) { @is_of(audited) }
   }
 
+  if base_ids.is_empty() { return }
+
   (capped, others) = split(supplies, barred)
   recover(
     edit @held,

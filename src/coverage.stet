@@ -150,12 +150,10 @@ pub fn check_best(demands: [Demand], supplies: [Supply], shares: [Share], why: B
   claim if result { is_best(demands, supplies, shares) }
 
   if why.short.size != demands.size or why.exhausted.size != supplies.size { return false }
-  for at, demand in demands {
-    invariant every earlier in 0..at { is_confined(demands, supplies, why, earlier) }
-
-    if not why.short[at] { continue }
-    for line, supply in supplies {
-      if not why.exhausted[line] and supply.rights.allow(demand) { return false }
+  for line, supply in supplies {
+    if why.exhausted[line] { continue }
+    for at, demand in demands {
+      if why.short[at] and supply.rights.allow(demand) { return false }
     }
   }
 

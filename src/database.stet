@@ -405,9 +405,11 @@ pub Migrations is db.Schema {
         where retired_at is null and refolded(system_key) is not null
         """,
     ),
+    db.step("check_closings_by_key", check_closings_by_key),
   ]
 }
 
 const check_audit: Sql = embed "check_audit.sql"
 const check_closings: Sql = embed "check_closings.sql"
+const check_closings_by_key: Sql = embed "check_closings_by_key.sql"
 const refolded: Sql = embed "refolded.sql"

@@ -13,11 +13,14 @@ pub fn extend(
   movable: [Share],
 ) -> (List<Share>, Bottleneck) {
   var flow = Flow(demands, supplies, fixed, movable)
-  loop {
+  while flow.spare.any(units => units > 0) {
     var levels = flow.levels(demands, supplies)
     if not levels.has_spare { return (flow.shares(), flow.bottleneck(levels)) }
     for demand in 0..demands.size { flow.send(demand, edit levels) }
   }
+
+  (short, exhausted) = (List.filled(demands.size, true), List.filled(supplies.size, true))
+  (flow.shares(), Bottleneck { short, exhausted })
 }
 
 // Installations that have a supply's units. They're settled unless this search has put them there.

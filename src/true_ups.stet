@@ -49,6 +49,11 @@ data Checkpoint is Row {
   standing: json.AsText<Standing>,
 }
 
+// Saving a checkpoint takes longer than following an order, so a void only saves one this often.
+// An order in between can be followed again from what it closed, with the same outcome. That isn't
+// so for one with an upgrade, which therefore always gets a checkpoint.
+const checkpoint_spacing = 50ms
+
 // Works out what a product's lines in `first_order_id` and each later order close. For a new order,
 // that's just the one. For a void one, it's as if the later ones had been entered without it. An
 // outdated line isn't worked out again, and only loses what the void order itself had closed.
@@ -81,6 +86,7 @@ pub fn close_from(purchaser: Purchaser, edit tx: Tx, product_id: Int, first_orde
     if order_ids.is_empty() or open.all(line => line.count == 0) { continue }
 
     var standing = standing_before(purchaser, edit tx, order_ids[0], tallies, lines)
+    var saved_at = Clock.monotonic()
     for order_id in order_ids {
       in_force = lines_up_to(lines, order_id)
       var rows = List<Closing>()
@@ -94,13 +100,20 @@ pub fn close_from(purchaser: Purchaser, edit tx: Tx, product_id: Int, first_orde
       _ = tx.insert_all(closings, rows)
       if open.all(line => line.count == 0) { break }
 
-      tx.insert(checkpoints, Checkpoint {
-        product_id,
-        audit_id,
-        order_id,
-        line_count: in_force.size,
-        standing: json.AsText(copy standing),
-      })
+      is_due = order_id == order_ids.last() or Clock.monotonic() - saved_at > checkpoint_spacing
+      if not is_due and not has_upgrade(in_force, order_id) { continue }
+
+      // Unlike `insert`, this is sent at once, so the transaction isn't idle for long.
+      _ = tx.insert_all(checkpoints, [
+        Checkpoint {
+          product_id,
+          audit_id,
+          order_id,
+          line_count: in_force.size,
+          standing: json.AsText(copy standing),
+        },
+      ])
+      saved_at = Clock.monotonic()
     }
   }
 }
@@ -109,8 +122,13 @@ fn orders_after(lines: [licenses.Line], order_id: Int) -> List<Int> {
   Set.of(lines.map(line => line.order_id).filter(id => id > order_id)).keys()
 }
 
-fn lines_up_to(lines: [licenses.Line], order_id: Int) -> List<licenses.Line> {
-  lines.filter(line => line.order_id <= order_id)
+// Orders take turns, so their lines come in the same order as they do.
+fn lines_up_to(lines: [licenses.Line], order_id: Int) -> [licenses.Line] {
+  lines[..lines.partition_point(line => line.order_id <= order_id)]
+}
+
+fn has_upgrade(lines: [licenses.Line], order_id: Int) -> Bool {
+  lines.any(line => line.order_id == order_id and line.upgrades_line_id is not none)
 }
 
 // A product's lines in the true-ups of the signed audits.
@@ -130,7 +148,7 @@ fn tallies_of(edit tx: Tx, product_id: Int) -> List<Tally> {
 }
 
 // Starts from the audit's latest checkpoint, or else its evidence. Any orders between that and
-// `order_id` were entered by a release that kept no checkpoints, and they keep what they closed.
+// `order_id` keep what they closed, even if a release with other rules worked that out.
 fn standing_before(
   purchaser: Purchaser,
   edit tx: Tx,

@@ -534,6 +534,31 @@ test "whatever is entered or voided after an audit, buying what's outstanding cl
   })
 }
 
+test "a true-up is the same whether it's worked out from checkpoints or from the audit" {
+  set_time_limit(3m)
+  seed = each(0..6)
+  with_server(() => {
+    var history = audited_history(seed)
+    company = copy history.company
+
+    // This fits no installation, so its void only has the later orders worked out again.
+    nowhere = scene.new_subsidiary("Nowhere")
+    idle = history.enter([Wanted { edition_id: company.v1, subsidiaries: :only([nowhere]) }])
+    history.orders.retain(order => order.id != idle)
+    for step in 0..12 {
+      if step < 6 or step % 3 == 0 {
+        _ = history.enter(history.draw_order())
+      } else {
+        history.void_one_after(idle)
+      }
+    }
+
+    shown = company.purchaser.get("/audits/1/true-up").body
+    history.void(idle)
+    expect company.purchaser.get("/audits/1/true-up").body == shown
+  })
+}
+
 data Audited is Json { edition_id: Int, subsidiary_id: Int }
 
 fn Wanted.fits(self, audited: Audited) -> Bool {
