@@ -151,6 +151,8 @@ pub fn check_best(demands: [Demand], supplies: [Supply], shares: [Share], why: B
 
   if why.short.size != demands.size or why.exhausted.size != supplies.size { return false }
   for line, supply in supplies {
+    invariant every at in 0..demands.size { is_confined(demands, supplies[..line], why, at) }
+
     if why.exhausted[line] { continue }
     for at, demand in demands {
       if why.short[at] and supply.rights.allow(demand) { return false }

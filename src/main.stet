@@ -28,8 +28,10 @@ claim before db.Tx.execute(_, _) inside http.run_route { access.hold_token retur
 claim before db.Tx.execute_one(_, _) inside http.run_route { access.hold_token returned _ }
 claim before db.Tx.must_change(_, _) inside http.run_route { access.hold_token returned _ }
 claim before db.Tx.execute_and_count(_, _) inside http.run_route { access.hold_token returned _ }
-claim before db.Tx.insert(_, _, _) inside http.run_route { access.hold_token returned _ }
 claim before db.Tx.insert_all(_, _, _, _) inside http.run_route { access.hold_token returned _ }
+
+// No route sends a write this way. The first that does has to have a claim like those.
+claim before db.Tx.insert(_, _, _) inside http.run_route { false }
 
 // Only purchasing enters or voids an order, and only an auditor takes or signs an audit.
 claim before access.orders_to_edit(_) inside http.run_route { access.Purchaser.admit returned _ }
