@@ -128,13 +128,6 @@ proof fn plan_is_lawful(
 
   prove every at, supply in supplies {
     coverage.used_of(earlier + added, at) + supply.consumed <= supply.quantity
-  } by {
-    if plan.first_where(it => it.installed.count > 0 and it.line_id == supply.line_id)
-        is some(planned) {
-      prove is_free_for(held, supplies, plan, planned)
-      prove every share in earlier { share.supply != at }
-      prove coverage.used_of(earlier, at) == 0
-    }
   }
 }
 
