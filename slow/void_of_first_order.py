@@ -1,7 +1,7 @@
 #!/usr/bin/env python3
 """Voids the first of 900 orders that have each closed a unit of 12 true-ups.
 
-Entering them takes minutes, so the gate doesn't run this. After `stet build`, run:
+It takes over a minute, so the gate doesn't run this. After `stet build`, run:
 
     DATA=$(mktemp -d) PORT=8080 PROGRAM=tmp/main kit/bin/with-database slow/void_of_first_order.py
 """

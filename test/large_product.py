@@ -23,14 +23,15 @@ def install(editions, system):
 def lines_that_fit_everything():
     editions = product("Alike", 20)
     install(editions, "host")
-    line = dict(edition_id=editions[-1], downgrade_ids=editions[:-1], quantity=1, subsidiaries="all")
+    older = editions[:-1]
+    line = dict(edition_id=editions[-1], downgrade_ids=older, quantity=1, subsidiaries="all")
     for n in range(LINES // 200):
         order(f"Alike {n}", [line] * 200)
     assert shortfall() == 0
 
 
 def lines_that_differ():
-    """Each line leaves out an edition and two subsidiaries. A true-up is open, and an order is void."""
+    """Each leaves out an edition and two subsidiaries. It ends with an audit and a void."""
     editions = product("Different", 20)
     for n in range(13):
         install(editions, f"host {n}")

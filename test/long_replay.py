@@ -47,7 +47,7 @@ with serving(copies=1):
     subsidiaries = [add("/subsidiaries", name=f"자회사 {n}") for n in range(10)]
     purchaser, auditor = account("purchaser"), account("auditor")
     editions = product("Database", 4)
-    before = [order(f"Before {at}", [line(at + n) for n in range(200)]) for at in range(0, 1_000, 200)]
+    before = [order(f"Before {n}", [line(200 * n + at) for at in range(200)]) for n in range(5)]
     for id in subsidiaries:
         items = [dict(system=f"host {n}", edition_id=editions[n % 4]) for n in range(210)]
         call(account("owner", subsidiary_id=id), "POST", "/installations", {"installations": items})
