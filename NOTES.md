@@ -8,8 +8,9 @@ None.
 2. A unit that an upgrade consumed covers nothing, and no unit is consumed twice.
 3. An installation is only covered by a license for its edition, or one with the right to downgrade
    to it, that its subsidiary is permitted to use.
-4. We're never told to buy more than we have to: no other assignment leaves a smaller shortfall.
-5. A signed audit's evidence never changes, whatever is bought, declared or retired later.
+4. We're never told to buy more than we have to: no other assignment leaves fewer units missing.
+5. A signed audit's evidence, including its cores, never changes, whatever is bought, declared,
+   resized or retired later.
 6. A true-up line is only closed by purchases that cover it, and never by more than it asked for.
 7. Only purchasing enters orders, only auditors sign, and a system owner sees no other subsidiary's
    installations.
@@ -21,6 +22,7 @@ None.
 11. If nothing else has been entered since an audit, voiding any of its orders and entering the same
     lines again, in any sequence, closes none of its true-up.
 12. An outdated line's `outstanding` never falls.
+13. An installation only shows as covered when it has every unit that it needs. It never has more.
 
 ## Other rules
 Accounts
@@ -42,22 +44,33 @@ Rights
   upgrades consumed, and frees its reference. One that another order upgrades can't be voided.
 
 Installations
-- The shortfall is counted in units, and not in won.
+- The shortfall is counted in units, and not in won. It's the fewest that can be missing, even if
+  that leaves installations partly covered.
 - A system has each edition once at its subsidiary. Give a second instance a system name of its own.
-- Any owner at a subsidiary may retire its installations.
-- No assignment moves unless rearranging covers more, or its unit is consumed or voided.
-- Among installations of one edition at one subsidiary, the earliest declared is the first to get a
-  license. Where different ones compete for a unit, which stays uncovered isn't specified.
+- Any owner at a subsidiary may retire or resize its installations.
+- No unit moves unless rearranging covers more units, or it's consumed, voided or freed.
+- Among installations of one edition at one subsidiary, each further unit goes to the earliest
+  declared that lacks any. Where different ones compete for a unit, which goes without isn't
+  specified.
+- A unit that replaces one which an upgrade consumed or a rearrangement moved isn't a further unit.
+  It goes to an installation that gave one up, even if an earlier one lacks units.
+- A resized installation keeps its place among the earliest declared, and as many units as it had and
+  still needs. Growing never leaves another with fewer.
+- One that shrinks gives up the units that others can use, and otherwise those of its newest lines.
+- A resize whose `cores` is out of range gets 400 before its installation is looked for.
 - Names and references can't be changed. README.md says when two are the same.
 - A name with a character that can't be seen, such as a zero-width space, is refused.
 
 Audits and true-ups
-- An audit covers the whole company, as it was when the draft was taken. Later declarations and
-  retirements don't stop it from being signed, but entering or voiding any order does.
+- An audit covers the whole company, as it was when the draft was taken. Later declarations, resizes
+  and retirements don't stop it from being signed, but entering or voiding any order does.
+- A true-up is closed against the sizes in its audit. The rules below hold unit by unit, so "an
+  installation" there is each unit that a per-core one needs.
 - A signed audit is a frozen copy. It doesn't pin the live assignments, which go on being
   rearranged.
 - A true-up asks for the installed edition, for the subsidiary that has it.
-- Only orders entered after the audit close its lines. Retiring an installation closes nothing.
+- Only orders entered after the audit close its lines. Retiring or resizing an installation closes
+  nothing.
 - The service decides what an order closes, from the rights that were bought.
 - An order closes what its own units let the audit's installations newly cover, directly or by
   freeing another unit. They go first to installations that the void of an order from before the
