@@ -242,7 +242,7 @@ pub type Products {}
 
 Products is tables.Shared {
   name = "product"
-  fixed = ["name"]
+  fixed = ["name", "cores_per_unit", "minimum_cores"]
 }
 
 pub fn products() -> Rows<Products> { Products.rows().read_only() }

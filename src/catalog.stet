@@ -8,6 +8,7 @@ import server/http { Created, SignedIn }
 import server/verbs { Verbs }
 import ./access { Admin, Bearer, Cataloger }
 import ./fields { Added, Name, Paging, key_of }
+import ./per_core { Cores, PerCore }
 
 pub fn add_routes(edit router: http.Router<Bearer>) {
   router.read("GET /subsidiaries", list_subsidiaries)
@@ -41,15 +42,27 @@ pub fn check_subsidiaries(edit tx: Tx, ids: [Int]) {
   error.check(ids.all(id => known.has(id)), "No such subsidiary.", code: "unknown_subsidiary")
 }
 
-fn list_products(_: SignedIn<Bearer>, paging: Paging) -> Page<Entry> {
-  db.page<Entry>(access.products(), "id", paging.page())
+data ProductRow is Row { id: Int, name: Text, cores_per_unit: Cores?, minimum_cores: Cores? }
+
+fn ProductRow.per_core(self) -> PerCore? {
+  PerCore { cores_per_unit: try @cores_per_unit, minimum_cores: try @minimum_cores }
 }
 
-fn add_product(caller: Cataloger, edit tx: Tx, new: Named) -> Created<Added> {
+data Product is Json { id: Int, name: Text, per_core: PerCore? }
+
+fn list_products(_: SignedIn<Bearer>, paging: Paging) -> Page<Product> {
+  found = db.page<ProductRow>(access.products(), "id", paging.page())
+  items = found.items.map(row => Product { id: row.id, name: row.name, per_core: row.per_core() })
+  Page { items, next: found.next }
+}
+
+data NewProduct is Json { name: Name, per_core: PerCore? = none }
+
+fn add_product(caller: Cataloger, edit tx: Tx, new: NewProduct) -> Created<Added> {
   key = key_of(new.name)
   added = tx.execute_one<Added>("""
-    insert into {access.products_to_edit(caller)} (name, name_key)
-    select {new.name}, {key}
+    insert into {access.products_to_edit(caller)} (name, name_key, cores_per_unit, minimum_cores)
+    select {new.name}, {key}, {new.per_core?.cores_per_unit}, {new.per_core?.minimum_cores}
     where not exists (select 1 from {access.products()} where refolded_key = {key})
     on conflict (name_key) do nothing returning id
     """)

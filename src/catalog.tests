@@ -34,3 +34,24 @@ test "a product's editions are listed by rank, and each has its own name and ran
     expect admin().get("/products").text_at("items.0.name") == "Database"
   })
 }
+
+test "a product may be per core, with both of its numbers" {
+  with_server(() => {
+    for terms in [
+      `{"cores_per_unit":2}`,
+      `{"minimum_cores":4}`,
+      `{"cores_per_unit":0,"minimum_cores":4}`,
+      `{"cores_per_unit":2,"minimum_cores":1025}`,
+      `{"cores_per_unit":2.5,"minimum_cores":4}`,
+    ] {
+      expect admin().post("/products", `{"name":"D","per_core":` + terms + "}").status() == 400
+    }
+
+    _ = admin()
+      .post("/products", `{"name":"D","per_core":{"cores_per_unit":1,"minimum_cores":1024}}`)
+    _ = admin().post("/products", named("Q"))
+    expect admin().get("/products").json_at("items")
+      == `[{"id":1,"name":"D","per_core":{"cores_per_unit":1,"minimum_cores":1024}},`
+        + `{"id":2,"name":"Q"}]`
+  })
+}

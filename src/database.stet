@@ -406,6 +406,16 @@ pub Migrations is db.Schema {
         """,
     ),
     db.step("check_closings_by_key", check_closings_by_key),
+    // An older build would cover any number of cores with one unit, so it must not start.
+    db.step(
+      "add_per_core",
+      """
+        alter table product
+          add cores_per_unit bigint check (cores_per_unit between 1 and 1024),
+          add minimum_cores bigint check (minimum_cores between 1 and 1024),
+          add check ((cores_per_unit is null) = (minimum_cores is null))
+        """,
+    ).block_rollback(),
   ]
 }
 
