@@ -7,5 +7,6 @@ limits src/main.stet
 
   // One file says which rows a statement can reach. Plain SQL can reach any.
   only src/access may use server/tables
-  only src/orders, src/true_ups may use src/access.installations_to_count
+  only src/audits, src/true_ups may use src/access.installations_to_count
+  only src/audits, src/orders, src/shortfall may use src/access.assignments_to_count
   nobody may use db.unchecked

@@ -307,11 +307,22 @@ pub fn all_installations(_: Office) -> Rows<Installations> { Installations.rows(
 // Everyone's. package.stet says which modules may call this.
 pub fn installations_to_count() -> Rows<Installations> { Installations.rows().read_only() }
 
+// ## Assignments
+
+pub type Assignments {}
+Assignments is tables.Shared { name = "assignment" }
+
+pub fn visible_assignments(viewer: Viewer) -> Rows<Assignments> {
+  rows = Assignments.rows().read_only()
+  if viewer.limited_to is some(id) { rows.where("subsidiary_id = {id}") } else { rows }
+}
+
+// Everyone's. package.stet says which modules may call this.
+pub fn assignments_to_count() -> Rows<Assignments> { Assignments.rows().read_only() }
+
 // A change at one subsidiary may move licenses at all of them. An owner has a turn too, so
 // main.stet claims which functions may call this.
-pub fn assignable(_: Turn) -> Writable<Installations, Everyone> {
-  Installations.rows().where("retired_at is null")
-}
+pub fn assignable(_: Turn) -> Writable<Assignments, Everyone> { Assignments.rows() }
 
 // ## Audits
 

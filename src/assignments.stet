@@ -1,8 +1,8 @@
-// Keeps each installation's license up to date. Every change to orders or installations ends by
+// Keeps each installation's units up to date. Every change to orders or installations ends by
 // calling `rematch`, so what's stored is always a best assignment.
 import sql { Row }
 import server/db { Tx }
-import ./access { Installations, Turn }
+import ./access { Turn }
 import ./coverage { Count, Demand, Share }
 import ./licenses { Line }
 import ./matching
@@ -69,18 +69,8 @@ fn rematch_product(turn: Turn, edit tx: Tx, product_id: Int) {
   wanted = as_stored(before.demands, lines, shares)
   if wanted == before { return }
 
-  for at, demand in before.demands {
-    for move in moves.between(before.spreads[at], wanted.spreads[at]) {
-      apply(turn, edit tx, demand, move)
-    }
-  }
-
+  apply(turn, edit tx, before, wanted)
   if read_stored(turn, edit tx, product_id) != wanted { panic("what's saved isn't the answer") }
-}
-
-// Uncovers the installations of lines that no longer grant any rights.
-pub fn release(turn: Turn, edit tx: Tx, line_ids: [Int]) {
-  tx.execute("update {access.assignable(turn)} set line_id = null where line_id = any({line_ids})")
 }
 
 data Holding is Row { edition_id: Int, subsidiary_id: Int, line_id: Int?, count: Count }
@@ -107,7 +97,8 @@ spec fn units_of(shares: [Share], lines: [Line], demand: Int, line_id: Int) -> I
 
 fn read_stored(turn: Turn, edit tx: Tx, product_id: Int) -> Stored {
   holdings = tx.all<Holding>("""
-    select edition_id, subsidiary_id, line_id, count(*) as count from {access.assignable(turn)}
+    select edition_id, subsidiary_id, line_id, sum(units)::bigint as count
+    from {access.assignable(turn)}
     where edition_id in (select id from {access.editions()} where product_id = {product_id})
     group by edition_id, subsidiary_id, line_id
     order by edition_id, subsidiary_id, line_id
@@ -167,19 +158,99 @@ fn as_stored(demands: [Demand], lines: [Line], shares: [Share]) -> Stored {
   Stored { demands, spreads }
 }
 
-// Those that were declared first are the first to get a license, and the last to leave a line.
-fn apply(turn: Turn, edit tx: Tx, demand: Demand, move: Move) {
-  alike = access.assignable(turn)
-    .where("edition_id = {demand.edition_id} and subsidiary_id = {demand.subsidiary_id}")
-  first_to_move: sql.Fragment<Installations> = if move.from is some(line_id) {
-    "line_id = {line_id} order by id desc"
-  } else {
-    "line_id is null order by id"
+// ## Moving units
+
+// Some of an installation's units, which are from one line or else missing.
+pub data Part is Row {
+  installation_id: Int,
+  edition_id: Int,
+  subsidiary_id: Int,
+  units: Count,
+  line_id: Int? = none,
+}
+
+data SavedPart is Row { id: Int, part: Part }
+
+// The units that an edition at a subsidiary has from one line, or is missing.
+data Source { edition_id: Int, subsidiary_id: Int, line_id: Int? }
+
+fn Part.source(self) -> Source {
+  Source { edition_id: @edition_id, subsidiary_id: @subsidiary_id, line_id: @line_id }
+}
+
+fn apply(turn: Turn, edit tx: Tx, before: Stored, wanted: Stored) {
+  var leaving = Map<Source, List<Move>>()
+  for at, demand in before.demands {
+    Demand { edition_id, subsidiary_id, .. } = demand
+    for move in moves.between(before.spreads[at], wanted.spreads[at]) {
+      leaving.get_or_insert(Source { edition_id, subsidiary_id, line_id: move.from }, []).push(move)
+    }
   }
 
-  moved = tx.execute_and_count("""
-    update {access.assignable(turn)} set line_id = {move.to}
-    where id = any(array(select id from {alike} where {first_to_move} limit {move.count}))
+  var old_ids = List<Int>(), new_parts = List<Part>()
+  for source, queue in first_to_move(turn, edit tx, leaving).group_by(it => it.part.source()) {
+    planned = leaving.get(source) else panic("only those were read")
+    for piece in moves.split(queue.map(it => Int(it.part.units)), planned) {
+      SavedPart { id, part } = queue[piece.holder]
+      old_ids.push(id)
+      new_parts.push(Part { ..part, line_id: piece.line_id, units: piece.count })
+    }
+  }
+
+  tx.execute("delete from {access.assignable(turn)} where id = any({old_ids})")
+  save(turn, edit tx, new_parts)
+}
+
+// Enough parts from each source for its moves. Those that were declared first are the first to get
+// a unit, and the last to leave a line.
+fn first_to_move(turn: Turn, edit tx: Tx, leaving: Map<Source, List<Move>>) -> List<SavedPart> {
+  sources = leaving.keys()
+  counts = leaving.map((_, planned) => planned.sum(move => move.count))
+  tx.all<SavedPart>("""
+    select queue.* from unnest(
+      {sources.map(it => it.edition_id)}::bigint[], {sources.map(it => it.subsidiary_id)}::bigint[],
+      {sources.map(it => it.line_id)}::bigint[], {counts}::bigint[])
+      as source (edition_id, subsidiary_id, line_id, count)
+    cross join lateral (
+      (select * from {access.assignable(turn)} part
+        where (part.edition_id, part.subsidiary_id) = (source.edition_id, source.subsidiary_id)
+          and part.line_id is null and source.line_id is null
+        order by part.line_id, part.installation_id limit source.count)
+      union all
+      (select * from {access.assignable(turn)} part
+        where (part.edition_id, part.subsidiary_id) = (source.edition_id, source.subsidiary_id)
+          and part.line_id = source.line_id
+        order by part.installation_id desc limit source.count)) queue
+    order by case when queue.line_id is null then installation_id else -installation_id end
     """)
-  if moved != move.count { panic("nothing else changes installations during a turn") }
+}
+
+// An installation's units from one line are kept in one row.
+fn save(turn: Turn, edit tx: Tx, parts: [Part]) {
+  merged = parts
+    .group_by(it => (it.installation_id, it.line_id))
+    .map((_, alike) => Part { ..alike[0], units: alike.sum(it => Int(it.units)) })
+  _ = tx.insert_all(
+    access.assignable(turn),
+    merged,
+    "(installation_id, coalesce(line_id, 0)) do update set units = assignment.units + excluded.units",
+  )
+}
+
+// Records that these units are missing, whichever line they were from.
+pub fn add_missing(turn: Turn, edit tx: Tx, parts: [Part]) {
+  save(turn, edit tx, parts.map(part => Part { ..part, line_id: none }))
+}
+
+// Frees all of an installation's units.
+pub fn remove(turn: Turn, edit tx: Tx, installation_id: Int) {
+  tx.execute("delete from {access.assignable(turn)} where installation_id = {installation_id}")
+}
+
+// Takes back the units of lines that no longer grant any rights.
+pub fn release(turn: Turn, edit tx: Tx, line_ids: [Int]) {
+  parts = tx.execute_all<Part>(
+    "delete from {access.assignable(turn)} where line_id = any({line_ids}) returning *"
+  )
+  add_missing(turn, edit tx, parts)
 }

@@ -88,12 +88,13 @@ test "a change is refused if the database doesn't end up with the matching's ans
     it = new_company()
     _ = install(it.mobile_owner, "a", it.v1)
 
-    // The update still counts its row, as one with a wrong value would.
+    // The insert still counts its row, as one with a wrong value would.
     expect scene.is_saved("""
-      create function keep_old() returns trigger language plpgsql as 'begin return old; end'
+      create function keep_old() returns trigger language plpgsql
+      as 'begin new.line_id = null; return new; end'
       """)
     expect scene.is_saved("""
-      create trigger keep_old before update on installation
+      create trigger keep_old before insert on assignment
       for each row execute function keep_old()
       """)
     expect it.order("PO-1", [Wanted { edition_id: it.v1 }]).status() == 500

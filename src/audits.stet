@@ -8,7 +8,7 @@ import server/http { Created }
 import server/row
 import server/verbs { Verbs }
 import ./access { Auditor, Bearer, Office, Purchaser }
-import ./evidence { Assignment, Evidence, Filter }
+import ./evidence { Evidence, Filter }
 import ./fields { Added, Name, Paging }
 
 pub fn add_routes(edit router: http.Router<Bearer>) {
@@ -54,38 +54,47 @@ fn list_evidence(
   paging: Paging,
 ) -> Page<Evidence> {
   audit = find(edit tx, id)
-  assignments: sql.Rows<Assignment> = """
-    select kept.installation_id as id, system, edition_id, subsidiary_id, declared_by, declared_at,
-      kept.line_id
-    from {access.audit_assignments()} kept
-    join {access.all_installations(caller)} on installation.id = kept.installation_id
-    where kept.audit_id = {audit.id}
-    """
-  evidence.page(edit tx, assignments, filter, paging.page())
+  kept = access.audit_assignments().where("audit_id = {audit.id}")
+  source = evidence.Source {
+    installations: """
+      select installation_id as id, system, edition_id, subsidiary_id, declared_by, declared_at,
+        is_covered
+      from (
+        select installation_id, bool_and(line_id is not null) as is_covered from {kept}
+        group by installation_id) audited
+      join {access.all_installations(caller)} on installation.id = audited.installation_id
+      """,
+    assignments: "select * from {kept}",
+  }
+
+  evidence.page(edit tx, source, filter, paging.page())
 }
 
 data NewAudit is Json { name: Name }
 
 fn take_audit(auditor: Auditor, edit tx: Tx, new: NewAudit) -> Created<Added> {
-  installations = access.assignable(auditor.turn).read_only()
+  assignments = access.assignments_to_count()
   added = row.required(tx.execute_one<Added>("""
     insert into {access.audits_to_edit(auditor)}
       (name, taken_by, installed, shortfall, last_order_id)
     values (
-      {new.name}, {auditor.id}, (select count(*) from {installations}),
-      (select count(*) from {installations} where installation.line_id is null),
+      {new.name}, {auditor.id},
+      (select count(distinct assignment.installation_id) from {assignments}),
+      (select coalesce(sum(assignment.units), 0) from {assignments} where assignment.line_id is null),
       (select coalesce(max(purchase_order.id), 0) from {access.orders()}))
     returning id
     """))
   tx.execute("""
-    insert into {access.audit_assignments_to_edit(auditor)} (audit_id, installation_id, line_id)
-    select {added.id}, id, line_id from {installations}
+    insert into {access.audit_assignments_to_edit(auditor)}
+      (audit_id, installation_id, line_id, units)
+    select {added.id}, installation_id, line_id, units from {assignments} order by installation_id
     """)
   tx.execute("""
     insert into {access.tallies_to_edit(auditor)}
       (audit_id, edition_id, subsidiary_id, installed, uncovered)
-    select {added.id}, edition_id, subsidiary_id, count(*), count(*) - count(line_id)
-    from {installations} group by edition_id, subsidiary_id order by edition_id, subsidiary_id
+    select {added.id}, edition_id, subsidiary_id, count(distinct installation_id),
+      coalesce(sum(units) filter (where line_id is null), 0)
+    from {assignments} group by edition_id, subsidiary_id order by edition_id, subsidiary_id
     """)
   Created(added)
 }

@@ -416,10 +416,88 @@ pub Migrations is db.Schema {
           add check ((cores_per_unit is null) = (minimum_cores is null))
         """,
     ).block_rollback(),
+    // An installation has a row for each line that gives it units, and one with no line for those
+    // that it's missing. Each repeats its edition and subsidiary, so the matching needs no join.
+    db_rules.drop("units_are_used_once"),
+    db_rules.drop("installation_starts_uncovered"),
+    db_rules.drop("license_is_entitled"),
+    db.step(
+      "create_assignment",
+      """
+        create table assignment (
+          id bigserial primary key,
+          installation_id bigint not null references installation,
+          edition_id bigint not null,
+          subsidiary_id bigint not null,
+          line_id bigint references purchase_line,
+          units bigint not null check (units > 0));
+        insert into assignment (installation_id, edition_id, subsidiary_id, line_id, units)
+        select id, edition_id, subsidiary_id, line_id, 1 from installation
+        where retired_at is null order by id;
+        create unique index on assignment (installation_id, coalesce(line_id, 0));
+        create index on assignment (line_id);
+        create index on assignment (edition_id, subsidiary_id, line_id, installation_id);
+        alter table installation drop line_id;
+        create index on installation (edition_id, subsidiary_id, id) where retired_at is null;
+        analyze assignment
+        """,
+    ),
+    db_rules.always(
+      "unit_is_used_once",
+      "purchase_line",
+      """
+        (select coalesce(sum(units), 0) from assignment where assignment.line_id = purchase_line.id)
+        + (select coalesce(sum(upgrade.quantity), 0) from purchase_line upgrade
+            join purchase_order bought on bought.id = upgrade.order_id
+            where upgrade.upgrades_line_id = purchase_line.id and bought.voided_at is null)
+        <= (select case when own.voided_at is null then purchase_line.quantity else 0 end
+            from purchase_order own where own.id = purchase_line.order_id)
+        """,
+    ),
+    db_rules.on_insert(
+      "unit_is_entitled",
+      "assignment",
+      """
+        (new.edition_id, new.subsidiary_id)
+          = (select edition_id, subsidiary_id from installation where id = new.installation_id)
+        and (new.line_id is null or exists (
+          select 1 from purchase_line line
+          where line.id = new.line_id
+            and (line.edition_id = new.edition_id or new.edition_id = any(line.downgrade_ids))
+            and (line.subsidiary_ids is null or new.subsidiary_id = any(line.subsidiary_ids))))
+        """,
+    ),
+    db_rules.on_update(
+      "assignment_keeps_its_place",
+      "assignment",
+      """
+        (new.installation_id, new.edition_id, new.subsidiary_id, new.line_id)
+          is not distinct from (old.installation_id, old.edition_id, old.subsidiary_id, old.line_id)
+        """,
+    ),
+    db_rules.always(
+      "units_add_up",
+      "installation",
+      """
+        (select coalesce(sum(units), 0) from assignment where installation_id = installation.id)
+        = case when retired_at is null then 1 else 0 end
+        """,
+    ),
+    db.step(
+      "count_evidence_in_units",
+      """
+        alter table audit_assignment
+          add units bigint not null default 1 check (units > 0),
+          drop constraint audit_assignment_pkey;
+        create unique index on audit_assignment (audit_id, installation_id, coalesce(line_id, 0))
+        """,
+    ),
+    db.step("check_audit_units", check_audit_units),
   ]
 }
 
 const check_audit: Sql = embed "check_audit.sql"
+const check_audit_units: Sql = embed "check_audit_units.sql"
 const check_closings: Sql = embed "check_closings.sql"
 const check_closings_by_key: Sql = embed "check_closings_by_key.sql"
 const refolded: Sql = embed "refolded.sql"

@@ -1,6 +1,8 @@
 import keys
 import server/scenarios
-import ./scene { Wanted, broken_by, install, is_saved, new_company, test_keys, with_server }
+import ./scene {
+  Wanted, broken_by, broken_by_assigning, install, is_saved, new_company, test_keys, with_server,
+}
 
 with scenarios, Keys, keys.KeyChecks = test_keys()
 
@@ -13,20 +15,45 @@ test "the database refuses a unit that's used twice, consumed, void or not entit
     for system in ["a", "b"] { _ = install(it.mobile_owner, system, it.v1) }
     _ = install(it.cloud_owner, "c", it.v1)
 
-    expect broken_by("update installation set line_id = 1 where id = 2") == "units_are_used_once"
-    expect broken_by("update installation set line_id = 2 where id = 2") == "units_are_used_once"
-    expect broken_by("update installation set line_id = 3 where id = 2") == "license_is_entitled"
-    expect broken_by("update installation set line_id = case id when 3 then 1 end")
-      == "license_is_entitled"
+    expect broken_by_assigning([1, 1, 0]) == "unit_is_used_once"
+    expect broken_by_assigning([1, 2, 0]) == "unit_is_used_once"
+    expect broken_by_assigning([1, 3, 0]) == "unit_is_entitled"
+    expect broken_by_assigning([0, 0, 1]) == "unit_is_entitled"
+    expect broken_by("update assignment set line_id = 3 where installation_id = 2")
+      == "assignment_keeps_its_place"
+    expect broken_by("update assignment set subsidiary_id = 1 where installation_id = 3")
+      == "assignment_keeps_its_place"
+    expect broken_by("""
+      with gone as (delete from assignment where installation_id = 3 returning *)
+      insert into assignment select id, installation_id, edition_id, 1, line_id, units from gone
+      """)
+      == "unit_is_entitled"
     expect broken_by("update purchase_order set voided_at = now() where id = 1")
-      == "units_are_used_once"
+      == "unit_is_used_once"
     expect broken_by("update purchase_line set quantity = 9") == "line_is_final"
     expect broken_by("""
       insert into purchase_line (order_id, edition_id, quantity, downgrade_ids, upgrades_line_id)
       select order_id, 3, 1, downgrade_ids, 2 from purchase_line where id = 3
       """)
-      == "units_are_used_once"
-    expect is_saved("update installation set line_id = case id when 2 then 1 end")
+      == "unit_is_used_once"
+    expect broken_by_assigning([0, 1, 0]) is none
+  })
+}
+
+test "the database keeps what an installation has and is missing equal to what it needs" {
+  with_server(() => {
+    it = new_company()
+    _ = it.order("PO-1", [Wanted { edition_id: it.v1, quantity: 9 }])
+    for edition_id in [it.v1, it.v2] { _ = install(it.mobile_owner, "a", edition_id) }
+
+    expect broken_by("update assignment set units = 2 where line_id = 1") == "units_add_up"
+    expect broken_by("delete from assignment where line_id is null") == "units_add_up"
+    expect broken_by("update installation set retired_at = now() where id = 1") == "units_add_up"
+    expect broken_by("""
+      insert into installation (subsidiary_id, edition_id, system, system_key, declared_by)
+      values (1, 1, 'b', 'b', 4)
+      """)
+      == "units_add_up"
   })
 }
 
@@ -106,7 +133,9 @@ test "the database refuses a change to any row that a signed audit's evidence sh
     expect broken_by("delete from subsidiary where id = 3") == "subsidiary_is_kept"
 
     // Retiring and voiding change nothing that it shows, and can't be undone.
-    expect is_saved("update installation set retired_at = now()")
+    expect is_saved(
+      "with freed as (delete from assignment) update installation set retired_at = now()"
+    )
     expect is_saved("update purchase_order set voided_at = now()")
     expect broken_by("update installation set retired_at = null") == "declaration_is_final"
     expect broken_by("update purchase_order set voided_at = null") == "order_is_final"
@@ -134,7 +163,7 @@ test "the database only lets a line be closed by an order in force from after it
     expect broken_by_closings(3, [1]) is none
 
     expect broken_by("update closing set quantity = 1") == "closing_is_final"
-    expect is_saved("update installation set line_id = null")
+    scene.uncover_all()
     expect broken_by("update purchase_order set voided_at = now() where id = 3")
       == "closing_is_by_later_order"
   })
@@ -207,7 +236,7 @@ test "the database refuses to sign a shortfall that rearranging would make small
       ([1, 2, 3, 0], none),
       ([0, 1, 3, 2], none),
     ] {
-      expect is_saved("update installation set line_id = nullif(({line_ids[..]}::bigint[])[id], 0)")
+      expect broken_by_assigning(line_ids) is none
       expect broken_by_signing(it.draft_audit()) == broken
     }
   })
@@ -218,7 +247,7 @@ test "an auditor can't sign a shortfall that a bug has left too large" {
     it = new_company()
     _ = it.order("PO-1", [Wanted { edition_id: it.v1 }])
     _ = install(it.mobile_owner, "a", it.v1)
-    expect is_saved("update installation set line_id = null")
+    scene.uncover_all()
 
     id = it.draft_audit()
     expect it.sign(id).status() == 500

@@ -10,16 +10,21 @@ import ./access
 import ./catalog { Subject }
 import ./licenses { Scope }
 
-// An installation and the line that covers it, now or in an audit.
-pub data Assignment is Row {
+pub data Installed is Row {
   id: Int,
   system: Text,
   edition_id: Int,
   subsidiary_id: Int,
   declared_by: Int,
   declared_at: Moment,
-  line_id: Int?,
+  is_covered: Bool,  // It's missing no units.
 }
+
+// Units that have no line are missing.
+pub data Assignment is Row { installation_id: Int, line_id: Int?, units: Int }
+
+// The installations and their units, now or in an audit.
+pub data Source { installations: sql.Rows<Installed>, assignments: sql.Rows<Assignment> }
 
 pub type Basis = same_edition | downgrade | uncovered
 
@@ -58,31 +63,35 @@ data Described is Row {
   subject: Subject,
   declared_by: Int,
   declared_at: Moment,
-  line_id: Int?,
+  is_covered: Bool,
 }
 
-pub fn page(
-  edit tx: Tx,
-  assignments: sql.Rows<Assignment>,
-  filter: Filter,
-  wanted: db.PageRequest,
-) -> Page<Evidence> {
+pub fn page(edit tx: Tx, source: Source, filter: Filter, wanted: db.PageRequest) -> Page<Evidence> {
   var rows: sql.Rows<Described> = """
-    select * from {assignments} assignment
+    select * from {source.installations} installed
     join {catalog.subjects()} subject using (edition_id, subsidiary_id)
     """
   if filter.installation_id is some(id) { rows = rows.where("id = {id}") }
   if filter.product_id is some(id) { rows = rows.where("product_id = {id}") }
   if filter.subsidiary_id is some(id) { rows = rows.where("subsidiary_id = {id}") }
-  if filter.covered is some(covered) { rows = rows.where("(line_id is not null) = {covered}") }
+  if filter.covered is some(covered) { rows = rows.where("is_covered = {covered}") }
 
   found = tx.page<Described>(rows, "id", wanted)
-  purchases = purchases_behind(edit tx, found.items.filter_map(row => row.line_id))
-  Page { items: found.items.map(row => row.evidence(purchases)), next: found.next }
+  assignments = tx.all<Assignment>("""
+    select * from {source.assignments} part
+    where installation_id = any({found.items.map(row => row.id)}) order by line_id
+    """)
+  purchases = purchases_behind(edit tx, assignments.filter_map(it => it.line_id))
+  by_installation = assignments.group_by(it => it.installation_id)
+  items = found.items.map(row => {
+    row.evidence(by_installation.get(row.id) else panic("each needs a unit"), purchases)
+  })
+
+  Page { items, next: found.next }
 }
 
-fn Described.evidence(self, purchases: Map<Int, Purchase>) -> Evidence {
-  var chain = List<License>(), next = @line_id
+fn Described.evidence(self, parts: [Assignment], purchases: Map<Int, Purchase>) -> Evidence {
+  var chain = List<License>(), next = parts[0].line_id
   while next is some(line_id) {
     purchase = purchases.get(line_id) else panic("each line of the chain was read")
     chain.push(purchase.license())

@@ -6,9 +6,9 @@ import server/db { Page, Tx }
 import server/http { Created }
 import server/verbs { Verbs }
 import ./access { Bearer, Owner, Viewer }
-import ./assignments
+import ./assignments { Part }
 import ./catalog
-import ./evidence { Assignment, Evidence, Filter }
+import ./evidence { Evidence, Filter }
 import ./fields { Name, Paging, key_of }
 
 pub fn add_routes(edit router: http.Router<Bearer>) {
@@ -60,12 +60,17 @@ fn declare(owner: Owner, edit tx: Tx, new: Declaration) -> Created<Declared> {
   }
 
   _ = tx.insert_all(access.own_installations(owner), rows)
-  assignments.rematch(owner.turn, edit tx, editions.map(edition => edition.product_id))
-
   ids = ids_by_place(owner, edit tx, rows)
-  Created(Declared {
-    ids: rows.map(row => ids.get((row.edition_id, row.system_key)) else panic("it was just added")),
+  missing = rows.map(row => Part {
+    installation_id: ids.get((row.edition_id, row.system_key)) else panic("it was just added"),
+    edition_id: row.edition_id,
+    subsidiary_id: row.subsidiary_id,
+    units: 1,
   })
+
+  assignments.add_missing(owner.turn, edit tx, missing)
+  assignments.rematch(owner.turn, edit tx, editions.map(edition => edition.product_id))
+  Created(Declared { ids: missing.map(part => part.installation_id) })
 }
 
 // The ids of what's installed on the systems of `rows`, by edition and system.
@@ -87,14 +92,25 @@ fn retire(owner: Owner, edit tx: Tx, id: Int) {
 
   edition_id = error.found(tx.execute_one<Int>("""
     update {access.own_installations(owner)}
-    set retired_at = now(), retired_by = {owner.id}, line_id = null
+    set retired_at = now(), retired_by = {owner.id}
     where id = {id} and retired_at is null returning edition_id
     """))
+  assignments.remove(owner.turn, edit tx, id)
   assignments.rematch(owner.turn, edit tx, [catalog.edition(edit tx, edition_id).product_id])
 }
 
-fn current(viewer: Viewer) -> sql.Rows<Assignment> {
-  "select * from {access.visible_installations(viewer)} where retired_at is null"
+fn current(viewer: Viewer) -> evidence.Source {
+  assignments = access.visible_assignments(viewer)
+  evidence.Source {
+    installations: """
+      select *, coalesce(
+          (select bool_and(line_id is not null) from {assignments}
+            where installation_id = installation.id),
+          false) as is_covered
+      from {access.visible_installations(viewer)} where retired_at is null
+      """,
+    assignments: "select * from {assignments}",
+  }
 }
 
 fn list_installations(

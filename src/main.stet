@@ -41,6 +41,7 @@ claim before access.audits_to_edit(_) inside http.run_route { access.Auditor.adm
 // Only the office reads what's installed across the company, or an audit of it.
 claim before access.all_installations(_) inside http.run_route { is_for_office() }
 claim before access.installations_to_count() inside http.run_route { is_for_office() }
+claim before access.assignments_to_count() inside http.run_route { is_for_office() }
 claim before access.audits() inside http.run_route { is_for_office() }
 claim before access.audit_assignments() inside http.run_route { is_for_office() }
 claim before access.tallies() inside http.run_route { is_for_office() }
@@ -51,7 +52,8 @@ claim before access.outdated() inside http.run_route { is_for_office() }
 claim never uses access.assignable except [
   assignments.rematch,
   assignments.release,
-  audits.take_audit,
+  assignments.add_missing,
+  assignments.remove,
 ]
 
 // A purchaser's hold on the drafts is only for making them stale.
@@ -61,6 +63,8 @@ claim never uses access.drafts_to_mark except [audits.mark_drafts_stale]
 claim never uses access.orders_to_edit except [orders.enter_order, orders.void_order]
 claim never uses access.lines_to_edit except [orders.enter_order]
 claim never uses assignments.release except [orders.void_order]
+claim never uses assignments.add_missing except [installations.declare, assignments.release]
+claim never uses assignments.remove except [installations.retire]
 claim never uses access.own_installations except [installations.declare, installations.retire]
 
 spec fn is_for_office() -> Bool {

@@ -1,11 +1,12 @@
-// Turns a change in how many installations each line covers into moves of installations.
+// Turns a change in how many units each line gives into moves, and those into what each
+// installation gets.
 
-// How many of one demand's installations each line covers. Those under none are uncovered.
+// How many units each line gives one demand. Those under none are missing.
 pub type Spread = Map<Int?, Int>
 
 pub data Move { from: Int?, to: Int?, count: Int }
 
-// No installation moves twice, and none leaves a line that another then joins.
+// No unit moves twice, and none leaves a line that another then joins.
 pub fn between(before: Spread, after: Spread) -> List<Move> {
   require before.values().sum() == after.values().sum()
 
@@ -30,6 +31,34 @@ fn excess(spread: Spread, other: Spread) -> List<(Int?, Int)> {
   differences.filter(difference => difference.1 > 0)
 }
 
+// Where some of a holder's units end up. The holder is named by position.
+pub data Piece { holder: Size, line_id: Int?, count: Int }
+
+// Carries out `moves`, which are all from one line. `held` has each holder's units of that line,
+// and each gives up all of them before the next gives any. Holders that give none are left out.
+pub fn split(held: [Int], moves: [Move]) -> List<Piece> {
+  var pieces = List<Piece>(), holder = 0, given = 0
+  for move in moves {
+    var left = move.count
+    while left > 0 {
+      count = min(left, held[holder] - given)
+      pieces.push(Piece { holder, line_id: move.to, count })
+      left -= count
+      given += count
+      if given == held[holder] {
+        holder += 1
+        given = 0
+      }
+    }
+  }
+
+  if given > 0 {
+    pieces.push(Piece { holder, line_id: moves[0].from, count: held[holder] - given })
+  }
+
+  pieces
+}
+
 type LineId = Int where 0 <= it <= 2
 
 test "the moves lead to the new spread, and are the fewest that do" (
@@ -49,4 +78,22 @@ test "the moves lead to the new spread, and are the fewest that do" (
     expect (before.get(place) else 0) - left + joined == (after.get(place) else 0)
     expect left == 0 or joined == 0
   }
+}
+
+type Few = Int where 1 <= it <= 4
+
+test "splitting is the same as moving one unit at a time" (held: List<Few>, counts: List<Few>) {
+  var units = List<(Int, Int?)>(), moves = List<Move>(), moved = 0
+  for holder, count in held { units.grow_by(count, (holder, none)) }
+  for to, count in counts {
+    if moved + count > units.size { break }
+    moves.push(Move { from: none, to, count })
+    for edit unit in units[moved..moved + count] { unit.1 = to }
+    moved += count
+  }
+
+  givers = units[..moved].map(unit => unit.0)
+  pieces = split(held.map(count => Int(count)), moves)
+  expect pieces.flat_map(it => List.filled(it.count, (Int(it.holder), it.line_id)))
+    == units.filter(unit => givers.has(unit.0))
 }

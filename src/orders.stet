@@ -209,7 +209,7 @@ fn with_usage(lines: sql.Rows<access.Lines>) -> sql.Rows<LineRow> {
     select purchase_line.*,
       (select coalesce(sum(upgrade.quantity), 0)::bigint from {access.lines_in_force()} upgrade
         where upgrade.upgrades_line_id = purchase_line.id) as consumed,
-      (select count(*) from {access.installations_to_count()}
+      (select coalesce(sum(units), 0)::bigint from {access.assignments_to_count()}
         where line_id = purchase_line.id) as assigned
     from {lines}
     """

@@ -145,6 +145,19 @@ pub fn broken_by(statement: sql.Statement) -> Text? {
   none
 }
 
+// Replaces each installation's line, in the order that they were declared. With 0, it has none.
+pub fn broken_by_assigning(line_ids: [Int]) -> Text? {
+  broken_by("""
+    with gone as (delete from assignment returning *)
+    insert into assignment (installation_id, edition_id, subsidiary_id, line_id, units)
+    select installation_id, edition_id, subsidiary_id,
+      nullif(({line_ids}::bigint[])[installation_id], 0), units
+    from gone
+    """)
+}
+
+pub fn uncover_all() { expect broken_by_assigning([]) is none }
+
 pub fn is_saved(statement: sql.Statement) -> Bool { broken_by(statement) is none }
 
 pub fn Company.draft_audit(self) -> Int { @auditor.post("/audits", named("2027 Q1")).int_at("id") }

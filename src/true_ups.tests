@@ -411,7 +411,7 @@ test "a checkpoint isn't used once such a release has voided an order behind it"
     it = new_company()
     id = audit_three_short(it)
     _ = it.order("PO-2", [Wanted { edition_id: it.v3 }])
-    expect is_saved("update installation set line_id = null")
+    scene.uncover_all()
     expect is_saved("update purchase_order set voided_at = now() where id = 1")
 
     _ = it.order("PO-3", [Wanted { edition_id: it.v1, quantity: 6 }])
