@@ -48,6 +48,18 @@ fn ProductRow.per_core(self) -> PerCore? {
   PerCore { cores_per_unit: try @cores_per_unit, minimum_cores: try @minimum_cores }
 }
 
+data EditionOf is Row { edition_id: Int, product: ProductRow }
+
+// Each of these editions' terms, apart from those whose product isn't per core.
+pub fn per_core_terms(edit tx: Tx, edition_ids: [Int]) -> Map<Int, PerCore> {
+  found = tx.all<EditionOf>("""
+    select edition.id as edition_id, product.* from {access.editions()}
+    join {access.products()} on product.id = edition.product_id
+    where edition.id = any({edition_ids})
+    """)
+  Map.of_pairs(found.filter_map(it => (it.edition_id, try it.product.per_core())))
+}
+
 data Product is Json { id: Int, name: Text, per_core: PerCore? }
 
 fn list_products(_: SignedIn<Bearer>, paging: Paging) -> Page<Product> {

@@ -3,17 +3,18 @@
 -- The checks of check_audit.sql, for evidence that has a row for each line that gives an
 -- installation units, and one with no line for those that it's missing.
 
--- A new audit's evidence is a copy of every installation's assignments.
+-- A new audit's evidence is a copy of every installation's cores and assignments.
 create or replace function check_new_audit() returns trigger language plpgsql set jit = off as $$
 begin
   if new.status <> 'draft'
     or new.installed <> (select count(*) from installation where retired_at is null)
     or exists (
       select 1 from (
-        select installation_id, line_id, units from audit_assignment where audit_id = new.id
+        select installation_id, cores, line_id, units from audit_assignment where audit_id = new.id
         union all
-        select installation_id, line_id, units from assignment) both_sides
-      group by installation_id, line_id, units having count(*) <> 2)
+        select installation_id, cores, line_id, assignment.units
+        from assignment join installation on installation.id = installation_id) both_sides
+      group by installation_id, cores, line_id, units having count(*) <> 2)
   then
     raise sqlstate 'P0101' using constraint = 'audit_is_of_everything';
   end if;
@@ -31,12 +32,23 @@ begin
       select 1 from (select * from audit_tally where audit_id = new.id) tally
       full join (
         select edition_id, subsidiary_id, count(distinct installation_id) as installed,
-          coalesce(sum(units) filter (where line_id is null), 0) as uncovered
+          coalesce(sum(kept.units) filter (where line_id is null), 0) as uncovered
         from audit_assignment kept join installation on installation.id = kept.installation_id
         where kept.audit_id = new.id group by edition_id, subsidiary_id) evidence
         using (edition_id, subsidiary_id)
       where (tally.installed, tally.uncovered)
         is distinct from (evidence.installed, evidence.uncovered))
+    -- Each installation has one size, and what it has and is missing is what that needs.
+    or exists (
+      select 1 from (
+        select installation_id, min(cores) as cores, sum(units) as units,
+          count(distinct coalesce(cores, 0)) as sizes
+        from audit_assignment where audit_id = new.id group by installation_id) kept
+      join installation on installation.id = kept.installation_id
+      join edition on edition.id = installation.edition_id
+      join product on product.id = edition.product_id
+      where sizes > 1 or kept.units
+        <> coalesce((greatest(kept.cores, minimum_cores) + cores_per_unit - 1) / cores_per_unit, 1))
   then
     raise sqlstate 'P0102' using constraint = 'signed_audit_adds_up';
   end if;

@@ -4,7 +4,8 @@ import sql { Row }
 
 pub type Count = Int where 0 <= it <= 1_000_000_000
 
-// The installations of one edition at one subsidiary.
+// The installations of one edition at one subsidiary. Here and in the matching, one that needs
+// several units counts as that many installations.
 pub data Demand is Row {
   edition_id: Int,
   subsidiary_id: Int,

@@ -416,6 +416,16 @@ pub Migrations is db.Schema {
           add check ((cores_per_unit is null) = (minimum_cores is null))
         """,
     ).block_rollback(),
+    db.step(
+      "add_cores",
+      """
+        alter table installation
+          add cores bigint check (cores between 1 and 1024),
+          add units bigint not null default 1
+        """,
+    ),
+    db_rules.on_insert("declared_units_fit_cores", "installation", units_fit_cores),
+    db_rules.on_update("resized_units_fit_cores", "installation", units_fit_cores),
     // An installation has a row for each line that gives it units, and one with no line for those
     // that it's missing. Each repeats its edition and subsidiary, so the matching needs no join.
     db_rules.drop("units_are_used_once"),
@@ -480,7 +490,7 @@ pub Migrations is db.Schema {
       "installation",
       """
         (select coalesce(sum(units), 0) from assignment where installation_id = installation.id)
-        = case when retired_at is null then 1 else 0 end
+        = case when retired_at is null then units else 0 end
         """,
     ),
     db.step(
@@ -488,6 +498,7 @@ pub Migrations is db.Schema {
       """
         alter table audit_assignment
           add units bigint not null default 1 check (units > 0),
+          add cores bigint,
           drop constraint audit_assignment_pkey;
         create unique index on audit_assignment (audit_id, installation_id, coalesce(line_id, 0))
         """,
@@ -495,6 +506,16 @@ pub Migrations is db.Schema {
     db.step("check_audit_units", check_audit_units),
   ]
 }
+
+// This is part of two migrations, so never edit it.
+const units_fit_cores: Literal = """
+  exists (
+    select 1 from edition join product on product.id = edition.product_id
+    where edition.id = new.edition_id
+      and (new.cores is null) = (product.cores_per_unit is null)
+      and new.units = coalesce(
+        (greatest(new.cores, product.minimum_cores) - 1) / product.cores_per_unit + 1, 1))
+  """
 
 const check_audit: Sql = embed "check_audit.sql"
 const check_audit_units: Sql = embed "check_audit_units.sql"

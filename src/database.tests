@@ -293,3 +293,41 @@ test "the database refuses an audit that leaves something out, or doesn't add up
     expect broken_by_signing(with_extra_evidence) == "signed_audit_adds_up"
   })
 }
+
+test "the database holds an installation's units to its cores, live and in an audit" {
+  with_server(() => {
+    it = new_company(scene.two_to_a_unit)
+    editor = scene.new_product("Editor", ["1"])[0]
+    _ = it.order("PO-1", [Wanted { edition_id: it.v1, quantity: 3 }, Wanted { edition_id: it.v1 }])
+    _ = (install(it.mobile_owner, "a", it.v1, 5), install(it.mobile_owner, "a", editor))
+
+    for (id, cores) in [(1, some(7)), (1, some(4)), (1, none), (2, some(1))] {
+      expect broken_by("update installation set cores = {cores} where id = {id}")
+        == "resized_units_fit_cores"
+    }
+
+    expect broken_by("""
+      insert into installation (subsidiary_id, edition_id, system, system_key, declared_by, cores)
+      values (1, 1, 'b', 'b', 4, 2)
+      """)
+      == "declared_units_fit_cores"
+    expect broken_by("update product set cores_per_unit = 4 where id = 1") == "product_is_final"
+
+    // A copy of that draft has to have the same cores.
+    id = it.draft_audit()
+    cores = each(5, 6)
+    copying = broken_by("""
+      with added as (
+        insert into audit (name, taken_by, installed, shortfall, last_order_id)
+        values ('copy', 3, 2, 1, 1) returning id)
+      insert into audit_assignment
+      select added.id, installation_id, line_id, units, cores - 5 + {cores}
+      from added, audit_assignment
+      """)
+    expect copying == if cores == 5 { none } else { some("audit_is_of_everything") }
+
+    expect broken_by("update audit_assignment set cores = 6") == "evidence_is_final"
+    expect is_saved("insert into audit_assignment values ({id}, 1, 2, 1, 5)")
+    expect broken_by_signing(id) == "signed_audit_adds_up"
+  })
+}

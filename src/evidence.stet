@@ -17,6 +17,7 @@ pub data Installed is Row {
   subsidiary_id: Int,
   declared_by: Int,
   declared_at: Moment,
+  cores: Int?,
   is_covered: Bool,  // It's missing no units.
 }
 
@@ -26,7 +27,7 @@ pub data Assignment is Row { installation_id: Int, line_id: Int?, units: Int }
 // The installations and their units, now or in an audit.
 pub data Source { installations: sql.Rows<Installed>, assignments: sql.Rows<Assignment> }
 
-pub type Basis = same_edition | downgrade | uncovered
+pub type Basis = same_edition | downgrade | partial | uncovered
 
 pub data License {
   line_id: Int,
@@ -39,6 +40,14 @@ pub data License {
   purchased_on: Date,
 }
 
+// The units that one line gives an installation.
+pub data Grant {
+  units: Int,
+  basis: Basis,
+  license: License,
+  upgraded_from: List<License>,  // The newest comes first.
+}
+
 pub data Evidence is Json {
   id: Int,
   system: Text,
@@ -46,8 +55,16 @@ pub data Evidence is Json {
   declared_by: Int,
   declared_at: Moment,
   basis: Basis,
-  license: License?,
-  upgraded_from: List<License>,  // The newest comes first.
+
+  // These are for an installation that isn't per core.
+  license: License? = none,
+  upgraded_from: List<License>? = none,
+
+  // These are for one that is.
+  cores: Int? = none,
+  units: Int? = none,
+  missing: Int? = none,
+  licenses: List<Grant>? = none,
 }
 
 pub data Filter is http.Query {
@@ -63,6 +80,7 @@ data Described is Row {
   subject: Subject,
   declared_by: Int,
   declared_at: Moment,
+  cores: Int?,
   is_covered: Bool,
 }
 
@@ -91,28 +109,49 @@ pub fn page(edit tx: Tx, source: Source, filter: Filter, wanted: db.PageRequest)
 }
 
 fn Described.evidence(self, parts: [Assignment], purchases: Map<Int, Purchase>) -> Evidence {
-  var chain = List<License>(), next = parts[0].line_id
-  while next is some(line_id) {
-    purchase = purchases.get(line_id) else panic("each line of the chain was read")
-    chain.push(purchase.license())
-    next = purchase.upgrades_line_id
-  }
-
-  license: License? = if chain.is_empty() { none } else { chain.remove(0) }
-  Evidence {
+  grants = parts.filter_map(part => @grant(try part.line_id, part.units, purchases))
+  missing = parts.filter(part => part.line_id is none).sum(part => part.units)
+  var shown = Evidence {
     id: @id,
     system: @system,
     subject: Flat(@subject),
     declared_by: @declared_by,
     declared_at: @declared_at,
-    basis: match license {
-      none => :uncovered
-      some(held) if held.edition_id == @subject.edition_id => :same_edition
-      some(_) => :downgrade
-    },
-    license,
-    upgraded_from: chain,
+    basis: basis_of(grants, missing),
   }
+
+  if @cores is none {
+    shown.license = grants.first().map(grant => copy grant.license)
+    shown.upgraded_from = grants.flat_map(grant => copy grant.upgraded_from)
+  } else {
+    shown.cores = @cores
+    shown.units = parts.sum(part => part.units)
+    shown.missing = missing
+    shown.licenses = grants
+  }
+
+  shown
+}
+
+fn Described.grant(self, line_id: Int, units: Int, purchases: Map<Int, Purchase>) -> Grant {
+  var chain = List<License>(), next: Int? = line_id
+  while next is some(id) {
+    purchase = purchases.get(id) else panic("each line of the chain was read")
+    chain.push(purchase.license())
+    next = purchase.upgrades_line_id
+  }
+
+  license = chain.remove(0)
+  basis: Basis = if license.edition_id == @subject.edition_id { :same_edition } else { :downgrade }
+  Grant { units, basis, license, upgraded_from: chain }
+}
+
+fn basis_of(grants: [Grant], missing: Int) -> Basis {
+  claim (result is :same_edition | :downgrade) == (missing == 0 and not grants.is_empty())
+
+  if grants.is_empty() { return :uncovered }
+  if missing != 0 { return :partial }
+  if grants.any(grant => grant.basis is :downgrade) { :downgrade } else { :same_edition }
 }
 
 data Purchase is Row {

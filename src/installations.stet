@@ -10,6 +10,7 @@ import ./assignments { Part }
 import ./catalog
 import ./evidence { Evidence, Filter }
 import ./fields { Name, Paging, key_of }
+import ./per_core { Cores }
 
 pub fn add_routes(edit router: http.Router<Bearer>) {
   router.query("GET /installations", list_installations)
@@ -20,7 +21,7 @@ pub fn add_routes(edit router: http.Router<Bearer>) {
   })
 }
 
-data NewInstallation is Json { system: Name, edition_id: Int }
+data NewInstallation is Json { system: Name, edition_id: Int, cores: Cores? = none }
 
 type NewInstallations = List<NewInstallation>
   where 1 <= it.size <= 1_000, "must have 1 to 1,000 installations"
@@ -34,6 +35,8 @@ data NewRow is Row {
   system: Text,
   system_key: Text,
   declared_by: Int,
+  cores: Cores?,
+  units: Int,
 }
 
 data Placed is Row { id: Int, edition_id: Int, system_key: Text }
@@ -42,13 +45,23 @@ fn declare(owner: Owner, edit tx: Tx, new: Declaration) -> Created<Declared> {
   claim after Tx.insert_all returned _ { fails or assignments.rematch returned _ }
 
   editions = catalog.editions(edit tx, new.installations.map(each => each.edition_id))
-  rows = new.installations.map(each => NewRow {
-    subsidiary_id: owner.subsidiary_id,
-    edition_id: each.edition_id,
-    system: each.system,
-    system_key: key_of(each.system),
-    declared_by: owner.id,
-  })
+  terms = catalog.per_core_terms(edit tx, editions.map(edition => edition.id))
+  var rows = List<NewRow>()
+  for at, each in new.installations {
+    units = per_core.units_needed(terms.get(each.edition_id), each.cores) catch e {
+      fail error.with_field(e, "installations[{at}]")
+    }
+
+    rows.push(NewRow {
+      subsidiary_id: owner.subsidiary_id,
+      edition_id: each.edition_id,
+      system: each.system,
+      system_key: key_of(each.system),
+      declared_by: owner.id,
+      cores: each.cores,
+      units,
+    })
+  }
 
   // One that was declared twice would need two licenses.
   var taken = Set.of(ids_by_place(owner, edit tx, rows).keys())
@@ -65,7 +78,7 @@ fn declare(owner: Owner, edit tx: Tx, new: Declaration) -> Created<Declared> {
     installation_id: ids.get((row.edition_id, row.system_key)) else panic("it was just added"),
     edition_id: row.edition_id,
     subsidiary_id: row.subsidiary_id,
-    units: 1,
+    units: row.units,
   })
 
   assignments.add_missing(owner.turn, edit tx, missing)

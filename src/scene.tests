@@ -7,6 +7,7 @@ import server/scenarios { Reply, TestClient, as_user }
 import server/test_db
 import ./database
 import ./main
+import ./per_core { PerCore }
 
 const admin_token: Str = "the admin's token for tests"
 
@@ -42,8 +43,9 @@ pub fn new_account(name: Str, role: Str, subsidiary_id: Int? = none) -> TestClie
 }
 
 // Returns the ids of its editions, which are given from the oldest to the newest.
-pub fn new_product(name: Str, editions: [Str]) -> List<Int> {
-  id = admin().post("/products", named(name)).int_at("id")
+pub fn new_product(name: Str, editions: [Str], per_core: PerCore? = none) -> List<Int> {
+  product = json.object().put("name", name).put("per_core", per_core)
+  id = admin().post("/products", product.finish()).int_at("id")
   List.filled_by(editions.size, rank => {
     body = json.object().put("name", editions[rank]).put("rank", rank).finish()
     admin().post("/products/{id}/editions", body).int_at("id")
@@ -63,9 +65,9 @@ pub data Company {
   cloud_owner: TestClient,
 }
 
-pub fn new_company() -> Company {
+pub fn new_company(per_core: PerCore? = none) -> Company {
   (mobile, cloud) = (new_subsidiary("Mobile"), new_subsidiary("Cloud"))
-  editions = new_product("Database", ["v1", "v2", "v3"])
+  editions = new_product("Database", ["v1", "v2", "v3"], per_core)
   Company {
     mobile,
     cloud,
@@ -78,6 +80,8 @@ pub fn new_company() -> Company {
     cloud_owner: new_account("choi", "owner", cloud),
   }
 }
+
+pub const two_to_a_unit = PerCore { cores_per_unit: 2, minimum_cores: 4 }
 
 pub type Permitted = all | only(List<Int>)
 pub Permitted is Json
@@ -104,15 +108,16 @@ pub fn Company.order(self, reference: Str, lines: [Wanted]) -> Reply {
   @purchaser.post("/orders", order_body(reference, lines))
 }
 
-data Installed is Json { system: Text, edition_id: Int }
+data Installed is Json { system: Text, edition_id: Int, cores: Int? = none }
 
 pub fn declaration(installed: [(Str, Int)]) -> Text {
   items = installed.map(((system, edition_id)) => Installed { system, edition_id })
   json.object().put("installations", items).finish()
 }
 
-pub fn install(owner: TestClient, system: Str, edition_id: Int) -> Int {
-  owner.post("/installations", declaration([(system, edition_id)])).int_at("ids.0")
+pub fn install(owner: TestClient, system: Str, edition_id: Int, cores: Int? = none) -> Int {
+  body = json.object().put("installations", [Installed { system, edition_id, cores }])
+  owner.post("/installations", body.finish()).int_at("ids.0")
 }
 
 data Held { line_id: Int }

@@ -193,7 +193,8 @@ fn evidence_of(edit tx: Tx, audit_id: Int, product_id: Int) -> List<Holding> {
     where edition.product_id = {product_id}
     """)
   tx.all<Holding>("""
-    select edition_id, subsidiary_id, kept.line_id, sum(units)::bigint as count, false as is_listed
+    select edition_id, subsidiary_id, kept.line_id, sum(kept.units)::bigint as count,
+      false as is_listed
     from {access.audit_assignments()} kept
     join {access.installations_to_count()} on installation.id = kept.installation_id
     where kept.audit_id = {audit_id} and kept.line_id = any({line_ids})
