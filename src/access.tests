@@ -34,6 +34,7 @@ test "each route admits the roles that it's for, and no others" {
       ("GET", "/installations", everyone),
       ("GET", "/installations/1", everyone),
       ("POST", "/installations", "owner"),
+      ("POST", "/installations/1/resize", "owner"),
       ("DELETE", "/installations/1", "owner"),
       ("GET", "/shortfall", office),
       ("GET", "/audits", office),
@@ -56,6 +57,7 @@ test "each route admits the roles that it's for, and no others" {
 fn with_catalog(scene_steps: fn()) {
   with_server(() => {
     _ = scene.new_product("Database", ["v1", "v2"])
+    _ = scene.new_product("By the core", ["v1"], scene.two_to_a_unit)
     _ = scene.new_account("park", "purchaser")
       .post("/orders", scene.order_body("PO-1", [Wanted { edition_id: 1, quantity: 1_000 }]))
     scene_steps()
@@ -65,6 +67,7 @@ fn with_catalog(scene_steps: fn()) {
 fn set_up_subsidiary(name: Str) -> Customer {
   owner = scene.new_account(name, "owner", scene.new_subsidiary(name))
   for system in ["{name} web", "{name} mail"] { _ = install(owner, system, 1) }
+  _ = scene.resize(owner, install(owner, "{name} db", 3, 4), 8)
   _ = owner.get("/installations?after={owner.get("/installations?limit=1").text_at("next")}")
 
   (purchaser, auditor) =
@@ -124,6 +127,7 @@ test "an owner can't tell what another subsidiary has declared, or whether it's 
     )
     _ = it.signed_audit()
     _ = it.mobile_owner.post("/installations", declaration([("payroll", it.v1)]))
+    _ = scene.resize(it.mobile_owner, 5, 8)
     worlds.also_get(filtered_lists())
   })
 }
@@ -139,6 +143,7 @@ test "an owner can't tell that another subsidiary has retired an installation" {
     )
     _ = it.signed_audit()
     _ = it.mobile_owner.delete("/installations/3")
+    _ = scene.resize(it.mobile_owner, 3, 8)
     worlds.also_get(filtered_lists())
   })
 }

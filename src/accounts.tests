@@ -124,6 +124,8 @@ test "no route makes a change for a token that ended while the request was being
     _ = new_account("ann", "admin")
     _ = it.order("PO-1", [scene.Wanted { edition_id: it.v1 }])
     _ = scene.install(it.mobile_owner, "a", it.v1)
+    by_core = scene.new_product("By the core", ["v1"], scene.two_to_a_unit)[0]
+    _ = scene.install(it.mobile_owner, "a", by_core, 4)
     _ = (it.draft_audit(), it.draft_audit())
 
     (purchaser, auditor, owner, ann) = (2, 3, 4, 6)
@@ -138,6 +140,7 @@ test "no route makes a change for a token that ended while the request was being
       (auditor, "POST", "/audits/1/sign", `{}`),
       (auditor, "DELETE", "/audits/2", `{}`),
       (owner, "POST", "/installations", scene.declaration([("b", it.v1)])),
+      (owner, "POST", "/installations/2/resize", `{"cores":8}`),
       (owner, "DELETE", "/installations/1", `{}`),
       (purchaser, "POST", "/orders", scene.order_body("PO-2", [scene.Wanted { edition_id: 1 }])),
       (purchaser, "POST", "/orders/1/void", `{}`),

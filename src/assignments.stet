@@ -254,3 +254,45 @@ pub fn release(turn: Turn, edit tx: Tx, line_ids: [Int]) {
   )
   add_missing(turn, edit tx, parts)
 }
+
+// ## Resizing
+
+// The installation keeps as many of its units as it still needs, and is missing the rest.
+pub fn resize(turn: Turn, edit tx: Tx, product_id: Int, installation_id: Int, units: Count) {
+  parts = tx.execute_all<Part>(
+    "delete from {access.assignable(turn)} where installation_id = {installation_id} returning *"
+  )
+  Part { edition_id, subsidiary_id, .. } = parts.first() else panic("each needs a unit")
+  whole = Part { installation_id, edition_id, subsidiary_id, units }
+  held = parts.filter(part => part.line_id is not none)
+  lacking = units - held.sum(part => Int(part.units))
+  if lacking < 0 {
+    return save(turn, edit tx, shrunk(turn, edit tx, product_id, whole, held))
+  }
+
+  save(turn, edit tx, if lacking > 0 { held + [Part { ..whole, units: lacking }] } else { held })
+}
+
+// Which of its `held` units an installation keeps, now that it only needs `needed`. It frees those
+// that others can use, so that no third installation has to move for them.
+fn shrunk(turn: Turn, edit tx: Tx, product_id: Int, needed: Part, held: [Part]) -> List<Part> {
+  units_by_line = Map.of(held, part => (part.line_id, part.units))
+  supplies = licenses.supplies(licenses.of_product(edit tx, product_id))
+    .filter_map(supply => supply.with_units(try units_by_line.get(supply.line_id)))
+
+  others = read_stored(turn, edit tx, product_id)
+  var demands: List<Demand> = [
+    Demand {
+      edition_id: needed.edition_id,
+      subsidiary_id: needed.subsidiary_id,
+      count: needed.units,
+    },
+  ]
+  for at, demand in others.demands {
+    demands.push(demand.with_count(others.spreads[at].get(none) else continue))
+  }
+
+  oldest = matching.cover(demands[..1], supplies, [])
+  kept = matching.cover(demands, supplies, oldest).filter(it => it.demand == 0 and it.count > 0)
+  kept.map(share => Part { ..needed, line_id: supplies[share.supply].line_id, units: share.count })
+}

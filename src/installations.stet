@@ -1,4 +1,5 @@
-// System owners declare what's installed at their subsidiary, and retire what has been removed.
+// System owners declare what's installed at their subsidiary, say when its cores change, and retire
+// what has been removed.
 import error
 import json { Json }
 import sql { Row }
@@ -17,6 +18,7 @@ pub fn add_routes(edit router: http.Router<Bearer>) {
   router.query("GET /installations/:id", show_installation)
   router.with(access.turn_limits, changes => {
     changes.change("POST /installations", declare)
+    changes.change("POST /installations/:id/resize", resize)
     changes.change("DELETE /installations/:id", retire)
   })
 }
@@ -97,6 +99,26 @@ fn ids_by_place(owner: Owner, edit tx: Tx, rows: [NewRow]) -> Map<(Int, Text), I
     where refolded_key = any({keys}) and retired_at is null
     """)
   Map.of(found, each => ((each.edition_id, copy each.system_key), each.id))
+}
+
+data NewSize is Json { cores: Cores }
+
+fn resize(owner: Owner, edit tx: Tx, id: Int, new: NewSize) {
+  claim after assignments.resize(_, _, product_id, _, _) returned _ {
+    fails or any assignments.rematch(_, _, ids) returned _ { ids.has(product_id) }
+  }
+
+  installations = access.own_installations(owner)
+  edition_id = error.found(
+    tx.one<Int>("select edition_id from {installations} where id = {id} and retired_at is null")
+  )
+  terms = catalog.per_core_terms(edit tx, [edition_id])
+  units = per_core.units_needed(terms.get(edition_id), new.cores)
+  tx.must_change("update {installations} set cores = {new.cores}, units = {units} where id = {id}")
+
+  product_id = catalog.edition(edit tx, edition_id).product_id
+  assignments.resize(owner.turn, edit tx, product_id, id, units)
+  assignments.rematch(owner.turn, edit tx, [product_id])
 }
 
 // The row stays, since an audit may refer to it.

@@ -54,6 +54,7 @@ claim never uses access.assignable except [
   assignments.release,
   assignments.add_missing,
   assignments.remove,
+  assignments.resize,
 ]
 
 // A purchaser's hold on the drafts is only for making them stale.
@@ -65,7 +66,13 @@ claim never uses access.lines_to_edit except [orders.enter_order]
 claim never uses assignments.release except [orders.void_order]
 claim never uses assignments.add_missing except [installations.declare, assignments.release]
 claim never uses assignments.remove except [installations.retire]
-claim never uses access.own_installations except [installations.declare, installations.retire]
+claim never uses assignments.resize except [installations.resize]
+
+claim never uses access.own_installations except [
+  installations.declare,
+  installations.resize,
+  installations.retire,
+]
 
 spec fn is_for_office() -> Bool {
   access.Office.admit returned _

@@ -1,11 +1,12 @@
 import keys
 import sql
+import tasks
 import server/scenarios { TestClient }
 import server/test_db
 import ./database
 import ./main
 import ./scene {
-  Company, Wanted, install, new_company, refusal, test_keys, two_to_a_unit, with_server,
+  Company, Wanted, install, new_company, refusal, resize, test_keys, two_to_a_unit, with_server,
 }
 
 with scenarios, Keys, keys.KeyChecks = test_keys()
@@ -117,6 +118,138 @@ test "true-ups are closed and outdated unit by unit" {
     expect it.shortfall() == 0
     expect it.true_up(first) == "closed 0" and it.true_up(second) == "outdated 6"
     expect it.auditor.get("/audits/{first}/evidence").body == live
+  })
+}
+
+// ## Resizing
+
+test "a resized installation keeps its units and its place, and what it frees goes to others" {
+  with_server(() => {
+    it = new_company(two_to_a_unit)
+    it.buy("PO-1", 8)
+    for at, cores in [8, 8, 4] { _ = install(it.mobile_owner, "s{at}", it.v1, cores) }
+
+    expect resize(it.mobile_owner, 1, 12).status() == 204
+    expect summary(it.auditor) == ["partial -2 4x1", "same_edition 4x1", "uncovered -2"]
+    expect it.shortfall() == 4
+
+    _ = resize(it.mobile_owner, 2, 2)
+    expect summary(it.auditor) == ["same_edition 6x1", "same_edition 2x1", "uncovered -2"]
+    expect it.shortfall() == 2 and it.auditor.get("/installations/2").int_at("cores") == 2
+
+    _ = it.mobile_owner.delete("/installations/2")
+    expect it.shortfall() == 0
+  })
+}
+
+test "one that shrinks frees the units that others can use, so nothing else has to move" {
+  with_server(() => {
+    it = new_company(two_to_a_unit)
+    for reference in ["X", "Y"] { it.buy(reference, 2) }
+    _ = it.order("Z", [Wanted { edition_id: it.v1, quantity: 2, subsidiaries: :only([it.mobile]) }])
+    _ = (install(it.mobile_owner, "a", it.v1, 4), install(it.mobile_owner, "b", it.v1, 8))
+    _ = install(it.cloud_owner, "c", it.v1, 4)
+    expect summary(it.auditor) == ["same_edition 2x1", "same_edition 2x2 2x3", "uncovered -2"]
+
+    _ = resize(it.mobile_owner, 2, 4)
+    expect summary(it.auditor) == ["same_edition 2x1", "same_edition 2x3", "same_edition 2x2"]
+  })
+}
+
+test "if nobody lacks units, one that shrinks keeps those of its oldest lines" {
+  with_server(() => {
+    it = new_company(two_to_a_unit)
+    for reference in ["X", "Y", "Z"] { it.buy(reference, 2) }
+    _ = resize(it.mobile_owner, install(it.mobile_owner, "a", it.v1, 12), 6)
+    expect summary(it.auditor) == ["same_edition 2x1 1x2"]
+  })
+}
+
+test "an audit keeps the sizes that it was taken with, and its true-up is closed against those" {
+  with_server(() => {
+    it = new_company(two_to_a_unit)
+    it.buy("PO-1", 5)
+    _ = install(it.mobile_owner, "a", it.v1, 16)
+    id = it.draft_audit()
+    evidence = it.auditor.get("/audits/{id}/evidence")
+    expect ["cores", "units", "missing"].map(field => evidence.int_at("items.0.{field}"))
+      == [16, 8, 3]
+
+    _ = resize(it.mobile_owner, 1, 4)
+    expect it.sign(id).status() == 204
+    signed = it.auditor.get("/audits/{id}")
+    expect signed.int_at("installed") == 1 and signed.int_at("shortfall") == 3
+    expect it.true_up(id) == "open 3" and it.shortfall() == 0
+    expect it.auditor.get("/audits/{id}/evidence").body == evidence.body
+
+    _ = resize(it.mobile_owner, 1, 32)
+    expect it.true_up(id) == "open 3" and it.shortfall() == 11
+
+    it.buy("PO-2", 2)
+    it.buy("PO-3", 4)
+    expect it.true_up(id) == "closed 0" and it.shortfall() == 5
+    expect it.auditor.get("/audits/{id}/true-up").json_at("lines.0.closed_by")
+      == `[{"order_id":2,"reference":"PO-2","quantity":2},`
+        + `{"order_id":3,"reference":"PO-3","quantity":1}]`
+
+    _ = it.void(2)
+    expect it.true_up(id) == "closed 0"
+    expect it.auditor.get("/audits/{id}/true-up").json_at("lines.0.closed_by")
+      == `[{"order_id":3,"reference":"PO-3","quantity":3}]`
+    expect it.auditor.get("/audits/{id}/evidence").body == evidence.body
+  })
+}
+
+test "a resize is refused as retiring is, and then if it isn't per core" {
+  with_server(() => {
+    it = new_company(two_to_a_unit)
+    plain = install(it.mobile_owner, "a", scene.new_product("Q", ["q1"])[0])
+    by_core = install(it.mobile_owner, "a", it.v1, 4)
+    for body in [`{"cores":0}`, `{"cores":1025}`, `{"cores":2.5}`, `{}`] {
+      expect it.mobile_owner.post("/installations/{by_core}/resize", body).status() == 400
+    }
+
+    expect refusal(resize(it.mobile_owner, plain, 8)) == "400 not_per_core"
+    for id in [plain, by_core] {
+      for (caller, status) in [(it.cloud_owner, 404), (it.purchaser, 403)] {
+        refused = resize(caller, id, 8)
+        expect refused.status() == status
+        expect refused.body == caller.delete("/installations/{id}").body
+      }
+    }
+
+    expect it.shortfall() == 3
+    for id in [plain, by_core] {
+      expect it.mobile_owner.delete("/installations/{id}").status() == 204
+      expect resize(it.mobile_owner, id, 8).status() == 404
+    }
+  })
+}
+
+test "when owners resize and retire while an order and an audit are entered, the units add up" {
+  with_server(() => {
+    it = new_company(two_to_a_unit)
+    it.buy("PO-1", 8)
+    for system in ["a", "b"] { _ = install(it.mobile_owner, system, it.v1, 8) }
+    _ = install(it.cloud_owner, "c", it.v1, 8)
+
+    first = each(0..6)
+    statuses = tasks.map_index(6, n => match (n + first) % 6 {
+      0 => resize(it.mobile_owner, 1, 2).status()
+      1 => resize(it.cloud_owner, 3, 20).status()
+      2 => resize(it.mobile_owner, 2, 32).status()
+      3 => it.mobile_owner.delete("/installations/2").status()
+      4 => it.order("PO-2", [Wanted { edition_id: it.v1 }]).status()
+      else => it.auditor.post("/audits", scene.named("2027")).status()
+    })
+
+    // Installation 2 may be retired before it's resized.
+    for n, status in statuses {
+      expect ((n + first) % 6, status) is (0..=3, 204) | (2, 404) | (4 | 5, 201)
+    }
+
+    expect summary(it.auditor).map(shown => shown.cut(' ').0) == ["same_edition", "partial"]
+    expect it.shortfall() == 3
   })
 }
 

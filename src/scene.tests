@@ -120,6 +120,10 @@ pub fn install(owner: TestClient, system: Str, edition_id: Int, cores: Int? = no
   owner.post("/installations", body.finish()).int_at("ids.0")
 }
 
+pub fn resize(owner: TestClient, id: Int, cores: Int) -> Reply {
+  owner.post("/installations/{id}/resize", json.object().put("cores", cores).finish())
+}
+
 data Held { line_id: Int }
 data Assigned is Json { license: Held? }
 
