@@ -26,10 +26,11 @@ test "the shortfall has a line for each edition and subsidiary that lacks licens
 
 data Unit { line_id: Int, bought: Wanted }
 data Order { id: Int, line_id: Int, consumed: List<Unit> }
-data Running { id: Int, edition_id: Int, subsidiary_id: Int }
+data Running { id: Int, edition_id: Int, subsidiary_id: Int, needs: Int = 1 }
 
 data Model {
-  product_count: Int,  // Each has three editions, and they're numbered in order.
+  product_count: Int,         // Each has three editions, and they're numbered in order.
+  is_per_core: Bool = false,  // With 2 cores to a unit, and a minimum of 4.
   units: List<Unit> = [],
   running: List<Running> = [],
   orders: List<Order> = [],
@@ -44,8 +45,8 @@ fn Unit.fits(self, running: Running) -> Bool {
   is_permitted and (@bought.downgrade_ids + [@bought.edition_id]).has(running.edition_id)
 }
 
-// By Hall's theorem, it's the most by which any set of installations outnumbers the units that fit
-// one of them.
+// By Hall's theorem, it's the most by which any set of installations needs more than the units that
+// fit one of them.
 fn Model.shortfall(self) -> Int {
   @running.group_by(it => (it.edition_id - 1) / 3).values().sum(running => @shortfall_of(running))
 }
@@ -58,7 +59,7 @@ fn Model.shortfall_of(self, running: [Running]) -> Int {
       ((bits >> at) & 1) == 1
     })
 
-    chosen.size - @units.count(unit => chosen.any(it => unit.fits(it)))
+    chosen.sum(it => it.needs) - @units.count(unit => chosen.any(it => unit.fits(it)))
   })
 
   excesses.max() else 0
@@ -67,7 +68,8 @@ fn Model.shortfall_of(self, running: [Running]) -> Int {
 fn Model.buy(edit self, company: Company, edit rng: random.Rng, reference: Str) {
   edition_id = 1 + rng.below(3 * @product_count)
   oldest = edition_id - (edition_id - 1) % 3
-  var bought = Wanted { edition_id, quantity: 1 + rng.below(2) }, consumed = List<Unit>()
+  var bought = Wanted { edition_id, quantity: 1 + rng.below(if @is_per_core { 9 } else { 2 }) }
+  var consumed = List<Unit>()
   for lower in oldest..edition_id {
     if rng.below(2) == 0 { bought.downgrade_ids.push(lower) }
   }
@@ -117,10 +119,18 @@ fn Model.take_step(edit self, company: Company, edit rng: random.Rng, name: Str)
     4 if not @orders.is_empty() => @void(company, rng.below(@orders.size))
     else => {
       (edition_id, subsidiary_id) = (1 + rng.below(3 * @product_count), 1 + rng.below(2))
-      id = install(owners[subsidiary_id - 1], name, edition_id)
-      @running.push(Running { id, edition_id, subsidiary_id })
+      cores: Int? = if @is_per_core { 1 + rng.below(12) } else { none }
+      id = install(owners[subsidiary_id - 1], name, edition_id, cores)
+      @running.push(Running { id, edition_id, subsidiary_id, needs: cores.map(needs_of) else 1 })
     }
   }
+}
+
+fn needs_of(cores: Int) -> Int {
+  var units = 0
+  while 2 * units < cores or 2 * units < 4 { units += 1 }
+
+  units
 }
 
 test "after every change, each license is a real unit, and the shortfall is the model's" {
@@ -145,6 +155,121 @@ test "after every change, each license is a real unit, and the shortfall is the 
 
       // The database's own check has to accept what's right.
       if step % 5 == 4 { _ = company.signed_audit() }
+    }
+  })
+}
+
+// ## The same model, with cores
+
+data Bought { line_id: Int }
+data Grant { units: Int, license: Bought }
+data Shown is Json { id: Int, units: Int, missing: Int, basis: Text, licenses: List<Grant> }
+
+fn Shown.held(self) -> Int { @licenses.sum(grant => grant.units) }
+
+fn Shown.held_of(self, line_id: Int) -> Int {
+  @licenses.filter(grant => grant.license.line_id == line_id).sum(grant => grant.units)
+}
+
+fn evidence_of(company: Company, path: Str) -> List<Shown> {
+  json.decode<List<Shown>>(company.auditor.get("{path}?limit=200").json_at("items"))
+}
+
+fn Model.resize(edit self, company: Company, edit rng: random.Rng) {
+  edit running = @running[rng.below(@running.size)]
+  owner = [company.mobile_owner, company.cloud_owner][running.subsidiary_id - 1]
+  cores = 1 + rng.below(16)
+  expect scene.resize(owner, running.id, cores).status() == 204
+  running.needs = needs_of(cores)
+}
+
+// What's spare and what's missing, if each installation keeps what `shown` gives it. That's none if
+// some of those units are gone, or no longer needed.
+fn Model.without(take self, shown: [Shown]) -> Model? {
+  for edit running in @running {
+    item = shown.first_where(it => it.id == running.id) else continue
+    for grant in item.licenses {
+      for _ in 0..grant.units {
+        at = try @units.find_where(it => it.line_id == grant.license.line_id and it.fits(running))
+        _ = @units.remove(at)
+        running.needs -= 1
+      }
+    }
+
+    if running.needs < 0 { return none }
+  }
+
+  self
+}
+
+fn Model.check_units(self, shown: [Shown]) {
+  expect @without(shown) is not none
+  expect shown.sum(item => item.missing) == @shortfall()
+  for at, item in shown {
+    running = @running[at]
+    expect item.units == running.needs and item.held() + item.missing == running.needs
+
+    line_ids = item.licenses.map(grant => grant.license.line_id)
+    expect line_ids.is_sorted() and Set.of(line_ids).size == line_ids.size
+    is_downgraded =
+      @units.any(it => line_ids.has(it.line_id) and it.bought.edition_id != running.edition_id)
+    expect item.basis == match (item.held(), item.missing, is_downgraded) {
+      (0, _, _) => "uncovered"
+      (_, 0, true) => "downgrade"
+      (_, 0, false) => "same_edition"
+      else => "partial"
+    }
+  }
+}
+
+// `has_lost_units` is true if the change consumed or voided any.
+fn Model.check_moves(self, before: [Shown], after: [Shown], has_lost_units: Bool) {
+  unmoved_shortfall = @without(before).map(rest => rest.shortfall())
+  for at, item in after {
+    earlier = before.first_where(it => it.id == item.id)
+    had = earlier.map(it => it.held()) else 0
+    if not has_lost_units { expect item.held() >= min(had, item.units) }
+
+    if unmoved_shortfall == @shortfall() and earlier is some(was) {
+      expect was.licenses.all(grant => item.held_of(grant.license.line_id) >= grant.units)
+    }
+
+    for first, running in @running[..at] {
+      is_alike = running.edition_id == @running[at].edition_id
+        and running.subsidiary_id == @running[at].subsidiary_id
+      if is_alike and item.held() > had { expect after[first].missing == 0 }
+    }
+  }
+}
+
+test "per core, each unit is real, the fewest are missing, and none moves without need" {
+  set_time_limit(3m)
+  var rng = random.new(each(0..8)), model = Model { product_count: 1, is_per_core: true }
+  with_server(() => {
+    company = new_company(scene.two_to_a_unit)
+    var before = List<Shown>(), signed = List<(Int, List<Shown>)>()
+    for step in 0..60 {
+      units = copy model.units
+      if rng.below(3) == 0 and not model.running.is_empty() {
+        model.resize(company, edit rng)
+      } else {
+        model.take_step(company, edit rng, "step {step}")
+      }
+
+      after = evidence_of(company, "/installations")
+      model.check_units(after)
+      model.check_moves(before, after, model.units.first_items(units.size) != units)
+
+      totals = company.auditor.get("/shortfall")
+      expect totals.int_at("shortfall") == model.shortfall()
+      expect totals.int_at("installed") == after.size
+      expect totals.int_at("covered") == after.count(item => item.missing == 0)
+      if step % 10 == 9 { signed.push((company.signed_audit(), copy after)) }
+      before = after
+    }
+
+    for (id, shown) in signed {
+      expect evidence_of(company, "/audits/{id}/evidence") == shown
     }
   })
 }
