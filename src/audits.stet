@@ -14,7 +14,7 @@ import ./fields { Added, Name, Paging }
 pub fn add_routes(edit router: http.Router<Bearer>) {
   router.read("GET /audits", list_audits)
   router.query("GET /audits/:id", show_audit)
-  router.query("GET /audits/:id/evidence", list_evidence)
+  router.with(evidence.page_limits, pages => pages.query("GET /audits/:id/evidence", list_evidence))
   router.with(access.turn_limits, changes => {
     changes.change("POST /audits", take_audit)
     changes.change("POST /audits/:id/sign", sign)

@@ -84,6 +84,9 @@ data Described is Row {
   is_covered: Bool,
 }
 
+// A page may list thousands of lines, each with those that it was upgraded from.
+pub const page_limits = http.Options { cpu: 10s }
+
 pub fn page(edit tx: Tx, source: Source, filter: Filter, wanted: db.PageRequest) -> Page<Evidence> {
   var rows: sql.Rows<Described> = """
     select * from {source.installations} installed

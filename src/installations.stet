@@ -14,8 +14,11 @@ import ./fields { Name, Paging, key_of }
 import ./per_core { Cores }
 
 pub fn add_routes(edit router: http.Router<Bearer>) {
-  router.query("GET /installations", list_installations)
-  router.query("GET /installations/:id", show_installation)
+  router.with(evidence.page_limits, pages => {
+    pages.query("GET /installations", list_installations)
+    pages.query("GET /installations/:id", show_installation)
+  })
+
   router.with(access.turn_limits, changes => {
     changes.change("POST /installations", declare)
     changes.change("POST /installations/:id/resize", resize)
