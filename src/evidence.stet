@@ -112,6 +112,11 @@ pub fn page(edit tx: Tx, source: Source, filter: Filter, wanted: db.PageRequest)
 }
 
 fn Described.evidence(self, parts: [Assignment], purchases: Map<Int, Purchase>) -> Evidence {
+  // It only shows as covered if each of its units is from a line.
+  claim if result.basis is :same_edition | :downgrade {
+    parts.sum(part => if part.line_id is none { part.units } else { 0 }) == 0
+  }
+
   grants = parts.filter_map(part => @grant(try part.line_id, part.units, purchases))
   missing = parts.filter(part => part.line_id is none).sum(part => part.units)
   var shown = Evidence {

@@ -47,7 +47,8 @@ data NewRow is Row {
 data Placed is Row { id: Int, edition_id: Int, system_key: Text }
 
 fn declare(owner: Owner, edit tx: Tx, new: Declaration) -> Created<Declared> {
-  claim after Tx.insert_all returned _ { fails or assignments.rematch returned _ }
+  claim after access.own_installations(_) returned _ { fails or assignments.rematch returned _ }
+  claim after assignments.add_missing returned _ { fails or assignments.rematch returned _ }
 
   editions = catalog.editions(edit tx, new.installations.map(each => each.edition_id))
   terms = catalog.per_core_terms(edit tx, editions.map(edition => edition.id))
@@ -107,6 +108,7 @@ fn ids_by_place(owner: Owner, edit tx: Tx, rows: [NewRow]) -> Map<(Int, Text), I
 data NewSize is Json { cores: Cores }
 
 fn resize(owner: Owner, edit tx: Tx, id: Int, new: NewSize) {
+  claim after access.own_installations(_) returned _ { fails or assignments.resize returned _ }
   claim after assignments.resize(_, _, product_id, _, _) returned _ {
     fails or any assignments.rematch(_, _, ids) returned _ { ids.has(product_id) }
   }
@@ -127,6 +129,7 @@ fn resize(owner: Owner, edit tx: Tx, id: Int, new: NewSize) {
 // The row stays, since an audit may refer to it.
 fn retire(owner: Owner, edit tx: Tx, id: Int) {
   claim after access.own_installations(_) returned _ { fails or assignments.rematch returned _ }
+  claim after assignments.remove returned _ { fails or assignments.rematch returned _ }
 
   edition_id = error.found(tx.execute_one<Int>("""
     update {access.own_installations(owner)}

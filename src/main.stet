@@ -26,12 +26,13 @@ import ./true_ups
 // Nothing is written for a caller whose token hasn't been looked up again and locked.
 claim before db.Tx.execute(_, _) inside http.run_route { access.hold_token returned _ }
 claim before db.Tx.execute_one(_, _) inside http.run_route { access.hold_token returned _ }
+claim before db.Tx.execute_all(_, _) inside http.run_route { access.hold_token returned _ }
 claim before db.Tx.must_change(_, _) inside http.run_route { access.hold_token returned _ }
-claim before db.Tx.execute_and_count(_, _) inside http.run_route { access.hold_token returned _ }
 claim before db.Tx.insert_all(_, _, _, _) inside http.run_route { access.hold_token returned _ }
 
-// No route sends a write this way. The first that does has to have a claim like those.
+// No route sends a write these ways. The first that does has to have a claim like those.
 claim before db.Tx.insert(_, _, _) inside http.run_route { false }
+claim before db.Tx.execute_and_count(_, _) inside http.run_route { false }
 
 // Only purchasing enters or voids an order, and only an auditor takes or signs an audit.
 claim before access.orders_to_edit(_) inside http.run_route { access.Purchaser.admit returned _ }
