@@ -445,7 +445,7 @@ pub Migrations is db.Schema {
         select id, edition_id, subsidiary_id, line_id, 1 from installation
         where retired_at is null order by id;
         create unique index on assignment (installation_id, coalesce(line_id, 0));
-        create index on assignment (line_id);
+        create index on assignment (line_id, edition_id, subsidiary_id, installation_id);
         create index on assignment (edition_id, subsidiary_id, line_id, installation_id);
         alter table installation drop line_id;
         create index on installation (edition_id, subsidiary_id, id) where retired_at is null;
