@@ -418,14 +418,8 @@ pub Migrations is db.Schema {
     ).block_rollback(),
     db.step(
       "add_cores",
-      """
-        alter table installation
-          add cores bigint check (cores between 1 and 1024),
-          add units bigint not null default 1
-        """,
+      "alter table installation add cores bigint check (cores between 1 and 1024)",
     ),
-    db_rules.on_insert("declared_units_fit_cores", "installation", units_fit_cores),
-    db_rules.on_update("resized_units_fit_cores", "installation", units_fit_cores),
     // An installation has a row for each line that gives it units, and one with no line for those
     // that it's missing. Each repeats its edition and subsidiary, so the matching needs no join.
     db_rules.drop("units_are_used_once"),
@@ -464,35 +458,8 @@ pub Migrations is db.Schema {
             from purchase_order own where own.id = purchase_line.order_id)
         """,
     ),
-    db_rules.on_insert(
-      "unit_is_entitled",
-      "assignment",
-      """
-        (new.edition_id, new.subsidiary_id)
-          = (select edition_id, subsidiary_id from installation where id = new.installation_id)
-        and (new.line_id is null or exists (
-          select 1 from purchase_line line
-          where line.id = new.line_id
-            and (line.edition_id = new.edition_id or new.edition_id = any(line.downgrade_ids))
-            and (line.subsidiary_ids is null or new.subsidiary_id = any(line.subsidiary_ids))))
-        """,
-    ),
-    db_rules.on_update(
-      "assignment_keeps_its_place",
-      "assignment",
-      """
-        (new.installation_id, new.edition_id, new.subsidiary_id, new.line_id)
-          is not distinct from (old.installation_id, old.edition_id, old.subsidiary_id, old.line_id)
-        """,
-    ),
-    db_rules.always(
-      "units_add_up",
-      "installation",
-      """
-        (select coalesce(sum(units), 0) from assignment where installation_id = installation.id)
-        = case when retired_at is null then units else 0 end
-        """,
-    ),
+    // As db_rules, these would double the time that it takes to move many units.
+    db.step("check_units", check_units),
     db.step(
       "count_evidence_in_units",
       """
@@ -507,18 +474,9 @@ pub Migrations is db.Schema {
   ]
 }
 
-// This is part of two migrations, so never edit it.
-const units_fit_cores: Literal = """
-  exists (
-    select 1 from edition join product on product.id = edition.product_id
-    where edition.id = new.edition_id
-      and (new.cores is null) = (product.cores_per_unit is null)
-      and new.units = coalesce(
-        (greatest(new.cores, product.minimum_cores) - 1) / product.cores_per_unit + 1, 1))
-  """
-
 const check_audit: Sql = embed "check_audit.sql"
 const check_audit_units: Sql = embed "check_audit_units.sql"
 const check_closings: Sql = embed "check_closings.sql"
 const check_closings_by_key: Sql = embed "check_closings_by_key.sql"
+const check_units: Sql = embed "check_units.sql"
 const refolded: Sql = embed "refolded.sql"

@@ -20,9 +20,9 @@ test "the database refuses a unit that's used twice, consumed, void or not entit
     expect broken_by_assigning([1, 3, 0]) == "unit_is_entitled"
     expect broken_by_assigning([0, 0, 1]) == "unit_is_entitled"
     expect broken_by("update assignment set line_id = 3 where installation_id = 2")
-      == "assignment_keeps_its_place"
+      == "unit_is_entitled"
     expect broken_by("update assignment set subsidiary_id = 1 where installation_id = 3")
-      == "assignment_keeps_its_place"
+      == "unit_is_entitled"
     expect broken_by("""
       with gone as (delete from assignment where installation_id = 3 returning *)
       insert into assignment select id, installation_id, edition_id, 1, line_id, units from gone
@@ -302,15 +302,17 @@ test "the database holds an installation's units to its cores, live and in an au
     _ = (install(it.mobile_owner, "a", it.v1, 5), install(it.mobile_owner, "a", editor))
 
     for (id, cores) in [(1, some(7)), (1, some(4)), (1, none), (2, some(1))] {
-      expect broken_by("update installation set cores = {cores} where id = {id}")
-        == "resized_units_fit_cores"
+      expect broken_by("update installation set cores = {cores} where id = {id}") == "units_add_up"
     }
 
     expect broken_by("""
-      insert into installation (subsidiary_id, edition_id, system, system_key, declared_by, cores)
-      values (1, 1, 'b', 'b', 4, 2)
+      with added as (
+        insert into installation (subsidiary_id, edition_id, system, system_key, declared_by, cores)
+        values (1, 1, 'b', 'b', 4, 2) returning id)
+      insert into assignment (installation_id, edition_id, subsidiary_id, units)
+      select id, 1, 1, 1 from added
       """)
-      == "declared_units_fit_cores"
+      == "units_add_up"
     expect broken_by("update product set cores_per_unit = 4 where id = 1") == "product_is_final"
 
     // A copy of that draft has to have the same cores.

@@ -41,7 +41,6 @@ data NewRow is Row {
   system_key: Text,
   declared_by: Int,
   cores: Cores?,
-  units: Int,
 }
 
 data Placed is Row { id: Int, edition_id: Int, system_key: Text }
@@ -52,22 +51,23 @@ fn declare(owner: Owner, edit tx: Tx, new: Declaration) -> Created<Declared> {
 
   editions = catalog.editions(edit tx, new.installations.map(each => each.edition_id))
   terms = catalog.per_core_terms(edit tx, editions.map(edition => edition.id))
-  var rows = List<NewRow>()
+  var needs = List<Int>()
   for at, each in new.installations {
     units = per_core.units_needed(terms.get(each.edition_id), each.cores) catch e {
       fail error.with_field(e, "installations[{at}]")
     }
 
-    rows.push(NewRow {
-      subsidiary_id: owner.subsidiary_id,
-      edition_id: each.edition_id,
-      system: each.system,
-      system_key: key_of(each.system),
-      declared_by: owner.id,
-      cores: each.cores,
-      units,
-    })
+    needs.push(units)
   }
+
+  rows = new.installations.map(each => NewRow {
+    subsidiary_id: owner.subsidiary_id,
+    edition_id: each.edition_id,
+    system: each.system,
+    system_key: key_of(each.system),
+    declared_by: owner.id,
+    cores: each.cores,
+  })
 
   // One that was declared twice would need two licenses.
   var taken = Set.of(ids_by_place(owner, edit tx, rows).keys())
@@ -80,11 +80,10 @@ fn declare(owner: Owner, edit tx: Tx, new: Declaration) -> Created<Declared> {
 
   _ = tx.insert_all(access.own_installations(owner), rows)
   ids = ids_by_place(owner, edit tx, rows)
-  missing = rows.map(row => Part {
-    installation_id: ids.get((row.edition_id, row.system_key)) else panic("it was just added"),
-    edition_id: row.edition_id,
-    subsidiary_id: row.subsidiary_id,
-    units: row.units,
+  missing = List.filled_by(rows.size, at => {
+    NewRow { edition_id, subsidiary_id, system_key, .. } = rows[at]
+    installation_id = ids.get((edition_id, system_key)) else panic("it was just added")
+    Part { installation_id, edition_id, subsidiary_id, units: needs[at] }
   })
 
   assignments.add_missing(owner.turn, edit tx, missing)
@@ -119,7 +118,7 @@ fn resize(owner: Owner, edit tx: Tx, id: Int, new: NewSize) {
   )
   terms = catalog.per_core_terms(edit tx, [edition_id])
   units = per_core.units_needed(terms.get(edition_id), new.cores)
-  tx.must_change("update {installations} set cores = {new.cores}, units = {units} where id = {id}")
+  tx.must_change("update {installations} set cores = {new.cores} where id = {id}")
 
   product_id = catalog.edition(edit tx, edition_id).product_id
   assignments.resize(owner.turn, edit tx, product_id, id, units)

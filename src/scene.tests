@@ -141,11 +141,13 @@ pub fn broken_by(statement: sql.Statement) -> Text? {
   with db.Pool = db.new_pool(), db.Db = test_db.of_scene() {
     db.transaction(tx => tx.execute(statement)) catch e {
       return match e.code[..] {
-        // These are from check_audit.sql and check_closings.sql.
+        // These are from check_audit.sql, check_closings.sql and check_units.sql.
         "P0101" => "audit_is_of_everything"
         "P0102" => "signed_audit_adds_up"
         "P0103" => "signed_shortfall_is_smallest"
         "P0104" => "closing_is_within_purchase"
+        "P0105" => "units_add_up"
+        "P0106" => "unit_is_entitled"
         else => "{e}".trim_prefix("it broke the rule ")
       }
     }
