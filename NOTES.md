@@ -9,11 +9,11 @@ None.
 3. An installation is only covered by a license for its edition, or one with the right to downgrade
    to it, that its subsidiary is permitted to use.
 4. We're never told to buy more than we have to: no other assignment leaves fewer units missing.
-5. A signed audit's evidence, including its cores, never changes, whatever is bought, declared,
-   resized or retired later.
+5. A signed audit's evidence, including its cores and subsidiaries, never changes, whatever is bought,
+   declared, resized, moved or retired later.
 6. A true-up line is only closed by purchases that cover it, and never by more than it asked for.
-7. Only purchasing enters orders, only auditors sign, and a system owner sees no other subsidiary's
-   installations.
+7. Only purchasing enters orders, only auditors sign, only an admin moves an installation, and a
+   system owner sees no other subsidiary's installations.
 8. Buying exactly what a true-up shows as outstanding closes it, unless an order that was in force
    at the audit has since been voided.
 9. An order never closes more units of a true-up than it bought, and one that can cover none of the
@@ -23,6 +23,10 @@ None.
     lines again, in any sequence, closes none of its true-up.
 12. An outdated line's `outstanding` never falls.
 13. An installation only shows as covered when it has every unit that it needs. It never has more.
+14. A move never adds or removes an installation, or changes how many units one needs.
+15. A system has each edition once at its subsidiary. Stored names that have only come to match since
+    they were declared all stay, as README.md says.
+16. A move that's refused changes nothing.
 
 ## Other rules
 Accounts
@@ -46,9 +50,10 @@ Rights
 Installations
 - The shortfall is counted in units, and not in won. It's the fewest that can be missing, even if
   that leaves installations partly covered.
-- A system has each edition once at its subsidiary. Give a second instance a system name of its own.
+- A second instance of an edition on one system needs a system name of its own.
 - Any owner at a subsidiary may retire or resize its installations.
-- No unit moves unless rearranging covers more units, or it's consumed, voided or freed.
+- No unit moves unless rearranging covers more units or keeps a moved installation's, or it's
+  consumed, voided or freed.
 - Among installations of one edition at one subsidiary, each further unit goes to the earliest
   declared that lacks any. Where different ones compete for a unit, which goes without isn't
   specified.
@@ -58,19 +63,27 @@ Installations
   still needs. Growing never leaves another with fewer.
 - One that shrinks gives up the units that others can use, and otherwise those of its newest lines.
 - A resize whose `cores` is out of range gets 400 before its installation is looked for.
+- A moved installation keeps its id, its declaration and its place among the earliest declared. It
+  keeps each unit whose line permits its new subsidiary, and gives up the others.
+- What it gives up is replaced, from spare units or by rearranging, before any installation that was
+  waiting gets a unit, even an earlier one. A move never leaves another installation with fewer.
+- A move is refused for its role (403), a body that can't be read (400), an unknown or retired
+  installation (404), an unknown subsidiary (400) and a name that's taken there (409), in that order.
+  One to where the installation already is changes nothing.
 - Names and references can't be changed. README.md says when two are the same.
 - A name with a character that can't be seen, such as a zero-width space, is refused.
 
 Audits and true-ups
-- An audit covers the whole company, as it was when the draft was taken. Later declarations, resizes
-  and retirements don't stop it from being signed, but entering or voiding any order does.
-- A true-up is closed against the sizes in its audit. The rules below hold unit by unit, so "an
-  installation" there is each unit that a per-core one needs.
+- An audit covers the whole company, as it was when the draft was taken. Later declarations, resizes,
+  moves and retirements don't stop it from being signed, but entering or voiding any order does.
+- A true-up is closed against the sizes and subsidiaries in its audit. The rules below hold unit by
+  unit, so "an installation" there is each unit that a per-core one needs.
 - A signed audit is a frozen copy. It doesn't pin the live assignments, which go on being
   rearranged.
-- A true-up asks for the installed edition, for the subsidiary that has it.
-- Only orders entered after the audit close its lines. Retiring or resizing an installation closes
-  nothing.
+- A true-up asks for the installed edition, for the subsidiary that had it in the audit. If it has
+  moved since, a purchase for just that subsidiary closes the line, and leaves it uncovered today.
+- Only orders entered after the audit close its lines. Retiring, resizing or moving an installation
+  closes nothing.
 - The service decides what an order closes, from the rights that were bought.
 - An order closes what its own units let the audit's installations newly cover, directly or by
   freeing another unit. They go first to installations that the void of an order from before the
