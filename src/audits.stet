@@ -57,11 +57,12 @@ fn list_evidence(
   kept = access.audit_assignments().where("audit_id = {audit.id}")
   source = evidence.Source {
     installations: """
-      select installation_id as id, system, edition_id, subsidiary_id, declared_by, declared_at,
-        audited.cores, is_covered
+      select installation_id as id, system, edition_id, audited.subsidiary_id, declared_by,
+        declared_at, audited.cores, is_covered
       from (
-        select installation_id, min(cores) as cores, bool_and(line_id is not null) as is_covered
-        from {kept} group by installation_id) audited
+        select installation_id, subsidiary_id, min(cores) as cores,
+          bool_and(line_id is not null) as is_covered
+        from {kept} group by installation_id, subsidiary_id) audited
       join {access.all_installations(caller)} on installation.id = audited.installation_id
       """,
     assignments: "select * from {kept}",
@@ -86,8 +87,9 @@ fn take_audit(auditor: Auditor, edit tx: Tx, new: NewAudit) -> Created<Added> {
     """))
   tx.execute("""
     insert into {access.audit_assignments_to_edit(auditor)}
-      (audit_id, installation_id, cores, line_id, units)
-    select {added.id}, installation_id, cores, line_id, assignment.units from {assignments}
+      (audit_id, installation_id, subsidiary_id, cores, line_id, units)
+    select {added.id}, installation_id, assignment.subsidiary_id, cores, line_id, assignment.units
+    from {assignments}
     join {access.installations_to_count()} on installation.id = assignment.installation_id
     order by installation_id
     """)

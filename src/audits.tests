@@ -1,6 +1,10 @@
 import keys
 import tasks
+import server/db { Schema }
 import server/scenarios { kill, start }
+import server/test_db
+import ./database
+import ./main
 import ./scene { Wanted, install, lines_in_use, new_company, refusal, test_keys, with_server }
 
 with scenarios, Keys, keys.KeyChecks = test_keys()
@@ -64,5 +68,48 @@ test "when an audit is signed and discarded at once, only one of them happens" {
     })
 
     expect statuses == [204, 409] or statuses == [404, 204]
+  })
+}
+
+// ## Data from the release before evidence had subsidiaries
+
+// A has an uncovered installation, and B has a covered one. Both audits are drafts.
+const before_subsidiaries: Sql = """
+  insert into subsidiary (name, name_key) values ('A', 'a'), ('B', 'b');
+  insert into product (name, name_key) values ('Q', 'q');
+  insert into edition (product_id, name, name_key, rank) values (1, 'q1', 'q1', 1);
+  insert into purchase_order (reference, reference_key, supplier, purchased_on, entered_by)
+    values ('Q', 'q', 'S', '2026-01-01', 1);
+  insert into purchase_line (order_id, edition_id, quantity, downgrade_ids, subsidiary_ids)
+    values (1, 1, 1, array[]::bigint[], array[2]);
+  with declared as (
+    insert into installation (subsidiary_id, edition_id, system, system_key, declared_by)
+    values (1, 1, 'a', 'a', 1), (2, 1, 'b', 'b', 1))
+  insert into assignment (installation_id, edition_id, subsidiary_id, line_id, units)
+    values (1, 1, 1, null, 1), (2, 1, 2, 1, 1);
+  with taken as (
+    insert into audit (name, installed, shortfall, taken_by, last_order_id)
+    values ('first', 2, 1, 1, 1), ('second', 2, 1, 1, 1) returning id)
+  insert into audit_assignment select taken.id, installation_id, line_id from taken, assignment;
+  insert into audit_tally (audit_id, edition_id, subsidiary_id, installed, uncovered)
+    values (1, 1, 1, 1, 1), (1, 1, 2, 1, 0), (2, 1, 1, 1, 1), (2, 1, 2, 1, 0)
+  """
+
+test "the audits that are on file keep each installation's subsidiary" {
+  inserts: [Sql] = [
+    before_subsidiaries,
+    "update audit set status = 'signed', signed_by = 1, signed_at = taken_at where id = 1",
+  ]
+  test_db.run(main.main, database.Migrations.steps[..68], inserts: inserts, () => {
+    auditor = scene.new_account("ahn", "auditor")
+    live = auditor.get("/installations")
+    expect [0, 1].map(at => live.text_at("items.{at}.subsidiary")) == ["A", "B"]
+
+    expect auditor.post("/audits/2/sign", "").status() == 204
+    for id in [1, 2] {
+      expect auditor.get("/audits/{id}/evidence").body == live.body
+    }
+
+    expect scene.broken_by("update audit_assignment set subsidiary_id = 1") == "evidence_is_final"
   })
 }

@@ -471,10 +471,24 @@ pub Migrations is db.Schema {
         """,
     ),
     db.step("check_audit_units", check_audit_units),
+    // No installation has moved yet, so each is where its audits saw it. An older build would show
+    // a moved one's new subsidiary in a signed audit, so it must not start.
+    db.step(
+      "add_evidence_subsidiary",
+      """
+        alter table audit_assignment add subsidiary_id bigint, disable trigger user;
+        update audit_assignment set subsidiary_id = installation.subsidiary_id
+        from installation where installation.id = installation_id;
+        alter table audit_assignment alter subsidiary_id set not null, enable trigger user;
+        analyze audit_assignment
+        """,
+    ).block_rollback(),
+    db.step("check_audit_subsidiaries", check_audit_subsidiaries),
   ]
 }
 
 const check_audit: Sql = embed "check_audit.sql"
+const check_audit_subsidiaries: Sql = embed "check_audit_subsidiaries.sql"
 const check_audit_units: Sql = embed "check_audit_units.sql"
 const check_closings: Sql = embed "check_closings.sql"
 const check_closings_by_key: Sql = embed "check_closings_by_key.sql"

@@ -68,8 +68,9 @@ test "the database refuses any change to a signed audit" {
     expect broken_by("update audit set name = 'another'") == "signed_audit_is_final"
     expect broken_by("delete from audit") == "signed_audit_is_kept"
     expect broken_by("update audit_assignment set line_id = null") == "evidence_is_final"
+    expect broken_by("update audit_assignment set subsidiary_id = 2") == "evidence_is_final"
     expect broken_by("delete from audit_assignment") == "evidence_goes_with_audit"
-    expect broken_by("insert into audit_assignment values (1, 2, null)")
+    expect broken_by("insert into audit_assignment values (1, 2, null, 1, null, 1)")
       == "evidence_is_added_to_draft"
     expect broken_by("update audit_tally set uncovered = 1") == "true_up_is_final"
     expect broken_by("delete from audit_tally") == "true_up_goes_with_audit"
@@ -289,8 +290,28 @@ test "the database refuses an audit that leaves something out, or doesn't add up
     expect broken_by_signing(with_extra_line) == "signed_audit_adds_up"
 
     later = install(it.mobile_owner, "b", it.v1)
-    expect is_saved("insert into audit_assignment values ({with_extra_evidence}, {later}, null)")
+    expect is_saved(
+      "insert into audit_assignment values ({with_extra_evidence}, {later}, null, 1, null, 1)"
+    )
     expect broken_by_signing(with_extra_evidence) == "signed_audit_adds_up"
+  })
+}
+
+test "the database refuses an audit that has an installation at another subsidiary" {
+  with_server(() => {
+    it = new_company()
+    _ = install(it.mobile_owner, "a", it.v1)
+    for subsidiary_id in [it.cloud, it.mobile] {
+      copying = broken_by("""
+        with added as (
+          insert into audit (name, taken_by, installed, shortfall, last_order_id)
+          values ('copy', 3, 1, 1, 0) returning id)
+        insert into audit_assignment (audit_id, installation_id, subsidiary_id)
+        select id, 1, {subsidiary_id} from added
+        """)
+      expect copying
+        == if subsidiary_id == it.mobile { none } else { some("audit_is_of_everything") }
+    }
   })
 }
 
@@ -323,13 +344,13 @@ test "the database holds an installation's units to its cores, live and in an au
         insert into audit (name, taken_by, installed, shortfall, last_order_id)
         values ('copy', 3, 2, 1, 1) returning id)
       insert into audit_assignment
-      select added.id, installation_id, line_id, units, cores - 5 + {cores}
+      select added.id, installation_id, line_id, units, cores - 5 + {cores}, subsidiary_id
       from added, audit_assignment
       """)
     expect copying == if cores == 5 { none } else { some("audit_is_of_everything") }
 
     expect broken_by("update audit_assignment set cores = 6") == "evidence_is_final"
-    expect is_saved("insert into audit_assignment values ({id}, 1, 2, 1, 5)")
+    expect is_saved("insert into audit_assignment values ({id}, 1, 2, 1, 5, 1)")
     expect broken_by_signing(id) == "signed_audit_adds_up"
   })
 }

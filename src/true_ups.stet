@@ -193,13 +193,13 @@ fn evidence_of(edit tx: Tx, audit_id: Int, product_id: Int) -> List<Holding> {
     where edition.product_id = {product_id}
     """)
   tx.all<Holding>("""
-    select edition_id, subsidiary_id, kept.line_id, sum(kept.units)::bigint as count,
+    select edition_id, kept.subsidiary_id, kept.line_id, sum(kept.units)::bigint as count,
       false as is_listed
     from {access.audit_assignments()} kept
     join {access.installations_to_count()} on installation.id = kept.installation_id
     where kept.audit_id = {audit_id} and kept.line_id = any({line_ids})
-    group by edition_id, subsidiary_id, kept.line_id
-    order by edition_id, subsidiary_id, kept.line_id
+    group by edition_id, kept.subsidiary_id, kept.line_id
+    order by edition_id, kept.subsidiary_id, kept.line_id
     """)
 }
 
