@@ -185,6 +185,21 @@ pub Owner is verbs.Caller<Bearer> {
   }
 }
 
+// An admin who is moving an installation. Unlike an admin's other changes, that takes a turn.
+pub check Mover { pub readonly turn: Turn }
+
+pub Mover is verbs.Caller<Bearer> {
+  checks = ["admin"]
+  fn admit(take by: Staff<Bearer>, _: (), edit tx: Tx) -> Mover {
+    claim if succeeds {
+      any account_of(_, _) returned account { account.role == :admin }
+    }
+
+    (_, turn) = wait_for_turn(http.caller_of_staff(by), edit tx, :admin)
+    Mover { turn }
+  }
+}
+
 // Anyone who is signed in. A system owner is limited to one subsidiary.
 pub check Viewer { limited_to: Int? }
 
@@ -290,12 +305,14 @@ pub type Installations {}
 
 Installations is tables.Shared {
   name = "installation"
-  fixed = ["subsidiary_id", "edition_id", "system", "declared_by", "declared_at"]
+  fixed = ["edition_id", "system", "declared_by", "declared_at"]
 }
 
 pub fn own_installations(owner: Owner) -> Writable<Installations, Everyone> {
   Installations.rows().restrict_to("subsidiary_id = {owner.subsidiary_id}")
 }
+
+pub fn installations_to_move(_: Mover) -> Writable<Installations, Everyone> { Installations.rows() }
 
 pub fn visible_installations(viewer: Viewer) -> Rows<Installations> {
   rows = Installations.rows().read_only()

@@ -35,6 +35,7 @@ test "each route admits the roles that it's for, and no others" {
       ("GET", "/installations/1", everyone),
       ("POST", "/installations", "owner"),
       ("POST", "/installations/1/resize", "owner"),
+      ("POST", "/installations/1/move", "admin"),
       ("DELETE", "/installations/1", "owner"),
       ("GET", "/shortfall", office),
       ("GET", "/audits", office),
@@ -65,9 +66,11 @@ fn with_catalog(scene_steps: fn()) {
 }
 
 fn set_up_subsidiary(name: Str) -> Customer {
-  owner = scene.new_account(name, "owner", scene.new_subsidiary(name))
+  subsidiary_id = scene.new_subsidiary(name)
+  owner = scene.new_account(name, "owner", subsidiary_id)
   for system in ["{name} web", "{name} mail"] { _ = install(owner, system, 1) }
   _ = scene.resize(owner, install(owner, "{name} db", 3, 4), 8)
+  _ = scene.move(install(owner, "{name} moved", 1), subsidiary_id)
   _ = owner.get("/installations?after={owner.get("/installations?limit=1").text_at("next")}")
 
   (purchaser, auditor) =
@@ -79,13 +82,16 @@ fn set_up_subsidiary(name: Str) -> Customer {
   Customer {
     people: [copy owner],
     staff: [scene.new_account("{name} admin", "admin"), copy auditor, copy purchaser],
-    staff_only: ["/accounts/*", "/orders/*", "/shortfall", "/audits/*"],
+    staff_only: ["/accounts/*", "/orders/*", "/installations/:id/move", "/shortfall", "/audits/*"],
     refused: [
       (copy owner, "/* except /installations/* /subsidiaries /products/* /healthz"),
       (copy owner, "POST PUT PATCH DELETE /* except /installations/*"),
       (auditor, "POST PUT PATCH DELETE /* except /audits/* /products/*"),
       (purchaser, "POST PUT PATCH DELETE /* except /orders/* /products/*"),
-      (admin(), "POST PUT PATCH DELETE /* except /accounts/* /subsidiaries /products/*"),
+      (
+        admin(),
+        "POST PUT PATCH DELETE /* except /accounts/* /subsidiaries /products/* /installations/:id/move",
+      ),
     ],
   }
 }

@@ -142,6 +142,7 @@ test "no route makes a change for a token that ended while the request was being
       (owner, "POST", "/installations", scene.declaration([("b", it.v1)])),
       (owner, "POST", "/installations/2/resize", `{"cores":8}`),
       (owner, "DELETE", "/installations/1", `{}`),
+      (ann, "POST", "/installations/2/move", `{"subsidiary_id":2}`),
       (purchaser, "POST", "/orders", scene.order_body("PO-2", [scene.Wanted { edition_id: 1 }])),
       (purchaser, "POST", "/orders/1/void", `{}`),
     ]

@@ -255,13 +255,18 @@ pub fn release(turn: Turn, edit tx: Tx, line_ids: [Int]) {
   add_missing(turn, edit tx, parts)
 }
 
+// Frees all of an installation's units, and returns what it had and was missing.
+fn take_parts(turn: Turn, edit tx: Tx, installation_id: Int) -> List<Part> {
+  tx.execute_all<Part>(
+    "delete from {access.assignable(turn)} where installation_id = {installation_id} returning *"
+  )
+}
+
 // ## Resizing
 
 // The installation keeps as many of its units as it still needs, and is missing the rest.
 pub fn resize(turn: Turn, edit tx: Tx, product_id: Int, installation_id: Int, units: Count) {
-  parts = tx.execute_all<Part>(
-    "delete from {access.assignable(turn)} where installation_id = {installation_id} returning *"
-  )
+  parts = take_parts(turn, edit tx, installation_id)
   Part { edition_id, subsidiary_id, .. } = parts.first() else panic("each needs a unit")
   whole = Part { installation_id, edition_id, subsidiary_id, units }
   held = parts.filter(part => part.line_id is not none)
@@ -295,4 +300,24 @@ fn shrunk(turn: Turn, edit tx: Tx, product_id: Int, needed: Part, held: [Part]) 
   oldest = matching.cover(demands[..1], supplies, [])
   kept = matching.cover(demands, supplies, oldest).filter(it => it.demand == 0 and it.count > 0)
   kept.map(share => Part { ..needed, line_id: supplies[share.supply].line_id, units: share.count })
+}
+
+// ## Changing subsidiary
+
+// The installation keeps the units that its new subsidiary may use, and is missing the rest.
+pub fn transfer(
+  turn: Turn,
+  edit tx: Tx,
+  product_id: Int,
+  installation_id: Int,
+  subsidiary_id: Int,
+) {
+  parts = take_parts(turn, edit tx, installation_id).map(part => Part { ..part, subsidiary_id })
+  Part { edition_id, .. } = parts.first() else panic("each needs a unit")
+  moved = Demand { edition_id, subsidiary_id, count: 0 }
+  lines = licenses.of_product(edit tx, product_id)
+  usable = Set.of(lines.filter(line => line.rights.allow(moved)).map(line => some(line.id)))
+  save(turn, edit tx, parts.map(part => {
+    Part { ..part, line_id: if usable.has(part.line_id) { part.line_id } else { none } }
+  }))
 }

@@ -484,6 +484,17 @@ pub Migrations is db.Schema {
         """,
     ).block_rollback(),
     db.step("check_audit_subsidiaries", check_audit_subsidiaries),
+    // This is declaration_is_final without the subsidiary, which evidence now has its own copy of.
+    db_rules.on_update(
+      "declaration_is_unchanged",
+      "installation",
+      """
+        old.retired_at is null
+        and (new.id, new.edition_id, new.system, new.declared_by, new.declared_at)
+          = (old.id, old.edition_id, old.system, old.declared_by, old.declared_at)
+        """,
+    ),
+    db_rules.drop("declaration_is_final"),
   ]
 }
 

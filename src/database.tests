@@ -28,6 +28,12 @@ test "the database refuses a unit that's used twice, consumed, void or not entit
       insert into assignment select id, installation_id, edition_id, 1, line_id, units from gone
       """)
       == "unit_is_entitled"
+    expect broken_by("update installation set subsidiary_id = 2") == "unit_is_entitled"
+    expect broken_by("""
+      with moved as (update installation set subsidiary_id = 2 where id = 1)
+      update assignment set subsidiary_id = 2 where installation_id = 1
+      """)
+      == "unit_is_entitled"
     expect broken_by("update purchase_order set voided_at = now() where id = 1")
       == "unit_is_used_once"
     expect broken_by("update purchase_line set quantity = 9") == "line_is_final"
@@ -96,12 +102,11 @@ test "the database refuses a change to any row that a signed audit's evidence sh
     _ = install(it.mobile_owner, "a", it.v2)
     _ = it.signed_audit()
 
-    expect broken_by("update installation set system = 'b'") == "declaration_is_final"
-    expect broken_by("update installation set edition_id = 3") == "declaration_is_final"
-    expect broken_by("update installation set subsidiary_id = 2") == "declaration_is_final"
-    expect broken_by("update installation set declared_by = 5") == "declaration_is_final"
+    expect broken_by("update installation set system = 'b'") == "declaration_is_unchanged"
+    expect broken_by("update installation set edition_id = 3") == "declaration_is_unchanged"
+    expect broken_by("update installation set declared_by = 5") == "declaration_is_unchanged"
     expect broken_by("update installation set declared_at = declared_at - interval '1 day'")
-      == "declaration_is_final"
+      == "declaration_is_unchanged"
     expect broken_by("update purchase_order set reference = 'PO-2'") == "order_is_final"
     expect broken_by("update purchase_order set supplier = 'another'") == "order_is_final"
     expect broken_by("update purchase_order set purchased_on = purchased_on - 1")
@@ -138,7 +143,8 @@ test "the database refuses a change to any row that a signed audit's evidence sh
       "with freed as (delete from assignment) update installation set retired_at = now()"
     )
     expect is_saved("update purchase_order set voided_at = now()")
-    expect broken_by("update installation set retired_at = null") == "declaration_is_final"
+    expect broken_by("update installation set retired_at = null") == "declaration_is_unchanged"
+    expect broken_by("update installation set subsidiary_id = 2") == "declaration_is_unchanged"
     expect broken_by("update purchase_order set voided_at = null") == "order_is_final"
   })
 }

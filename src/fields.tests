@@ -153,3 +153,19 @@ test "other stored names all stay too, and keep their other forms out" {
     expect scene.install(owner, "b c", 1) == 5
   })
 }
+
+test "a move compares a stored name as declaring does, at either end" {
+  scene.with_earlier_data([stored_names], () => {
+    owner = scene.new_account("min", "owner", 2)
+    for name in ["A", "b c"] {
+      expect refusal(scene.move(scene.install(owner, name, 1), 1)) == "409 already_declared"
+    }
+
+    for id in [1, 2, 3] { expect refusal(scene.move(id, 2)) == "409 already_declared" }
+
+    // The two that now match may stay together, but can't be brought together again.
+    expect scene.move(2, 1).status() == 204 and scene.move(2, 3).status() == 204
+    expect refusal(scene.move(3, 3)) == "409 already_declared"
+    expect refusal(scene.move(2, 1)) == "409 already_declared"
+  })
+}

@@ -1,12 +1,12 @@
 // System owners declare what's installed at their subsidiary, say when its cores change, and retire
-// what has been removed.
+// what has been removed. An admin moves one that changes hands to its new subsidiary.
 import error
 import json { Json }
 import sql { Row }
 import server/db { Page, Tx }
 import server/http { Created }
 import server/verbs { Verbs }
-import ./access { Bearer, Owner, Viewer }
+import ./access { Bearer, Installations, Mover, Owner, Viewer }
 import ./assignments { Part }
 import ./catalog
 import ./evidence { Evidence, Filter }
@@ -22,6 +22,7 @@ pub fn add_routes(edit router: http.Router<Bearer>) {
   router.with(access.turn_limits, changes => {
     changes.change("POST /installations", declare)
     changes.change("POST /installations/:id/resize", resize)
+    changes.change("POST /installations/:id/move", move)
     changes.change("DELETE /installations/:id", retire)
   })
 }
@@ -70,16 +71,16 @@ fn declare(owner: Owner, edit tx: Tx, new: Declaration) -> Created<Declared> {
   })
 
   // One that was declared twice would need two licenses.
-  var taken = Set.of(ids_by_place(owner, edit tx, rows).keys())
+  (own, keys) = (access.own_installations(owner), rows.map(row => copy row.system_key))
+  var taken = Set.of(ids_by_place(own.read_only(), edit tx, keys).keys())
   for at, row in rows {
     if not taken.add((row.edition_id, row.system_key)) {
-      twice = error.conflict("That system already has that edition.", code: "already_declared")
-      fail error.with_field(twice, "installations[{at}]")
+      fail error.with_field(already_declared(), "installations[{at}]")
     }
   }
 
-  _ = tx.insert_all(access.own_installations(owner), rows)
-  ids = ids_by_place(owner, edit tx, rows)
+  _ = tx.insert_all(own, rows)
+  ids = ids_by_place(own.read_only(), edit tx, keys)
   missing = List.filled_by(rows.size, at => {
     NewRow { edition_id, subsidiary_id, system_key, .. } = rows[at]
     installation_id = ids.get((edition_id, system_key)) else panic("it was just added")
@@ -91,14 +92,21 @@ fn declare(owner: Owner, edit tx: Tx, new: Declaration) -> Created<Declared> {
   Created(Declared { ids: missing.map(part => part.installation_id) })
 }
 
-// The ids of what's installed on the systems of `rows`, by edition and system.
-fn ids_by_place(owner: Owner, edit tx: Tx, rows: [NewRow]) -> Map<(Int, Text), Int> {
-  keys = rows.map(row => copy row.system_key)
+fn already_declared() -> error.Error {
+  error.conflict("That system already has that edition.", code: "already_declared")
+}
+
+// The ids of what one subsidiary has `installed` on the systems with `keys`, by edition and system.
+fn ids_by_place(
+  installed: sql.Rows<Installations>,
+  edit tx: Tx,
+  keys: [Text],
+) -> Map<(Int, Text), Int> {
   found = tx.all<Placed>("""
-    select id, edition_id, system_key from {access.own_installations(owner)}
+    select id, edition_id, system_key from {installed}
     where system_key = any({keys}) and retired_at is null
     union all
-    select id, edition_id, coalesce(refolded_key, system_key) from {access.own_installations(owner)}
+    select id, edition_id, coalesce(refolded_key, system_key) from {installed}
     where refolded_key = any({keys}) and retired_at is null
     """)
   Map.of(found, each => ((each.edition_id, copy each.system_key), each.id))
@@ -123,6 +131,34 @@ fn resize(owner: Owner, edit tx: Tx, id: Int, new: NewSize) {
   product_id = catalog.edition(edit tx, edition_id).product_id
   assignments.resize(owner.turn, edit tx, product_id, id, units)
   assignments.rematch(owner.turn, edit tx, [product_id])
+}
+
+data NewSubsidiary is Json { subsidiary_id: Int }
+data Moving is Row { subsidiary_id: Int, edition_id: Int, system_key: Text }
+
+fn move(mover: Mover, edit tx: Tx, id: Int, new: NewSubsidiary) {
+  claim after db.Tx.must_change(_, _) returned _ { fails or assignments.transfer returned _ }
+  claim after assignments.transfer(_, _, product_id, _, _) returned _ {
+    fails or any assignments.rematch(_, _, ids) returned _ { ids.has(product_id) }
+  }
+
+  installations = access.installations_to_move(mover)
+  Moving { subsidiary_id, edition_id, system_key } = error.found(tx.one<Moving>("""
+    select subsidiary_id, edition_id, coalesce(refolded_key, system_key) as system_key
+    from {installations} where id = {id} and retired_at is null
+    """))
+  catalog.check_subsidiaries(edit tx, [new.subsidiary_id])
+  if new.subsidiary_id == subsidiary_id { return }
+
+  there = installations.read_only().where("subsidiary_id = {new.subsidiary_id}")
+  if ids_by_place(there, edit tx, [system_key]).has((edition_id, system_key)) {
+    fail already_declared()
+  }
+
+  tx.must_change("update {installations} set subsidiary_id = {new.subsidiary_id} where id = {id}")
+  product_id = catalog.edition(edit tx, edition_id).product_id
+  assignments.transfer(mover.turn, edit tx, product_id, id, new.subsidiary_id)
+  assignments.rematch(mover.turn, edit tx, [product_id])
 }
 
 // The row stays, since an audit may refer to it.

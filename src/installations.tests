@@ -1,6 +1,9 @@
 import keys
 import server/scenarios
-import ./scene { declaration, new_company, refusal, test_keys, with_server }
+import ./scene {
+  Company, Wanted, admin, declaration, install, lines_in_use, new_company, refusal, test_keys,
+  with_server,
+}
 
 with scenarios, Keys, keys.KeyChecks = test_keys()
 
@@ -37,5 +40,129 @@ test "an installation is declared once, until it's retired" {
     expect it.auditor.get("/installations").int_at("items.size") == 2
     _ = it.mobile_owner.delete("/installations/2")
     expect scene.install(it.mobile_owner, "db", it.v1) == 3
+  })
+}
+
+// ## Moving
+
+data Gap is Json { subsidiary: Text, quantity: Int }
+
+// The shortfall's lines, as in "2 at Cloud".
+fn Company.gaps(self) -> List<Text> {
+  lines = json.decode<List<Gap>>(@auditor.get("/shortfall").json_at("lines"))
+  lines.map(line => "{line.quantity} at {line.subsidiary}")
+}
+
+fn Company.evidence(self, id: Int) -> Text { @auditor.get("/installations/{id}").body }
+
+test "a moved installation keeps its license, and belongs to its new subsidiary's owners" {
+  with_server(() => {
+    it = new_company()
+    _ = it.order("PO-1", [Wanted { edition_id: it.v1 }])
+    (s1, s2) = (install(it.mobile_owner, "s1", it.v1), install(it.cloud_owner, "s2", it.v1))
+    before = it.evidence(s1)
+
+    expect scene.move(s1, it.cloud).status() == 204
+    expect it.evidence(s1)
+      == before.replace(`_id":1,"subsidiary":"Mobile"`, `_id":2,"subsidiary":"Cloud"`)
+    expect it.cloud_owner.get("/installations/{s1}").body == it.evidence(s1)
+    expect it.cloud_owner.get("/installations/{s2}").text_at("basis") == "uncovered"
+    expect lines_in_use(it.cloud_owner) == [1, none] and lines_in_use(it.mobile_owner) == []
+    expect it.mobile_owner.get("/installations/{s1}").status() == 404
+    expect it.mobile_owner.delete("/installations/{s1}").status() == 404
+
+    expect it.cloud_owner.delete("/installations/{s1}").status() == 204
+    expect lines_in_use(it.cloud_owner) == [1]
+  })
+}
+
+test "a moved installation keeps its place, and counts in its new subsidiary's shortfall" {
+  with_server(() => {
+    it = new_company()
+    (s1, s2) = (install(it.mobile_owner, "s1", it.v1), install(it.cloud_owner, "s2", it.v1))
+    _ = scene.move(s1, it.cloud)
+    expect it.auditor.get("/shortfall").int_at("installed") == 2 and it.gaps() == ["2 at Cloud"]
+
+    _ = it.order("PO-1", [Wanted { edition_id: it.v1 }])
+    expect lines_in_use(it.auditor) == [1, none]
+    _ = scene.move(s2, it.mobile)
+    expect it.gaps() == ["1 at Mobile"]
+    _ = scene.move(s2, it.cloud)
+    expect it.gaps() == ["1 at Cloud"]
+  })
+}
+
+test "a moved installation has the rights of its new subsidiary, and not of its old one" {
+  with_server(() => {
+    it = new_company()
+    _ = it.order("PO-1", [Wanted { edition_id: it.v1, subsidiaries: :only([it.cloud]) }])
+    s1 = install(it.mobile_owner, "s1", it.v1)
+    expect it.auditor.get("/installations/{s1}").text_at("basis") == "uncovered"
+
+    _ = scene.move(s1, it.cloud)
+    expect it.auditor.get("/installations/{s1}").text_at("basis") == "same_edition"
+    expect it.auditor.get("/shortfall").int_at("shortfall") == 0
+    expect it.auditor.get("/orders/1").int_at("lines.0.assigned") == 1
+
+    _ = install(it.cloud_owner, "s2", it.v1)
+    _ = scene.move(s1, it.mobile)
+    expect lines_in_use(it.auditor) == [none, 1] and it.gaps() == ["1 at Mobile"]
+  })
+}
+
+test "a per-core installation moves with its cores and its units" {
+  with_server(() => {
+    it = new_company(scene.two_to_a_unit)
+    _ = it.order("PO-1", [Wanted { edition_id: it.v1, quantity: 5 }])
+    id = install(it.mobile_owner, "db", it.v1, 16)
+
+    _ = scene.move(id, it.cloud)
+    shown = it.cloud_owner.get("/installations/{id}")
+    expect shown.text_at("basis") == "partial" and it.gaps() == ["3 at Cloud"]
+    expect ["cores", "units", "missing"].map(field => shown.int_at(field)) == [16, 8, 3]
+
+    expect scene.resize(it.mobile_owner, id, 10).status() == 404
+    expect scene.resize(it.cloud_owner, id, 10).status() == 204
+    expect it.cloud_owner.get("/installations/{id}").text_at("basis") == "same_edition"
+  })
+}
+
+test "an installation can't move to where its system already has that edition" {
+  with_server(() => {
+    it = new_company()
+    (id, twin) = (install(it.mobile_owner, "db-01", it.v1), install(it.cloud_owner, "DB-01", it.v1))
+    _ = install(it.cloud_owner, "db-01", it.v2)
+    before = it.auditor.get("/installations").body
+    expect refusal(scene.move(id, it.cloud)) == "409 already_declared"
+    expect it.auditor.get("/installations").body == before
+
+    _ = it.cloud_owner.delete("/installations/{twin}")
+    expect scene.move(id, it.cloud).status() == 204
+    again = declaration([("db-01", it.v1)])
+    expect it.mobile_owner.post("/installations", again).status() == 201
+    expect refusal(it.cloud_owner.post("/installations", again)) == "409 already_declared"
+  })
+}
+
+test "a move is refused for its role, then its installation, and then its subsidiary" {
+  with_server(() => {
+    it = new_company()
+    id = install(it.mobile_owner, "s1", it.v1)
+    before = it.evidence(id)
+    for caller in [it.mobile_owner, it.cloud_owner, it.purchaser, it.auditor] {
+      expect scene.move(id, it.cloud, caller).status() == 403
+      expect scene.move(999, 999, caller).status() == 403
+    }
+
+    expect admin().post("/installations/{id}/move", `{}`).status() == 400
+    expect scene.move(999, 999).status() == 404
+    expect refusal(scene.move(id, 999)) == "400 unknown_subsidiary"
+    expect scene.move(id, it.mobile).status() == 204
+    expect it.evidence(id) == before
+
+    _ = it.mobile_owner.delete("/installations/{id}")
+    for subsidiary_id in [it.mobile, it.cloud, 999] {
+      expect scene.move(id, subsidiary_id).status() == 404
+    }
   })
 }

@@ -39,6 +39,9 @@ claim before access.orders_to_edit(_) inside http.run_route { access.Purchaser.a
 claim before access.lines_to_edit(_) inside http.run_route { access.Purchaser.admit returned _ }
 claim before access.audits_to_edit(_) inside http.run_route { access.Auditor.admit returned _ }
 
+// Only an admin moves an installation.
+claim before access.installations_to_move(_) inside http.run_route { access.Mover.admit returned _ }
+
 // Only the office reads what's installed across the company, or an audit of it.
 claim before access.all_installations(_) inside http.run_route { is_for_office() }
 claim before access.installations_to_count() inside http.run_route { is_for_office() }
@@ -56,6 +59,7 @@ claim never uses access.assignable except [
   assignments.add_missing,
   assignments.remove,
   assignments.resize,
+  assignments.transfer,
 ]
 
 // A purchaser's hold on the drafts is only for making them stale.
@@ -68,6 +72,8 @@ claim never uses assignments.release except [orders.void_order]
 claim never uses assignments.add_missing except [installations.declare, assignments.release]
 claim never uses assignments.remove except [installations.retire]
 claim never uses assignments.resize except [installations.resize]
+claim never uses assignments.transfer except [installations.move]
+claim never uses access.installations_to_move except [installations.move]
 
 claim never uses access.own_installations except [
   installations.declare,

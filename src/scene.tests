@@ -124,6 +124,11 @@ pub fn resize(owner: TestClient, id: Int, cores: Int) -> Reply {
   owner.post("/installations/{id}/resize", json.object().put("cores", cores).finish())
 }
 
+pub fn move(id: Int, subsidiary_id: Int, by: TestClient? = none) -> Reply {
+  body = json.object().put("subsidiary_id", subsidiary_id).finish()
+  (by else admin()).post("/installations/{id}/move", body)
+}
+
 data Held { line_id: Int }
 data Assigned is Json { license: Held? }
 
