@@ -304,7 +304,9 @@ fn shrunk(turn: Turn, edit tx: Tx, product_id: Int, needed: Part, held: [Part]) 
 
 // ## Changing subsidiary
 
-// The installation keeps the units that its new subsidiary may use, and is missing the rest.
+// The installation keeps the units that its new subsidiary may use, and the others are replaced if
+// they can be. This matching leaves out what was already missing, so that nobody who was waiting
+// for a unit comes first.
 pub fn transfer(
   turn: Turn,
   edit tx: Tx,
@@ -312,12 +314,28 @@ pub fn transfer(
   installation_id: Int,
   subsidiary_id: Int,
 ) {
-  parts = take_parts(turn, edit tx, installation_id).map(part => Part { ..part, subsidiary_id })
+  parts = take_parts(turn, edit tx, installation_id)
   Part { edition_id, .. } = parts.first() else panic("each needs a unit")
-  moved = Demand { edition_id, subsidiary_id, count: 0 }
+  needed = Demand { edition_id, subsidiary_id, count: parts.sum(it => Int(it.units)) }
+  had = Map.of(parts, it => (it.line_id, Int(it.units)))
+
+  // It's a demand by itself, since an earlier installation would otherwise get its replacements.
+  others = read_stored(turn, edit tx, product_id)
+  before = Stored { demands: others.demands + [needed], spreads: others.spreads + [had] }
+
   lines = licenses.of_product(edit tx, product_id)
-  usable = Set.of(lines.filter(line => line.rights.allow(moved)).map(line => some(line.id)))
-  save(turn, edit tx, parts.map(part => {
-    Part { ..part, line_id: if usable.has(part.line_id) { part.line_id } else { none } }
+  kept = as_shares(lines, before.spreads)
+    .filter(it => lines[it.supply].rights.allow(before.demands[it.demand]))
+  wanted = as_stored(before.demands, lines, best_shares(before.without_missing(), lines, kept))
+
+  apply(turn, edit tx, others, wanted)
+  save(turn, edit tx, wanted.spreads[others.demands.size].map((line_id, units) => {
+    Part { installation_id, edition_id, subsidiary_id, units, line_id }
   }))
+}
+
+fn Stored.without_missing(self) -> List<Demand> {
+  List.filled_by(@demands.size, at => {
+    @demands[at].with_count(@demands[at].count - (@spreads[at].get(none) else 0))
+  })
 }

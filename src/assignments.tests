@@ -101,3 +101,52 @@ test "a change is refused if the database doesn't end up with the matching's ans
     expect it.auditor.get("/orders").int_at("items.size") == 0
   })
 }
+
+// ## Moving to another subsidiary
+
+test "a moved installation takes no unit from another, whichever was declared first" {
+  with_server(() => {
+    it = new_company()
+    _ = install(it.cloud_owner, "early", it.v1)
+    _ = it.order("PO-1", [Wanted { edition_id: it.v1, subsidiaries: :only([it.mobile]) }])
+    _ = install(it.mobile_owner, "late", it.v1)
+
+    _ = scene.move(1, it.mobile)
+    expect lines_in_use(it.auditor) == [none, 1]
+  })
+}
+
+test "a moved installation keeps its unit, even if an earlier one is waiting where it arrives" {
+  with_server(() => {
+    it = new_company()
+    media = scene.new_subsidiary("Media")
+    _ = (install(it.cloud_owner, "early", it.v1), install(it.mobile_owner, "late", it.v1))
+    _ = scene.move(1, media)
+    _ = it.order("PO-1", [Wanted { edition_id: it.v1, subsidiaries: :only([it.mobile, it.cloud]) }])
+    _ = scene.move(1, it.cloud)
+
+    _ = scene.move(2, it.cloud)
+    expect lines_in_use(it.auditor) == [none, 1]
+  })
+}
+
+test "a unit that can't follow a move is replaced before any that was waiting gets one" {
+  waits_at_cloud = each(false, true)
+  with_server(() => {
+    it = new_company()
+    media = scene.new_subsidiary("Media")
+    waiting = install(it.mobile_owner, "waiting", it.v1)
+    _ = scene.move(waiting, media)
+    _ = it.order("PO-1", [
+      Wanted { edition_id: it.v1, subsidiaries: :only([it.mobile, it.cloud]) },
+      Wanted { edition_id: it.v1, subsidiaries: :only([it.mobile]) },
+    ])
+    _ = install(it.mobile_owner, "staying", it.v1)
+    leaving = install(it.mobile_owner, "leaving", it.v1)
+    _ = scene.move(waiting, if waits_at_cloud { it.cloud } else { it.mobile })
+    expect lines_in_use(it.auditor) == [none, 1, 2]
+
+    _ = scene.move(leaving, it.cloud)
+    expect lines_in_use(it.auditor) == [none, 2, 1]
+  })
+}

@@ -253,6 +253,26 @@ test "when owners resize and retire while an order and an audit are entered, the
   })
 }
 
+// ## Moving
+
+test "a move replaces as many units as it can, and any more go to the earliest declared" {
+  with_server(() => {
+    it = new_company(two_to_a_unit)
+    it.buy("X", 4)
+    _ = it.order("Y", [Wanted { edition_id: it.v1, quantity: 3, subsidiaries: :only([it.mobile]) }])
+    _ = (install(it.mobile_owner, "a", it.v1, 4), install(it.mobile_owner, "b", it.v1, 12))
+    _ = install(it.mobile_owner, "c", it.v1, 4)
+    expect summary(it.auditor) == ["same_edition 2x1", "partial -1 2x1 3x2", "uncovered -2"]
+
+    _ = scene.move(2, it.cloud)
+    expect summary(it.auditor) == ["same_edition 2x2", "partial -2 4x1", "partial -1 1x2"]
+
+    _ = it.order("Z", [Wanted { edition_id: it.v1, quantity: 2, subsidiaries: :only([it.mobile]) }])
+    _ = scene.move(2, it.mobile)
+    expect summary(it.auditor)[1] == "partial -1 4x1 1x3"
+  })
+}
+
 // ## Data from the release before cores
 
 // Q has an uncovered installation of q1, a covered one of q2 and a retired one.
