@@ -71,6 +71,32 @@ test "when an audit is signed and discarded at once, only one of them happens" {
   })
 }
 
+test "an audit keeps an installation where it was, whether that moves before or after it's signed" {
+  with_server(() => {
+    it = new_company()
+    _ = it.order("PO-1", [Wanted { edition_id: it.v1, subsidiaries: :only([it.cloud]) }])
+    _ = it.order("PO-2", [Wanted { edition_id: it.v2, subsidiaries: :only([it.mobile]) }])
+    ids = [it.v1, it.v2].map(edition_id => install(it.mobile_owner, "a", edition_id))
+    live = it.auditor.get("/installations").body
+    (signed, draft) = (it.signed_audit(), it.draft_audit())
+    true_up = it.auditor.get("/audits/{signed}/true-up").body
+
+    for id in ids { _ = scene.move(id, it.cloud) }
+    expect lines_in_use(it.auditor) == [1, none]
+    expect it.sign(draft).status() == 204
+    for id in [signed, draft] {
+      expect it.auditor.get("/audits/{id}/evidence").body == live
+      expect it.auditor.get("/audits/{id}/evidence?subsidiary_id={it.mobile}").body == live
+      expect lines_in_use(it.auditor, "/audits/{id}/evidence?subsidiary_id={it.cloud}") == []
+      expect it.auditor.get("/audits/{id}/true-up").body == true_up
+    }
+
+    later = it.signed_audit()
+    expect it.auditor.get("/audits/{later}/evidence").body == it.auditor.get("/installations").body
+    expect it.auditor.get("/audits/{later}/true-up").text_at("lines.0.subsidiary") == "Cloud"
+  })
+}
+
 // ## Data from the release before evidence had subsidiaries
 
 // A has an uncovered installation, and B has a covered one. Both audits are drafts.
@@ -95,7 +121,7 @@ const before_subsidiaries: Sql = """
     values (1, 1, 1, 1, 1), (1, 1, 2, 1, 0), (2, 1, 1, 1, 1), (2, 1, 2, 1, 0)
   """
 
-test "the audits that are on file keep each installation's subsidiary" {
+test "the audits that are on file keep each installation's subsidiary, even once it has moved" {
   inserts: [Sql] = [
     before_subsidiaries,
     "update audit set status = 'signed', signed_by = 1, signed_at = taken_at where id = 1",
@@ -105,6 +131,7 @@ test "the audits that are on file keep each installation's subsidiary" {
     live = auditor.get("/installations")
     expect [0, 1].map(at => live.text_at("items.{at}.subsidiary")) == ["A", "B"]
 
+    expect scene.move(1, 2).status() == 204 and scene.move(2, 1).status() == 204
     expect auditor.post("/audits/2/sign", "").status() == 204
     for id in [1, 2] {
       expect auditor.get("/audits/{id}/evidence").body == live.body

@@ -102,6 +102,24 @@ test "an order that races a signature either makes the audit stale or closes its
   })
 }
 
+test "a true-up is closed against the subsidiaries in its audit, wherever installations have moved" {
+  with_server(() => {
+    it = new_company()
+    _ = it.order("PO-1", [Wanted { edition_id: it.v1 }])
+    (covered, short) = (install(it.mobile_owner, "a", it.v1), install(it.mobile_owner, "b", it.v1))
+    id = it.signed_audit()
+    for moved in [covered, short] { _ = scene.move(moved, it.cloud) }
+
+    // This would free the first unit, if the audit had its installation at Cloud.
+    _ = it.order("PO-2", [Wanted { edition_id: it.v1, subsidiaries: :only([it.cloud]) }])
+    expect outstanding(it, id) == [1] and live_shortfall(it) == 0
+
+    _ = it.void(2)
+    _ = it.order("PO-3", [for_mobile(it, it.v1, 1)])
+    expect status(it, id) == "closed" and live_shortfall(it) == 1
+  })
+}
+
 // ## Upgrades after the audit
 
 data Credit { order_id: Int, quantity: Int }
@@ -554,6 +572,28 @@ test "a true-up is the same whether it's worked out from checkpoints or from the
     }
 
     shown = company.purchaser.get("/audits/1/true-up").body
+    history.void(idle)
+    expect company.purchaser.get("/audits/1/true-up").body == shown
+  })
+}
+
+test "a true-up is the same wherever its installations have moved since the audit" {
+  set_time_limit(3m)
+  seed = each(0..6)
+  with_server(() => {
+    var history = audited_history(seed)
+    company = copy history.company
+    nowhere = scene.new_subsidiary("Nowhere")
+    idle = history.enter([Wanted { edition_id: company.v1, subsidiaries: :only([nowhere]) }])
+    history.orders.retain(order => order.id != idle)
+    for _ in 0..4 { _ = history.enter(history.draw_order()) }
+
+    // The void has the later orders worked out again, from the audit's evidence.
+    shown = company.purchaser.get("/audits/1/true-up").body
+    for id in 1..=company.auditor.get("/shortfall").int_at("installed") {
+      expect scene.move(id, scene.new_subsidiary("New {id}")).status() == 204
+    }
+
     history.void(idle)
     expect company.purchaser.get("/audits/1/true-up").body == shown
   })
