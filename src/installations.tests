@@ -1,4 +1,5 @@
 import keys
+import tasks
 import server/scenarios
 import ./scene {
   Company, Wanted, admin, declaration, install, lines_in_use, new_company, refusal, test_keys,
@@ -164,5 +165,44 @@ test "a move is refused for its role, then its installation, and then its subsid
     for subsidiary_id in [it.mobile, it.cloud, 999] {
       expect scene.move(id, subsidiary_id).status() == 404
     }
+  })
+}
+
+test "when a name is moved and declared into one subsidiary at once, only one of them gets there" {
+  with_server(() => {
+    it = new_company()
+    media_owner = scene.new_account("moon", "owner", scene.new_subsidiary("Media"))
+    ids = [install(it.mobile_owner, "db", it.v1), install(media_owner, "DB", it.v1)]
+
+    first = each(0..3)
+    statuses = tasks.map_index(3, n => match ids.get((n + first) % 3) {
+      some(id) => scene.move(id, it.cloud).status()
+      none => it.cloud_owner.post("/installations", declaration([("Db", it.v1)])).status()
+    })
+
+    expect statuses.sorted() is [201 | 204, 409, 409]
+    expect it.cloud_owner.get("/installations").int_at("items.size") == 1
+  })
+}
+
+test "an owner's resize that races a move either comes first, or finds the installation gone" {
+  with_server(() => {
+    it = new_company(scene.two_to_a_unit)
+    _ = it.order("PO-1", [
+      Wanted { edition_id: it.v1, quantity: 9, subsidiaries: :only([it.mobile]) },
+    ])
+    id = install(it.mobile_owner, "db", it.v1, 8)
+
+    first = each(0..3)
+    statuses = tasks.map_index(3, n => match (n + first) % 3 {
+      0 => scene.move(id, it.cloud).status()
+      1 => scene.resize(it.mobile_owner, id, 16).status()
+      else => it.auditor.post("/audits", scene.named("2027")).status()
+    })
+
+    expect statuses.sorted() is [201, 204, 204 | 404]
+    expect it.gaps() == if statuses.has(404) { ["4 at Cloud"] } else { ["8 at Cloud"] }
+    expect it.auditor.get("/orders/1").int_at("lines.0.assigned") == 0
+    expect it.sign(1).status() == 204
   })
 }

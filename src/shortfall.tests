@@ -273,3 +273,44 @@ test "per core, each unit is real, the fewest are missing, and none moves withou
     }
   })
 }
+
+// ## The same model, with moves between subsidiaries
+
+// Moves one of the installations that were `shown`. It may only lose the units that it couldn't
+// have even if nobody were waiting, and nobody else loses any.
+fn Model.move(edit self, company: Company, edit rng: random.Rng, shown: [Shown]) {
+  at = rng.below(@running.size)
+  @running[at].subsidiary_id = 1 + rng.below(2)
+  expect scene.move(@running[at].id, @running[at].subsidiary_id).status() == 204
+
+  var nobody_waiting = copy self
+  for n, item in shown { nobody_waiting.running[n].needs = item.held() }
+  for n, item in evidence_of(company, "/installations") {
+    lost = if n == at { nobody_waiting.shortfall() } else { 0 }
+    expect item.held() >= shown[n].held() - lost
+  }
+}
+
+test "after a move, each unit is real, the fewest are missing, and none is lost to one that waited" {
+  set_time_limit(3m)
+  var rng = random.new(each(0..8)), model = Model { product_count: 1, is_per_core: true }
+  with_server(() => {
+    company = new_company(scene.two_to_a_unit)
+    var before = List<Shown>()
+    for step in 0..70 {
+      is_move = step >= 20 and rng.below(3) > 0 and not model.running.is_empty()
+      if is_move {
+        model.move(company, edit rng, before)
+      } else {
+        model.take_step(company, edit rng, "step {step}")
+      }
+
+      after = evidence_of(company, "/installations")
+      expect after.map(item => item.id) == model.running.map(running => running.id)
+      model.check_units(after)
+      if is_move { model.check_moves(before, after, has_lost_units: true) }
+      if step % 10 == 9 { _ = company.signed_audit() }
+      before = after
+    }
+  })
+}
