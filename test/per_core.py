@@ -2,7 +2,7 @@
 """Times a per-core product with 20,000 installations that need 64 units each."""
 import time
 
-from api import account, add, call, serving
+from api import ADMIN, account, add, call, serving
 
 
 def in_time(limit, token, method, path, body=None):
@@ -34,6 +34,10 @@ def declare(owner, edition_id, count, cores):
 
 def resize(id, cores):
     in_time(10, owners[0], "POST", f"/installations/{id}/resize", {"cores": cores})
+
+
+def move(id, subsidiary_id):
+    in_time(10, ADMIN, "POST", f"/installations/{id}/move", {"subsidiary_id": subsidiary_id})
 
 
 def many_installations():
@@ -69,6 +73,12 @@ def many_installations():
     resize(ids[0][1], 1)
     assert shortfall() == 897
 
+    elsewhere = add("/subsidiaries", name="분사")
+    for batch in ids[-4:]:
+        move(batch[-1], elsewhere)
+        assert call(auditor, "GET", f"/installations/{batch[-1]}")["subsidiary_id"] == elsewhere
+    assert call(auditor, "GET", f"/audits/{audit}/evidence?subsidiary_id={elsewhere}")["items"] == []
+
 
 def many_lines_on_a_page():
     """Each of a page's 12,800 units is from a line of its own."""
@@ -83,6 +93,8 @@ def many_lines_on_a_page():
     resize(ids[0], 1_024)
     resize(ids[1], 1)
     assert call(auditor, "GET", f"/installations/{ids[0]}")["missing"] == 897
+    move(ids[0], subsidiaries[1])
+    assert call(owners[1], "GET", f"/installations/{ids[0]}")["missing"] == 897
 
 
 with serving(copies=1):

@@ -7,7 +7,7 @@ import os, random
 from collections import Counter
 from concurrent.futures import ThreadPoolExecutor
 
-from api import account, add, call, product, serving
+from api import ADMIN, account, add, call, product, serving
 
 INSTALLATIONS = int(os.environ.get("INSTALLATIONS", 20_000))
 LINES = int(os.environ.get("LINES", 1_000))
@@ -119,6 +119,15 @@ def run():
     assert call(purchaser, "GET", f"/audits/{audit}/true-up")["status"] == "closed"
     assert call(auditor, "GET", "/shortfall", copy=1)["shortfall"] == 0
     assert call(auditor, "GET", "/installations?covered=false")["items"] == []
+
+    # Installations change hands through both copies, and the signed audit keeps them where they were.
+    def move(at):
+        body = {"subsidiary_id": subsidiaries[at]}
+        call(ADMIN, "POST", f"/installations/{evidence[at * len(evidence) // 20]['id']}/move", body, at % 2)
+
+    with ThreadPoolExecutor(4) as pool:
+        list(pool.map(move, range(20)))
+    assert call(auditor, "GET", "/shortfall")["installed"] == len(evidence)
     assert list(all_pages(auditor, f"/audits/{audit}/evidence")) == evidence
 
     call(auditor, "GET", f"/orders/{orders[0]}")
