@@ -55,15 +55,17 @@ fn list_evidence(
 ) -> Page<Evidence> {
   audit = find(edit tx, id)
   kept = access.audit_assignments().where("audit_id = {audit.id}")
+
+  // With a plain join, Postgres reads all of an audit for each page until it has analyzed it.
   source = evidence.Source {
     installations: """
-      select installation_id as id, system, edition_id, audited.subsidiary_id, declared_by,
-        declared_at, audited.cores, is_covered
-      from (
-        select installation_id, subsidiary_id, min(cores) as cores,
+      select id, system, edition_id, audited.subsidiary_id, declared_by, declared_at,
+        audited.cores, is_covered
+      from {access.all_installations(caller)}
+      cross join lateral (
+        select min(part.subsidiary_id) as subsidiary_id, min(part.cores) as cores,
           bool_and(line_id is not null) as is_covered
-        from {kept} group by installation_id, subsidiary_id) audited
-      join {access.all_installations(caller)} on installation.id = audited.installation_id
+        from {kept} part where installation_id = installation.id group by installation_id) audited
       """,
     assignments: "select * from {kept}",
   }

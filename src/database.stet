@@ -477,8 +477,8 @@ pub Migrations is db.Schema {
       "add_evidence_subsidiary",
       """
         alter table audit_assignment add subsidiary_id bigint, disable trigger user;
-        update audit_assignment set subsidiary_id = installation.subsidiary_id
-        from installation where installation.id = installation_id;
+        update audit_assignment
+        set subsidiary_id = (select subsidiary_id from installation where id = installation_id);
         alter table audit_assignment alter subsidiary_id set not null, enable trigger user;
         analyze audit_assignment
         """,
