@@ -1,8 +1,11 @@
+import json { Json }
 import keys
 import sim
 import tasks
 import server/scenarios
-import ./scene { Wanted, install, lines_in_use, new_company, test_keys, with_server }
+import ./scene {
+  Company, Wanted, install, install_many, lines_in_use, new_company, test_keys, with_server,
+}
 
 with scenarios, Keys, keys.KeyChecks = test_keys()
 
@@ -99,6 +102,72 @@ test "a change is refused if the database doesn't end up with the matching's ans
       """)
     expect it.order("PO-1", [Wanted { edition_id: it.v1 }]).status() == 500
     expect it.auditor.get("/orders").int_at("items.size") == 0
+  })
+}
+
+// ## Replacing the units that an upgrade or a void takes
+
+data Shown is Json { basis: Text }
+
+fn bases_at(company: Company, subsidiary_id: Int) -> List<Text> {
+  page = company.auditor.get("/installations?subsidiary_id={subsidiary_id}&limit=200")
+  json.decode<List<Shown>>(page.json_at("items")).map(item => copy item.basis)
+}
+
+test "the shortfall stays at its subsidiary through an upgrade, and through that upgrade's void" {
+  with_server(() => {
+    it = new_company()
+    _ = it.order("PO-1", [Wanted { edition_id: it.v1, quantity: 100 }])
+    install_many(it.cloud_owner, it.v1, 100)
+    install_many(it.mobile_owner, it.v1, 30)
+    short = it.auditor.get("/shortfall")
+    expect short.int_at("lines.size") == 1 and short.int_at("lines.0.quantity") == 30
+    expect short.int_at("lines.0.subsidiary_id") == it.mobile
+
+    _ = it.order("PO-2", [
+      Wanted { edition_id: it.v2, quantity: 100, downgrade_ids: [it.v1], upgrades_line_id: 1 },
+    ])
+    expect it.auditor.get("/shortfall").body == short.body
+    expect bases_at(it, it.cloud).count(basis => basis == "downgrade") == 100
+
+    expect it.void(2).status() == 204
+    expect it.auditor.get("/shortfall").body == short.body
+    expect bases_at(it, it.cloud).count(basis => basis == "same_edition") == 100
+  })
+}
+
+test "an upgrade or its void only gives a unit to another edition if its holder can't use it" {
+  with_server(() => {
+    it = new_company()
+    v4 = scene.new_v4()
+    _ = it.order("PO-1", [Wanted { edition_id: it.v2, downgrade_ids: [it.v1] }])
+    _ = (install(it.mobile_owner, "s1", it.v2), install(it.mobile_owner, "s2", it.v1))
+    _ = it.order("PO-2", [
+      Wanted { edition_id: it.v3, downgrade_ids: [it.v1, it.v2], upgrades_line_id: 1 },
+    ])
+    expect bases_at(it, it.mobile) == ["downgrade", "uncovered"]
+
+    _ = it.order("PO-3", [Wanted { edition_id: v4, downgrade_ids: [it.v1], upgrades_line_id: 2 }])
+    expect bases_at(it, it.mobile) == ["uncovered", "downgrade"]
+    expect it.void(3).status() == 204
+    expect bases_at(it, it.mobile) == ["uncovered", "downgrade"]
+  })
+}
+
+test "a void order's unit is replaced even if an earlier installation of its kind is waiting" {
+  with_server(() => {
+    it = new_company()
+    _ = (install(it.cloud_owner, "early", it.v1), install(it.mobile_owner, "late", it.v1))
+    line = Wanted { edition_id: it.v1, subsidiaries: :only([it.mobile]) }
+    _ = it.order("PO-1", [line])
+    _ = it.order("PO-2", [
+      Wanted { ..line, edition_id: it.v2, downgrade_ids: [it.v1], upgrades_line_id: 1 },
+    ])
+    _ = scene.move(1, it.mobile)
+    expect lines_in_use(it.auditor) == [none, 2]
+
+    _ = it.void(2)
+    expect lines_in_use(it.auditor) == [none, 1]
   })
 }
 

@@ -121,6 +121,21 @@ test "true-ups are closed and outdated unit by unit" {
   })
 }
 
+test "an upgrade's units are replaced in full before its order supplies any that were missing" {
+  with_server(() => {
+    it = new_company(two_to_a_unit)
+    it.buy("PO-1", 8)
+    _ = (install(it.cloud_owner, "s1", it.v1, 16), install(it.mobile_owner, "s2", it.v1, 8))
+    _ = it.order("PO-2", [
+      Wanted { edition_id: it.v2, quantity: 8, downgrade_ids: [it.v1], upgrades_line_id: 1 },
+      Wanted { edition_id: it.v1 },
+    ])
+    (s1, s2) = (it.auditor.get("/installations/1"), it.auditor.get("/installations/2"))
+    expect s1.int_at("missing") == 0
+    expect s2.text_at("basis") == "partial" and s2.int_at("missing") == 3
+  })
+}
+
 // ## Resizing
 
 test "a resized installation keeps its units and its place, and what it frees goes to others" {

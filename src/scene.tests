@@ -81,6 +81,11 @@ pub fn new_company(per_core: PerCore? = none) -> Company {
   }
 }
 
+// Gives the company's product a fourth edition.
+pub fn new_v4() -> Int {
+  admin().post("/products/1/editions", `{"name":"v4","rank":3}`).int_at("id")
+}
+
 pub const two_to_a_unit = PerCore { cores_per_unit: 2, minimum_cores: 4 }
 
 pub type Permitted = all | only(List<Int>)
@@ -118,6 +123,10 @@ pub fn declaration(installed: [(Str, Int)]) -> Text {
 pub fn install(owner: TestClient, system: Str, edition_id: Int, cores: Int? = none) -> Int {
   body = json.object().put("installations", [Installed { system, edition_id, cores }])
   owner.post("/installations", body.finish()).int_at("ids.0")
+}
+
+pub fn install_many(owner: TestClient, edition_id: Int, count: Size) {
+  for n in 0..count { _ = install(owner, "system {n}", edition_id) }
 }
 
 pub fn resize(owner: TestClient, id: Int, cores: Int) -> Reply {

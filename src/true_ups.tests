@@ -1,8 +1,10 @@
 import keys
 import random
 import tasks
-import server/scenarios { TestClient }
-import ./scene { Company, Wanted, install, is_saved, new_company, test_keys, with_server }
+import server/scenarios
+import ./scene {
+  Company, Wanted, install, install_many, is_saved, new_company, test_keys, with_server,
+}
 
 with scenarios, Keys, keys.KeyChecks = test_keys()
 
@@ -136,10 +138,6 @@ fn status(company: Company, audit_id: Int) -> Text {
 }
 
 fn live_shortfall(company: Company) -> Int { company.auditor.get("/shortfall").int_at("shortfall") }
-
-fn install_many(owner: TestClient, edition_id: Int, count: Size) {
-  for n in 0..count { _ = install(owner, "system {n}", edition_id) }
-}
 
 fn for_mobile(company: Company, edition_id: Int, quantity: Int) -> Wanted {
   Wanted { edition_id, quantity, subsidiaries: :only([company.mobile]) }
