@@ -28,11 +28,21 @@ spec fn leaves_fewest(demands: [Demand], lines: [Line], shares: [Share]) -> Bool
   }
 }
 
-fn best_shares(demands: [Demand], lines: [Line], earlier: [Share]) -> List<Share> {
-  claim is_licensed(demands, lines, result)
-  claim leaves_fewest(demands, lines, result)
+// No other assignment takes away fewer of the units that the demands `had`.
+spec fn loses_fewest(demands: [Demand], had: [Demand], lines: [Line], shares: [Share]) -> Bool {
+  every other: List<Share> {
+    if is_licensed(demands, lines, other) {
+      coverage.uncovered(had, shares, had.size) <= coverage.uncovered(had, other, had.size)
+    }
+  }
+}
 
-  matching.cover(demands, licenses.supplies(lines), earlier)
+fn best_shares(before: Stored, lines: [Line]) -> List<Share> {
+  claim is_licensed(before.demands, lines, result)
+  claim leaves_fewest(before.demands, lines, result)
+  claim loses_fewest(before.demands, before.without_missing(), lines, result)
+
+  matching.cover(before.demands, licenses.supplies(lines), as_shares(lines, before.spreads))
 }
 
 // ## Saving the answer
@@ -53,7 +63,7 @@ fn rematch_product(turn: Turn, edit tx: Tx, product_id: Int) {
       and last read_stored(_, _, stored_id) returned stored
       and read_id == product_id
       and stored_id == product_id
-      and any best_shares(_, _, _) returned shares {
+      and any best_shares(_, _) returned shares {
         is_licensed(stored.demands, lines, shares)
           and leaves_fewest(stored.demands, lines, shares)
           and is_stored(stored, lines, shares)
@@ -65,7 +75,7 @@ fn rematch_product(turn: Turn, edit tx: Tx, product_id: Int) {
 
   lines = licenses.of_product(edit tx, product_id)
   before = read_stored(turn, edit tx, product_id)
-  shares = best_shares(before.demands, lines, as_shares(lines, before.spreads))
+  shares = best_shares(before, lines)
   wanted = as_stored(before.demands, lines, shares)
   if wanted == before { return }
 
@@ -77,6 +87,17 @@ data Holding is Row { edition_id: Int, subsidiary_id: Int, line_id: Int?, count:
 
 // A product's demands, and which lines cover each of them. A spread has no entry for 0.
 data Stored { demands: List<Demand>, spreads: List<Spread> }
+
+fn Stored.without_missing(self) -> List<Demand> {
+  claim result.size == @demands.size and every at, demand in @demands {
+    result[at].kind() == demand.kind()
+      and result[at].count + (@spreads[at].get(none) else 0) == demand.count
+  }
+
+  List.filled_by(@demands.size, at => {
+    @demands[at].with_count(@demands[at].count - (@spreads[at].get(none) else 0))
+  })
+}
 
 // Each line covers as many of each demand as `shares` say, and the rest are uncovered.
 spec fn is_stored(stored: Stored, lines: [Line], shares: [Share]) -> Bool {
@@ -326,16 +347,11 @@ pub fn transfer(
   lines = licenses.of_product(edit tx, product_id)
   kept = as_shares(lines, before.spreads)
     .filter(it => lines[it.supply].rights.allow(before.demands[it.demand]))
-  wanted = as_stored(before.demands, lines, best_shares(before.without_missing(), lines, kept))
+  shares = matching.cover(before.without_missing(), licenses.supplies(lines), kept)
+  wanted = as_stored(before.demands, lines, shares)
 
   apply(turn, edit tx, others, wanted)
   save(turn, edit tx, wanted.spreads[others.demands.size].map((line_id, units) => {
     Part { installation_id, edition_id, subsidiary_id, units, line_id }
   }))
-}
-
-fn Stored.without_missing(self) -> List<Demand> {
-  List.filled_by(@demands.size, at => {
-    @demands[at].with_count(@demands[at].count - (@spreads[at].get(none) else 0))
-  })
 }

@@ -59,6 +59,12 @@ pub spec fn used_of(shares: [Share], supply: Int) -> Int {
   shares.sum(share => if share.supply == supply { Int(share.count) } else { 0 })
 }
 
+// How many installations have no unit, among the demands before `end`.
+pub spec fn uncovered(demands: [Demand], shares: [Share], end: Int) -> Int {
+  if not (0 < end <= demands.size) { return 0 }
+  uncovered(demands, shares, end - 1) + max(demands[end - 1].count - covered_of(shares, end - 1), 0)
+}
+
 // Every unit that's used is entitled to what it covers, no installation is counted twice, and no
 // line gives out more units than its upgrades have left it.
 pub spec fn is_lawful(demands: [Demand], supplies: [Supply], shares: [Share]) -> Bool {

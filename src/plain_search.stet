@@ -1,6 +1,6 @@
 // A plain search for the best assignment, which follows one chain of moves at a time. It's slow,
 // but it's proved to find one, so the matching falls back on it.
-import ./coverage { Bottleneck, Count, Demand, Share, Supply }
+import ./coverage { Bottleneck, Count, Demand, Share, Supply, uncovered }
 
 pub fn cover(demands: [Demand], supplies: [Supply], earlier: [Share]) -> List<Share> {
   claim terminates
@@ -21,12 +21,6 @@ pub fn cover(demands: [Demand], supplies: [Supply], earlier: [Share]) -> List<Sh
 
     shares = cover_more(demands, supplies, shares) else return shares
   }
-}
-
-spec fn uncovered(demands: [Demand], shares: [Share], end: Int) -> Int {
-  if not (0 < end <= demands.size) { return 0 }
-  uncovered(demands, shares, end - 1)
-    + max(demands[end - 1].count - coverage.covered_of(shares, end - 1), 0)
 }
 
 // As much of each share as the rules still allow.

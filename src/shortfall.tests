@@ -314,3 +314,43 @@ test "after a move, each unit is real, the fewest are missing, and none is lost 
     }
   })
 }
+
+// ## The same model, with many upgrades and voids
+
+// The installations only lose the units that they couldn't have even if nobody were waiting.
+fn Model.check_losses(self, before: [Shown], after: [Shown]) {
+  var nobody_waiting = copy self, lost = 0
+  for at, item in before {
+    nobody_waiting.running[at].needs = item.held()
+    lost += max(item.held() - after[at].held(), 0)
+  }
+
+  expect lost == nobody_waiting.shortfall()
+}
+
+test "an order or a void takes as few units from installations as the lines in force allow" {
+  set_time_limit(3m)
+  var rng = random.new(each(0..8)), model = Model { product_count: 1, is_per_core: true }
+  with_server(() => {
+    company = new_company(scene.two_to_a_unit)
+    for step in 0..24 { model.take_step(company, edit rng, "step {step}") }
+
+    // After a move, an installation may have units that an earlier one of its kind lacks.
+    for step in 0..40 {
+      if step % 4 == 0 {
+        model.move(company, edit rng, evidence_of(company, "/installations"))
+      }
+
+      before = evidence_of(company, "/installations")
+      if rng.below(12) < model.orders.size {
+        model.void(company, rng.below(model.orders.size))
+      } else {
+        model.buy(company, edit rng, "order {step}")
+      }
+
+      after = evidence_of(company, "/installations")
+      model.check_units(after)
+      model.check_losses(before, after)
+    }
+  })
+}
