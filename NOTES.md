@@ -27,6 +27,8 @@ None.
 15. A system has each edition once at its subsidiary. Stored names that have only come to match since
     they were declared all stay, as README.md says.
 16. A move that's refused changes nothing.
+17. An order or a void leaves no installation with fewer units, if the lines in force can give every
+    installation as many as it had.
 
 ## Other rules
 Accounts
@@ -52,13 +54,16 @@ Installations
   that leaves installations partly covered.
 - A second instance of an edition on one system needs a system name of its own.
 - Any owner at a subsidiary may retire or resize its installations.
-- No unit moves unless rearranging covers more units or keeps a moved installation's, or it's
-  consumed, voided or freed.
+- No unit moves unless it's consumed, voided or freed, or rearranging covers more units or replaces
+  one that an upgrade, a void or a move took.
+- Units that an upgrade or a void takes from installations are replaced, from any line in force,
+  directly or by rearranging, before any that was already missing is supplied. If not all can be, as
+  few as possible are lost, and which installations lose them isn't specified.
 - Among installations of one edition at one subsidiary, each further unit goes to the earliest
   declared that lacks any. Where different ones compete for a unit, which goes without isn't
   specified.
-- A unit that replaces one which an upgrade consumed or a rearrangement moved isn't a further unit.
-  It goes to an installation that gave one up, even if an earlier one lacks units.
+- A unit that replaces one which was consumed, voided or moved by a rearrangement isn't a further
+  unit. It goes to an installation that gave one up, even if an earlier one lacks units.
 - A resized installation keeps its place among the earliest declared, and as many units as it had and
   still needs. Growing never leaves another with fewer.
 - One that shrinks gives up the units that others can use, and otherwise those of its newest lines.

@@ -42,7 +42,8 @@ fn best_shares(before: Stored, lines: [Line]) -> List<Share> {
   claim leaves_fewest(before.demands, lines, result)
   claim loses_fewest(before.demands, before.without_missing(), lines, result)
 
-  matching.cover(before.demands, licenses.supplies(lines), as_shares(lines, before.spreads))
+  (supplies, earlier) = (licenses.supplies(lines), as_shares(lines, before.spreads))
+  matching.replace_and_cover(before.demands, before.without_missing(), supplies, earlier)
 }
 
 // ## Saving the answer
@@ -135,12 +136,13 @@ fn read_stored(turn: Turn, edit tx: Tx, product_id: Int) -> Stored {
   Stored { demands, spreads }
 }
 
+// Leaves out the units that are missing, and those of a line that has just been voided.
 fn as_shares(lines: [Line], spreads: [Spread]) -> List<Share> {
   var positions = Map<Int, Size>(), shares = List<Share>()
   for at, line in lines { positions[line.id] = at }
   for demand, spread in spreads {
     for line_id, count in spread {
-      supply = positions.get(line_id else continue) else panic("a line covers its own product")
+      supply = positions.get(line_id else continue) else continue
       shares.push(Share { demand, supply, count })
     }
   }
@@ -258,7 +260,7 @@ fn save(turn: Turn, edit tx: Tx, parts: [Part]) {
   )
 }
 
-// Records that these units are missing, whichever line they were from.
+// Records that these units are missing.
 pub fn add_missing(turn: Turn, edit tx: Tx, parts: [Part]) {
   save(turn, edit tx, parts.map(part => Part { ..part, line_id: none }))
 }
@@ -266,14 +268,6 @@ pub fn add_missing(turn: Turn, edit tx: Tx, parts: [Part]) {
 // Frees all of an installation's units.
 pub fn remove(turn: Turn, edit tx: Tx, installation_id: Int) {
   tx.execute("delete from {access.assignable(turn)} where installation_id = {installation_id}")
-}
-
-// Takes back the units of lines that no longer grant any rights.
-pub fn release(turn: Turn, edit tx: Tx, line_ids: [Int]) {
-  parts = tx.execute_all<Part>(
-    "delete from {access.assignable(turn)} where line_id = any({line_ids}) returning *"
-  )
-  add_missing(turn, edit tx, parts)
 }
 
 // Frees all of an installation's units, and returns what it had and was missing.

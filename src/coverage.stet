@@ -88,6 +88,27 @@ pub spec fn keeps_covered(demands: [Demand], before: [Share], after: [Share]) ->
   every at in 0..demands.size { covered_of(before, at) <= covered_of(after, at) }
 }
 
+// Each of `parts` has some of the installations of the demand in its position.
+pub fn is_part_of(parts: [Demand], demands: [Demand]) -> Bool {
+  parts.size == demands.size and every at, part in parts {
+    part.kind() == demands[at].kind() and part.count <= demands[at].count
+  }
+}
+
+// No other assignment uncovers fewer of the installations that `had` a unit.
+pub spec fn loses_fewest(
+  demands: [Demand],
+  had: [Demand],
+  supplies: [Supply],
+  shares: [Share],
+) -> Bool {
+  every other: List<Share> {
+    if is_lawful(demands, supplies, other) {
+      uncovered(had, shares, had.size) <= uncovered(had, other, had.size)
+    }
+  }
+}
+
 // ## The check
 
 pub fn Rights.allow(self, demand: Demand) -> Bool {
@@ -317,4 +338,88 @@ proof fn shares_drain_supplies(supplies: [Supply], why: Bottleneck, shares: [Sha
   claim from_exhausted(shares, why, end) >= supply_limit(supplies, why, end)
 
   if end > 0 { shares_drain_supplies(supplies, why, shares, end - 1) }
+}
+
+// ## Why replacing first loses the fewest
+
+pub proof fn replacing_first_loses_fewest(
+  demands: [Demand],
+  had: [Demand],
+  supplies: [Supply],
+  replaced: [Share],
+  shares: [Share],
+) {
+  require is_part_of(had, demands) and keeps_covered(demands, replaced, shares)
+  require is_lawful(had, supplies, replaced) and is_best(had, supplies, replaced)
+  claim loses_fewest(demands, had, supplies, shares)
+
+  // An assignment that lost fewer would beat `replaced`, once it was cut down to what was had.
+  prove every other: List<Share> {
+    if is_lawful(demands, supplies, other) {
+      uncovered(had, shares, had.size) <= uncovered(had, other, had.size)
+    }
+  } by {
+    if is_lawful(demands, supplies, other) {
+      spec rival = cut_down(other, had)
+      cut_down_is_lawful(demands, had, supplies, other)
+      prove covered(rival) <= covered(replaced)
+      losses_differ_as_totals(had, replaced, shares, rival, other, had.size)
+    }
+  }
+}
+
+// Leaves out the units that the shares give a demand beyond its count.
+spec fn cut_down(shares: [Share], demands: [Demand]) -> [Share] {
+  claim result.size <= shares.size
+
+  last = shares.last() else return []
+  before = cut_down(shares[..shares.size - 1], demands)
+  demand = demands.get(last.demand) else return before
+  room = max(demand.count - covered_of(before, last.demand), 0)
+  before + [Share { ..last, count: min(last.count, room) }]
+}
+
+proof fn cut_down_is_lawful(demands: [Demand], had: [Demand], supplies: [Supply], shares: [Share]) {
+  require is_part_of(had, demands) and is_lawful(demands, supplies, shares)
+
+  spec cut = cut_down(shares, had)
+  claim every at, demand in had {
+    covered_of(cut, at) == min(covered_of(shares, at), demand.count)
+  }
+
+  claim every at in 0..supplies.size { used_of(cut, at) <= used_of(shares, at) }
+  claim is_lawful(had, supplies, cut)
+
+  if shares.size > 0 {
+    cut_down_is_lawful(demands, had, supplies, shares[..shares.size - 1])
+  }
+}
+
+spec fn covered_before(shares: [Share], end: Int) -> Int {
+  shares.sum(share => if share.demand < end { Int(share.count) } else { 0 })
+}
+
+proof fn losses_differ_as_totals(
+  had: [Demand],
+  replaced: [Share],
+  shares: [Share],
+  rival: [Share],
+  other: [Share],
+  end: Int,
+) {
+  require 0 <= end <= had.size
+  require every at, demand in had {
+    covered_of(replaced, at) <= min(covered_of(shares, at), demand.count)
+      and covered_of(rival, at) == min(covered_of(other, at), demand.count)
+  }
+
+  claim uncovered(had, shares, end) + covered_before(replaced, end)
+    <= uncovered(had, other, end) + covered_before(rival, end)
+
+  if end > 0 {
+    losses_differ_as_totals(had, replaced, shares, rival, other, end - 1)
+    prove covered_before(rival, end) == covered_before(rival, end - 1) + covered_of(rival, end - 1)
+    prove covered_before(replaced, end)
+      == covered_before(replaced, end - 1) + covered_of(replaced, end - 1)
+  }
 }

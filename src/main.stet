@@ -55,7 +55,6 @@ claim before access.outdated() inside http.run_route { is_for_office() }
 // The exception is the matching, which returns nothing.
 claim never uses access.assignable except [
   assignments.rematch,
-  assignments.release,
   assignments.add_missing,
   assignments.remove,
   assignments.resize,
@@ -68,8 +67,7 @@ claim never uses access.drafts_to_mark except [audits.mark_drafts_stale]
 // Each of these claims that it matches again after its change. A new one has to do so too.
 claim never uses access.orders_to_edit except [orders.enter_order, orders.void_order]
 claim never uses access.lines_to_edit except [orders.enter_order]
-claim never uses assignments.release except [orders.void_order]
-claim never uses assignments.add_missing except [installations.declare, assignments.release]
+claim never uses assignments.add_missing except [installations.declare]
 claim never uses assignments.remove except [installations.retire]
 claim never uses assignments.resize except [installations.resize]
 claim never uses assignments.transfer except [installations.move]

@@ -54,7 +54,7 @@ fn most_covered(installed: [Installed], edit bought: List<Bought>) -> Int {
 
 // These tests leave out the plain search, which would make up for a wrong answer.
 fn by_flow(demands: [Demand], supplies: [Supply], earlier: [Share]) -> List<Share> {
-  checked_flow(demands, supplies, earlier) else panic("the flow failed its checks")
+  checked_flow(demands, supplies, earlier, []) else panic("the flow failed its checks")
 }
 
 fn total(shares: [Share]) -> Int { shares.sum(share => Int(share.count)) }
@@ -104,6 +104,27 @@ test "an upgrade may consume units that are in use" (
   var lines: List<Bought> = copy bought[..]
   later = by_flow(demands, bought.map(it => it.supply()), earlier)
   expect total(later) == most_covered(installed, edit lines)
+}
+
+test "a replacement makes way for one that's waiting, before an installation that kept its unit does" {
+  demands = List.filled_by(3, n => Demand { edition_id: n, subsidiary_id: 0, count: 1 })
+  wide = Bought { edition: 2, downgrades: [true, true, false], only: none, left: 2, consumed: 0 }
+  supplies = [wide.supply(), Bought { ..wide, edition: 1, left: 1 }.supply()]
+
+  // Demand 1's line is void, and demand 2 is waiting.
+  had = demands[..2] + [demands[2].with_count(0)]
+  shares = replace_and_cover(demands, had, supplies, [Share { demand: 0, supply: 0, count: 1 }])
+  expect shares.map(it => it.supply) == [0, 1, 0]
+}
+
+test "the flow passes its checks when some of what it starts from is provisional" (
+  installed: [Installed; 6],
+  bought: [Bought; 6],
+) {
+  (demands, supplies) = (installed.map(it => it.demand()), bought.map(it => it.supply()))
+  earlier = by_flow(demands[..4], supplies[..4].map(it => Supply { ..it, consumed: 0 }), [])
+  replaced = by_flow(demands[..4], supplies, earlier)
+  expect checked_flow(demands, supplies, replaced, without(replaced, earlier)) is not none
 }
 
 test "a long chain of moves frees a unit" {

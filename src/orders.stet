@@ -165,12 +165,10 @@ fn void_order(purchaser: Purchaser, edit tx: Tx, id: Int) {
     """)
 
   // This comes after the update, so that the order's own upgrades don't count.
-  lines = lines_of(edit tx, id)
-  if lines.any(line => line.consumed > 0) {
+  if lines_of(edit tx, id).any(line => line.consumed > 0) {
     fail error.conflict("Another order upgrades it. Void that first.", code: "upgraded")
   }
 
-  assignments.release(purchaser.turn, edit tx, lines.map(line => line.id))
   true_ups.mark_outdated(purchaser, edit tx, id)
   follow_change(purchaser, edit tx, id)
 }
