@@ -257,6 +257,30 @@ test "correcting an upgrade from before the audit closes nothing, and calls for 
   })
 }
 
+test "an upgrade that's entered again before it's voided leaves the true-up outdated" {
+  with_server(() => {
+    it = new_company()
+    _ = it.order("PO-1", [Wanted { edition_id: it.v1, quantity: 10 }])
+    upgrade = Wanted { edition_id: it.v2, quantity: 5, upgrades_line_id: 1 }
+    _ = it.order("PO-2", [upgrade])
+    install_many(it.mobile_owner, it.v2, 8)
+    first = it.signed_audit()
+    evidence = it.auditor.get("/audits/{first}/evidence").body
+    expect outstanding(it, first) == [3]
+
+    _ = it.order("PO-2 again", [upgrade])
+    expect status(it, first) == "closed"
+    expect it.void(2).status() == 204
+    expect status(it, first) == "outdated"
+    expect outstanding(it, first) == [0] and outdated(it, first) == [true]
+    expect credits(it, first) == [(3, 3)] and live_shortfall(it) == 3
+    expect it.auditor.get("/audits/{first}/evidence").body == evidence
+
+    second = it.signed_audit()
+    expect status(it, second) == "open" and outstanding(it, second) == [3]
+  })
+}
+
 test "correcting an order with an upgrade and a purchase closes nothing, and other products go on" {
   with_server(() => {
     it = new_company()
