@@ -262,6 +262,11 @@ fn show_true_up(_: Office, edit tx: Tx, id: Int) -> TrueUp {
 }
 
 fn signed_status(lines: [Line]) -> Status {
+  claim (result is :outdated) == any line in lines { line.outdated }
+
+  // Nobody is told that it's settled while there's something to buy, or to audit again.
+  claim (result is :closed) == every line in lines { line.outstanding == 0 and not line.outdated }
+
   if lines.all(line => line.outstanding == 0) { return :closed }
   if lines.any(line => line.outdated and line.outstanding > 0) { :outdated } else { :open }
 }

@@ -692,6 +692,39 @@ test "voiding an audit's orders and entering them again, in any sequence, closes
   })
 }
 
+test "voiding an order and entering its copy, in either sequence, never leaves a true-up closed" {
+  set_time_limit(3m)
+  (seed, is_copy_first) = (each(0..10), each(true, false))
+  with_server(() => {
+    company = new_company()
+    var history = History { company, rng: random.new(seed) }
+    _ = history.enter([Wanted { edition_id: company.v1, quantity: 18 }])
+    for _ in 0..history.rng.below(2) { _ = history.enter(history.draw_order()) }
+
+    // Line 1 has enough units for the copy's upgrades too.
+    lines = history.draw_order()
+      .map(it => Wanted { ..it, upgrades_line_id: it.upgrades_line_id.map(_ => 1) })
+    original = history.enter(lines)
+
+    // The audit is one unit short, which the copy could supply.
+    is_for_cloud = lines[0].subsidiaries == :only([company.cloud])
+    owner = if is_for_cloud { company.cloud_owner } else { company.mobile_owner }
+    var last_id = 0
+    while live_shortfall(company) == 0 {
+      last_id = install(owner, "after {last_id}", lines[0].edition_id)
+    }
+
+    expect status(company, company.signed_audit()) == "open"
+
+    if is_copy_first { _ = history.enter(lines) }
+    history.void(original)
+    if not is_copy_first { _ = history.enter(lines) }
+
+    is_upgrade = lines.any(line => line.upgrades_line_id is not none)
+    expect status(company, 1) == if is_upgrade { "outdated" } else { "open" }
+  })
+}
+
 data Shown is Json { outstanding: Int, outdated: Bool, closed_by: List<Credit> }
 
 // What the test knows of a signed audit, and the lines that its true-up last showed.
