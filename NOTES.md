@@ -19,8 +19,11 @@ None.
 9. An order never closes more units of a true-up than it bought, and one that can cover none of the
    audit's installations closes nothing.
 10. Once a token has been revoked or replaced, nothing more is saved with it.
-11. If nothing else has been entered since an audit, voiding any of its orders and entering the same
-    lines again, in any sequence, closes none of its true-up.
+11. If nothing else has been entered since an audit, voiding an order and entering its copy, in either
+    sequence, never leaves an open true-up `closed`. Copies that each follow their void close none of
+    it, however many orders are corrected. A copy that comes first counts as a purchase until the
+    void, which reopens what it closed, except for a product that the order upgraded. Those lines
+    keep their closings, and they and the true-up are `outdated`.
 12. An outdated line's `outstanding` never falls.
 13. An installation only shows as covered when it has every unit that it needs. It never has more.
 14. A move never adds or removes an installation, or changes how many units one needs.
@@ -97,8 +100,6 @@ Audits and true-ups
   has declared since may get it, and the live shortfall then shows the one that's uncovered.
 - Once an upgrade that was in force at an audit is voided, that true-up's lines for the upgrade's
   product are outdated, for good. An unsigned audit's lines show that too.
-- A copy of an order that's entered before the original is voided counts as a purchase. If that void
-  outdates the lines, they keep what the copy had closed.
 - For a void from before there were outdated lines, the times when the void and the audit were
   requested say which came first. Such a line keeps all that had closed it, even after the void.
 - Spare units may stand in for a void order's. If an order upgrades those, its upgrades first make

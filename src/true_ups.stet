@@ -267,6 +267,6 @@ fn signed_status(lines: [Line]) -> Status {
   // Nobody is told that it's settled while there's something to buy, or to audit again.
   claim (result is :closed) == every line in lines { line.outstanding == 0 and not line.outdated }
 
-  if lines.all(line => line.outstanding == 0) { return :closed }
-  if lines.any(line => line.outdated and line.outstanding > 0) { :outdated } else { :open }
+  if lines.any(line => line.outdated) { return :outdated }
+  if lines.all(line => line.outstanding == 0) { :closed } else { :open }
 }

@@ -315,8 +315,8 @@ test "an outdated line keeps what had closed it, until that order is voided" {
     expect status(it, id) == "closed" and outdated(it, id) == [false]
 
     _ = it.void(2)
-    expect status(it, id) == "closed" and outdated(it, id) == [true]
-    expect credits(it, id) == [(3, 2), (4, 3)]
+    expect status(it, id) == "outdated" and outdated(it, id) == [true]
+    expect outstanding(it, id) == [0] and credits(it, id) == [(3, 2), (4, 3)]
 
     _ = it.void(3)
     expect status(it, id) == "outdated" and outstanding(it, id) == [2]
@@ -341,7 +341,7 @@ test "voiding anything but an upgrade that was in force at the audit outdates no
   })
 }
 
-test "a void order's other products aren't outdated, and can keep the true-up open" {
+test "a void order's other products aren't outdated, and their lines can still be closed" {
   with_server(() => {
     it = new_company()
     editor = scene.new_product("Editor", ["1"])[0]
@@ -355,9 +355,9 @@ test "a void order's other products aren't outdated, and can keep the true-up op
 
     _ = it.void(2)
     expect outdated(it, id) == [true, false] and outstanding(it, id) == [0, 1]
-    expect status(it, id) == "open"
+    expect status(it, id) == "outdated"
     _ = it.order("PO-4", [Wanted { edition_id: editor, quantity: 2 }])
-    expect status(it, id) == "closed"
+    expect status(it, id) == "outdated" and outstanding(it, id) == [0, 0]
   })
 }
 
@@ -754,9 +754,9 @@ fn Watched.check(edit self, history: History) {
     expect line.outdated == is_outdated
   }
 
-  unless_closed = if is_outdated { "outdated" } else { "open" }
+  unless_outdated = if lines.all(line => line.outstanding == 0) { "closed" } else { "open" }
   expect status(history.company, @id)
-    == if lines.all(line => line.outstanding == 0) { "closed" } else { unless_closed }
+    == if is_outdated and not lines.is_empty() { "outdated" } else { unless_outdated }
   @lines = lines
 }
 
