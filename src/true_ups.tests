@@ -202,6 +202,69 @@ test "an upgrade's units go first to what their old units covered" {
   })
 }
 
+test "a unit that's upgraded again frees another for the installation that lost it, and closes nothing" {
+  (is_exchanged, keeps_right) = (each(false, true), each(false, true))
+  with_server(() => {
+    it = new_company()
+    (short, owner, other) = if is_exchanged {
+      (it.cloud, it.cloud_owner, it.mobile_owner)
+    } else {
+      (it.mobile, it.mobile_owner, it.cloud_owner)
+    }
+
+    _ = it.order("PO-1", [Wanted { edition_id: it.v1, quantity: 2 }])
+    _ = (install(owner, "s1", it.v1), install(other, "s2", it.v1), install(owner, "s3", it.v1))
+    id = it.signed_audit()
+    asked = Wanted { edition_id: it.v1, subsidiaries: :only([short]) }
+    expect listed(it) == [asked]
+
+    downgrade_ids: List<Int> = if keeps_right { [it.v1] } else { [] }
+    _ = it.order("PO-2", [Wanted { edition_id: it.v2, downgrade_ids, upgrades_line_id: 1 }])
+    _ = it.order("PO-3", [
+      Wanted { ..asked, edition_id: it.v3, downgrade_ids: [it.v1], upgrades_line_id: 2 },
+    ])
+    expect status(it, id) == "open" and outstanding(it, id) == [1] and credits(it, id) == []
+
+    _ = it.order("PO-4", [asked])
+    expect status(it, id) == "closed" and credits(it, id) == [(4, 1)] and live_shortfall(it) == 0
+  })
+}
+
+test "a unit that's upgraded again frees another for an installation of a different edition" {
+  with_server(() => {
+    it = new_company()
+    v4 = scene.new_v4()
+    _ = it.order("PO-1", [Wanted { edition_id: it.v2, quantity: 2, downgrade_ids: [it.v1] }])
+    for at, edition_id in [it.v1, it.v2, it.v1] {
+      _ = install(it.mobile_owner, "s{at}", edition_id)
+    }
+
+    id = it.signed_audit()
+    expect listed(it) == [for_mobile(it, it.v1, 1)]
+
+    _ = it.order("PO-2", [Wanted { edition_id: it.v3, upgrades_line_id: 1 }])
+    again = Wanted { edition_id: v4, downgrade_ids: [it.v1], upgrades_line_id: 2 }
+    expect it.order("PO-3", [again]).status() == 201
+    expect status(it, id) == "open" and outstanding(it, id) == [1]
+  })
+}
+
+test "what an upgrade closed stays closed when its unit is upgraded again" {
+  with_server(() => {
+    it = new_company()
+    _ = it.order("PO-1", [Wanted { edition_id: it.v1 }])
+    _ = (install(it.mobile_owner, "s1", it.v1), install(it.mobile_owner, "s2", it.v2))
+    id = it.signed_audit()
+    expect listed(it) == [for_mobile(it, it.v2, 1)]
+
+    _ = it.order("PO-2", [Wanted { edition_id: it.v2, upgrades_line_id: 1 }])
+    expect status(it, id) == "closed"
+    again = Wanted { edition_id: it.v3, downgrade_ids: [it.v1], upgrades_line_id: 2 }
+    expect it.order("PO-3", [again]).status() == 201
+    expect status(it, id) == "closed" and credits(it, id) == [(2, 1)]
+  })
+}
+
 test "later orders go first to what the void of an order from before the audit uncovers" {
   with_server(() => {
     it = new_company()
