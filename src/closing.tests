@@ -377,3 +377,55 @@ fn draw_line(edit rng: random.Rng) -> DrawnLine {
     base: if rng.below(2) == 0 { rng.below(4) } else { none },
   }
 }
+
+// ## Units that are upgraded again
+
+// An upgrade of some of `base`'s units to the next edition, with any rights.
+fn draw_upgrade(edit rng: random.Rng, base: Supply) -> Bought {
+  var upgrade = line(base.rights.edition_id + 1, [], 1 + rng.below(base.usable()), base.line_id)
+  for older in 0..upgrade.edition_id {
+    if rng.below(2) == 0 { upgrade.downgrade_ids.push(older) }
+  }
+
+  if rng.below(2) == 0 { upgrade.only = 1 + rng.below(2) }
+  upgrade
+}
+
+fn Books.newest(self) -> Supply { licenses.supplies(@lines).last() else panic("it has a line") }
+
+test "units that are upgraded again close just what they cover beyond those that they had uncovered" {
+  var rng = random.new(1)
+  for _ in 0..4_000 {
+    var books = draw_audit(edit rng).books(has_voids: false)
+    covered = books.standing.held.map(it => it.installed)
+    bases = licenses.supplies(books.lines).filter(it => it.usable() > 0)
+
+    // The first step is for a subsidiary that has no installations.
+    first = Bought { ..draw_upgrade(edit rng, bases[rng.below(bases.size)]), only: 3 }
+    expect books.order([first]).sum() == 0
+
+    listed = copy books.open
+    closed_now = books.order([draw_upgrade(edit rng, books.newest())]).sum()
+    supplies = licenses.supplies(books.lines)
+    expect closed_now
+      == total_covered(covered + listed, supplies) - total_covered(covered, supplies)
+  }
+}
+
+test "a line's upgrades close as much as going straight does, unless an earlier step closed some" {
+  var rng = random.new(1)
+  for _ in 0..4_000 {
+    // A product's only line covers these, and as many others are waiting.
+    kinds = List.filled_by(6, _ => installed(rng.below(2), 1, 1 + rng.below(2)))
+    start = audited([line(1, [0], 3)], kinds[..3].map(it => (it, 1)), kinds[3..])
+
+    var books = copy start
+    quantity = 1 + rng.below(3)
+    for _ in 0..3 {
+      upgrade = Bought { ..draw_upgrade(edit rng, books.newest()), quantity }
+      closed_now = books.order([upgrade]).sum()
+      expect closed_now == closed(start, [Bought { ..upgrade, upgrades: 1 }]).sum()
+      if closed_now > 0 { break }
+    }
+  }
+}
