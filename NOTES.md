@@ -1,7 +1,15 @@
 # Notes
 
 ## Open questions
-None.
+- **Should an upgrade free any line's unit for what it uncovers, before it closes a line?** It only
+  frees those of the lines that it came from, so two steps can still close what one doesn't. Say that
+  1 of v1 covers a v1, 1 of v2 with the right to v1 covers a v2, and the audit asks for a v3. Upgrade
+  the v1 unit to v2, and the two installations exchange units. Upgrade that to v3 with the right to v1
+  alone, and it closes the line, though going straight doesn't. Saying yes would end that, but many
+  single upgrades would then close less than they do today.
+- **Is rule 8 only about buying outright?** We take it so, as its proof does. A unit that's upgraded
+  again to just what a line asks for doesn't close it, if it can free a unit for an installation that
+  its earlier upgrade left without one.
 
 ## Rules that must always hold
 1. A license unit covers at most one installation.
@@ -106,11 +114,15 @@ Audits and true-ups
   up for them, directly or by freeing another unit.
 - An upgrade after the audit never adds to what it takes to close the true-up. Its own units go
   first to what their old units covered, where their rights allow, and only the rest close lines.
-- Units that are upgraded twice go first to what they covered before either upgrade. So going to v2
-  with no downgrade right, and then to v3 with one, closes no more than going straight to v3.
+- Units that are upgraded again go first to the installations that their earlier upgrades left
+  without a unit, directly or by freeing another unit. Only the rest close lines.
+- For an installation that the latest upgrade uncovers, they first free a unit of any line that they
+  came from, as they would by going straight from it.
+- What an earlier step closed stays closed, even if going straight would have closed less.
 - An installation that an upgrade after the audit leaves without a unit, once the spare ones are
-  used, takes none that are bought outright, in that order or a later one. It makes no difference
-  whether it's retired, or whether the audit or an order since had covered it.
+  used, takes none that are bought outright, in that order or a later one, unless upgrading its own
+  unit again frees one. It makes no difference whether it's retired, or whether the audit or an order
+  since had covered it.
 - A true-up never grows. What's uncovered later, as by an upgrade, shows in the live shortfall.
 - Each signed audit has its own true-up. If two list the same shortfall, one purchase closes both.
 - Voiding an order reopens what it closed, and what the later orders close is worked out again. An

@@ -1,6 +1,6 @@
 // Works out which lines of a true-up an order closes. It follows an audit's installations of one
 // product through the orders since, apart from the live assignments, and as if none were retired.
-part holdings, closing_terms, closing_lemmas
+part holdings, repeat_upgrades, closing_terms, closing_lemmas
 
 import json { Json }
 import sql { Row }
@@ -104,6 +104,7 @@ pub fn Standing.follow(edit self, order_id: Int, lines: [Line], open: [Demand]) 
   }
 
   @recover_with_spare(order_id, base_ids, supplies, bought)
+  @recover_by_freeing(order_id, base_ids, lines, supplies)
 
   // What a void uncovered comes before the true-up's lines. So where an upgrade takes spare units
   // that made up for one, the order's upgrades have to make up for it instead.

@@ -380,6 +380,34 @@ fn draw_line(edit rng: random.Rng) -> DrawnLine {
 
 // ## Units that are upgraded again
 
+test "a unit that's upgraded again frees one for the installation that lost it, by any number of moves" {
+  // Line n covers editions n and n - 1, and is in use for edition n. Edition 99 is one short.
+  bought = List.filled_by(99, at => line(at + 1, [at], 1))
+  var books =
+    audited(bought, List.filled_by(99, at => (installed(at + 1, 1), at + 1)), [installed(99, 1)])
+  expect books.order([line(100, [], 1, upgrades: 1)]) == [0]
+  expect books.order([line(101, [99], 1, upgrades: 100)]) == [0]
+  expect books.order([line(1, [], 1)]) == [1]
+}
+
+test "a unit that's upgraded again frees none for what another unit's upgrade uncovered" {
+  bought = [line(0, [], 1), line(1, [], 1), line(2, [1], 1)]
+  evidence = [(installed(0, 1), 1), (installed(1, 1), 2), (installed(2, 1), 3)]
+  var books = audited(bought, evidence, [installed(2, 1)])
+  expect books.order([line(3, [], 1, upgrades: 1), line(3, [], 1, upgrades: 2)]) == [0]
+  expect closed(books, [line(4, [2], 1, upgrades: 4), line(4, [], 1, upgrades: 5)]) == [1]
+  expect closed(books, [line(4, [], 1, upgrades: 4), line(4, [2], 1, upgrades: 5)]) == [0]
+}
+
+// NOTES.md asks the owner whether this should change.
+test "for what it uncovers itself, an upgrade frees no unit of a line that it didn't come from" {
+  evidence = [(installed(1, 1), 1), (installed(2, 1), 2)]
+  var books = audited([line(1, [], 1), line(2, [1], 1)], evidence, [installed(3, 1)])
+  expect closed(books, [line(3, [1], 1, upgrades: 1)]) == [0]
+  expect books.order([line(2, [], 1, upgrades: 1)]) == [0]
+  expect books.order([line(3, [1], 1, upgrades: 3)]) == [1]
+}
+
 // An upgrade of some of `base`'s units to the next edition, with any rights.
 fn draw_upgrade(edit rng: random.Rng, base: Supply) -> Bought {
   var upgrade = line(base.rights.edition_id + 1, [], 1 + rng.below(base.usable()), base.line_id)
