@@ -10,6 +10,12 @@ def order(reference, lines):
     return call(purchaser, "POST", "/orders", body)["id"]
 
 
+def upgrade(order_id, **rights):
+    bases = call(purchaser, "GET", f"/orders/{order_id}")["lines"]
+    lines = [dict(rights, quantity=base["quantity"], upgrades_line_id=base["id"]) for base in bases]
+    return order(f"Upgrade of {order_id}", lines)
+
+
 def shortfall():
     return call(purchaser, "GET", "/shortfall")["shortfall"]
 
@@ -31,8 +37,8 @@ def lines_that_fit_everything():
 
 
 def lines_that_differ():
-    """Each leaves out an edition and two subsidiaries. It ends with an audit and a void."""
-    editions = product("Different", 20)
+    """Each leaves out an edition and two subsidiaries. It ends with an audit, a void and upgrades."""
+    *editions, newer, newest = product("Different", 22)
     for n in range(13):
         install(editions, f"host {n}")
 
@@ -54,6 +60,12 @@ def lines_that_differ():
     assert shortfall() == call(auditor, "GET", f"/audits/{audit}/true-up")["outstanding"] == 400
 
     call(purchaser, "POST", f"/orders/{ids[0]}/void")
+    assert shortfall() == call(auditor, "GET", f"/audits/{audit}/true-up")["outstanding"] == 600
+
+    # Each of the 200 units has to free another for the installation that it uncovered.
+    first = upgrade(ids[1], edition_id=newer, subsidiaries="all")
+    assert shortfall() == 800
+    upgrade(first, edition_id=newest, downgrade_ids=editions, subsidiaries={"only": subsidiaries[:2]})
     assert shortfall() == call(auditor, "GET", f"/audits/{audit}/true-up")["outstanding"] == 600
 
 
