@@ -1,7 +1,7 @@
 import keys
 import tasks
-import server/scenarios
-import ./scene { Wanted, new_company, refusal, test_keys, with_server }
+import server/scenarios { Reply }
+import ./scene { Company, Wanted, bad_field, new_company, refusal, test_keys, with_server }
 
 with scenarios, Keys, keys.KeyChecks = test_keys()
 
@@ -142,5 +142,32 @@ test "full-width letters and other spaces don't let an order or a system be ente
     _ = scene.install(it.mobile_owner, "db-01", it.v1)
     again = scene.declaration([("ｄｂ－０１", it.v1)])
     expect refusal(it.mobile_owner.post("/installations", again)) == "409 already_declared"
+  })
+}
+
+// ## Purchase dates
+// A scene starts on 2027-03-01, just after 09:00 UTC.
+
+fn order_on(company: Company, reference: Str, date: Str) -> Reply {
+  company.purchaser.post(
+    "/orders",
+    scene.order_body(reference, [Wanted { edition_id: company.v1 }], date),
+  )
+}
+
+test "an order is dated from 1970 to tomorrow" {
+  with_server(() => {
+    it = new_company()
+    for date in [
+      "2072-01-07", "2027-03-03", "9999-12-31", "1969-12-31", "0000-01-01", "2027-02-30",
+      "10000-01-01",
+    ] {
+      expect bad_field(order_on(it, date, date)) == "purchased_on"
+    }
+
+    expect it.auditor.get("/orders").int_at("items.size") == 0
+    for date in ["1970-01-01", "2027-03-01", "2027-03-02"] {
+      expect order_on(it, date, date).status() == 201
+    }
   })
 }

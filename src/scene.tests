@@ -34,6 +34,11 @@ pub fn named(name: Str) -> Text { json.object().put("name", name).finish() }
 // A refusal's status and code, as in "409 name_taken".
 pub fn refusal(reply: Reply) -> Text { "{reply.status()} {reply.text_at("code")}" }
 
+// The field that a 400 names. It's none for any other status.
+pub fn bad_field(reply: Reply) -> Text? {
+  if reply.status() == 400 { reply.text_at("field") } else { none }
+}
+
 pub fn new_subsidiary(name: Str) -> Int { admin().post("/subsidiaries", named(name)).int_at("id") }
 
 pub fn new_account(name: Str, role: Str, subsidiary_id: Int? = none) -> TestClient {
@@ -100,11 +105,11 @@ pub data Wanted is Json {
   upgrades_line_id: Int? = none,
 }
 
-pub fn order_body(reference: Str, lines: [Wanted]) -> Text {
+pub fn order_body(reference: Str, lines: [Wanted], purchased_on: Str = "2027-02-26") -> Text {
   json.object()
     .put("reference", reference)
     .put("supplier", "한빛소프트")
-    .put("purchased_on", "2027-02-26")
+    .put("purchased_on", purchased_on)
     .put("lines", lines)
     .finish()
 }
