@@ -1,4 +1,5 @@
 import keys
+import random
 import tasks
 import server/scenarios { Reply }
 import ./scene { Company, Wanted, bad_field, new_company, refusal, test_keys, with_server }
@@ -169,5 +170,30 @@ test "an order is dated from 1970 to tomorrow" {
     for date in ["1970-01-01", "2027-03-01", "2027-03-02"] {
       expect order_on(it, date, date).status() == 201
     }
+  })
+}
+
+test "at any time, today in Korea is accepted, and no date before 1970 or after tomorrow is" {
+  var rng = random.new(1), now = time.parse("2027-03-01T09:00:00Z") else panic("it's a time")
+  with_server(() => {
+    it = new_company()
+
+    // This reaches each hour of the day, over two years.
+    for step in 0..24 {
+      past = Date.from_day_number(rng.below(time.date(now).day_number()))
+      for at, date in [past, time.date(now + 9h), time.date(now + 24h)] {
+        expect order_on(it, "PO-{step}-{at}", "{date}").status() == 201
+      }
+
+      early = Date.from_day_number(-1 - rng.below(719_528))
+      for date in [early, time.date(now + 48h), time.date(now + 48h + 24h * rng.below(40_000))] {
+        expect bad_field(order_on(it, "refused", "{date}")) == "purchased_on"
+      }
+
+      scenarios.move_clock(745h)
+      now += 745h
+    }
+
+    expect it.auditor.get("/orders?limit=200").int_at("items.size") == 3 * 24
   })
 }
