@@ -56,6 +56,7 @@ Rights
 - An upgrade takes spare units first. It may take those in use, which can leave installations
   uncovered.
 - Licenses don't expire, and count from when they're entered, whatever `purchased_on` says.
+- An order on file stays in force, even if its date would be refused today.
 - `"all"` includes subsidiaries that are added later.
 - No two orders in force have the same reference. A void order stays on file, gives back what its
   upgrades consumed, and frees its reference. One that another order upgrades can't be voided.

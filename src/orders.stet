@@ -48,6 +48,13 @@ fn enter_order(purchaser: Purchaser, edit tx: Tx, new: NewOrder) -> Created<Ente
     fails or follow_change(_, _, order_id) returned _
   }
 
+  if not is_purchase_date(new.purchased_on, today: time.date(Clock.now())) {
+    fail error.with_field(
+      error.bad_request("must be from 1970-01-01 to tomorrow, in UTC"),
+      "purchased_on",
+    )
+  }
+
   // An order that was entered twice would double its licenses.
   key = key_of(new.reference)
   id = tx.execute_one<Int>("""
@@ -71,6 +78,11 @@ fn enter_order(purchaser: Purchaser, edit tx: Tx, new: NewOrder) -> Created<Ente
 
   follow_change(purchaser, edit tx, id)
   Created(Entered { id, line_ids })
+}
+
+// `today` is in UTC, and in Korea it may already be tomorrow.
+fn is_purchase_date(date: Date, today: Date) -> Bool {
+  date.year >= 1970 and time.days_between(today, date) <= 1
 }
 
 fn add_line(purchaser: Purchaser, edit tx: Tx, order_id: Int, line: NewLine) -> Int {
