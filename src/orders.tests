@@ -126,6 +126,17 @@ test "a character that can't be seen doesn't let an order be entered twice, or w
   })
 }
 
+test "a braille blank doesn't let an order be entered twice, or with a blank reference" {
+  with_server(() => {
+    it = new_company()
+    lines = [Wanted { edition_id: it.v1 }]
+    expect it.order("PO-1", lines).status() == 201
+    for reference in ["PO-1\u{2800}", "\u{2800}"] {
+      expect bad_field(it.order(reference, lines)) == "reference"
+    }
+  })
+}
+
 test "full-width letters and other spaces don't let an order or a system be entered twice" {
   with_server(() => {
     it = new_company()
