@@ -84,6 +84,45 @@ test "a name that's sent in two forms at once is taken once" {
   })
 }
 
+// ## Characters that show as blank
+
+// A zero-width space, and then those that Unicode calls neither spaces nor ignorable.
+const blanks: Str = "\u{200B}\u{2800}\u{FFFC}\u{13441}\u{13442}\u{16FE4}\u{1D159}"
+
+// Sends a name in each field that takes one, and returns the fields that were refused.
+fn refused_fields(company: Company, name: Str, rank: Int) -> List<Text> {
+  order = scene.order_body("PO-{rank}", [Wanted { edition_id: company.v1 }])
+  replies = [
+    admin().post("/accounts", json.object().put("name", name).put("role", "auditor").finish()),
+    admin().post("/subsidiaries", named(name)),
+    admin().post("/products", named(name)),
+    admin()
+      .post("/products/1/editions", json.object().put("name", name).put("rank", rank).finish()),
+    company.auditor.post("/audits", named(name)),
+    company.order(name, [Wanted { edition_id: company.v1 }]),
+    company.purchaser.post("/orders", order.replace("한빛소프트", name)),
+    company.mobile_owner.post("/installations", declaration([(name, company.v1)])),
+  ]
+  replies.filter_map(reply => scene.bad_field(reply))
+}
+
+test "no name may have a character that shows as blank, wherever it stands" {
+  with_server(() => {
+    company = new_company()
+    for blank in blanks.chars {
+      for name in ["{blank}", "{blank}PO-1", "PO{blank}-1", "PO-1{blank}"] {
+        expect refused_fields(company, name, 100).join(" ")
+          == "name name name name name reference supplier installations[0].system"
+      }
+    }
+
+    // Their neighbors can be seen.
+    for at, seen in "\u{2801}\u{13443}\u{16FE3}\u{1D158}".char_list() {
+      expect refused_fields(company, "PO-1{seen}", 100 + at) == []
+    }
+  })
+}
+
 // ## Names that an earlier release stored
 
 test "the database turns each key that an earlier release stored into today's" {
