@@ -88,7 +88,6 @@ Installations
   installation (404), an unknown subsidiary (400) and a name that's taken there (409), in that order.
   One to where the installation already is changes nothing.
 - Names and references can't be changed. README.md says when two are the same.
-- A name with a character that can't be seen, such as a zero-width space, is refused.
 
 Audits and true-ups
 - An audit covers the whole company, as it was when the draft was taken. Later declarations, resizes,

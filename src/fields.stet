@@ -10,8 +10,14 @@ pub type Name = Text where is_name(it), "must be 1 to 200 printable characters, 
 fn is_name(text: Str) -> Bool {
   text.char_count() <= 200
     and not unicode.trim(text).is_empty()
-    and not text.char_list()
-      .any(char => char.is_unsafe_to_print() or unicode.is_default_ignorable(char))
+    and not text.char_list().any(char => char.is_unsafe_to_print() or is_invisible(char))
+}
+
+// Unicode has no property for the ones that are listed. They're the braille blank, the object
+// replacement character, two blank hieroglyphs, the Khitan filler and the null notehead.
+fn is_invisible(char: Char) -> Bool {
+  unicode.is_default_ignorable(char)
+    or Int(char) is 0x2800 | 0xFFFC | 0x13441 | 0x13442 | 0x16FE4 | 0x1D159
 }
 
 // Ignores case, outer spaces, the kind and number of inner ones, whether a letter, digit or mark is
