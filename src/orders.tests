@@ -208,3 +208,34 @@ test "at any time, today in Korea is accepted, and no date before 1970 or after 
     expect it.auditor.get("/orders?limit=200").int_at("items.size") == 3 * 24
   })
 }
+
+// ## Data from the release before dates and blanks were refused
+
+const mistyped_order: Sql = """
+  insert into subsidiary (name, name_key) values ('A', 'a');
+  insert into product (name, name_key) values ('P', 'p');
+  insert into edition (product_id, name, name_key, rank) values (1, 'v3', 'v3', 3);
+  insert into purchase_order (reference, reference_key, supplier, purchased_on, entered_by)
+    values ('PO-9\u{2800}', 'po-9\u{2800}', 'S', '2072-01-07', 1);
+  insert into purchase_line (order_id, edition_id, quantity, downgrade_ids)
+    values (1, 1, 1, array[]::bigint[]);
+  insert into installation (subsidiary_id, edition_id, system, system_key, declared_by)
+    values (1, 1, 'a', 'a', 1);
+  update installation set line_id = 1
+  """
+
+test "an order on file stays in force, whatever its date and reference, until it's voided" {
+  scene.with_earlier_data([mistyped_order], () => {
+    (purchaser, owner) =
+      (scene.new_account("park", "purchaser"), scene.new_account("min", "owner", 1))
+    _ = scene.install(owner, "b", 1)
+    expect scene.lines_in_use(owner) == [1, none]
+    for (field, stored) in [("reference", "PO-9\u{2800}"), ("purchased_on", "2072-01-07")] {
+      expect purchaser.get("/orders/1").text_at(field) == stored
+      expect owner.get("/installations/1").text_at("license.{field}") == stored
+    }
+
+    expect purchaser.post("/orders/1/void", "").status() == 204
+    expect scene.lines_in_use(owner) == [none, none]
+  })
+}

@@ -485,6 +485,23 @@ test "a void that was already on file outdates the audits that had its upgrade i
   })
 }
 
+test "a true-up on file that was closed in full is outdated if its line is" {
+  inserts: [Sql] = [
+    voids_on_file,
+    "update audit set status = 'signed', signed_by = 1, signed_at = taken_at",
+    """
+      insert into purchase_line (order_id, edition_id, quantity, downgrade_ids)
+        values (3, 1, 3, array[]::bigint[]);
+      insert into closing select id, 3, 5 from audit_tally
+      """,
+  ]
+  scene.with_earlier_data(inserts, () => {
+    shown = [1, 2, 3].map(id => scene.admin().get("/audits/{id}/true-up"))
+    expect shown.map(it => it.text_at("status")) == ["closed", "outdated", "closed"]
+    expect shown.all(it => it.int_at("lines.0.closed_by.0.quantity") == 5)
+  })
+}
+
 // ## Data from a release that kept no checkpoints
 
 test "earlier orders keep what they closed, and the next is credited with just its own units" {
