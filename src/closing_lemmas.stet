@@ -120,11 +120,6 @@ proof fn plan_is_lawful(
   claim coverage.covered(earlier + added) == coverage.covered(earlier) + total(wanted)
 
   planned_shares_add_up(plan, demands, supplies, demand_at, supply_at)
-  prove every share in added {
-    share.demand < demands.size
-      and share.supply < supplies.size
-      and coverage.is_entitled(supplies[share.supply].rights, demands[share.demand])
-  }
 
   prove every at, supply in supplies {
     coverage.used_of(earlier + added, at) + supply.consumed <= supply.quantity

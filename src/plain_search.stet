@@ -77,6 +77,8 @@ fn cover_more(demands: [Demand], supplies: [Supply], shares: [Share]) -> List<Sh
 
     // What the failed tries have marked is a bottleneck.
     invariant every each in 0..demands.size { coverage.is_confined(demands, supplies, seen, each) }
+
+    // And the short demands use all of its units.
     invariant every each in 0..supplies.size { coverage.is_drained(supplies, shares, seen, each) }
 
     if seen.short[at] or covered[at] == demand.count { continue }
