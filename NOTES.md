@@ -1,16 +1,5 @@
 # Notes
 
-## Open questions
-- **Should an upgrade free any line's unit for what it uncovers, before it closes a line?** It only
-  frees those of the lines that it came from, so two steps can still close what one doesn't. Say that
-  1 of v1 covers a v1, 1 of v2 with the right to v1 covers a v2, and the audit asks for a v3. Upgrade
-  the v1 unit to v2, and the two installations exchange units. Upgrade that to v3 with the right to v1
-  alone, and it closes the line, though going straight doesn't. Saying yes would end that, but many
-  single upgrades would then close less than they do today.
-- **Is rule 8 only about buying outright?** We take it so, as its proof does. A unit that's upgraded
-  again to just what a line asks for doesn't close it, if it can free a unit for an installation that
-  its earlier upgrade left without one.
-
 ## Rules that must always hold
 1. A license unit covers at most one installation.
 2. A unit that an upgrade consumed covers nothing, and no unit is consumed twice.
@@ -22,8 +11,8 @@
 6. A true-up line is only closed by purchases that cover it, and never by more than it asked for.
 7. Only purchasing enters orders, only auditors sign, only an admin moves an installation, and a
    system owner sees no other subsidiary's installations.
-8. Buying exactly what a true-up shows as outstanding closes it, unless an order that was in force
-   at the audit has since been voided.
+8. Buying outright, with no upgrades, exactly what a true-up shows as outstanding closes it, unless an
+   order that was in force at the audit has since been voided.
 9. An order never closes more units of a true-up than it bought, and one that can cover none of the
    audit's installations closes nothing.
 10. Once a token has been revoked or replaced, nothing more is saved with it.

@@ -399,7 +399,6 @@ test "a unit that's upgraded again frees none for what another unit's upgrade un
   expect closed(books, [line(4, [], 1, upgrades: 4), line(4, [2], 1, upgrades: 5)]) == [0]
 }
 
-// NOTES.md asks the owner whether this should change.
 test "for what it uncovers itself, an upgrade frees no unit of a line that it didn't come from" {
   evidence = [(installed(1, 1), 1), (installed(2, 1), 2)]
   var books = audited([line(1, [], 1), line(2, [1], 1)], evidence, [installed(3, 1)])

@@ -61,7 +61,7 @@ spec fn units_from(supplies: [Supply], lines: [Line], audited: [Demand]) -> Int 
   })
 }
 
-// ## Rule 8: buying what's outstanding closes it
+// ## Rule 8: buying outright what's outstanding closes it
 
 // Whether no installation is waiting for a unit because of a void.
 pub spec fn Standing.is_unvoided(self) -> Bool { total(@waiting) == 0 }
