@@ -26,6 +26,24 @@ test "a license goes to an edition and a subsidiary that it's for, whichever was
   })
 }
 
+test "a line for all subsidiaries covers one that's added later, unlike one that lists them all" {
+  with_server(() => {
+    it = new_company()
+    _ = it.order("PO-1", [
+      Wanted { edition_id: it.v1 },
+      Wanted { edition_id: it.v2, subsidiaries: :only([it.mobile, it.cloud]) },
+    ])
+    media = scene.new_subsidiary("Media")
+    owner = scene.new_account("moon", "owner", media)
+    for edition_id in [it.v1, it.v2] { _ = install(owner, "a", edition_id) }
+    expect bases_at(it, media) == ["same_edition", "uncovered"]
+
+    short = it.auditor.get("/shortfall")
+    expect short.int_at("lines.size") == 1 and short.int_at("lines.0.quantity") == 1
+    expect short.int_at("lines.0.subsidiary_id") == media
+  })
+}
+
 test "an earlier assignment moves when that covers one more" {
   with_server(() => {
     it = new_company()

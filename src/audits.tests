@@ -59,6 +59,26 @@ test "a draft can't be signed once an order has been entered or voided" {
   })
 }
 
+test "audits are listed with their status and totals, and one of nothing has nothing to buy" {
+  with_server(() => {
+    it = new_company()
+    empty = it.signed_audit()
+    _ = install(it.mobile_owner, "a", it.v1)
+    _ = it.draft_audit()
+    _ = it.order("PO-1", [Wanted { edition_id: it.v1 }])
+    _ = it.draft_audit()
+
+    true_up = it.auditor.get("/audits/{empty}/true-up")
+    expect true_up.text_at("status") == "closed" and true_up.json_at("lines") == "[]"
+
+    listed = it.auditor.get("/audits")
+    expect listed.int_at("items.size") == 3
+    expect [0, 1, 2].map(at => listed.text_at("items.{at}.status")) == ["signed", "stale", "draft"]
+    expect [0, 1, 2].map(at => listed.int_at("items.{at}.installed")) == [0, 1, 1]
+    expect [0, 1, 2].map(at => listed.int_at("items.{at}.shortfall")) == [0, 1, 0]
+  })
+}
+
 test "when an audit is signed and discarded at once, only one of them happens" {
   with_server(() => {
     it = new_company()

@@ -63,3 +63,13 @@ test "evidence is filtered and paged" {
     expect it.mobile_owner.get("/installations?subsidiary_id={it.cloud}").json_at("items") == "[]"
   })
 }
+
+test "a misspelled filter filters nothing" {
+  with_server(() => {
+    it = new_company()
+    _ = install(it.mobile_owner, "a", it.v1)
+    _ = it.order("PO-1", [Wanted { edition_id: it.v1 }])
+    expect it.auditor.get("/installations?covered=false").int_at("items.size") == 0
+    expect it.auditor.get("/installations?coverd=false").int_at("items.size") == 1
+  })
+}

@@ -166,6 +166,20 @@ test "stored references all stay, and each keeps its other forms out until it's 
   })
 }
 
+test "a stored reference that has a blank character differs from the one without it" {
+  stored: Sql = """
+    insert into purchase_order (reference, reference_key, supplier, purchased_on, entered_by)
+    values ('PO-9\u{2800}', 'po-9\u{2800}', 'S', '2026-01-01', 1)
+    """
+  scene.with_earlier_data([stored], () => {
+    it = new_company()
+    lines = [Wanted { edition_id: it.v1 }]
+    expect it.order("PO-9", lines).status() == 201
+    expect refusal(it.order("PO-9", lines)) == "409 reference_taken"
+    expect scene.bad_field(it.order("PO-9\u{2800}", lines)) == "reference"
+  })
+}
+
 test "other stored names all stay too, and keep their other forms out" {
   scene.with_earlier_data([stored_names], () => {
     owner = scene.new_account("min", "owner", 1)

@@ -168,6 +168,18 @@ test "a move is refused for its role, then its installation, and then its subsid
   })
 }
 
+test "a move that's sent again with its key isn't done again, even after a move back" {
+  with_server(() => {
+    it = new_company()
+    id = install(it.mobile_owner, "s1", it.v1)
+    with_key = admin().with_header("idempotency-key", "k")
+    expect scene.move(id, it.cloud, with_key).status() == 204 and it.gaps() == ["1 at Cloud"]
+    expect scene.move(id, it.mobile).status() == 204
+    expect scene.move(id, it.cloud, with_key).status() == 204
+    expect it.auditor.get("/installations/{id}").int_at("subsidiary_id") == it.mobile
+  })
+}
+
 test "when a name is moved and declared into one subsidiary at once, only one of them gets there" {
   with_server(() => {
     it = new_company()

@@ -241,6 +241,23 @@ test "a resize is refused as retiring is, and then if it isn't per core" {
   })
 }
 
+test "any owner at a subsidiary may resize and retire, and bad cores are refused before a lookup" {
+  with_server(() => {
+    it = new_company(two_to_a_unit)
+    it.buy("PO-1", 4)
+    id = install(it.mobile_owner, "a", it.v1, 8)
+    declared_by = it.auditor.get("/installations/{id}").int_at("declared_by")
+
+    colleague = scene.new_account("moon", "owner", it.mobile)
+    expect resize(colleague, id, 9).status() == 204
+    expect summary(it.auditor) == ["partial -1 4x1"]
+    expect it.auditor.get("/installations/{id}").int_at("declared_by") == declared_by
+
+    expect colleague.delete("/installations/{id}").status() == 204
+    expect resize(colleague, id, 0).status() == 400 and resize(colleague, id, 8).status() == 404
+  })
+}
+
 test "when owners resize and retire while an order and an audit are entered, the units add up" {
   with_server(() => {
     it = new_company(two_to_a_unit)

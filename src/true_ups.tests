@@ -265,6 +265,47 @@ test "what an upgrade closed stays closed when its unit is upgraded again" {
   })
 }
 
+test "two upgrades can close a line that going straight leaves open" {
+  is_straight = each(false, true)
+  with_server(() => {
+    it = new_company()
+    _ = it.order("PO-1", [Wanted { edition_id: it.v1 }])
+    _ = it.order("PO-2", [Wanted { edition_id: it.v2, downgrade_ids: [it.v1] }])
+    for edition_id in [it.v1, it.v2, it.v3] { _ = install(it.mobile_owner, "a", edition_id) }
+    id = it.signed_audit()
+    expect listed(it) == [for_mobile(it, it.v3, 1)]
+
+    to_v3 = Wanted { edition_id: it.v3, downgrade_ids: [it.v1], upgrades_line_id: 1 }
+    if is_straight {
+      expect it.order("PO-3", [to_v3]).status() == 201
+      expect status(it, id) == "open" and outstanding(it, id) == [1]
+    } else {
+      _ = it.order("PO-3", [Wanted { edition_id: it.v2, upgrades_line_id: 1 }])
+      _ = it.order("PO-4", [Wanted { ..to_v3, upgrades_line_id: 3 }])
+      expect status(it, id) == "closed"
+      expect it.auditor.get("/installations/3").text_at("basis") == "uncovered"
+    }
+  })
+}
+
+test "units that closed a line close another once they're upgraded, whatever the upgrade's date" {
+  with_server(() => {
+    it = new_company()
+    for edition_id in [it.v1, it.v2] { install_many(it.mobile_owner, edition_id, 5) }
+    id = it.signed_audit()
+    for (date, line) in [
+      ("2027-01-04", Wanted { edition_id: it.v1, quantity: 5 }),
+      ("2020-01-01", Wanted { edition_id: it.v2, quantity: 5, upgrades_line_id: 1 }),
+    ] {
+      expect it.purchaser.post("/orders", scene.order_body(date, [line], date)).status() == 201
+    }
+
+    shown = it.purchaser.get("/audits/{id}/true-up")
+    expect [0, 1].map(at => shown.int_at("lines.{at}.closed_by.0.quantity")) == [5, 5]
+    expect status(it, id) == "closed" and live_shortfall(it) == 5
+  })
+}
+
 test "later orders go first to what the void of an order from before the audit uncovers" {
   with_server(() => {
     it = new_company()
