@@ -1,6 +1,6 @@
 // Works out which lines of a true-up an order closes. It follows an audit's installations of one
 // product through the orders since, apart from the live assignments, and as if none were retired.
-part holdings, repeat_upgrades, closing_terms, closing_lemmas
+part holdings, upgrades, repeat_upgrades, closing_terms, closing_lemmas
 
 import json { Json }
 import sql { Row }
@@ -93,18 +93,19 @@ pub fn Standing.follow(edit self, order_id: Int, lines: [Line], open: [Demand]) 
   }
 
   base_ids = bases_of(bought)
-  for base_id in Set.of(base_ids) {
+  lineages = Set.of(base_ids).map(base_id => Lineage.of(Upgrade { order_id, base_id }, lines))
+  for lineage in lineages {
     invariant every audited: List<Demand> {
       if (old self).is_of(audited) { @is_of(audited) }
     }
 
     invariant if is_outright { @held == old @held and @lost == old @lost }
 
-    @follow_upgrade(Upgrade { order_id, base_id }, lines, supplies)
+    @carry_over(lineage, supplies)
   }
 
   @recover_with_spare(order_id, base_ids, supplies, bought)
-  @recover_by_freeing(order_id, base_ids, lines, supplies)
+  @trade_repeat_upgrades(lineages, supplies)
 
   // What a void uncovered comes before the true-up's lines. So where an upgrade takes spare units
   // that made up for one, the order's upgrades have to make up for it instead.
@@ -177,12 +178,8 @@ fn Standing.recover_with_spare(
   if base_ids.is_empty() { return }
 
   (capped, others) = split(supplies, barred)
-  recover(
-    edit @held,
-    edit @lost,
-    it => it.order_id == order_id and base_ids.has(it.base_id),
-    others + in_use(capped, @held),
-  )
+  upgrades = base_ids.map(base_id => Upgrade { order_id, base_id })
+  cover_losses(edit @held, edit @lost, upgrades, others + in_use(capped, @held))
 }
 
 // An order's units, and as many older ones as the covered installations could use without them. So
@@ -227,77 +224,4 @@ fn is_named(line: Demand, bought: [Line]) -> Bool {
 // The lines whose own edition was bought for them. The others have a count of 0.
 fn named_part(open: [Demand], bought: [Line]) -> List<Demand> {
   open.map(line => if is_named(line, bought) { line } else { line.with_count(0) })
-}
-
-// Gives an upgrade's units to what their old units covered, and then to what those had covered
-// before an earlier upgrade. Any that the old line no longer has room for are lost.
-fn Standing.follow_upgrade(edit self, upgrade: Upgrade, lines: [Line], supplies: [Supply]) {
-  claim @waiting == old @waiting
-  claim every audited: List<Demand> {
-    if (old self).is_of(audited) { @is_of(audited) }
-  }
-
-  line_ids = lines.filter(line => Upgrade.of(line) == upgrade).map(line => line.id)
-  family = supplies.filter(it => it.line_id == upgrade.base_id or line_ids.has(it.line_id))
-  var holders = @held.filter(it => it.line_id == upgrade.base_id)
-  @held.retain(it => it.line_id != upgrade.base_id)
-
-  displaced = evict(edit holders, family)
-  for installed in assign(edit holders, displaced, family) {
-    @lost.push(Loss { installed, upgrade })
-  }
-
-  earlier = upgrades_behind(upgrade.base_id, lines)
-  recover(edit holders, edit @lost, it => earlier.has(it), family)
-  @held.append(holders)
-}
-
-// The ids of the lines that these upgrade.
-fn bases_of(lines: [Line]) -> List<Int> {
-  claim if every line in lines { line.upgrades_line_id is none } { result.is_empty() }
-
-  var ids = List<Int>()
-  for line in lines { ids.push(line.upgrades_line_id else continue) }
-
-  ids
-}
-
-fn Upgrade.of(line: Line) -> Upgrade? {
-  Upgrade { order_id: line.order_id, base_id: try line.upgrades_line_id }
-}
-
-// The upgrades that a line's units have come through.
-fn upgrades_behind(line_id: Int, lines: [Line]) -> List<Upgrade> {
-  var found = List<Upgrade>(), id = line_id
-  for line in reverse lines {
-    if line.id != id { continue }
-    upgrade = Upgrade.of(line) else break
-    found.push(upgrade)
-    id = upgrade.base_id
-  }
-
-  found
-}
-
-// Finds units for what the chosen upgrades uncovered.
-fn recover(
-  edit held: List<Holding>,
-  edit lost: List<Loss>,
-  is_chosen: pure fn(Upgrade) -> Bool,
-  supplies: [Supply],
-) {
-  claim if every it in old lost { not is_chosen(it.upgrade) } { held == old held }
-  claim every audited: List<Demand> {
-    if hold_among(old held, audited) and lose_among(old lost, audited) {
-      hold_among(held, audited) and lose_among(lost, audited)
-    }
-  }
-
-  wanted =
-    lost.map(it => if is_chosen(it.upgrade) { it.installed } else { it.installed.with_count(0) })
-  for at, left in assign(edit held, wanted, supplies) {
-    lost[at].installed.count -= wanted[at].count - left.count
-  }
-
-  lost.retain(it => it.installed.count > 0)
 }

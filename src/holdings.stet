@@ -16,6 +16,18 @@ data HoldingV1 { installed: Demand, source: Source }
 data Source { line_id: Int, is_stand_in: Bool = false }
 pub HoldingV1 is Json
 
+// Has `rematch` work on just the holdings of the chosen lines, so that no others can move.
+fn with_holders(
+  edit held: List<Holding>,
+  is_chosen: pure fn(Int) -> Bool,
+  rematch: fn(edit List<Holding>),
+) {
+  var holders = held.filter(it => is_chosen(it.line_id))
+  held.retain(it => not is_chosen(it.line_id))
+  rematch(edit holders)
+  held.append(holders)
+}
+
 // Takes out the installations that their lines no longer have units for.
 fn evict(edit held: List<Holding>, supplies: [Supply]) -> List<Demand> {
   claim every audited: List<Demand> {

@@ -1,48 +1,34 @@
-// Before units that are upgraded again close any line, they free other units for the installations
-// that their upgrades have uncovered. Those that they fit themselves have been covered already.
+// Units that are upgraded again are traded before they close any line. In a trade, a covered
+// installation moves to one of them, and the unit that this frees goes to one of their losses. The
+// losses that they fit themselves have been covered already.
 part of closing
 
-// Does that for each of an order's upgrades of `base_ids` whose units had been upgraded before.
-fn Standing.recover_by_freeing(
-  edit self,
-  order_id: Int,
-  base_ids: [Int],
-  lines: [Line],
-  supplies: [Supply],
-) {
+fn Standing.trade_repeat_upgrades(edit self, lineages: [Lineage], supplies: [Supply]) {
   claim @waiting == old @waiting
-  claim if base_ids.is_empty() { @held == old @held }
+  claim if lineages.is_empty() { @held == old @held }
   claim every audited: List<Demand> {
     if (old self).is_of(audited) { @is_of(audited) }
   }
 
-  for base_id in Set.of(base_ids) {
-    (upgrade, earlier) = (Upgrade { order_id, base_id }, upgrades_behind(base_id, lines))
+  for lineage in lineages {
+    Lineage { upgrade, line_ids, earlier } = lineage
     if earlier.is_empty() { continue }
 
-    own_ids = lines.filter(line => Upgrade.of(line) == upgrade).map(line => line.id)
-    own = supplies.filter(it => own_ids.has(it.line_id))
-    @free_any_for(earlier, own, supplies)
+    own = supplies.filter(it => line_ids.has(it.line_id))
+    @trade_with_any_line(own, earlier, supplies)
 
     // For what it uncovered itself, it frees the lines that it would have by going straight.
-    @free_for([upgrade], own, earlier.map(it => it.base_id) + [base_id], supplies)
+    came_from = earlier.map(it => it.base_id) + [upgrade.base_id]
+    @trade_with_given_lines(own, came_from, [upgrade], supplies)
   }
 }
 
-// Whether the `upgrades` have left an installation without a unit, and `own` has one to spare.
-fn Standing.has_spare_for(self, upgrades: [Upgrade], own: [Supply]) -> Bool {
-  @lost.any(it => upgrades.has(it.upgrade)) and own.any(supply => {
-    @held.filter(it => it.line_id == supply.line_id).sum(it => Int(it.installed.count))
-      < supply.usable()
-  })
-}
-
-// Covers what the `upgrades` uncovered with the units of `line_ids` that `own` can free.
-fn Standing.free_for(
+// Trades `own` units for those of `line_ids`, to cover the losses of `upgrades`.
+fn Standing.trade_with_given_lines(
   edit self,
-  upgrades: [Upgrade],
   own: [Supply],
   line_ids: [Int],
+  upgrades: [Upgrade],
   supplies: [Supply],
 ) {
   claim @waiting == old @waiting
@@ -55,16 +41,18 @@ fn Standing.free_for(
   var ids = Set.of(line_ids)
   others = supplies.filter(it => ids.has(it.line_id))
   ids.extend(own.map(it => it.line_id))
-  var holders = @held.filter(it => ids.has(it.line_id))
-  @held.retain(it => not ids.has(it.line_id))
-
-  recover(edit holders, edit @lost, it => upgrades.has(it), in_use(others, holders) + own)
-  @held.append(holders)
+  with_holders(
+    edit @held,
+    id => ids.has(id),
+    holders => {
+      cover_losses(edit holders, edit @lost, upgrades, in_use(others, holders) + own)
+    },
+  )
 }
 
-// Like `free_for`, with any line. Matching all of a large product for each of an order's 200 lines
-// would take too long, so this starts with the few lines that are likely to be enough.
-fn Standing.free_any_for(edit self, upgrades: [Upgrade], own: [Supply], supplies: [Supply]) {
+// Matching all of a large product for each of an order's 200 lines would take too long, so this
+// starts with the few lines that are likely to be enough.
+fn Standing.trade_with_any_line(edit self, own: [Supply], upgrades: [Upgrade], supplies: [Supply]) {
   claim @waiting == old @waiting
   claim every audited: List<Demand> {
     if (old self).is_of(audited) { @is_of(audited) }
@@ -77,8 +65,16 @@ fn Standing.free_any_for(edit self, upgrades: [Upgrade], own: [Supply], supplies
   var tried = 0
   while tried < line_ids.size {
     tried = min(8 * tried + 8, line_ids.size)
-    @free_for(upgrades, own, line_ids[..tried], supplies)
+    @trade_with_given_lines(own, line_ids[..tried], upgrades, supplies)
   }
+}
+
+// Whether the `upgrades` have left an installation without a unit, and `own` has one to spare.
+fn Standing.has_spare_for(self, upgrades: [Upgrade], own: [Supply]) -> Bool {
+  @lost.any(it => upgrades.has(it.upgrade)) and own.any(supply => {
+    @held.filter(it => it.line_id == supply.line_id).sum(it => Int(it.installed.count))
+      < supply.usable()
+  })
 }
 
 // The lines of which `own` could free a unit, from those that take the fewest moves to those that
