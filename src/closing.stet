@@ -45,6 +45,24 @@ pub fn Standing.at_audit(evidence: [Holding], lines: [Line]) -> Standing {
   Standing { held, waiting, standing_in }
 }
 
+// An order, as it's being followed.
+data Order {
+  bought: List<Line>,
+  lineages: List<Lineage>,  // One for each line that it upgrades.
+  supplies: List<Supply>,   // All that are in force, including its own.
+}
+
+fn Order.of(order_id: Int, lines: [Line]) -> Order {
+  claim result.is_from(order_id, lines)
+  claim if every line in lines { line.order_id != order_id or line.upgrades_line_id is none } {
+    result.lineages.is_empty()
+  }
+
+  bought = lines.filter(line => line.order_id == order_id)
+  lineages = upgrades_in(bought).map(upgrade => Lineage.of(upgrade, lines))
+  Order { bought, lineages, supplies: licenses.supplies(lines) }
+}
+
 // Whether it has yet to follow the order. Following one twice would count its units twice.
 fn Standing.is_before(self, order_id: Int, lines: [Line]) -> Bool {
   @lost.all(it => it.upgrade.order_id != order_id)
@@ -63,7 +81,7 @@ pub fn Standing.follow(edit self, order_id: Int, lines: [Line], open: [Demand]) 
   claim result.size == open.size
   claim every at, line in open { 0 <= result[at] <= line.count }
 
-  // Buying what's outstanding closes it, unless an order that the audit rested on has been voided.
+  // Buying outright what's outstanding closes it, unless an order that the audit rested on is void.
   claim if (old self).is_unvoided() { @is_unvoided() }
   claim every plan: List<Holding> {
     if (old self).is_unvoided() and buys_outright(lines, order_id, open, plan) {
@@ -80,59 +98,29 @@ pub fn Standing.follow(edit self, order_id: Int, lines: [Line], open: [Demand]) 
     }
   }
 
-  bought = lines.filter(line => line.order_id == order_id)
-  prove every line in lines { has_line(bought, line.id) == (line.order_id == order_id) }
+  order = Order.of(order_id, lines)
 
-  spec is_outright = every line in lines {
-    line.order_id != order_id or line.upgrades_line_id is none
-  }
+  // First come the installations whose units its upgrades consume.
+  @carry_over(order)
+  @use_older_spares(order)
+  @trade_repeat_upgrades(order)
+  @replace_stand_ins(order)
 
-  supplies = licenses.supplies(lines)
-  prove every audited: List<Demand> {
-    units_from(supplies, bought, audited) <= units_bought(lines, order_id, audited)
-  }
-
-  base_ids = bases_of(bought)
-  lineages = Set.of(base_ids).map(base_id => Lineage.of(Upgrade { order_id, base_id }, lines))
-  for lineage in lineages {
-    invariant every audited: List<Demand> {
-      if (old self).is_of(audited) { @is_of(audited) }
-    }
-
-    invariant if is_outright { @held == old @held and @lost == old @lost }
-
-    @carry_over(lineage, supplies)
-  }
-
-  @recover_with_spare(order_id, base_ids, supplies, bought)
-  @trade_repeat_upgrades(lineages, supplies)
-
-  // What a void uncovered comes before the true-up's lines. So where an upgrade takes spare units
-  // that made up for one, the order's upgrades have to make up for it instead.
-  outright = bought.filter(line => line.upgrades_line_id is none)
-  @recover_with_spare(order_id, base_ids.filter(id => @standing_in.has(id)), supplies, outright)
-
-  offered = @offered(supplies, bought)
+  // Next are those that a void uncovered, and then the true-up's lines.
+  offered = @offered(order.supplies, order.bought)
   @waiting = assign(edit @held, @waiting, offered)
-  prove every plan: List<Holding> {
-    if (old self).is_unvoided() and buys_outright(lines, order_id, open, plan) {
-      has_room(@held, named_part(open, bought), offered, plan)
-    }
-  } by {
-    if (old self).is_unvoided() and buys_outright(lines, order_id, open, plan) {
-      purchase_has_room(old self, order_id, lines, bought, open, supplies, offered, plan)
-    }
-  }
+  closed = close(edit @held, open, order.bought, offered)
 
-  prove every line in open { is_ordered(lines, order_id, line) == is_named(line, bought) }
-  closed = close(edit @held, open, bought, offered)
+  // Last are those that its upgrades have still left without a unit.
+  @use_leftover_upgrades(order)
 
-  // The upgrades' units that closed nothing may yet keep an installation covered, as they do live.
-  @recover_with_spare(order_id, base_ids, supplies, outright)
+  proof own_units_are_bought(order, order_id, lines)
+  proof purchase_has_room(old self, order, order_id, lines, open, offered)
   closed
 }
 
-// Returns how many of each `open` line the `offered` units cover.
+// Returns how many of each `open` line the `offered` units cover. The lines for the editions that
+// were bought come before the others.
 fn close(edit held: List<Holding>, open: [Demand], bought: [Line], offered: [Supply]) -> List<Int> {
   claim result.size == open.size
   claim every at, line in open { 0 <= result[at] <= line.count }
@@ -158,28 +146,6 @@ fn close(edit held: List<Holding>, open: [Demand], bought: [Line], offered: [Sup
   )
   left = assign(edit held, rest, offered)
   List.filled_by(open.size, at => open[at].count - left[at].count)
-}
-
-// Finds units for what an order's upgrades of `base_ids` have uncovered. It may use any that are
-// spare, except the `barred`.
-fn Standing.recover_with_spare(
-  edit self,
-  order_id: Int,
-  base_ids: [Int],
-  supplies: [Supply],
-  barred: [Line],
-) {
-  claim @waiting == old @waiting
-  claim if base_ids.is_empty() { @held == old @held }
-  claim every audited: List<Demand> {
-    if (old self).is_of(audited) { @is_of(audited) }
-  }
-
-  if base_ids.is_empty() { return }
-
-  (capped, others) = split(supplies, barred)
-  upgrades = base_ids.map(base_id => Upgrade { order_id, base_id })
-  cover_losses(edit @held, edit @lost, upgrades, others + in_use(capped, @held))
 }
 
 // An order's units, and as many older ones as the covered installations could use without them. So

@@ -128,24 +128,42 @@ proof fn plan_is_lawful(
 
 // ## Purchases
 
+proof fn own_units_are_bought(order: Order, order_id: Int, lines: [Line]) {
+  require order.is_from(order_id, lines)
+  require every at in 1..lines.size { lines[at - 1].id < lines[at].id }
+  claim every audited: List<Demand> {
+    units_from(order.supplies, order.bought, audited) <= units_bought(lines, order_id, audited)
+  }
+
+  prove every line in lines {
+    has_line(order.bought, line.id) == (line.order_id == order_id)
+  }
+}
+
 proof fn purchase_has_room(
   standing: Standing,
+  order: Order,
   order_id: Int,
   lines: [Line],
-  bought: [Line],
   open: [Demand],
-  supplies: [Supply],
   offered: [Supply],
-  plan: [Holding],
 ) {
-  require standing.is_before(order_id, lines) and buys_outright(lines, order_id, open, plan)
-  require bought == lines.filter(line => line.order_id == order_id)
+  require standing.is_before(order_id, lines) and order.is_from(order_id, lines)
   require every at in 1..lines.size { lines[at - 1].id < lines[at].id }
-  require licenses.are_supplies(supplies, lines)
-  require has_same_from(offered, supplies, bought)
-  claim has_room(standing.held, named_part(open, bought), offered, plan)
+  require has_same_from(offered, order.supplies, order.bought)
+  claim every line in open {
+    is_ordered(lines, order_id, line) == is_named(line, order.bought)
+  }
 
-  prove every line in open { is_ordered(lines, order_id, line) == is_named(line, bought) }
+  claim every plan: List<Holding> {
+    if buys_outright(lines, order_id, open, plan) {
+      has_room(standing.held, named_part(open, order.bought), offered, plan)
+    }
+  }
+
+  prove every line in open {
+    is_ordered(lines, order_id, line) == is_named(line, order.bought)
+  }
 }
 
 // Whether a line buys just what's open of `listed`.

@@ -1,6 +1,11 @@
 // The terms that closing's claims use. None of this is built into the program.
 part of closing
 
+spec fn Order.is_from(self, order_id: Int, lines: [Line]) -> Bool {
+  @bought == lines.filter(line => line.order_id == order_id)
+    and licenses.are_supplies(@supplies, lines)
+}
+
 // ## Rule 9: an order closes no more than it bought
 // `audited` stands for an audit's installations. Only their editions and subsidiaries matter.
 
@@ -33,6 +38,13 @@ spec fn units_fitting(supplies: [Supply], audited: [Demand]) -> Int {
 // Whether all the installations that it follows are among the `audited` ones.
 pub spec fn Standing.is_of(self, audited: [Demand]) -> Bool {
   hold_among(@held, audited) and are_among(@waiting, audited) and lose_among(@lost, audited)
+}
+
+// Since `earlier`, it has taken in no other kind of installation, and the same ones are waiting.
+spec fn Standing.keeps_track_of(self, earlier: Standing) -> Bool {
+  @waiting == earlier.waiting and every audited: List<Demand> {
+    if earlier.is_of(audited) { @is_of(audited) }
+  }
 }
 
 spec fn lose_among(lost: [Loss], audited: [Demand]) -> Bool {

@@ -3,23 +3,20 @@
 // losses that they fit themselves have been covered already.
 part of closing
 
-fn Standing.trade_repeat_upgrades(edit self, lineages: [Lineage], supplies: [Supply]) {
-  claim @waiting == old @waiting
-  claim if lineages.is_empty() { @held == old @held }
-  claim every audited: List<Demand> {
-    if (old self).is_of(audited) { @is_of(audited) }
-  }
+fn Standing.trade_repeat_upgrades(edit self, order: Order) {
+  claim @keeps_track_of(old self)
+  claim if order.lineages.is_empty() { @held == old @held }
 
-  for lineage in lineages {
+  for lineage in order.lineages {
     Lineage { upgrade, line_ids, earlier } = lineage
     if earlier.is_empty() { continue }
 
-    own = supplies.filter(it => line_ids.has(it.line_id))
-    @trade_with_any_line(own, earlier, supplies)
+    own = order.supplies.filter(it => line_ids.has(it.line_id))
+    @trade_with_any_line(own, earlier, order.supplies)
 
     // For what it uncovered itself, it frees the lines that it would have by going straight.
     came_from = earlier.map(it => it.base_id) + [upgrade.base_id]
-    @trade_with_given_lines(own, came_from, [upgrade], supplies)
+    @trade_with_given_lines(own, came_from, [upgrade], order.supplies)
   }
 }
 
@@ -31,10 +28,7 @@ fn Standing.trade_with_given_lines(
   upgrades: [Upgrade],
   supplies: [Supply],
 ) {
-  claim @waiting == old @waiting
-  claim every audited: List<Demand> {
-    if (old self).is_of(audited) { @is_of(audited) }
-  }
+  claim @keeps_track_of(old self)
 
   if not @has_spare_for(upgrades, own) { return }
 
@@ -53,10 +47,7 @@ fn Standing.trade_with_given_lines(
 // Matching all of a large product for each of an order's 200 lines would take too long, so this
 // starts with the few lines that are likely to be enough.
 fn Standing.trade_with_any_line(edit self, own: [Supply], upgrades: [Upgrade], supplies: [Supply]) {
-  claim @waiting == old @waiting
-  claim every audited: List<Demand> {
-    if (old self).is_of(audited) { @is_of(audited) }
-  }
+  claim @keeps_track_of(old self)
 
   if not @has_spare_for(upgrades, own) { return }
 

@@ -17,14 +17,13 @@ fn Lineage.of(upgrade: Upgrade, lines: [Line]) -> Lineage {
   }
 }
 
-// The ids of the lines that these upgrade.
-fn bases_of(lines: [Line]) -> List<Int> {
+fn upgrades_in(lines: [Line]) -> List<Upgrade> {
   claim if every line in lines { line.upgrades_line_id is none } { result.is_empty() }
 
-  var ids = List<Int>()
-  for line in lines { ids.push(line.upgrades_line_id else continue) }
+  var found = List<Upgrade>()
+  for line in lines { found.push_unique(Upgrade.of(line) else continue) }
 
-  ids
+  found
 }
 
 fn Upgrade.of(line: Line) -> Upgrade? {
@@ -44,28 +43,75 @@ fn upgrades_behind(line_id: Int, lines: [Line]) -> List<Upgrade> {
   found
 }
 
-// Gives an upgrade's units to what their old units covered, and then to what those had covered
+// ## The steps of `follow`, in order
+// One more, `trade_repeat_upgrades`, has a file of its own.
+
+// Gives each upgrade's units to what their old units covered, and then to what those had covered
 // before an earlier upgrade. Any that the old line no longer has room for are lost.
-fn Standing.carry_over(edit self, lineage: Lineage, supplies: [Supply]) {
-  claim @waiting == old @waiting
-  claim every audited: List<Demand> {
-    if (old self).is_of(audited) { @is_of(audited) }
+fn Standing.carry_over(edit self, order: Order) {
+  claim @keeps_track_of(old self)
+  claim if order.lineages.is_empty() { @held == old @held }
+
+  for lineage in order.lineages {
+    invariant @keeps_track_of(old self)
+
+    Lineage { upgrade, line_ids, earlier } = lineage
+    family = order.supplies.filter(it => it.line_id == upgrade.base_id or line_ids.has(it.line_id))
+    with_holders(
+      edit @held,
+      id => id == upgrade.base_id,
+      holders => {
+        displaced = evict(edit holders, family)
+        for installed in assign(edit holders, displaced, family) {
+          @lost.push(Loss { installed, upgrade })
+        }
+
+        cover_losses(edit holders, edit @lost, earlier, family)
+      },
+    )
   }
+}
 
-  Lineage { upgrade, line_ids, earlier } = lineage
-  family = supplies.filter(it => it.line_id == upgrade.base_id or line_ids.has(it.line_id))
-  with_holders(
-    edit @held,
-    id => id == upgrade.base_id,
-    holders => {
-      displaced = evict(edit holders, family)
-      for installed in assign(edit holders, displaced, family) {
-        @lost.push(Loss { installed, upgrade })
-      }
+// The order's losses get the spare units of older lines, but none of its own yet.
+fn Standing.use_older_spares(edit self, order: Order) {
+  claim @keeps_track_of(old self)
+  claim if order.lineages.is_empty() { @held == old @held }
 
-      cover_losses(edit holders, edit @lost, earlier, family)
-    },
-  )
+  @use_spares(order.upgrades(), order.supplies, except: order.bought)
+}
+
+// What a void uncovered comes before the true-up's lines. So where an upgrade takes spare units
+// that made up for one, the order's upgrades have to make up for it instead.
+fn Standing.replace_stand_ins(edit self, order: Order) {
+  claim @keeps_track_of(old self)
+  claim if order.lineages.is_empty() { @held == old @held }
+
+  of_stand_ins = order.upgrades().filter(it => @standing_in.has(it.base_id))
+  @use_spares(of_stand_ins, order.supplies, except: order.outright())
+}
+
+// The upgrades' units that closed nothing may yet keep an installation covered, as they do live.
+fn Standing.use_leftover_upgrades(edit self, order: Order) {
+  claim @keeps_track_of(old self)
+  claim if order.lineages.is_empty() { @held == old @held }
+
+  @use_spares(order.upgrades(), order.supplies, except: order.outright())
+}
+
+// ## Covering losses
+
+fn Order.upgrades(self) -> List<Upgrade> { @lineages.map(it => it.upgrade) }
+fn Order.outright(self) -> List<Line> { @bought.filter(line => line.upgrades_line_id is none) }
+
+// Covers the losses of `upgrades` with the spare units of any line but those in `except`.
+fn Standing.use_spares(edit self, upgrades: [Upgrade], supplies: [Supply], except: [Line]) {
+  claim @keeps_track_of(old self)
+  claim if upgrades.is_empty() { @held == old @held }
+
+  if upgrades.is_empty() { return }
+
+  (capped, others) = split(supplies, except)
+  cover_losses(edit @held, edit @lost, upgrades, others + in_use(capped, @held))
 }
 
 // Finds units among `supplies` for the losses of `upgrades`.
