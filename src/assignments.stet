@@ -6,7 +6,7 @@ import ./access { Turn }
 import ./coverage { Count, Demand, Share }
 import ./licenses { Line }
 import ./matching
-import ./moves { Move, Spread }
+import ./shifts { Shift, Spread }
 
 // ## The rules, in terms of the purchase lines alone
 
@@ -84,7 +84,7 @@ fn rematch_product(turn: Turn, edit tx: Tx, product_id: Int) {
   if read_stored(turn, edit tx, product_id) != wanted { panic("what's saved isn't the answer") }
 }
 
-data Holding is Row { edition_id: Int, subsidiary_id: Int, line_id: Int?, count: Count }
+data PoolTotal is Row { edition_id: Int, subsidiary_id: Int, line_id: Int?, count: Count }
 
 // A product's demands, and which lines cover each of them. A spread has no entry for 0.
 data Stored { demands: List<Demand>, spreads: List<Spread> }
@@ -118,7 +118,7 @@ spec fn units_of(shares: [Share], lines: [Line], demand: Int, line_id: Int) -> I
 }
 
 fn read_stored(turn: Turn, edit tx: Tx, product_id: Int) -> Stored {
-  holdings = tx.all<Holding>("""
+  totals = tx.all<PoolTotal>("""
     select edition_id, subsidiary_id, line_id, sum(units)::bigint as count
     from {access.assignable(turn)}
     where edition_id in (select id from {access.editions()} where product_id = {product_id})
@@ -127,7 +127,7 @@ fn read_stored(turn: Turn, edit tx: Tx, product_id: Int) -> Stored {
     """)
 
   var demands = List<Demand>(), spreads = List<Spread>()
-  groups = holdings.group_by(it => (it.edition_id, it.subsidiary_id))
+  groups = totals.group_by(it => (it.edition_id, it.subsidiary_id))
   for (edition_id, subsidiary_id), group in groups {
     demands.push(Demand { edition_id, subsidiary_id, count: group.sum(it => Int(it.count)) })
     spreads.push(Map.of(group, it => (it.line_id, Int(it.count))))
@@ -181,7 +181,7 @@ fn as_stored(demands: [Demand], lines: [Line], shares: [Share]) -> Stored {
   Stored { demands, spreads }
 }
 
-// ## Moving units
+// ## Shifting units
 
 // Some of an installation's units, which are from one line or else missing.
 pub data Part is Row {
@@ -195,25 +195,25 @@ pub data Part is Row {
 data SavedPart is Row { id: Int, part: Part }
 
 // The units that an edition at a subsidiary has from one line, or is missing.
-data Source { edition_id: Int, subsidiary_id: Int, line_id: Int? }
+data Pool { edition_id: Int, subsidiary_id: Int, line_id: Int? }
 
-fn Part.source(self) -> Source {
-  Source { edition_id: @edition_id, subsidiary_id: @subsidiary_id, line_id: @line_id }
+fn Part.pool(self) -> Pool {
+  Pool { edition_id: @edition_id, subsidiary_id: @subsidiary_id, line_id: @line_id }
 }
 
 fn apply(turn: Turn, edit tx: Tx, before: Stored, wanted: Stored) {
-  var leaving = Map<Source, List<Move>>()
+  var leaving = Map<Pool, List<Shift>>()
   for at, demand in before.demands {
     Demand { edition_id, subsidiary_id, .. } = demand
-    for move in moves.between(before.spreads[at], wanted.spreads[at]) {
-      leaving.get_or_insert(Source { edition_id, subsidiary_id, line_id: move.from }, []).push(move)
+    for shift in shifts.between(before.spreads[at], wanted.spreads[at]) {
+      leaving.get_or_insert(Pool { edition_id, subsidiary_id, line_id: shift.from }, []).push(shift)
     }
   }
 
   var old_ids = List<Int>(), new_parts = List<Part>()
-  for source, queue in first_to_move(turn, edit tx, leaving).group_by(it => it.part.source()) {
-    planned = leaving.get(source) else panic("only those were read")
-    for piece in moves.split(queue.map(it => Int(it.part.units)), planned) {
+  for pool, queue in first_to_shift(turn, edit tx, leaving).group_by(it => it.part.pool()) {
+    planned = leaving.get(pool) else panic("only those were read")
+    for piece in shifts.split(queue.map(it => Int(it.part.units)), planned) {
       SavedPart { id, part } = queue[piece.holder]
       old_ids.push(id)
       new_parts.push(Part { ..part, line_id: piece.line_id, units: piece.count })
@@ -224,26 +224,26 @@ fn apply(turn: Turn, edit tx: Tx, before: Stored, wanted: Stored) {
   save(turn, edit tx, new_parts)
 }
 
-// Enough parts from each source for its moves. Those that were declared first are the first to get
+// Enough parts from each pool for its shifts. Those that were declared first are the first to get
 // a unit, and the last to leave a line.
-fn first_to_move(turn: Turn, edit tx: Tx, leaving: Map<Source, List<Move>>) -> List<SavedPart> {
-  sources = leaving.keys()
-  counts = leaving.map((_, planned) => planned.sum(move => move.count))
+fn first_to_shift(turn: Turn, edit tx: Tx, leaving: Map<Pool, List<Shift>>) -> List<SavedPart> {
+  pools = leaving.keys()
+  counts = leaving.map((_, planned) => planned.sum(shift => shift.count))
   tx.all<SavedPart>("""
     select queue.* from unnest(
-      {sources.map(it => it.edition_id)}::bigint[], {sources.map(it => it.subsidiary_id)}::bigint[],
-      {sources.map(it => it.line_id)}::bigint[], {counts}::bigint[])
-      as source (edition_id, subsidiary_id, line_id, count)
+      {pools.map(it => it.edition_id)}::bigint[], {pools.map(it => it.subsidiary_id)}::bigint[],
+      {pools.map(it => it.line_id)}::bigint[], {counts}::bigint[])
+      as pool (edition_id, subsidiary_id, line_id, count)
     cross join lateral (
       (select * from {access.assignable(turn)} part
-        where (part.edition_id, part.subsidiary_id) = (source.edition_id, source.subsidiary_id)
-          and part.line_id is null and source.line_id is null
-        order by part.line_id, part.installation_id limit source.count)
+        where (part.edition_id, part.subsidiary_id) = (pool.edition_id, pool.subsidiary_id)
+          and part.line_id is null and pool.line_id is null
+        order by part.line_id, part.installation_id limit pool.count)
       union all
       (select * from {access.assignable(turn)} part
-        where (part.edition_id, part.subsidiary_id) = (source.edition_id, source.subsidiary_id)
-          and part.line_id = source.line_id
-        order by part.installation_id desc limit source.count)) queue
+        where (part.edition_id, part.subsidiary_id) = (pool.edition_id, pool.subsidiary_id)
+          and part.line_id = pool.line_id
+        order by part.installation_id desc limit pool.count)) queue
     order by case when queue.line_id is null then installation_id else -installation_id end
     """)
 }
@@ -322,13 +322,7 @@ fn shrunk(turn: Turn, edit tx: Tx, product_id: Int, needed: Part, held: [Part]) 
 // The installation keeps the units that its new subsidiary may use, and the others are replaced if
 // they can be. This matching leaves out what was already missing, so that nobody who was waiting
 // for a unit comes first.
-pub fn transfer(
-  turn: Turn,
-  edit tx: Tx,
-  product_id: Int,
-  installation_id: Int,
-  subsidiary_id: Int,
-) {
+pub fn move(turn: Turn, edit tx: Tx, product_id: Int, installation_id: Int, subsidiary_id: Int) {
   parts = take_parts(turn, edit tx, installation_id)
   Part { edition_id, .. } = parts.first() else panic("each needs a unit")
   needed = Demand { edition_id, subsidiary_id, count: parts.sum(it => Int(it.units)) }

@@ -12,8 +12,8 @@ pub Holding is Json {
 }
 
 // As the checkpoints of earlier releases have it.
-data HoldingV1 { installed: Demand, source: Source }
-data Source { line_id: Int, is_stand_in: Bool = false }
+data HoldingV1 { installed: Demand, source: SourceV1 }
+data SourceV1 { line_id: Int, is_stand_in: Bool = false }
 pub HoldingV1 is Json
 
 // Has `rematch` work on just the holdings of the chosen lines, so that no others can move.

@@ -137,8 +137,8 @@ data NewSubsidiary is Json { subsidiary_id: Int }
 data Moving is Row { subsidiary_id: Int, edition_id: Int, system_key: Text }
 
 fn move(mover: Mover, edit tx: Tx, id: Int, new: NewSubsidiary) {
-  claim after db.Tx.must_change(_, _) returned _ { fails or assignments.transfer returned _ }
-  claim after assignments.transfer(_, _, product_id, _, _) returned _ {
+  claim after db.Tx.must_change(_, _) returned _ { fails or assignments.move returned _ }
+  claim after assignments.move(_, _, product_id, _, _) returned _ {
     fails or any assignments.rematch(_, _, ids) returned _ { ids.has(product_id) }
   }
 
@@ -157,7 +157,7 @@ fn move(mover: Mover, edit tx: Tx, id: Int, new: NewSubsidiary) {
 
   tx.must_change("update {installations} set subsidiary_id = {new.subsidiary_id} where id = {id}")
   product_id = catalog.edition(edit tx, edition_id).product_id
-  assignments.transfer(mover.turn, edit tx, product_id, id, new.subsidiary_id)
+  assignments.move(mover.turn, edit tx, product_id, id, new.subsidiary_id)
   assignments.rematch(mover.turn, edit tx, [product_id])
 }
 

@@ -58,7 +58,7 @@ claim never uses access.assignable except [
   assignments.add_missing,
   assignments.remove,
   assignments.resize,
-  assignments.transfer,
+  assignments.move,
 ]
 
 // A purchaser's hold on the drafts is only for making them stale.
@@ -70,7 +70,7 @@ claim never uses access.lines_to_edit except [orders.enter_order]
 claim never uses assignments.add_missing except [installations.declare]
 claim never uses assignments.remove except [installations.retire]
 claim never uses assignments.resize except [installations.resize]
-claim never uses assignments.transfer except [installations.move]
+claim never uses assignments.move except [installations.move]
 claim never uses access.installations_to_move except [installations.move]
 
 claim never uses access.own_installations except [
