@@ -44,6 +44,8 @@ fn read_stored(turn: Turn, edit tx: Tx, product_id: Int) -> Stored {
 // ## Shifting units
 
 fn apply(turn: Turn, edit tx: Tx, before: Stored, wanted: Stored) {
+  require before.demands == wanted.demands
+
   var leaving = Map<Pool, List<Shift>>()
   for at, demand in before.demands {
     Demand { edition_id, subsidiary_id, .. } = demand
