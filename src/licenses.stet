@@ -32,6 +32,11 @@ pub fn of_product(edit tx: Tx, product_id: Int) -> List<Line> {
     """)
 }
 
+// Orders take turns, so their lines come in the same order as they do.
+pub fn up_to(lines: [Line], order_id: Int) -> [Line] {
+  lines[..lines.partition_point(line => line.order_id <= order_id)]
+}
+
 pub spec fn consumed_of(lines: [Line], id: Int) -> Int {
   lines.sum(line => if line.upgrades_line_id == some(id) { Int(line.quantity) } else { 0 })
 }

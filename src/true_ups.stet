@@ -9,6 +9,7 @@ import server/http
 import server/verbs { Verbs }
 import ./access { Bearer, Office, Purchaser }
 import ./catalog { Subject }
+import ./checkpoints
 import ./closing { Holding, Standing }
 import ./coverage { Demand }
 import ./licenses
@@ -40,25 +41,11 @@ data Tally is Row { id: Int, audit_id: Int, product_id: Int, last_order_id: Int,
 
 data Closing is Row { tally_id: Int, order_id: Int, quantity: Int }
 
-// An audit's standing after an order, so that the next order doesn't have to replay all the others.
-data Checkpoint is Row {
-  product_id: Int,
-  audit_id: Int,
-  order_id: Int,
-  line_count: Int,  // The lines in force up to that order. With fewer, it's out of date.
-  standing: json.AsText<Standing>,
-}
-
-// Saving a checkpoint takes longer than following an order, so a void only saves one this often.
-// An order in between can be followed again from what it closed, with the same outcome. That isn't
-// so for one with an upgrade, which therefore always gets a checkpoint.
-const checkpoint_spacing = 50ms
-
 // Works out what a product's lines in `first_order_id` and each later order close. For a new order,
 // that's just the one. For a void one, it's as if the later ones had been entered without it. An
 // outdated line isn't worked out again, and only loses what the void order itself had closed.
 pub fn close_from(purchaser: Purchaser, edit tx: Tx, product_id: Int, first_order_id: Int) {
-  (closings, checkpoints) = (access.closings_to_edit(purchaser), access.checkpoints(purchaser))
+  closings = access.closings_to_edit(purchaser)
   outdated_ids =
     tx.all<Int>("select audit_id from {access.outdated()} where product_id = {product_id}")
   tx.execute("""
@@ -73,9 +60,7 @@ pub fn close_from(purchaser: Purchaser, edit tx: Tx, product_id: Int, first_orde
       join {access.editions()} on edition.id = tally.edition_id
       where edition.product_id = {product_id} and tally.audit_id <> all({outdated_ids}))
     """)
-  tx.execute(
-    "delete from {checkpoints} where product_id = {product_id} and order_id >= {first_order_id}"
-  )
+  checkpoints.discard_from(purchaser, edit tx, product_id, first_order_id)
 
   lines = licenses.of_product(edit tx, product_id)
   for audit_id, tallies in tallies_of(edit tx, product_id).group_by(it => it.audit_id) {
@@ -86,9 +71,9 @@ pub fn close_from(purchaser: Purchaser, edit tx: Tx, product_id: Int, first_orde
     if order_ids.is_empty() or open.all(line => line.count == 0) { continue }
 
     var standing = standing_before(purchaser, edit tx, order_ids[0], tallies, lines)
-    var saved_at = Clock.monotonic()
+    var saver = checkpoints.Saver(product_id, audit_id)
     for order_id in order_ids {
-      in_force = lines_up_to(lines, order_id)
+      in_force = licenses.up_to(lines, order_id)
       var rows = List<Closing>()
       for at, quantity in standing.follow(order_id, in_force, open) {
         open[at].count -= quantity
@@ -99,36 +84,13 @@ pub fn close_from(purchaser: Purchaser, edit tx: Tx, product_id: Int, first_orde
 
       _ = tx.insert_all(closings, rows)
       if open.all(line => line.count == 0) { break }
-
-      is_due = order_id == order_ids.last() or Clock.monotonic() - saved_at > checkpoint_spacing
-      if not is_due and not has_upgrade(in_force, order_id) { continue }
-
-      // Unlike `insert`, this is sent at once, so the transaction isn't idle for long.
-      _ = tx.insert_all(checkpoints, [
-        Checkpoint {
-          product_id,
-          audit_id,
-          order_id,
-          line_count: in_force.size,
-          standing: json.AsText(copy standing),
-        },
-      ])
-      saved_at = Clock.monotonic()
+      saver.save_if_due(purchaser, edit tx, order_id, standing, lines)
     }
   }
 }
 
 fn orders_after(lines: [licenses.Line], order_id: Int) -> List<Int> {
   Set.of(lines.map(line => line.order_id).filter(id => id > order_id)).keys()
-}
-
-// Orders take turns, so their lines come in the same order as they do.
-fn lines_up_to(lines: [licenses.Line], order_id: Int) -> [licenses.Line] {
-  lines[..lines.partition_point(line => line.order_id <= order_id)]
-}
-
-fn has_upgrade(lines: [licenses.Line], order_id: Int) -> Bool {
-  lines.any(line => line.order_id == order_id and line.upgrades_line_id is not none)
 }
 
 // A product's lines in the true-ups of the signed audits.
@@ -157,17 +119,9 @@ fn standing_before(
   lines: [licenses.Line],
 ) -> Standing {
   Tally { audit_id, product_id, last_order_id, .. } = tallies[0]
-  latest = tx.one<Checkpoint>("""
-    select * from {access.checkpoints(purchaser)}
-    where product_id = {product_id} and audit_id = {audit_id} order by order_id desc limit 1
-    """)
-
-  var (since, standing) = if latest is some(saved)
-      and saved.line_count == lines_up_to(lines, saved.order_id).size {
-    (saved.order_id, copy saved.standing.value)
-  } else {
+  var (since, standing) = checkpoints.latest(purchaser, edit tx, product_id, audit_id, lines) else {
     evidence = evidence_of(edit tx, audit_id, product_id)
-    (last_order_id, Standing.at_audit(evidence, lines_up_to(lines, last_order_id)))
+    (last_order_id, Standing.at_audit(evidence, licenses.up_to(lines, last_order_id)))
   }
 
   for earlier in orders_after(lines, since).filter(id => id < order_id) {
@@ -178,7 +132,7 @@ fn standing_before(
       where order_id = {earlier} and tally.id = any({tallies.map(tally => tally.id)})
       order by tally.id
       """)
-    _ = standing.follow(earlier, lines_up_to(lines, earlier), closed)
+    _ = standing.follow(earlier, licenses.up_to(lines, earlier), closed)
   }
 
   standing
