@@ -45,48 +45,77 @@ data Closing is Row { tally_id: Int, order_id: Int, quantity: Int }
 // that's just the one. For a void one, it's as if the later ones had been entered without it. An
 // outdated line isn't worked out again, and only loses what the void order itself had closed.
 pub fn close_from(purchaser: Purchaser, edit tx: Tx, product_id: Int, first_order_id: Int) {
-  closings = access.closings_to_edit(purchaser)
   outdated_ids =
     tx.all<Int>("select audit_id from {access.outdated()} where product_id = {product_id}")
-  tx.execute("""
-    delete from {closings} where order_id = {first_order_id} and tally_id in (
-      select tally.id from {access.tallies()} tally
-      join {access.editions()} on edition.id = tally.edition_id
-      where edition.product_id = {product_id})
-    """)
-  tx.execute("""
-    delete from {closings} where order_id > {first_order_id} and tally_id in (
-      select tally.id from {access.tallies()} tally
-      join {access.editions()} on edition.id = tally.edition_id
-      where edition.product_id = {product_id} and tally.audit_id <> all({outdated_ids}))
-    """)
+  reopen_from(purchaser, edit tx, product_id, first_order_id, outdated_ids)
   checkpoints.discard_from(purchaser, edit tx, product_id, first_order_id)
 
   lines = licenses.of_product(edit tx, product_id)
   for audit_id, tallies in tallies_of(edit tx, product_id).group_by(it => it.audit_id) {
     if outdated_ids.has(audit_id) { continue }
+    follow_orders(purchaser, edit tx, first_order_id, tallies, lines)
+  }
+}
 
-    var open = tallies.map(tally => tally.open)
-    order_ids = orders_after(lines, max(tallies[0].last_order_id, first_order_id - 1))
-    if order_ids.is_empty() or open.all(line => line.count == 0) { continue }
+// Deletes what that order and the later ones closed of a product. The audits in `outdated_ids` keep
+// what the later ones closed.
+fn reopen_from(
+  purchaser: Purchaser,
+  edit tx: Tx,
+  product_id: Int,
+  first_order_id: Int,
+  outdated_ids: [Int],
+) {
+  tx.execute("""
+    delete from {access.closings_to_edit(purchaser)}
+    where order_id >= {first_order_id} and exists (
+      select 1 from {access.tallies()} tally
+      join {access.editions()} on edition.id = tally.edition_id
+      where tally.id = closing.tally_id and edition.product_id = {product_id}
+        and (closing.order_id = {first_order_id} or tally.audit_id <> all({outdated_ids})))
+    """)
+}
 
-    var standing = standing_before(purchaser, edit tx, order_ids[0], tallies, lines)
-    var saver = checkpoints.Saver(product_id, audit_id)
-    for order_id in order_ids {
-      in_force = licenses.up_to(lines, order_id)
-      var rows = List<Closing>()
-      for at, quantity in standing.follow(order_id, in_force, open) {
-        open[at].count -= quantity
-        if quantity > 0 {
-          rows.push(Closing { tally_id: tallies[at].id, order_id, quantity })
-        }
-      }
+// Saves what each order from `first_order_id` on closes of one audit's `tallies`.
+fn follow_orders(
+  purchaser: Purchaser,
+  edit tx: Tx,
+  first_order_id: Int,
+  tallies: [Tally],
+  lines: [licenses.Line],
+) {
+  Tally { audit_id, product_id, last_order_id, .. } = tallies[0]
+  var open = tallies.map(tally => tally.open)
+  order_ids = orders_after(lines, max(last_order_id, first_order_id - 1))
+  if order_ids.is_empty() or open.all(line => line.count == 0) { return }
 
-      _ = tx.insert_all(closings, rows)
-      if open.all(line => line.count == 0) { break }
-      saver.save_if_due(purchaser, edit tx, order_id, standing, lines)
+  var standing = standing_before(purchaser, edit tx, order_ids[0], tallies, lines)
+  var saver = checkpoints.Saver(product_id, audit_id)
+  for order_id in order_ids {
+    closed = standing.follow(order_id, licenses.up_to(lines, order_id), open)
+    save_closings(purchaser, edit tx, order_id, tallies, closed)
+    for at, quantity in closed { open[at].count -= quantity }
+    if open.all(line => line.count == 0) { return }
+
+    saver.save_if_due(purchaser, edit tx, order_id, standing, lines)
+  }
+}
+
+fn save_closings(
+  purchaser: Purchaser,
+  edit tx: Tx,
+  order_id: Int,
+  tallies: [Tally],
+  closed: [Int],
+) {
+  var rows = List<Closing>()
+  for at, quantity in closed {
+    if quantity > 0 {
+      rows.push(Closing { tally_id: tallies[at].id, order_id, quantity })
     }
   }
+
+  _ = tx.insert_all(access.closings_to_edit(purchaser), rows)
 }
 
 fn orders_after(lines: [licenses.Line], order_id: Int) -> List<Int> {
