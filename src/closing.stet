@@ -3,7 +3,6 @@
 part holdings, upgrades, repeat_upgrades, closing_terms, closing_lemmas
 
 import json { Json }
-import sql { Row }
 import ./coverage { Count, Demand, Rights, Share, Supply }
 import ./licenses { Line }
 import ./matching

@@ -6,11 +6,11 @@ pub type Count = Int where 0 <= it <= 1_000_000_000
 
 // The installations of one edition at one subsidiary. Here and in the matching, one that needs
 // several units counts as that many installations.
-pub data Demand is Row {
+pub data Demand {
   edition_id: Int,
   subsidiary_id: Int,
   count: Count,
-  is_listed: Bool = false,  // A true-up's are counted apart from those that its audit covered.
+  is_listed: Bool = false,  // Whether a true-up lists them. true_ups.stet says why that matters.
 }
 
 pub fn Demand.with_count(self, count: Count) -> Demand { Demand { ..self, count } }

@@ -2,7 +2,7 @@
 part of closing
 
 // Installations that each have a unit of one line.
-pub data Holding is Row { installed: Demand, line_id: Int }
+pub data Holding { installed: Demand, line_id: Int }
 
 pub Holding is Json {
   version = 2

@@ -11,7 +11,7 @@ import ./access { Bearer, Office, Purchaser }
 import ./catalog { Subject }
 import ./checkpoints
 import ./closing { Holding, Standing }
-import ./coverage { Demand }
+import ./coverage { Count, Demand }
 import ./licenses
 
 pub fn add_routes(edit router: http.Router<Bearer>) {
@@ -36,8 +36,20 @@ pub fn mark_outdated(purchaser: Purchaser, edit tx: Tx, voided_id: Int) {
 
 // ## Closing lines
 
+// Some of an audit's installations of one edition at one subsidiary.
+data Counted is Row { edition_id: Int, subsidiary_id: Int, count: Count }
+
+// The matching counts installations that are alike as one demand, and tries earlier demands first.
+// Those that a true-up lists are kept apart from those that its audit covered, or a line would take
+// their place, and be closed ahead of the lines before it. Checkpoints store which kind each is.
+fn Counted.as_listed(self) -> Demand { Demand { ..@as_covered(), is_listed: true } }
+
+fn Counted.as_covered(self) -> Demand {
+  Demand { edition_id: @edition_id, subsidiary_id: @subsidiary_id, count: @count }
+}
+
 // A line of a true-up, with how much of it is open.
-data Tally is Row { id: Int, audit_id: Int, product_id: Int, last_order_id: Int, open: Demand }
+data Tally is Row { id: Int, audit_id: Int, product_id: Int, last_order_id: Int, open: Counted }
 
 data Closing is Row { tally_id: Int, order_id: Int, quantity: Int }
 
@@ -85,7 +97,7 @@ fn follow_orders(
   lines: [licenses.Line],
 ) {
   Tally { audit_id, product_id, last_order_id, .. } = tallies[0]
-  var open = tallies.map(tally => tally.open)
+  var open = tallies.map(tally => tally.open.as_listed())
   order_ids = orders_after(lines, max(last_order_id, first_order_id - 1))
   if order_ids.is_empty() or open.all(line => line.count == 0) { return }
 
@@ -126,7 +138,7 @@ fn orders_after(lines: [licenses.Line], order_id: Int) -> List<Int> {
 fn tallies_of(edit tx: Tx, product_id: Int) -> List<Tally> {
   tx.all<Tally>("""
     select tally.id, audit_id, product_id, last_order_id, edition_id, subsidiary_id,
-      uncovered - closed as count, true as is_listed
+      uncovered - closed as count
     from {access.tallies()} tally
     join {access.audits()} on audit.id = tally.audit_id
     join {access.editions()} on edition.id = tally.edition_id
@@ -154,18 +166,19 @@ fn standing_before(
   }
 
   for earlier in orders_after(lines, since).filter(id => id < order_id) {
-    closed = tx.all<Demand>("""
-      select edition_id, subsidiary_id, quantity as count, true as is_listed
-      from {access.closings()}
+    closed = tx.all<Counted>("""
+      select edition_id, subsidiary_id, quantity as count from {access.closings()}
       join {access.tallies()} tally on tally.id = closing.tally_id
       where order_id = {earlier} and tally.id = any({tallies.map(tally => tally.id)})
       order by tally.id
       """)
-    _ = standing.follow(earlier, licenses.up_to(lines, earlier), closed)
+    _ = standing.follow(earlier, licenses.up_to(lines, earlier), closed.map(it => it.as_listed()))
   }
 
   standing
 }
+
+data CoveredRow is Row { installed: Counted, line_id: Int }
 
 // How many units each line gave a product's installations in an audit.
 fn evidence_of(edit tx: Tx, audit_id: Int, product_id: Int) -> List<Holding> {
@@ -175,15 +188,15 @@ fn evidence_of(edit tx: Tx, audit_id: Int, product_id: Int) -> List<Holding> {
     join {access.editions()} on edition.id = purchase_line.edition_id
     where edition.product_id = {product_id}
     """)
-  tx.all<Holding>("""
-    select edition_id, kept.subsidiary_id, kept.line_id, sum(kept.units)::bigint as count,
-      false as is_listed
+  rows = tx.all<CoveredRow>("""
+    select edition_id, kept.subsidiary_id, kept.line_id, sum(kept.units)::bigint as count
     from {access.audit_assignments()} kept
     join {access.installations_to_count()} on installation.id = kept.installation_id
     where kept.audit_id = {audit_id} and kept.line_id = any({line_ids})
     group by edition_id, kept.subsidiary_id, kept.line_id
     order by edition_id, kept.subsidiary_id, kept.line_id
     """)
+  rows.map(row => Holding { installed: row.installed.as_covered(), line_id: row.line_id })
 }
 
 // ## Showing a true-up

@@ -47,6 +47,20 @@ test "later purchases close a true-up line by line" {
   })
 }
 
+test "a line isn't closed ahead of an earlier one because its audit covered others of its kind" {
+  with_server(() => {
+    it = new_company()
+    _ = it.order("PO-1", [Wanted { edition_id: it.v1, subsidiaries: :only([it.cloud]) }])
+    install_many(it.mobile_owner, it.v1, 1)
+    install_many(it.cloud_owner, it.v1, 2)
+    id = it.signed_audit()
+    expect outstanding(it, id) == [1, 1]
+
+    _ = it.order("PO-2", [Wanted { edition_id: it.v1 }])
+    expect outstanding(it, id) == [0, 1]
+  })
+}
+
 test "retiring an installation closes nothing, and one purchase closes each audit's line for it" {
   with_server(() => {
     it = new_company()
