@@ -1,6 +1,7 @@
 import keys
 import tasks
 import server/scenarios
+import ./reports { live_shortfall }
 import ./scene {
   Company, Wanted, admin, declaration, install, lines_in_use, new_company, refusal, test_keys,
   with_server,
@@ -102,7 +103,7 @@ test "a moved installation has the rights of its new subsidiary, and not of its 
 
     _ = scene.move(s1, it.cloud)
     expect it.auditor.get("/installations/{s1}").text_at("basis") == "same_edition"
-    expect it.auditor.get("/shortfall").int_at("shortfall") == 0
+    expect live_shortfall(it) == 0
     expect it.auditor.get("/orders/1").int_at("lines.0.assigned") == 1
 
     _ = install(it.cloud_owner, "s2", it.v1)

@@ -5,6 +5,7 @@ import server/scenarios { TestClient }
 import server/test_db
 import ./database
 import ./main
+import ./reports { live_shortfall, true_up }
 import ./scene {
   Company, Wanted, install, new_company, refusal, resize, test_keys, two_to_a_unit, with_server,
 }
@@ -24,16 +25,14 @@ fn summary(viewer: TestClient, path: Str = "/installations") -> List<Text> {
   })
 }
 
-fn Company.shortfall(self) -> Int { @auditor.get("/shortfall").int_at("shortfall") }
-
 fn Company.buy(self, reference: Str, quantity: Int) {
   expect @order(reference, [Wanted { edition_id: @v1, quantity }]).status() == 201
 }
 
 // A true-up's status, and how much of it is outstanding.
-fn Company.true_up(self, audit_id: Int) -> Text {
-  shown = @auditor.get("/audits/{audit_id}/true-up")
-  "{shown.text_at("status")} {shown.int_at("outstanding")}"
+fn Company.progress(self, audit_id: Int) -> Text {
+  shown = true_up(self, audit_id)
+  "{shown.status} {shown.outstanding}"
 }
 
 test "only a per-core installation has cores, and it has to" {
@@ -59,7 +58,7 @@ test "only a per-core installation has cores, and it has to" {
 
     expect it.auditor.get("/installations").int_at("items.size") == 0
     _ = install(it.mobile_owner, "a", it.v1, 1_024)
-    expect it.shortfall() == 512
+    expect live_shortfall(it) == 512
   })
 }
 
@@ -95,7 +94,7 @@ test "some of an installation's units move when that covers more" {
 
     _ = it.order("Y", [Wanted { edition_id: it.v1, quantity: 2, subsidiaries: :only([it.mobile]) }])
     expect summary(it.auditor) == ["same_edition 2x1 2x2", "partial -1 2x1"]
-    expect it.shortfall() == 1
+    expect live_shortfall(it) == 1
   })
 }
 
@@ -106,17 +105,17 @@ test "true-ups are closed and outdated unit by unit" {
     _ = install(it.mobile_owner, "a", it.v1, 16)
     live = it.auditor.get("/installations").body
     first = it.signed_audit()
-    expect it.true_up(first) == "open 2"
+    expect it.progress(first) == "open 2"
 
     _ = it.order("PO-2", [Wanted { edition_id: it.v2, quantity: 6, upgrades_line_id: 1 }])
     it.buy("PO-3", 2)
-    expect it.true_up(first) == "closed 0" and it.shortfall() == 6
+    expect it.progress(first) == "closed 0" and live_shortfall(it) == 6
     second = it.signed_audit()
-    expect it.true_up(second) == "open 6"
+    expect it.progress(second) == "open 6"
 
     _ = it.void(2)
-    expect it.shortfall() == 0
-    expect it.true_up(first) == "closed 0" and it.true_up(second) == "outdated 6"
+    expect live_shortfall(it) == 0
+    expect it.progress(first) == "closed 0" and it.progress(second) == "outdated 6"
     expect it.auditor.get("/audits/{first}/evidence").body == live
   })
 }
@@ -146,14 +145,14 @@ test "a resized installation keeps its units and its place, and what it frees go
 
     expect resize(it.mobile_owner, 1, 12).status() == 204
     expect summary(it.auditor) == ["partial -2 4x1", "same_edition 4x1", "uncovered -2"]
-    expect it.shortfall() == 4
+    expect live_shortfall(it) == 4
 
     _ = resize(it.mobile_owner, 2, 2)
     expect summary(it.auditor) == ["same_edition 6x1", "same_edition 2x1", "uncovered -2"]
-    expect it.shortfall() == 2 and it.auditor.get("/installations/2").int_at("cores") == 2
+    expect live_shortfall(it) == 2 and it.auditor.get("/installations/2").int_at("cores") == 2
 
     _ = it.mobile_owner.delete("/installations/2")
-    expect it.shortfall() == 0
+    expect live_shortfall(it) == 0
   })
 }
 
@@ -194,21 +193,21 @@ test "an audit keeps the sizes that it was taken with, and its true-up is closed
     expect it.sign(id).status() == 204
     signed = it.auditor.get("/audits/{id}")
     expect signed.int_at("installed") == 1 and signed.int_at("shortfall") == 3
-    expect it.true_up(id) == "open 3" and it.shortfall() == 0
+    expect it.progress(id) == "open 3" and live_shortfall(it) == 0
     expect it.auditor.get("/audits/{id}/evidence").body == evidence.body
 
     _ = resize(it.mobile_owner, 1, 32)
-    expect it.true_up(id) == "open 3" and it.shortfall() == 11
+    expect it.progress(id) == "open 3" and live_shortfall(it) == 11
 
     it.buy("PO-2", 2)
     it.buy("PO-3", 4)
-    expect it.true_up(id) == "closed 0" and it.shortfall() == 5
+    expect it.progress(id) == "closed 0" and live_shortfall(it) == 5
     expect it.auditor.get("/audits/{id}/true-up").json_at("lines.0.closed_by")
       == `[{"order_id":2,"reference":"PO-2","quantity":2},`
         + `{"order_id":3,"reference":"PO-3","quantity":1}]`
 
     _ = it.void(2)
-    expect it.true_up(id) == "closed 0"
+    expect it.progress(id) == "closed 0"
     expect it.auditor.get("/audits/{id}/true-up").json_at("lines.0.closed_by")
       == `[{"order_id":3,"reference":"PO-3","quantity":3}]`
     expect it.auditor.get("/audits/{id}/evidence").body == evidence.body
@@ -233,7 +232,7 @@ test "a resize is refused as retiring is, and then if it isn't per core" {
       }
     }
 
-    expect it.shortfall() == 3
+    expect live_shortfall(it) == 3
     for id in [plain, by_core] {
       expect it.mobile_owner.delete("/installations/{id}").status() == 204
       expect resize(it.mobile_owner, id, 8).status() == 404
@@ -281,7 +280,7 @@ test "when owners resize and retire while an order and an audit are entered, the
     }
 
     expect summary(it.auditor).map(shown => shown.cut(' ').0) == ["same_edition", "partial"]
-    expect it.shortfall() == 3
+    expect live_shortfall(it) == 3
   })
 }
 

@@ -1,6 +1,7 @@
 import keys
 import random
 import server/scenarios
+import ./reports { live_shortfall }
 import ./scene { Company, Wanted, install, lines_in_use, new_company, test_keys, with_server }
 
 with scenarios, Keys, keys.KeyChecks = test_keys()
@@ -142,7 +143,7 @@ test "after every change, each license is a real unit, and the shortfall is the 
     _ = scene.new_product("Editor", ["1", "2", "3"])
     for step in 0..45 * model.product_count {
       model.take_step(company, edit rng, "step {step}")
-      expect company.auditor.get("/shortfall").int_at("shortfall") == model.shortfall()
+      expect live_shortfall(company) == model.shortfall()
 
       var unused = copy model.units
       in_use = lines_in_use(company.auditor)

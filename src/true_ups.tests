@@ -2,18 +2,14 @@ import keys
 import random
 import tasks
 import server/scenarios
+import ./reports {
+  TrueUpLine, credits, listed, live_shortfall, outdated, outstanding, status, true_up,
+}
 import ./scene {
   Company, Wanted, install, install_many, is_saved, new_company, test_keys, with_server,
 }
 
 with scenarios, Keys, keys.KeyChecks = test_keys()
-
-data Progress is Json { outstanding: Int }
-
-fn outstanding(company: Company, audit_id: Int) -> List<Int> {
-  lines = company.purchaser.get("/audits/{audit_id}/true-up").json_at("lines")
-  json.decode<List<Progress>>(lines).map(line => line.outstanding)
-}
 
 test "later purchases close a true-up line by line" {
   with_server(() => {
@@ -137,21 +133,6 @@ test "a true-up is closed against the subsidiaries in its audit, wherever instal
 }
 
 // ## Upgrades after the audit
-
-data Credit { order_id: Int, quantity: Int }
-data Credits is Json { closed_by: List<Credit> }
-
-// Each order that closed some of the true-up's first line, and how many.
-fn credits(company: Company, audit_id: Int) -> List<(Int, Int)> {
-  line = company.purchaser.get("/audits/{audit_id}/true-up").json_at("lines.0")
-  json.decode<Credits>(line).closed_by.map(credit => (credit.order_id, credit.quantity))
-}
-
-fn status(company: Company, audit_id: Int) -> Text {
-  company.purchaser.get("/audits/{audit_id}/true-up").text_at("status")
-}
-
-fn live_shortfall(company: Company) -> Int { company.auditor.get("/shortfall").int_at("shortfall") }
 
 fn for_mobile(company: Company, edition_id: Int, quantity: Int) -> Wanted {
   Wanted { edition_id, quantity, subsidiaries: :only([company.mobile]) }
@@ -314,8 +295,7 @@ test "units that closed a line close another once they're upgraded, whatever the
       expect it.purchaser.post("/orders", scene.order_body(date, [line], date)).status() == 201
     }
 
-    shown = it.purchaser.get("/audits/{id}/true-up")
-    expect [0, 1].map(at => shown.int_at("lines.{at}.closed_by.0.quantity")) == [5, 5]
+    expect true_up(it, id).lines.map(line => line.closed_by[0].quantity) == [5, 5]
     expect status(it, id) == "closed" and live_shortfall(it) == 5
   })
 }
@@ -334,13 +314,6 @@ test "later orders go first to what the void of an order from before the audit u
 }
 
 // ## Outdated lines
-
-data Mark is Json { outdated: Bool }
-
-fn outdated(company: Company, audit_id: Int) -> List<Bool> {
-  lines = company.purchaser.get("/audits/{audit_id}/true-up").json_at("lines")
-  json.decode<List<Mark>>(lines).map(line => line.outdated)
-}
 
 // Orders 5 of v1, and upgrades them to v2 in a second order.
 fn buy_and_upgrade_five(company: Company) {
@@ -673,18 +646,6 @@ fn audited_history(seed: Int) -> History {
   history
 }
 
-data Listed is Json { edition_id: Int, subsidiary_id: Int, outstanding: Int }
-
-// An order's lines for just what audit 1's true-up shows as outstanding.
-fn listed(company: Company) -> List<Wanted> {
-  lines = json.decode<List<Listed>>(company.purchaser.get("/audits/1/true-up").json_at("lines"))
-  lines.filter(line => line.outstanding > 0).map(line => Wanted {
-    edition_id: line.edition_id,
-    quantity: line.outstanding,
-    subsidiaries: :only([line.subsidiary_id]),
-  })
-}
-
 test "whatever is entered or voided after an audit, buying what's outstanding closes its true-up" {
   set_time_limit(3m)
   seed = each(0..8)
@@ -777,7 +738,7 @@ test "whatever is voided, an order closes no more than its units that fit an aud
         _ = history.enter(history.draw_order())
       }
 
-      lines = json.decode<List<Credits>>(viewer.get("/audits/1/true-up").json_at("lines"))
+      lines = true_up(history.company, 1).lines
       for order_id, given in lines.flat_map(it => copy it.closed_by).group_by(it => it.order_id) {
         order = history.orders.first_where(it => it.id == order_id) else panic("it's void")
         useful = order.lines.filter(((_, line)) => audited.any(it => line.fits(it)))
@@ -860,18 +821,12 @@ test "voiding an order and entering its copy, in either sequence, never leaves a
   })
 }
 
-data Shown is Json { outstanding: Int, outdated: Bool, closed_by: List<Credit> }
-
 // What the test knows of a signed audit, and the lines that its true-up last showed.
-data Watched { id: Int, upgrade_ids: List<Int>, lines: List<Shown> }
-
-fn shown_lines(company: Company, audit_id: Int) -> List<Shown> {
-  json.decode<List<Shown>>(company.purchaser.get("/audits/{audit_id}/true-up").json_at("lines"))
-}
+data Watched { id: Int, upgrade_ids: List<Int>, lines: List<TrueUpLine> }
 
 fn History.watch(self, audit_id: Int) -> Watched {
   upgrades = @orders.filter(it => it.lines.any(((_, line)) => line.upgrades_line_id is not none))
-  lines = shown_lines(@company, audit_id)
+  lines = true_up(@company, audit_id).lines
   Watched { id: audit_id, upgrade_ids: upgrades.map(it => it.id), lines }
 }
 
@@ -879,7 +834,7 @@ fn History.watch(self, audit_id: Int) -> Watched {
 fn Watched.check(edit self, history: History) {
   in_force = history.orders.map(order => order.id)
   is_outdated = @upgrade_ids.any(id => not in_force.has(id))
-  lines = shown_lines(history.company, @id)
+  lines = true_up(history.company, @id).lines
   for at, line in lines {
     if is_outdated {
       expect line.outstanding >= @lines[at].outstanding
