@@ -1,11 +1,9 @@
-import json { Json }
 import keys
 import sim
 import tasks
 import server/scenarios
-import ./scene {
-  Company, Wanted, install, install_many, lines_in_use, new_company, test_keys, with_server,
-}
+import ./reports { lines_in_use, read_evidence }
+import ./scene { Company, Wanted, install, install_many, new_company, test_keys, with_server }
 
 with scenarios, Keys, keys.KeyChecks = test_keys()
 
@@ -125,11 +123,9 @@ test "a change is refused if the database doesn't end up with the matching's ans
 
 // ## Replacing the units that an upgrade or a void takes
 
-data Shown is Json { basis: Text }
-
 fn bases_at(company: Company, subsidiary_id: Int) -> List<Text> {
-  page = company.auditor.get("/installations?subsidiary_id={subsidiary_id}&limit=200")
-  json.decode<List<Shown>>(page.json_at("items")).map(item => copy item.basis)
+  path = "/installations?subsidiary_id={subsidiary_id}&limit=200"
+  read_evidence(company.auditor, path).map(item => copy item.basis)
 }
 
 test "the shortfall stays at its subsidiary through an upgrade, and through that upgrade's void" {

@@ -5,7 +5,8 @@ import server/scenarios { kill, start }
 import server/test_db
 import ./database
 import ./main
-import ./scene { Wanted, install, lines_in_use, new_company, refusal, test_keys, with_server }
+import ./reports { lines_in_use }
+import ./scene { Wanted, install, new_company, refusal, test_keys, with_server }
 
 with scenarios, Keys, keys.KeyChecks = test_keys()
 

@@ -1,10 +1,9 @@
 import keys
 import tasks
 import server/scenarios
-import ./reports { live_shortfall }
+import ./reports { lines_in_use, live_shortfall }
 import ./scene {
-  Company, Wanted, admin, declaration, install, lines_in_use, new_company, refusal, test_keys,
-  with_server,
+  Company, Wanted, admin, declaration, install, new_company, refusal, test_keys, with_server,
 }
 
 with scenarios, Keys, keys.KeyChecks = test_keys()

@@ -2,6 +2,7 @@ import keys
 import random
 import tasks
 import server/scenarios { Reply }
+import ./reports { lines_in_use }
 import ./scene { Company, Wanted, bad_field, new_company, refusal, test_keys, with_server }
 
 with scenarios, Keys, keys.KeyChecks = test_keys()
@@ -100,10 +101,10 @@ test "a void order covers nothing, gives back what it consumed, and frees its re
     _ = it.order("PO-2", [upgrade])
     expect refusal(it.void(1)) == "409 upgraded"
 
-    expect it.void(2).status() == 204 and scene.lines_in_use(it.auditor) == [1]
+    expect it.void(2).status() == 204 and lines_in_use(it.auditor) == [1]
     expect refusal(it.void(2)) == "409 already_void" and it.void(9).status() == 404
 
-    expect it.void(1).status() == 204 and scene.lines_in_use(it.auditor) == [none]
+    expect it.void(1).status() == 204 and lines_in_use(it.auditor) == [none]
     expect it.auditor.get("/orders/1").int_at("voided_by") == 2
     expect refusal(it.order("PO-2", [upgrade])) == "400 unknown_line"
     expect it.order("PO-1", [Wanted { edition_id: it.v1 }]).status() == 201
@@ -229,13 +230,13 @@ test "an order on file stays in force, whatever its date and reference, until it
     (purchaser, owner) =
       (scene.new_account("park", "purchaser"), scene.new_account("min", "owner", 1))
     _ = scene.install(owner, "b", 1)
-    expect scene.lines_in_use(owner) == [1, none]
+    expect lines_in_use(owner) == [1, none]
     for (field, stored) in [("reference", "PO-9\u{2800}"), ("purchased_on", "2072-01-07")] {
       expect purchaser.get("/orders/1").text_at(field) == stored
       expect owner.get("/installations/1").text_at("license.{field}") == stored
     }
 
     expect purchaser.post("/orders/1/void", "").status() == 204
-    expect scene.lines_in_use(owner) == [none, none]
+    expect lines_in_use(owner) == [none, none]
   })
 }

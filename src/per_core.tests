@@ -5,20 +5,16 @@ import server/scenarios { TestClient }
 import server/test_db
 import ./database
 import ./main
-import ./reports { live_shortfall, true_up }
+import ./reports { live_shortfall, read_evidence, read_per_core_evidence, true_up }
 import ./scene {
   Company, Wanted, install, new_company, refusal, resize, test_keys, two_to_a_unit, with_server,
 }
 
 with scenarios, Keys, keys.KeyChecks = test_keys()
 
-data Bought { line_id: Int }
-data Grant { units: Int, license: Bought }
-data Shown is Json { basis: Text, missing: Int, licenses: List<Grant> }
-
 // Each installation's basis, what it's missing, and its units by line, as in "partial -1 2x3".
 fn summary(viewer: TestClient, path: Str = "/installations") -> List<Text> {
-  json.decode<List<Shown>>(viewer.get(path).json_at("items")).map(item => {
+  read_per_core_evidence(viewer, path).map(item => {
     var words: List<Text> = [item.basis]
     if item.missing != 0 { words.push("-{item.missing}") }
     (words + item.licenses.map(it => "{it.units}x{it.license.line_id}")).join(" ")
@@ -369,17 +365,11 @@ test "what's on file reads as it did, and its totals add up with a per-core prod
 
     _ = auditor.post("/audits", scene.named("with cores"))
     for path in ["/installations", "/audits/3/evidence"] {
-      expect listed_ids(auditor, "{path}?covered=false") == [1, 6, 7]
-      expect listed_ids(auditor, "{path}?covered=true") == [2, 4, 5]
+      expect read_evidence(auditor, "{path}?covered=false").map(item => item.id) == [1, 6, 7]
+      expect read_evidence(auditor, "{path}?covered=true").map(item => item.id) == [2, 4, 5]
     }
 
     expect auditor.get("/audits/1/evidence").json_at("items") == evidence_before_cores
     expect auditor.get("/audits/1/true-up").int_at("outstanding") == 1
   })
-}
-
-data Listed is Json { id: Int }
-
-fn listed_ids(viewer: TestClient, path: Str) -> List<Int> {
-  json.decode<List<Listed>>(viewer.get(path).json_at("items")).map(item => item.id)
 }

@@ -1,5 +1,6 @@
 // Reads the server's reports, for the tests that run it.
 import json { Json }
+import server/scenarios { TestClient }
 import ./scene { Company, Wanted }
 
 pub fn live_shortfall(company: Company) -> Int {
@@ -46,4 +47,47 @@ pub fn listed(company: Company) -> List<Wanted> {
     quantity: line.outstanding,
     subsidiaries: :only([line.subsidiary_id]),
   })
+}
+
+// ## Evidence
+
+pub data License { line_id: Int }
+
+pub data Evidence is Json {
+  id: Int,
+  edition_id: Int,
+  subsidiary_id: Int,
+  basis: Text,
+  license: License?,
+}
+
+// `path` is a page of the live evidence, or of an audit's.
+pub fn read_evidence(viewer: TestClient, path: Str) -> List<Evidence> {
+  json.decode<List<Evidence>>(viewer.get(path).json_at("items"))
+}
+
+// The line that covers each installation, in the order that they were declared.
+pub fn lines_in_use(viewer: TestClient, path: Str = "/installations") -> List<Int?> {
+  read_evidence(viewer, path).map(item => item.license?.line_id)
+}
+
+pub data Grant { units: Int, license: License }
+
+// These fields aren't optional, so that a test fails if a per-core installation lacks one.
+pub data PerCoreEvidence is Json {
+  id: Int,
+  basis: Text,
+  units: Int,
+  missing: Int,
+  licenses: List<Grant>,
+}
+
+pub fn read_per_core_evidence(viewer: TestClient, path: Str) -> List<PerCoreEvidence> {
+  json.decode<List<PerCoreEvidence>>(viewer.get(path).json_at("items"))
+}
+
+pub fn PerCoreEvidence.held(self) -> Int { @licenses.sum(grant => grant.units) }
+
+pub fn PerCoreEvidence.held_of(self, line_id: Int) -> Int {
+  @licenses.filter(grant => grant.license.line_id == line_id).sum(grant => grant.units)
 }

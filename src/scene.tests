@@ -143,15 +143,6 @@ pub fn move(id: Int, subsidiary_id: Int, by: TestClient? = none) -> Reply {
   (by else admin()).post("/installations/{id}/move", body)
 }
 
-data Held { line_id: Int }
-data Assigned is Json { license: Held? }
-
-// The line that covers each installation, in the order that they were declared.
-pub fn lines_in_use(viewer: TestClient, path: Str = "/installations") -> List<Int?> {
-  items = viewer.get(path).json_at("items")
-  json.decode<List<Assigned>>(items).map(item => item.license?.line_id)
-}
-
 pub fn Company.void(self, order_id: Int) -> Reply { @purchaser.post("/orders/{order_id}/void", "") }
 
 // Sends a statement straight to the scene's database, as a bug in the server might. Returns the

@@ -1,8 +1,8 @@
 import keys
 import random
 import server/scenarios
-import ./reports { live_shortfall }
-import ./scene { Company, Wanted, install, lines_in_use, new_company, test_keys, with_server }
+import ./reports { PerCoreEvidence, lines_in_use, live_shortfall, read_per_core_evidence }
+import ./scene { Company, Wanted, install, new_company, test_keys, with_server }
 
 with scenarios, Keys, keys.KeyChecks = test_keys()
 
@@ -162,18 +162,8 @@ test "after every change, each license is a real unit, and the shortfall is the 
 
 // ## The same model, with cores
 
-data Bought { line_id: Int }
-data Grant { units: Int, license: Bought }
-data Shown is Json { id: Int, units: Int, missing: Int, basis: Text, licenses: List<Grant> }
-
-fn Shown.held(self) -> Int { @licenses.sum(grant => grant.units) }
-
-fn Shown.held_of(self, line_id: Int) -> Int {
-  @licenses.filter(grant => grant.license.line_id == line_id).sum(grant => grant.units)
-}
-
-fn evidence_of(company: Company, path: Str) -> List<Shown> {
-  json.decode<List<Shown>>(company.auditor.get("{path}?limit=200").json_at("items"))
+fn evidence_of(company: Company, path: Str) -> List<PerCoreEvidence> {
+  read_per_core_evidence(company.auditor, "{path}?limit=200")
 }
 
 fn Model.resize(edit self, company: Company, edit rng: random.Rng) {
@@ -186,7 +176,7 @@ fn Model.resize(edit self, company: Company, edit rng: random.Rng) {
 
 // What's spare and what's missing, if each installation keeps what `shown` gives it. That's none if
 // some of those units are gone, or no longer needed.
-fn Model.without(take self, shown: [Shown]) -> Model? {
+fn Model.without(take self, shown: [PerCoreEvidence]) -> Model? {
   for edit running in @running {
     item = shown.first_where(it => it.id == running.id) else continue
     for grant in item.licenses {
@@ -203,7 +193,7 @@ fn Model.without(take self, shown: [Shown]) -> Model? {
   self
 }
 
-fn Model.check_units(self, shown: [Shown]) {
+fn Model.check_units(self, shown: [PerCoreEvidence]) {
   expect @without(shown) is not none
   expect shown.sum(item => item.missing) == @shortfall()
   for at, item in shown {
@@ -224,7 +214,12 @@ fn Model.check_units(self, shown: [Shown]) {
 }
 
 // `has_lost_units` is true if the change consumed or voided any.
-fn Model.check_moves(self, before: [Shown], after: [Shown], has_lost_units: Bool) {
+fn Model.check_moves(
+  self,
+  before: [PerCoreEvidence],
+  after: [PerCoreEvidence],
+  has_lost_units: Bool,
+) {
   unmoved_shortfall = @without(before).map(rest => rest.shortfall())
   for at, item in after {
     earlier = before.first_where(it => it.id == item.id)
@@ -248,7 +243,7 @@ test "per core, each unit is real, the fewest are missing, and none moves withou
   var rng = random.new(each(0..8)), model = Model { product_count: 1, is_per_core: true }
   with_server(() => {
     company = new_company(scene.two_to_a_unit)
-    var before = List<Shown>(), signed = List<(Int, List<Shown>)>()
+    var before = List<PerCoreEvidence>(), signed = List<(Int, List<PerCoreEvidence>)>()
     for step in 0..60 {
       units = copy model.units
       if rng.below(3) == 0 and not model.running.is_empty() {
@@ -279,7 +274,7 @@ test "per core, each unit is real, the fewest are missing, and none moves withou
 
 // Moves one of the installations that were `shown`. It may only lose the units that it couldn't
 // have even if nobody were waiting, and nobody else loses any.
-fn Model.move(edit self, company: Company, edit rng: random.Rng, shown: [Shown]) {
+fn Model.move(edit self, company: Company, edit rng: random.Rng, shown: [PerCoreEvidence]) {
   at = rng.below(@running.size)
   @running[at].subsidiary_id = 1 + rng.below(2)
   expect scene.move(@running[at].id, @running[at].subsidiary_id).status() == 204
@@ -297,7 +292,7 @@ test "after a move, each unit is real, the fewest are missing, and none is lost 
   var rng = random.new(each(0..8)), model = Model { product_count: 1, is_per_core: true }
   with_server(() => {
     company = new_company(scene.two_to_a_unit)
-    var before = List<Shown>()
+    var before = List<PerCoreEvidence>()
     for step in 0..70 {
       is_move = step >= 20 and rng.below(3) > 0 and not model.running.is_empty()
       if is_move {
@@ -319,7 +314,7 @@ test "after a move, each unit is real, the fewest are missing, and none is lost 
 // ## The same model, with many upgrades and voids
 
 // The installations only lose the units that they couldn't have even if nobody were waiting.
-fn Model.check_losses(self, before: [Shown], after: [Shown]) {
+fn Model.check_losses(self, before: [PerCoreEvidence], after: [PerCoreEvidence]) {
   var nobody_waiting = copy self, lost = 0
   for at, item in before {
     nobody_waiting.running[at].needs = item.held()

@@ -3,7 +3,8 @@ import random
 import tasks
 import server/scenarios
 import ./reports {
-  TrueUpLine, credits, listed, live_shortfall, outdated, outstanding, status, true_up,
+  Evidence, TrueUpLine, credits, listed, live_shortfall, outdated, outstanding, read_evidence,
+  status, true_up,
 }
 import ./scene {
   Company, Wanted, install, install_many, is_saved, new_company, test_keys, with_server,
@@ -717,9 +718,7 @@ test "a true-up is the same wherever its installations have moved since the audi
   })
 }
 
-data Audited is Json { edition_id: Int, subsidiary_id: Int }
-
-fn Wanted.fits(self, audited: Audited) -> Bool {
+fn Wanted.fits(self, audited: Evidence) -> Bool {
   (@edition_id == audited.edition_id or @downgrade_ids.has(audited.edition_id))
     and (@subsidiaries is :all or @subsidiaries == :only([audited.subsidiary_id]))
 }
@@ -729,8 +728,7 @@ test "whatever is voided, an order closes no more than its units that fit an aud
   seed = each(0..8)
   with_server(() => {
     var history = audited_history(seed)
-    viewer = copy history.company.auditor
-    audited = json.decode<List<Audited>>(viewer.get("/audits/1/evidence").json_at("items"))
+    audited = read_evidence(history.company.auditor, "/audits/1/evidence")
     for step in 0..12 {
       if step % 3 == 0 {
         history.void_one_after(0)
