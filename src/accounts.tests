@@ -1,10 +1,6 @@
 import keys
 import tasks
-import server/db { Schema }
 import server/scenarios { anonymous, set_peer, wait }
-import server/test_db
-import ./database
-import ./main
 import ./scene { new_account, new_subsidiary, admin, refusal, test_keys, with_server, with_token }
 
 with scenarios, Keys, keys.KeyChecks = test_keys()
@@ -66,12 +62,11 @@ test "once any account's token is said to be revoked or replaced, it no longer w
 }
 
 test "a token that an earlier release stored for the first admin stops working" {
-  earlier = database.Migrations.steps[..43]
   inserts: [Sql] = [
     "insert into account (name, role, token_hash) values ('ann', 'admin', sha256('ann''s token'))",
     "update account set token_hash = sha256('a stored token') where id = 1",
   ]
-  test_db.run(main.main, earlier, inserts: inserts, () => {
+  scene.with_earlier_data(:with_stored_admin_token, inserts, () => {
     expect with_token("ann", "ann's token").get("/accounts").status() == 200
     expect with_token("thief", "a stored token").get("/accounts").status() == 401
   })

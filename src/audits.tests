@@ -1,10 +1,6 @@
 import keys
 import tasks
-import server/db { Schema }
 import server/scenarios { kill, start }
-import server/test_db
-import ./database
-import ./main
 import ./reports { lines_in_use }
 import ./scene { Wanted, install, new_company, refusal, test_keys, with_server }
 
@@ -147,7 +143,7 @@ test "the audits that are on file keep each installation's subsidiary, even once
     before_subsidiaries,
     "update audit set status = 'signed', signed_by = 1, signed_at = taken_at where id = 1",
   ]
-  test_db.run(main.main, database.Migrations.steps[..68], inserts: inserts, () => {
+  scene.with_earlier_data(:before_moves, inserts, () => {
     auditor = scene.new_account("ahn", "auditor")
     live = auditor.get("/installations")
     expect [0, 1].map(at => live.text_at("items.{at}.subsidiary")) == ["A", "B"]

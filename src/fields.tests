@@ -149,7 +149,7 @@ const stored_names: Sql = """
   """
 
 test "stored references all stay, and each keeps its other forms out until it's void" {
-  scene.with_earlier_data([stored_names], () => {
+  scene.with_earlier_data(:before_outdated_lines, [stored_names], () => {
     purchaser = scene.new_account("park", "purchaser")
     references = [0, 1, 2].map(at => purchaser.get("/orders").text_at("items.{at}.reference"))
     expect references == ["PO-1", "ＰＯ－１", "ＰＯ－２"]
@@ -171,7 +171,7 @@ test "a stored reference that has a blank character differs from the one without
     insert into purchase_order (reference, reference_key, supplier, purchased_on, entered_by)
     values ('PO-9\u{2800}', 'po-9\u{2800}', 'S', '2026-01-01', 1)
     """
-  scene.with_earlier_data([stored], () => {
+  scene.with_earlier_data(:before_outdated_lines, [stored], () => {
     it = new_company()
     lines = [Wanted { edition_id: it.v1 }]
     expect it.order("PO-9", lines).status() == 201
@@ -181,7 +181,7 @@ test "a stored reference that has a blank character differs from the one without
 }
 
 test "other stored names all stay too, and keep their other forms out" {
-  scene.with_earlier_data([stored_names], () => {
+  scene.with_earlier_data(:before_outdated_lines, [stored_names], () => {
     owner = scene.new_account("min", "owner", 1)
     for path in ["/subsidiaries", "/products", "/products/1/editions", "/installations"] {
       expect admin().get(path).int_at("items.size") == 3
@@ -208,7 +208,7 @@ test "other stored names all stay too, and keep their other forms out" {
 }
 
 test "a move compares a stored name as declaring does, at either end" {
-  scene.with_earlier_data([stored_names], () => {
+  scene.with_earlier_data(:before_outdated_lines, [stored_names], () => {
     owner = scene.new_account("min", "owner", 2)
     for name in ["A", "b c"] {
       expect refusal(scene.move(scene.install(owner, name, 1), 1)) == "409 already_declared"

@@ -226,7 +226,7 @@ const mistyped_order: Sql = """
   """
 
 test "an order on file stays in force, whatever its date and reference, until it's voided" {
-  scene.with_earlier_data([mistyped_order], () => {
+  scene.with_earlier_data(:before_outdated_lines, [mistyped_order], () => {
     (purchaser, owner) =
       (scene.new_account("park", "purchaser"), scene.new_account("min", "owner", 1))
     _ = scene.install(owner, "b", 1)

@@ -2,9 +2,6 @@ import keys
 import sql
 import tasks
 import server/scenarios { TestClient }
-import server/test_db
-import ./database
-import ./main
 import ./reports { live_shortfall, read_evidence, read_per_core_evidence, true_up }
 import ./scene {
   Company, Wanted, install, new_company, refusal, resize, test_keys, two_to_a_unit, with_server,
@@ -340,7 +337,7 @@ test "what's on file reads as it did, and its totals add up with a per-core prod
     before_cores,
     "update audit set status = 'signed', signed_by = 1, signed_at = taken_at where id = 1",
   ]
-  test_db.run(main.main, database.Migrations.steps[..58], inserts: inserts, () => {
+  scene.with_earlier_data(:before_cores, inserts, () => {
     (owner, purchaser, auditor) = (
       scene.new_account("min", "owner", 1),
       scene.new_account("park", "purchaser"),

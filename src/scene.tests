@@ -18,9 +18,22 @@ pub fn test_keys() -> FakeKeys {
 
 pub fn with_server(scene: fn()) { test_db.run(main.main, database.Migrations.steps, scene) }
 
-// Starts on a database in which the release before outdated lines and folded names saved `inserts`.
-pub fn with_earlier_data(inserts: [Sql], scene: fn()) {
-  test_db.run(main.main, database.Migrations.steps[..46], inserts: inserts, scene)
+// The earlier releases, each with how many of the migrations it had. The comments name the next.
+pub table Release         | migration_count: Size {
+  with_stored_admin_token | 43  // store_no_token_for_first_admin
+  before_outdated_lines   | 46  // create_outdated_product. Its names weren't folded either.
+  before_cores            | 58  // add_per_core
+  before_moves            | 68  // add_evidence_subsidiary
+}
+
+// Starts on a database in which an earlier release saved `inserts`.
+pub fn with_earlier_data(release: Release, inserts: [Sql], scene: fn()) {
+  test_db.run(
+    main.main,
+    database.Migrations.steps[..release.migration_count],
+    inserts: inserts,
+    scene,
+  )
 }
 
 pub fn with_token(name: Str, token: Str) -> TestClient {

@@ -502,7 +502,7 @@ test "a void that was already on file outdates the audits that had its upgrade i
     "update audit set status = 'signed', signed_by = 1, signed_at = taken_at",
     "insert into closing select id, 3, 2 from audit_tally",
   ]
-  scene.with_earlier_data(inserts, () => {
+  scene.with_earlier_data(:before_outdated_lines, inserts, () => {
     purchaser = scene.new_account("park", "purchaser")
     order = scene.order_body("4", [Wanted { edition_id: 1, quantity: 3 }])
     expect purchaser.post("/orders", order).status() == 201
@@ -524,7 +524,7 @@ test "a true-up on file that was closed in full is outdated if its line is" {
       insert into closing select id, 3, 5 from audit_tally
       """,
   ]
-  scene.with_earlier_data(inserts, () => {
+  scene.with_earlier_data(:before_outdated_lines, inserts, () => {
     shown = [1, 2, 3].map(id => scene.admin().get("/audits/{id}/true-up"))
     expect shown.map(it => it.text_at("status")) == ["closed", "outdated", "closed"]
     expect shown.all(it => it.int_at("lines.0.closed_by.0.quantity") == 5)
