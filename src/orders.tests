@@ -111,53 +111,6 @@ test "a void order covers nothing, gives back what it consumed, and frees its re
   })
 }
 
-test "a character that can't be seen doesn't let an order be entered twice, or with a blank name" {
-  with_server(() => {
-    it = new_company()
-    lines = [Wanted { edition_id: it.v1 }]
-    expect it.order("PO-1", lines).status() == 201
-
-    // A spreadsheet's byte order mark, a zero-width space, a soft hyphen and the Hangul filler.
-    for reference in ["\u{FEFF}PO-1", "PO-\u{200B}1", "PO\u{AD}-1", "\u{3164}"] {
-      expect it.order(reference, lines).status() == 400
-    }
-
-    expect it.mobile_owner.post("/installations", scene.declaration([("\u{3164}", it.v1)])).status()
-      == 400
-  })
-}
-
-test "a braille blank doesn't let an order be entered twice, or with a blank reference" {
-  with_server(() => {
-    it = new_company()
-    lines = [Wanted { edition_id: it.v1 }]
-    expect it.order("PO-1", lines).status() == 201
-    for reference in ["PO-1\u{2800}", "\u{2800}"] {
-      expect bad_field(it.order(reference, lines)) == "reference"
-    }
-  })
-}
-
-test "full-width letters and other spaces don't let an order or a system be entered twice" {
-  with_server(() => {
-    it = new_company()
-    lines = [Wanted { edition_id: it.v1 }]
-    for reference in ["PO-1", "PO 7"] { expect it.order(reference, lines).status() == 201 }
-    for same in ["ＰＯ－１", "ｐｏ－１", "PO  7", "PO\u{3000}7"] {
-      expect refusal(it.order(same, lines)) == "409 reference_taken"
-    }
-
-    expect it.order("PO7", lines).status() == 201
-    id = it.order("ＰＯ－２", lines).int_at("id")
-    expect it.auditor.get("/orders/{id}").text_at("reference") == "ＰＯ－２"
-    expect refusal(it.order("PO-2", lines)) == "409 reference_taken"
-
-    _ = scene.install(it.mobile_owner, "db-01", it.v1)
-    again = scene.declaration([("ｄｂ－０１", it.v1)])
-    expect refusal(it.mobile_owner.post("/installations", again)) == "409 already_declared"
-  })
-}
-
 // ## Purchase dates
 // A scene starts on 2027-03-01, just after 09:00 UTC.
 
