@@ -1,6 +1,6 @@
 import keys
 import server/scenarios
-import ./scene { Company, Wanted, install, new_company, test_keys, with_server }
+import ./scene { Wanted, install, new_company, test_keys, with_server }
 
 with scenarios, Keys, keys.KeyChecks = test_keys()
 
