@@ -1,29 +1,19 @@
 #!/usr/bin/env python3
 """Enters 10,000 lines of a product that has 20 editions installed at 40 subsidiaries."""
-from api import account, add, call, product, serving
+from api import Company, call, declare, product, serving
 
 LINES = 10_000
 
 
-def order(reference, lines):
-    body = dict(reference=reference, supplier="한빛", purchased_on="2027-01-04", lines=lines)
-    return call(purchaser, "POST", "/orders", body)["id"]
-
-
-def upgrade(order_id, **rights):
-    bases = call(purchaser, "GET", f"/orders/{order_id}")["lines"]
+def upgrade(order, **rights):
+    bases = call(company.purchaser, "GET", f"/orders/{order['id']}")["lines"]
     lines = [dict(rights, quantity=base["quantity"], upgrades_line_id=base["id"]) for base in bases]
-    return order(f"Upgrade of {order_id}", lines)
-
-
-def shortfall():
-    return call(purchaser, "GET", "/shortfall")["shortfall"]
+    return company.order(lines)
 
 
 def install(editions, system):
-    for owner in owners:
-        items = [dict(system=system, edition_id=id) for id in editions]
-        call(owner, "POST", "/installations", {"installations": items})
+    for owner in company.owners:
+        declare(owner, [dict(system=system, edition_id=id) for id in editions])
 
 
 def lines_that_fit_everything():
@@ -31,13 +21,14 @@ def lines_that_fit_everything():
     install(editions, "host")
     older = editions[:-1]
     line = dict(edition_id=editions[-1], downgrade_ids=older, quantity=1, subsidiaries="all")
-    for n in range(LINES // 200):
-        order(f"Alike {n}", [line] * 200)
-    assert shortfall() == 0
+    for _ in range(LINES // 200):
+        company.order([line] * 200)
+    assert company.shortfall() == 0
 
 
 def lines_that_differ():
     """Each leaves out an edition and two subsidiaries. It ends with an audit, a void and upgrades."""
+    subsidiaries = company.subsidiaries
     *editions, newer, newest = product("Different", 22)
     for n in range(13):
         install(editions, f"host {n}")
@@ -51,27 +42,24 @@ def lines_that_differ():
             subsidiaries={"only": [id for id in subsidiaries if id not in left_out]},
         )
 
-    ids = []
+    orders = []
     for at in range(0, LINES, 200):
         if at == LINES - 600:
-            audit = call(auditor, "POST", "/audits", {"name": "2027"})["id"]
-            call(auditor, "POST", f"/audits/{audit}/sign")
-        ids.append(order(f"Different {at}", [line(n) for n in range(at, at + 200)]))
-    assert shortfall() == call(auditor, "GET", f"/audits/{audit}/true-up")["outstanding"] == 400
+            audit = company.signed_audit()
+        orders.append(company.order([line(n) for n in range(at, at + 200)]))
+    assert company.shortfall() == company.true_up(audit)["outstanding"] == 400
 
-    call(purchaser, "POST", f"/orders/{ids[0]}/void")
-    assert shortfall() == call(auditor, "GET", f"/audits/{audit}/true-up")["outstanding"] == 600
+    company.void(orders[0])
+    assert company.shortfall() == company.true_up(audit)["outstanding"] == 600
 
     # Each of the 200 units has to free another for the installation that it uncovered.
-    first = upgrade(ids[1], edition_id=newer, subsidiaries="all")
-    assert shortfall() == 800
+    first = upgrade(orders[1], edition_id=newer, subsidiaries="all")
+    assert company.shortfall() == 800
     upgrade(first, edition_id=newest, downgrade_ids=editions, subsidiaries={"only": subsidiaries[:2]})
-    assert shortfall() == call(auditor, "GET", f"/audits/{audit}/true-up")["outstanding"] == 600
+    assert company.shortfall() == company.true_up(audit)["outstanding"] == 600
 
 
 with serving(copies=1):
-    subsidiaries = [add("/subsidiaries", name=f"자회사 {n}") for n in range(40)]
-    owners = [account("owner", subsidiary_id=id) for id in subsidiaries]
-    purchaser, auditor = account("purchaser"), account("auditor")
+    company = Company(subsidiary_count=40)
     lines_that_fit_everything()
     lines_that_differ()

@@ -1,77 +1,60 @@
 #!/usr/bin/env python3
 """Times a per-core product with 20,000 installations that need 64 units each."""
-import time
+from api import ADMIN, Company, add, call, declare, in_time, product, serving
 
-from api import ADMIN, account, add, call, serving
-
-
-def in_time(limit, token, method, path, body=None):
-    began = time.monotonic()
-    reply = call(token, method, path, body)
-    seconds = time.monotonic() - began
-    assert seconds < limit, f"{method} {path} took {seconds:.0f} s"
-    return reply
+LIMIT = 10  # Seconds.
+TERMS = dict(cores_per_unit=1, minimum_cores=1)
 
 
-def order(reference, lines):
-    body = dict(reference=reference, supplier="한빛", purchased_on="2027-01-04", lines=lines)
-    return in_time(10, purchaser, "POST", "/orders", body)
+@in_time(LIMIT)
+def order(lines):
+    company.order(lines)
 
 
-def shortfall():
-    return call(auditor, "GET", "/shortfall")["shortfall"]
+@in_time(LIMIT)
+def install(owner, edition_id, count):
+    items = [dict(system=f"host {n}", edition_id=edition_id, cores=64) for n in range(count)]
+    return declare(owner, items)
 
 
-def product(name):
-    id = add("/products", name=name, per_core=dict(cores_per_unit=1, minimum_cores=1))
-    return [add(f"/products/{id}/editions", name=f"v{n}", rank=n) for n in range(4)]
-
-
-def declare(owner, edition_id, count, cores):
-    items = [dict(system=f"host {n}", edition_id=edition_id, cores=cores) for n in range(count)]
-    return in_time(10, owner, "POST", "/installations", {"installations": items})["ids"]
-
-
+@in_time(LIMIT)
 def resize(id, cores):
-    in_time(10, owners[0], "POST", f"/installations/{id}/resize", {"cores": cores})
+    call(owners[0], "POST", f"/installations/{id}/resize", {"cores": cores})
 
 
+@in_time(LIMIT)
 def move(id, subsidiary_id):
-    in_time(10, ADMIN, "POST", f"/installations/{id}/move", {"subsidiary_id": subsidiary_id})
+    call(ADMIN, "POST", f"/installations/{id}/move", {"subsidiary_id": subsidiary_id})
+
+
+@in_time(LIMIT)
+def page_of(token, path):
+    return call(token, "GET", path)
 
 
 def many_installations():
-    editions = product("Database")
-    ids = [declare(owner, id, 500, 64) for owner in owners for id in editions]
+    editions = product("Database", 4, per_core=TERMS)
+    ids = [install(owner, id, 500) for owner in owners for id in editions]
     line = dict(edition_id=editions[3], downgrade_ids=editions[:3], quantity=1_000, subsidiaries="all")
-    for n in range(5):
-        order(f"PO-{n}", [line] * 200)
-    assert call(auditor, "GET", "/shortfall")["installed"] == 20_000 and shortfall() == 280_000
+    for _ in range(5):
+        order([line] * 200)
+    assert call(auditor, "GET", "/shortfall")["installed"] == 20_000 and company.shortfall() == 280_000
 
-    began = time.monotonic()
-    audit = call(auditor, "POST", "/audits", {"name": "2027"})["id"]
-    call(auditor, "POST", f"/audits/{audit}/sign")
-    assert time.monotonic() - began < 60
+    with in_time(60):
+        audit = company.signed_audit()
     for path in ["/installations", f"/audits/{audit}/evidence"]:
         for covered in ["", "true", "false"]:
-            page = in_time(10, auditor, "GET", f"{path}?limit=200&covered={covered}")
+            page = page_of(auditor, f"{path}?limit=200&covered={covered}")
             assert len(page["items"]) == 200
 
-    order("True-up", [
-        dict(
-            edition_id=line["edition_id"],
-            quantity=line["outstanding"],
-            subsidiaries={"only": [line["subsidiary_id"]]},
-        )
-        for line in call(purchaser, "GET", f"/audits/{audit}/true-up")["lines"]
-    ])
-    assert call(purchaser, "GET", f"/audits/{audit}/true-up")["status"] == "closed"
-    assert shortfall() == 0
+    order(company.lines_to_buy(audit))
+    assert company.true_up(audit)["status"] == "closed"
+    assert company.shortfall() == 0
 
     resize(ids[0][0], 1_024)
-    assert shortfall() == 960
+    assert company.shortfall() == 960
     resize(ids[0][1], 1)
-    assert shortfall() == 897
+    assert company.shortfall() == 897
 
     elsewhere = add("/subsidiaries", name="분사")
     for batch in ids[-4:]:
@@ -82,13 +65,13 @@ def many_installations():
 
 def many_lines_on_a_page():
     """Each of a page's 12,800 units is from a line of its own."""
-    editions = product("Retail")
-    ids = declare(owners[0], editions[0], 200, 64)
+    editions = product("Retail", 4, per_core=TERMS)
+    ids = install(owners[0], editions[0], 200)
     line = dict(edition_id=editions[0], quantity=1, subsidiaries={"only": subsidiaries})
-    for n in range(64):
-        order(f"Retail {n}", [line] * 200)
+    for _ in range(64):
+        order([line] * 200)
 
-    page = in_time(10, owners[0], "GET", "/installations?limit=200&product_id=2")
+    page = page_of(owners[0], "/installations?limit=200&product_id=2")
     assert [len(item["licenses"]) for item in page["items"]] == [64] * 200
     resize(ids[0], 1_024)
     resize(ids[1], 1)
@@ -98,8 +81,7 @@ def many_lines_on_a_page():
 
 
 with serving(copies=1):
-    subsidiaries = [add("/subsidiaries", name=f"자회사 {n}") for n in range(10)]
-    owners = [account("owner", subsidiary_id=id) for id in subsidiaries]
-    purchaser, auditor = account("purchaser"), account("auditor")
+    company = Company(subsidiary_count=10)
+    subsidiaries, owners, auditor = company.subsidiaries, company.owners, company.auditor
     many_installations()
     many_lines_on_a_page()

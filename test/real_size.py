@@ -7,7 +7,7 @@ import os, random
 from collections import Counter
 from concurrent.futures import ThreadPoolExecutor
 
-from api import ADMIN, account, add, call, product, serving
+from api import ADMIN, Company, call, declare, product, serving
 
 INSTALLATIONS = int(os.environ.get("INSTALLATIONS", 20_000))
 LINES = int(os.environ.get("LINES", 1_000))
@@ -22,19 +22,17 @@ def all_pages(token, path):
 
 
 def run():
-    subsidiaries = [add("/subsidiaries", name=f"자회사 {n}") for n in range(40)]
-    owners = [account("owner", subsidiary_id=id) for id in subsidiaries]
-    purchaser, auditor = account("purchaser"), account("auditor")
+    company = Company(subsidiary_count=40)
+    subsidiaries, owners, auditor = company.subsidiaries, company.owners, company.auditor
     editions = product("Database", 10)
     small = [product(f"Tool {n}", 1)[0] for n in range(200)]
     bought, orders = {}, []
 
     def order(lines):
         for at in range(0, len(lines), 200):
-            body = dict(reference=f"PO-{len(orders)}", supplier="한빛", purchased_on="2027-01-04")
-            entered = call(purchaser, "POST", "/orders", dict(body, lines=lines[at : at + 200]))
+            entered = company.order(lines[at : at + 200])
             bought.update(zip(entered["line_ids"], lines[at:]))
-            orders.append(entered["id"])
+            orders.append(entered)
 
     def random_line():
         rank = rng.randrange(len(editions))
@@ -45,16 +43,16 @@ def run():
             subsidiaries="all" if rng.random() < 0.2 else {"only": rng.sample(subsidiaries, 2)},
         )
 
-    def declare(n, edition_ids):
+    def install(n, edition_ids):
         systems = [f"{n}-{at}-".ljust(200, "망") for at in range(len(edition_ids))]
         items = [dict(system=s, edition_id=e) for s, e in zip(systems, edition_ids)]
-        call(owners[n % len(owners)], "POST", "/installations", {"installations": items}, n % 2)
+        declare(owners[n % len(owners)], items, copy=n % 2)
 
     # Owners declare through both copies while purchasing enters its orders.
     batches = [rng.choices(editions, k=1_000) for _ in range(INSTALLATIONS // 1_000)] + [small * 5]
     with ThreadPoolExecutor(4) as pool:
         entering = pool.submit(order, [random_line() for _ in range(LINES)])
-        list(pool.map(declare, range(len(batches)), batches))
+        list(pool.map(install, range(len(batches)), batches))
         entering.result()
     order([dict(edition_id=id, quantity=3, subsidiaries="all") for id in small])
     order([
@@ -63,8 +61,7 @@ def run():
         if line["edition_id"] != editions[-1]
     ])
 
-    audit = call(auditor, "POST", "/audits", {"name": "2027"})["id"]
-    call(auditor, "POST", f"/audits/{audit}/sign")
+    audit = company.signed_audit()
     evidence = list(all_pages(auditor, f"/audits/{audit}/evidence"))
     assert len(evidence) == INSTALLATIONS + 1_000
 
@@ -79,20 +76,9 @@ def run():
         assert scope == "all" or item["subsidiary_id"] in scope["only"]
     assert all(used[id] <= line["quantity"] for id, line in bought.items())
 
-    true_up = call(purchaser, "GET", f"/audits/{audit}/true-up")
+    true_up = company.true_up(audit)
     uncovered = sum(item["basis"] == "uncovered" for item in evidence)
-    assert 0 < uncovered == true_up["quantity"] == call(auditor, "GET", "/shortfall")["shortfall"]
-
-    def outstanding():
-        return [
-            dict(
-                edition_id=line["edition_id"],
-                quantity=line["outstanding"],
-                subsidiaries={"only": [line["subsidiary_id"]]},
-            )
-            for line in call(purchaser, "GET", f"/audits/{audit}/true-up")["lines"]
-            if line["outstanding"] > 0
-        ]
+    assert 0 < uncovered == true_up["quantity"] == company.shortfall()
 
     # Upgrades after the audit uncover installations, and add nothing to what it takes to close it.
     upgrades = len(orders)
@@ -102,22 +88,22 @@ def run():
         for id, line in older[-200:]
     ])
     order([dict(edition_id=id, quantity=1, subsidiaries="all") for id in small])
-    true_up = call(purchaser, "GET", f"/audits/{audit}/true-up")
-    assert 0 < true_up["outstanding"] < call(auditor, "GET", "/shortfall")["shortfall"]
+    true_up = company.true_up(audit)
+    assert 0 < true_up["outstanding"] < company.shortfall()
 
     # Buying just what the true-up lists closes it, even if a mistaken order had closed it first.
-    mistake, listed = len(orders), outstanding()
+    mistake, listed = len(orders), company.lines_to_buy(audit)
     order([dict(random_line(), quantity=1_000_000, subsidiaries="all")])
     for at in range(0, len(listed), 10):
         order(listed[at : at + 10])
-    call(purchaser, "POST", f"/orders/{orders[mistake]}/void")
-    assert call(purchaser, "GET", f"/audits/{audit}/true-up")["status"] == "closed"
+    company.void(orders[mistake])
+    assert company.true_up(audit)["status"] == "closed"
 
     # Without those upgrades, buying what's then outstanding leaves nothing uncovered.
-    call(purchaser, "POST", f"/orders/{orders[upgrades]}/void")
-    order(outstanding())
-    assert call(purchaser, "GET", f"/audits/{audit}/true-up")["status"] == "closed"
-    assert call(auditor, "GET", "/shortfall", copy=1)["shortfall"] == 0
+    company.void(orders[upgrades])
+    order(company.lines_to_buy(audit))
+    assert company.true_up(audit)["status"] == "closed"
+    assert company.shortfall(copy=1) == 0
     assert call(auditor, "GET", "/installations?covered=false")["items"] == []
 
     # Installations change hands through both copies, and the signed audit keeps them where they were.
@@ -130,11 +116,10 @@ def run():
     assert call(auditor, "GET", "/shortfall")["installed"] == len(evidence)
     assert list(all_pages(auditor, f"/audits/{audit}/evidence")) == evidence
 
-    call(auditor, "GET", f"/orders/{orders[0]}")
+    call(auditor, "GET", f"/orders/{orders[0]['id']}")
     first = call(owners[0], "GET", "/installations")["items"][0]["id"]
     call(owners[0], "DELETE", f"/installations/{first}")
-    draft = call(auditor, "POST", "/audits", {"name": "draft"})["id"]
-    call(auditor, "DELETE", f"/audits/{draft}")
+    call(auditor, "DELETE", f"/audits/{company.draft_audit()}")
 
 
 with serving(copies=2):
