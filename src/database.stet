@@ -1,8 +1,10 @@
-// The tables, and the rules that the database checks before each commit.
+// The database's history. database_rules.stet has the rules that are in force, and any rule that's
+// written out here has since been replaced.
 import sql
 import server/db
 import server/db_rules
 import server/idempotency_sql
+import ./database_rules as rules
 
 pub type Migrations {}
 
@@ -121,7 +123,6 @@ pub Migrations is db.Schema {
         create unique index reference_once on purchase_order (reference_key) where voided_at is null
         """,
     ),
-    // The code keeps these rules by itself. They stop a bug in it from being saved.
     db_rules.always(
       "units_are_used_once",
       "purchase_line",
@@ -146,7 +147,7 @@ pub Migrations is db.Schema {
             and (line.subsidiary_ids is null or new.subsidiary_id = any(line.subsidiary_ids)))
         """,
     ),
-    db_rules.on_update("line_is_final", "purchase_line", "false"),
+    rules.line_is_final,
     db.step(
       "create_audit",
       """
@@ -168,19 +169,11 @@ pub Migrations is db.Schema {
           primary key (audit_id, installation_id))
         """,
     ),
-    db_rules.on_update("signed_audit_is_final", "audit", "old.status <> 'signed'"),
-    db_rules.on_delete("signed_audit_is_kept", "audit", "old.status <> 'signed'"),
-    db_rules.on_update("evidence_is_final", "audit_assignment", "false"),
-    db_rules.on_insert(
-      "evidence_is_added_to_draft",
-      "audit_assignment",
-      "exists (select 1 from audit where audit.id = new.audit_id and audit.status = 'draft')",
-    ),
-    db_rules.on_delete(
-      "evidence_goes_with_audit",
-      "audit_assignment",
-      "not exists (select 1 from audit where audit.id = old.audit_id)",
-    ),
+    rules.signed_audit_is_final,
+    rules.signed_audit_is_kept,
+    rules.evidence_is_final,
+    rules.evidence_is_added_to_draft,
+    rules.evidence_goes_with_audit,
     db.step(
       "create_true_up",
       """
@@ -202,12 +195,8 @@ pub Migrations is db.Schema {
         create index on closing (order_id)
         """,
     ),
-    db_rules.on_update("true_up_is_final", "audit_tally", "false"),
-    db_rules.always(
-      "true_up_is_closed_once",
-      "audit_tally",
-      "uncovered >= (select coalesce(sum(quantity), 0) from closing where tally_id = audit_tally.id)",
-    ),
+    rules.true_up_is_final,
+    rules.true_up_is_closed_once,
     db.step(
       "create_checkpoint",
       """
@@ -224,17 +213,8 @@ pub Migrations is db.Schema {
       "index_evidence_by_line",
       "create index concurrently if not exists evidence_by_line on audit_assignment (line_id, audit_id)",
     ),
-    db_rules.on_insert(
-      "true_up_is_added_to_draft",
-      "audit_tally",
-      "exists (select 1 from audit where audit.id = new.audit_id and audit.status = 'draft')",
-    ),
-    db_rules.on_delete(
-      "true_up_goes_with_audit",
-      "audit_tally",
-      "not exists (select 1 from audit where audit.id = old.audit_id)",
-    ),
-    // An audit's evidence only has ids, so what it shows of the rows that they name is final too.
+    rules.true_up_is_added_to_draft,
+    rules.true_up_goes_with_audit,
     db_rules.on_update(
       "declaration_is_final",
       "installation",
@@ -244,37 +224,18 @@ pub Migrations is db.Schema {
           = (old.id, old.subsidiary_id, old.edition_id, old.system, old.declared_by, old.declared_at)
         """,
     ),
-    db_rules.on_update(
-      "order_is_final",
-      "purchase_order",
-      """
-        old.voided_at is null
-        and (new.id, new.reference, new.supplier, new.purchased_on, new.entered_by)
-          = (old.id, old.reference, old.supplier, old.purchased_on, old.entered_by)
-        """,
-    ),
-    db_rules.on_update("subsidiary_is_final", "subsidiary", "false"),
-    db_rules.on_update("product_is_final", "product", "false"),
-    db_rules.on_update("edition_is_final", "edition", "false"),
-    // A foreign key doesn't stop one statement from deleting a row and adding another with its id.
-    db_rules.on_delete("installation_is_kept", "installation", "false"),
-    db_rules.on_delete("order_is_kept", "purchase_order", "false"),
-    db_rules.on_delete("line_is_kept", "purchase_line", "false"),
-    db_rules.on_delete("subsidiary_is_kept", "subsidiary", "false"),
-    db_rules.on_delete("product_is_kept", "product", "false"),
-    db_rules.on_delete("edition_is_kept", "edition", "false"),
-    db_rules.on_update("closing_is_final", "closing", "false"),
-    db_rules.always(
-      "closing_is_by_later_order",
-      "closing",
-      """
-        exists (select 1 from audit_tally tally join audit on audit.id = tally.audit_id
-          where tally.id = closing.tally_id
-            and audit.status = 'signed' and audit.last_order_id < closing.order_id)
-        and exists (select 1 from purchase_order bought
-          where bought.id = closing.order_id and bought.voided_at is null)
-        """,
-    ),
+    rules.order_is_final,
+    rules.subsidiary_is_final,
+    rules.product_is_final,
+    rules.edition_is_final,
+    rules.installation_is_kept,
+    rules.order_is_kept,
+    rules.line_is_kept,
+    rules.subsidiary_is_kept,
+    rules.product_is_kept,
+    rules.edition_is_kept,
+    rules.closing_is_final,
+    rules.closing_is_by_later_order,
     // This is only for new closings, since those that earlier releases worked out aren't corrected.
     db_rules.on_insert(
       "closing_is_within_purchase",
@@ -298,15 +259,7 @@ pub Migrations is db.Schema {
                         or fitted.subsidiary_id = any(line.subsidiary_ids)))))
         """,
     ),
-    db_rules.on_update(
-      "audit_totals_are_final",
-      "audit",
-      """
-        (new.installed, new.shortfall, new.last_order_id)
-          = (old.installed, old.shortfall, old.last_order_id)
-        """,
-    ),
-    // As db_rules, these would run a trigger for each installation and each row of evidence.
+    rules.audit_totals_are_final,
     db.step("check_audit", check_audit),
     // A stored token would outlast a change of ADMIN_TOKEN.
     db.step(
@@ -330,23 +283,9 @@ pub Migrations is db.Schema {
           primary key (audit_id, product_id))
         """,
     ).block_rollback(),
-    db_rules.on_update("outdated_is_final", "outdated_product", "false"),
-    db_rules.on_delete(
-      "outdated_goes_with_audit",
-      "outdated_product",
-      "not exists (select 1 from audit where audit.id = old.audit_id)",
-    ),
-    db_rules.on_insert(
-      "outdated_line_is_not_closed",
-      "closing",
-      """
-        not exists (
-          select 1 from outdated_product outdated
-          where outdated.audit_id = (select audit_id from audit_tally where id = new.tally_id)
-            and outdated.product_id = (select product_id from edition
-              where id = (select edition_id from audit_tally where id = new.tally_id)))
-        """,
-    ),
+    rules.outdated_is_final,
+    rules.outdated_goes_with_audit,
+    rules.outdated_line_is_not_closed,
     // For the voids that are already on file, only the times say whether the audit came first.
     db.step(
       "fill_outdated_product",
@@ -405,7 +344,7 @@ pub Migrations is db.Schema {
         where retired_at is null and refolded(system_key) is not null
         """,
     ),
-    db.step("check_closings_by_key", check_closings_by_key),
+    rules.check_closings_by_key,
     // An older build would cover any number of cores with one unit, so it must not start.
     db.step(
       "add_per_core",
@@ -446,20 +385,8 @@ pub Migrations is db.Schema {
         analyze assignment
         """,
     ),
-    db_rules.always(
-      "unit_is_used_once",
-      "purchase_line",
-      """
-        (select coalesce(sum(units), 0) from assignment where assignment.line_id = purchase_line.id)
-        + (select coalesce(sum(upgrade.quantity), 0) from purchase_line upgrade
-            join purchase_order bought on bought.id = upgrade.order_id
-            where upgrade.upgrades_line_id = purchase_line.id and bought.voided_at is null)
-        <= (select case when own.voided_at is null then purchase_line.quantity else 0 end
-            from purchase_order own where own.id = purchase_line.order_id)
-        """,
-    ),
-    // As db_rules, these would double the time that it takes to move many units.
-    db.step("check_units", check_units),
+    rules.unit_is_used_once,
+    rules.check_units,
     db.step(
       "count_evidence_in_units",
       """
@@ -483,25 +410,14 @@ pub Migrations is db.Schema {
         analyze audit_assignment
         """,
     ).block_rollback(),
-    db.step("check_audit_subsidiaries", check_audit_subsidiaries),
+    rules.check_audit_subsidiaries,
     // This is declaration_is_final without the subsidiary, which evidence now has its own copy of.
-    db_rules.on_update(
-      "declaration_is_unchanged",
-      "installation",
-      """
-        old.retired_at is null
-        and (new.id, new.edition_id, new.system, new.declared_by, new.declared_at)
-          = (old.id, old.edition_id, old.system, old.declared_by, old.declared_at)
-        """,
-    ),
+    rules.declaration_is_unchanged,
     db_rules.drop("declaration_is_final"),
   ]
 }
 
-const check_audit: Sql = embed "check_audit.sql"
-const check_audit_subsidiaries: Sql = embed "check_audit_subsidiaries.sql"
-const check_audit_units: Sql = embed "check_audit_units.sql"
-const check_closings: Sql = embed "check_closings.sql"
-const check_closings_by_key: Sql = embed "check_closings_by_key.sql"
-const check_units: Sql = embed "check_units.sql"
-const refolded: Sql = embed "refolded.sql"
+const check_audit: Sql = embed "sql/replaced/check_audit.sql"
+const check_audit_units: Sql = embed "sql/replaced/check_audit_units.sql"
+const check_closings: Sql = embed "sql/replaced/check_closings.sql"
+const refolded: Sql = embed "sql/refolded.sql"

@@ -1,10 +1,41 @@
 import keys
 import server/scenarios
+import server/test_db
 import ./scene {
   Wanted, broken_by, broken_by_assigning, install, is_saved, new_company, test_keys, with_server,
 }
 
 with scenarios, Keys, keys.KeyChecks = test_keys()
+
+const rules_source: Str = embed "database_rules.stet"
+const files_in_force = embed "sql/in_force/"
+
+test "database_rules.stet has just the rules that the migrations leave in force" {
+  declared = rules_source.split_text("pub const ")
+    .filter(it => it.cut('=').1.map(value => value.trim().starts_with("db_rules.")) == true)
+    .map(it => copy it.cut(' ').0)
+  with_server(() => {
+    with db.Pool = db.new_pool(), db.Db = test_db.of_scene() {
+      in_force = db.all<Text>("""
+        select distinct substring(tgname::text from 'st_rule_(.*)_[0-9]+') from pg_trigger
+        where starts_with(tgname::text, 'st_rule_')
+        """)
+      expect in_force.sorted() == declared.sorted()
+
+      bodies = db.all<Text>("""
+        select distinct prosrc from pg_trigger join pg_proc on pg_proc.oid = tgfoid
+        where not tgisinternal and not starts_with(tgname::text, 'st_rule_')
+        """)
+      expect bodies.sorted() == files_in_force.flat_map(it => function_bodies(it.1)).sorted()
+    }
+  })
+}
+
+// Each is between a pair of $$.
+fn function_bodies(file: [u8]) -> List<Text> {
+  pieces = file.utf8_lossy().split_text("$$").map(it => copy it)
+  pieces.chunks(2).filter_map(pair => copy pair.get(1))
+}
 
 test "the database refuses a unit that's used twice, consumed, void or not entitled" {
   with_server(() => {

@@ -164,7 +164,7 @@ pub fn broken_by(statement: sql.Statement) -> Text? {
   with db.Pool = db.new_pool(), db.Db = test_db.of_scene() {
     db.transaction(tx => tx.execute(statement)) catch e {
       return match e.code[..] {
-        // These are from check_audit.sql, check_closings.sql and check_units.sql.
+        // The functions in sql/in_force/ raise these.
         "P0101" => "audit_is_of_everything"
         "P0102" => "signed_audit_adds_up"
         "P0103" => "signed_shortfall_is_smallest"
