@@ -74,6 +74,7 @@ fn Standing.is_before(self, order_id: Int, lines: [Line]) -> Bool {
 // It matches in rounds, and a later round never uncovers what an earlier one covered. So a line
 // isn't closed with a unit that a covered installation needs, and what was bought for a line goes
 // to that line before any other.
+// allow(slow-guard): it goes through all of the lines anyway.
 pub fn Standing.follow(edit self, order_id: Int, lines: [Line], open: [Demand]) -> List<Int> {
   require every at in 1..lines.size { lines[at - 1].id < lines[at].id }
   require @is_before(order_id, lines)

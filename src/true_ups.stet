@@ -59,7 +59,8 @@ data Closing is Row { tally_id: Int, order_id: Int, quantity: Int }
 pub fn close_from(purchaser: Purchaser, edit tx: Tx, product_id: Int, first_order_id: Int) {
   outdated_ids =
     tx.all<Int>("select audit_id from {access.outdated()} where product_id = {product_id}")
-  reopen_from(purchaser, edit tx, product_id, first_order_id, outdated_ids)
+  reopen(purchaser, edit tx, product_id, "order_id = {first_order_id}")
+  reopen(purchaser, edit tx, product_id, "order_id > {first_order_id}", except_audits: outdated_ids)
   checkpoints.discard_from(purchaser, edit tx, product_id, first_order_id)
 
   lines = licenses.of_product(edit tx, product_id)
@@ -69,22 +70,20 @@ pub fn close_from(purchaser: Purchaser, edit tx: Tx, product_id: Int, first_orde
   }
 }
 
-// Deletes what that order and the later ones closed of a product. The audits in `outdated_ids` keep
-// what the later ones closed.
-fn reopen_from(
+// Deletes what the chosen `orders` closed of a product. With one statement for both of its calls,
+// voiding an order that had closed 32,000 lines took 50% longer.
+fn reopen(
   purchaser: Purchaser,
   edit tx: Tx,
   product_id: Int,
-  first_order_id: Int,
-  outdated_ids: [Int],
+  orders: sql.Where<access.Closings>,
+  except_audits: [Int] = [],
 ) {
   tx.execute("""
-    delete from {access.closings_to_edit(purchaser)}
-    where order_id >= {first_order_id} and exists (
-      select 1 from {access.tallies()} tally
+    delete from {access.closings_to_edit(purchaser)} where {orders} and tally_id in (
+      select tally.id from {access.tallies()} tally
       join {access.editions()} on edition.id = tally.edition_id
-      where tally.id = closing.tally_id and edition.product_id = {product_id}
-        and (closing.order_id = {first_order_id} or tally.audit_id <> all({outdated_ids})))
+      where edition.product_id = {product_id} and tally.audit_id <> all({except_audits}))
     """)
 }
 
