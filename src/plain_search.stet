@@ -73,6 +73,7 @@ fn cover_more(demands: [Demand], supplies: [Supply], shares: [Share]) -> List<Sh
   }
 
   for at, demand in demands {
+    // Each demand so far is covered in full, or has been marked as short.
     invariant every each in 0..at { seen.short[each] or covered[each] == demands[each].count }
 
     // What the failed tries have marked is a bottleneck.
